@@ -1,0 +1,98 @@
+// Points, lines and polygons. Lengths are in millimeters, and y points down.
+import vectors { Vec2 }
+
+pub type Point = Vec2<F64>
+
+pub fn point(x: F64, y: F64) -> Point { Vec2 { x, y } }
+
+// The unit vector that points this many degrees clockwise from the x axis.
+pub fn heading(degrees: F64) -> Point {
+  point(degrees.to_radians().cos(), degrees.to_radians().sin())
+}
+
+pub fn degrees_of(direction: Point) -> F64 { direction.y.atan2(direction.x).to_degrees() }
+
+pub fn distance(a: Point, b: Point) -> F64 { (a - b).length() }
+
+pub data Segment { from: Point, to: Point }
+
+pub fn Segment.length(self) -> F64 { distance(@from, @to) }
+pub fn Segment.direction(self) -> Point { (@to - @from).normalize_or_zero() }
+pub fn Segment.at(self, share: F64) -> Point { @from.mix(@to, share) }
+
+// This points out of a clockwise polygon that has the segment as an edge.
+pub fn Segment.normal(self) -> Point { -@direction().perpendicular() }
+
+// The corners go clockwise, as they're seen on the screen.
+pub data Polygon { corners: List<Point> }
+
+// Its length lies along the unit vector `along`.
+pub fn rectangle(center: Point, along: Point, length: F64, width: F64) -> Polygon {
+  (x, y) = (length / 2.0, width / 2.0)
+  corners = [point(-x, -y), point(x, -y), point(x, y), point(-x, y)]
+  Polygon { corners: corners.map(corner => center + corner.rotate(along)) }
+}
+
+pub fn Polygon.edges(self) -> List<Segment> {
+  count = @corners.size
+  List.filled_by(count, i => Segment { from: @corners[i], to: @corners[(i + 1) % count] })
+}
+
+pub fn Polygon.area(self) -> F64 { @edges().sum(edge => edge.from.cross(edge.to)) / 2.0 }
+
+// The center of gravity. A polygon with no area has none, and gives the mean of its corners.
+pub fn Polygon.center(self) -> Point {
+  var moment = point(0.0, 0.0), mean = point(0.0, 0.0), weight = 0.0
+  for edge in @edges() {
+    wedge = edge.from.cross(edge.to)
+    moment += (edge.from + edge.to) * wedge
+    mean += edge.from / F64(@corners.size)
+    weight += 3.0 * wedge
+  }
+
+  if weight.abs() < 1e-6 { mean } else { moment / weight }
+}
+
+// How far the polygon reaches from the origin, along a unit vector.
+pub fn Polygon.reach(self, along: Point) -> F64 {
+  var farthest = -F64.infinity()
+  for corner in @corners { farthest = max(farthest, corner.dot(along)) }
+  farthest
+}
+
+// The width of the narrowest slot that a convex polygon would pass through.
+pub fn Polygon.thickness(self) -> F64 {
+  edges = @edges().filter(edge => edge.length() > 0.0)
+  edges.map(edge => @reach(edge.normal()) + @reach(-edge.normal())).min() else 0.0
+}
+
+pub fn Polygon.contains(self, spot: Point) -> Bool {
+  var is_inside = false
+  var from = @corners.last() else return false
+  for to in @corners {
+    if (from.y > spot.y) != (to.y > spot.y) {
+      crossing = from.x + (to.x - from.x) * (spot.y - from.y) / (to.y - from.y)
+      if spot.x < crossing { is_inside = not is_inside }
+    }
+
+    from = to
+  }
+
+  is_inside
+}
+
+pub fn Polygon.moved(self, by: Point) -> Polygon {
+  Polygon { corners: @corners.map(corner => corner + by) }
+}
+
+// The part of a convex polygon that reaches no farther than `limit` along a unit vector.
+pub fn Polygon.clipped(self, along: Point, limit: F64) -> Polygon {
+  var corners = List<Point>()
+  for edge in @edges() {
+    (start, end) = (edge.from.dot(along) - limit, edge.to.dot(along) - limit)
+    if start <= 0.0 { corners.push(edge.from) }
+    if start * end < 0.0 { corners.push(edge.at(start / (start - end))) }
+  }
+
+  Polygon { corners }
+}

@@ -1,0 +1,133 @@
+// The exact outline of a piece of stone. Its corners are whole hundredths of a millimeter, so
+// rounding plays no part in deciding whether two pieces overlap.
+import ./plane { Point, Polygon, point }
+
+pub const units_per_mm = 100
+
+// Ten meters each way, which is far beyond the floor, keeps every product exact in a browser.
+pub type Coordinate = Int where -1_000_000 <= it <= 1_000_000
+type Step = Int where -2_000_000 <= it <= 2_000_000
+
+pub data Corner { x: Coordinate, y: Coordinate }
+pub data Bounds { left: Coordinate, top: Coordinate, right: Coordinate, bottom: Coordinate }
+
+pub type Shape { pub readonly corners: List<Corner>, pub readonly bounds: Bounds }
+  claim @corners.size >= 3
+  claim every corner in @corners { @bounds.holds(corner) }
+
+pub fn Bounds.holds(self, corner: Corner) -> Bool {
+  @left <= corner.x <= @right and @top <= corner.y <= @bottom
+}
+
+fn Bounds.misses(self, other: Bounds) -> Bool {
+  @right < other.left or other.right < @left or @bottom < other.top or other.bottom < @top
+}
+
+pub fn Shape.from_corners(take corners: List<Corner>) -> Shape? {
+  if corners.size < 3 { return none }
+  (xs, ys) = (corners.map(corner => corner.x), corners.map(corner => corner.y))
+  bounds = Bounds {
+    left: try xs.min(),
+    top: try ys.min(),
+    right: try xs.max(),
+    bottom: try ys.max(),
+  }
+
+  Shape { corners, bounds }
+}
+
+// The nearest shape to a polygon. It's none if the polygon is a speck, or is out of range.
+pub fn Shape.nearest(polygon: Polygon) -> Shape? {
+  var corners = List<Corner>()
+  for spot in polygon.corners {
+    corner = Corner { x: try to_units(spot.x), y: try to_units(spot.y) }
+    if not corners.has(corner) { corners.push(corner) }
+  }
+
+  Shape.from_corners(corners)
+}
+
+fn to_units(mm: F64) -> Coordinate? { Coordinate.of(try (mm * F64(units_per_mm)).round().to_int()) }
+fn to_mm(units: Int) -> F64 { F64(units) / F64(units_per_mm) }
+
+pub fn Shape.polygon(self) -> Polygon {
+  Polygon { corners: @corners.map(corner => point(to_mm(corner.x), to_mm(corner.y))) }
+}
+
+pub fn Shape.center(self) -> Point { @polygon().center() }
+
+// A quick test, which is true of every shape that comes within `reach` of the spot.
+pub fn Shape.may_be_near(self, spot: Point, reach: F64) -> Bool {
+  to_mm(@bounds.left) - reach <= spot.x <= to_mm(@bounds.right) + reach
+    and to_mm(@bounds.top) - reach <= spot.y <= to_mm(@bounds.bottom) + reach
+}
+
+// A direction in which to compare two shapes.
+data Axis { x: Step, y: Step }
+
+fn Axis.measure(self, corner: Corner) -> Int { @x * corner.x + @y * corner.y }
+
+fn Axis.separates(self, near: Shape, far: Shape) -> Bool {
+  near.corners.all(a => far.corners.all(b => @measure(a) < @measure(b)))
+}
+
+fn Shape.edge_normals(self) -> List<Axis> {
+  List.filled_by(@corners.size, i => {
+    (from, to) = (@corners[i], @corners[(i + 1) % @corners.size])
+    Axis { x: to.y - from.y, y: from.x - to.x }
+  })
+}
+
+// Whether a straight line passes between the two shapes, touching neither.
+pub fn are_apart(a: Shape, b: Shape) -> Bool {
+  a.bounds.misses(b.bounds)
+    or a.edge_normals().any(axis => axis.separates(a, b))
+    or b.edge_normals().any(axis => axis.separates(b, a))
+}
+
+// A weighted mean of three corners. Every point of a shape with rational coordinates is one.
+pub spec data Blend { a: Corner, b: Corner, c: Corner, of_a: Int, of_b: Int, of_c: Int }
+
+spec fn Blend.weight(self) -> Int { @of_a + @of_b + @of_c }
+spec fn Blend.x(self) -> Int { @of_a * @a.x + @of_b * @b.x + @of_c * @c.x }
+spec fn Blend.y(self) -> Int { @of_a * @a.y + @of_b * @b.y + @of_c * @c.y }
+
+spec fn Blend.is_mean(self) -> Bool { @of_a >= 0 and @of_b >= 0 and @of_c >= 0 and @weight() > 0 }
+
+spec fn Blend.is_in(self, shape: Shape) -> Bool {
+  @is_mean() and shape.corners.has(@a) and shape.corners.has(@b) and shape.corners.has(@c)
+}
+
+// This is the harm that `are_apart` has to rule out, stated without its axes or its bounds.
+pub proof fn apart_shapes_share_no_point(first: Shape, second: Shape, p: Blend, q: Blend) {
+  require are_apart(first, second)
+  require p.is_in(first) and q.is_in(second) and p.weight() == q.weight()
+
+  claim p.x() != q.x() or p.y() != q.y()
+
+  if first.edge_normals().first_where(axis => axis.separates(first, second)) is some(axis) {
+    blends_keep_their_order(axis, p, q)
+  } else if second.edge_normals().first_where(axis => axis.separates(second, first)) is some(axis) {
+    blends_keep_their_order(axis, q, p)
+  } else if first.bounds.right < second.bounds.left {
+    blends_keep_their_order(Axis { x: 1, y: 0 }, p, q)
+  } else if second.bounds.right < first.bounds.left {
+    blends_keep_their_order(Axis { x: 1, y: 0 }, q, p)
+  } else if first.bounds.bottom < second.bounds.top {
+    blends_keep_their_order(Axis { x: 0, y: 1 }, p, q)
+  } else {
+    blends_keep_their_order(Axis { x: 0, y: 1 }, q, p)
+  }
+}
+
+proof fn blends_keep_their_order(axis: Axis, p: Blend, q: Blend) {
+  spec line = max(axis.measure(p.a), max(axis.measure(p.b), axis.measure(p.c)))
+
+  require line < axis.measure(q.a) and line < axis.measure(q.b) and line < axis.measure(q.c)
+  require p.is_mean() and q.is_mean() and p.weight() == q.weight()
+
+  claim p.x() != q.x() or p.y() != q.y()
+
+  prove axis.x * p.x() + axis.y * p.y() <= line * p.weight()
+  prove axis.x * q.x() + axis.y * q.y() >= (line + 1) * q.weight()
+}
