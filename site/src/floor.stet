@@ -1,0 +1,82 @@
+// The bed of mortar, and the tiles that have been pressed into it.
+import ./piece { Piece }
+import ./plane { Point, Polygon }
+import ./shape { Shape, are_apart, units_per_mm }
+
+pub const width = 1056
+pub const height = 704
+
+pub type Maker = hand | page
+
+pub data Tile { piece: Piece, laid_by: Maker }
+
+// The tiles are in the order in which they were laid.
+pub type Floor { pub readonly tiles: List<Tile> }
+  claim every tile in @tiles { is_in_frame(tile.piece.shape) }
+  claim every later in 0..@tiles.size {
+    every earlier in 0..later { are_apart(@tiles[earlier].piece.shape, @tiles[later].piece.shape) }
+  }
+
+pub fn Floor.new() -> Floor { Floor { tiles: [] } }
+
+pub fn is_in_frame(shape: Shape) -> Bool {
+  claim if result {
+    every corner in shape.corners { 0 <= corner.x <= 105_600 and 0 <= corner.y <= 70_400 }
+  }
+
+  bounds = shape.bounds
+  bounds.left >= 0 and bounds.top >= 0
+    and bounds.right <= width * units_per_mm and bounds.bottom <= height * units_per_mm
+}
+
+pub fn is_on_bed(spot: Point, margin: F64 = 0.0) -> Bool {
+  -margin <= spot.x <= F64(width) + margin and -margin <= spot.y <= F64(height) + margin
+}
+
+pub fn Floor.has_room_for(self, shape: Shape) -> Bool {
+  is_in_frame(shape) and @tiles.all(tile => are_apart(tile.piece.shape, shape))
+}
+
+// Returns false if there's no room for the tile.
+pub fn Floor.lay(edit self, tile: Tile) -> Bool {
+  claim result == (old self).has_room_for(tile.piece.shape)
+  claim @tiles == if result { old @tiles + [tile] } else { old @tiles }
+
+  if not @has_room_for(tile.piece.shape) { return false }
+  @tiles.push(tile)
+  true
+}
+
+pub fn Floor.lift(edit self, index: Int) -> Tile {
+  require 0 <= index < @tiles.size
+
+  claim result == old @tiles[index]
+  claim @tiles == old @tiles[..index] + old @tiles[index + 1..]
+
+  @tiles.remove(index)
+}
+
+// This is the only way in which the page lays tiles. Whatever it proposes, those that are there
+// stay as they are, and a piece that has no room is left out.
+pub fn Floor.lay_for_page(edit self, pieces: [Piece]) {
+  claim @tiles.size >= old @tiles.size and @tiles[..old @tiles.size] == old @tiles
+  claim every tile in @tiles[old @tiles.size..] { tile.laid_by == :page and pieces.has(tile.piece) }
+
+  for piece in pieces { _ = @lay(Tile { piece, laid_by: :page }) }
+}
+
+pub fn Floor.index_at(self, spot: Point) -> Int? {
+  @tiles.find_where(tile => {
+    tile.piece.shape.may_be_near(spot, 0.0) and tile.piece.shape.polygon().contains(spot)
+  })
+}
+
+// Every tile that comes within `reach` of the spot, and perhaps a few more.
+pub fn Floor.outlines_near(self, spot: Point, reach: F64) -> List<Polygon> {
+  var outlines = List<Polygon>()
+  for tile in @tiles {
+    if tile.piece.shape.may_be_near(spot, reach) { outlines.push(tile.piece.shape.polygon()) }
+  }
+
+  outlines
+}

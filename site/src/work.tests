@@ -1,0 +1,46 @@
+import ./piece { NipRefusal }
+import ./plane { point }
+
+const down_the_middle = Segment { from: point(0.0, -1.0), to: point(0.0, 1.0) }
+const across_the_top = Segment { from: point(-1.0, -5.0), to: point(1.0, -5.0) }
+
+fn upright(x: F64, y: F64) -> Pose { Pose { at: point(x, y), degrees: 0.0 } }
+fn areas(work: Work) -> List<F64> { work.tray.map(loose => loose.shape.polygon().area()) }
+
+fn square_at(x: F64, y: F64) -> Piece {
+  outline = square(:teal).outline_at(upright(x, y))
+  Piece { shape: Shape.nearest(outline) else panic("out of range"), stone: :teal }
+}
+
+test "both parts of a nip can be nipped again, or laid" {
+  var work = Work()
+  work.nip(:bowl(:gold), down_the_middle)
+  work.nip(:tray(0), across_the_top)
+  expect areas(work) == [200.0, 150.0, 50.0]
+
+  work.press(:tray(1), upright(50.0, 50.0))
+  expect areas(work) == [200.0, 50.0]
+  expect work.floor.tiles.map(tile => tile.piece.shape.polygon().area()) == [150.0]
+  expect work.floor.index_at(point(54.0, 57.0)) == 0
+  expect work.floor.index_at(point(56.0, 57.0)) is none
+
+  work.lift(0)
+  expect areas(work) == [200.0, 50.0, 150.0] and work.floor.tiles.is_empty()
+}
+
+test "a refused nip or press says why" {
+  var work = Work()
+  work.press(:bowl(:gold), upright(10.0, 10.0))
+  expect work.press(:bowl(:gold), upright(29.0, 10.0)) fails PressRefusal.overlaps
+  expect work.press(:bowl(:gold), upright(1047.0, 10.0)) fails PressRefusal.off_the_bed
+  work.nip(:bowl(:gold), down_the_middle)
+  expect work.nip(:tray(0), down_the_middle) fails NipRefusal.missed
+}
+
+test "the page lays just those of its pieces that have room" {
+  var work = Work()
+  work.press(:bowl(:gold), upright(50.0, 50.0))
+  free = square_at(72.0, 50.0)
+  work.lay_for_page([square_at(60.0, 50.0), free, square_at(80.0, 50.0), square_at(5.0, 50.0)])
+  expect work.floor.tiles[1..] == [Tile { piece: free, laid_by: :page }]
+}
