@@ -96,3 +96,8 @@ pub fn Polygon.clipped(self, along: Point, limit: F64) -> Polygon {
 
   Polygon { corners }
 }
+
+// Cuts off every corner, a quarter of the way along its edges. Doing it again makes a smooth curve.
+pub fn Polygon.rounded(self) -> Polygon {
+  Polygon { corners: @edges().flat_map(edge => [edge.at(0.25), edge.at(0.75)]) }
+}

@@ -1,0 +1,76 @@
+// The way that rows should run at each spot, which is parallel to the nearest part of the outline.
+import ./plane { Point, Polygon, degrees_of, point }
+import ./shape { Shape }
+
+// In degrees.
+pub const most_skew = 12.0
+
+pub data Flow { outline: Polygon }
+
+pub data Reading {
+  direction: Point,  // A unit vector, which goes clockwise round the figure.
+  level: F64,        // The distance from the outline, which is negative inside the figure.
+}
+
+pub fn Flow.at(self, spot: Point) -> Reading {
+  (foot, along_edge) = @nearest(spot)
+  away = spot - foot
+  side = if @outline.contains(spot) { -1.0 } else { 1.0 }
+
+  // Off a corner, the flow swings round it. On the outline itself there's only the edge to go by.
+  along = if away.length() < 1e-6 { along_edge } else { away.perpendicular() * side }
+  Reading { direction: along.normalize_or_zero(), level: away.length() * side }
+}
+
+// The nearest point of the outline, and the run of the edge that it's on. Filling a floor spends
+// much of its time here, so the loop works on plain numbers.
+fn Flow.nearest(self, spot: Point) -> (Point, Point) {
+  var best = (spot, point(1.0, 0.0)), least = F64.infinity()
+  var from = @outline.corners.last() else return best
+  for to in @outline.corners {
+    (run, rise) = (to.x - from.x, to.y - from.y)
+    (x, y) = (spot.x - from.x, spot.y - from.y)
+    share = ((x * run + y * rise) / (run * run + rise * rise)).clamp(0.0, 1.0)
+    (off_x, off_y) = (x - share * run, y - share * rise)
+    if off_x * off_x + off_y * off_y < least {
+      least = off_x * off_x + off_y * off_y
+      best = (from.mix(to, share), point(run, rise))
+    }
+
+    from = to
+  }
+
+  best
+}
+
+// By how many degrees the best of a piece's main edges misses running along the direction, or
+// square across it. A short edge doesn't lead the eye, so chipping a corner straightens nothing.
+pub fn skew(outline: Polygon, direction: Point) -> F64 {
+  edges = outline.edges()
+  longest = edges.map(edge => edge.length()).max() else 0.0
+  var least = 45.0
+  for edge in edges {
+    if edge.length() < 0.6 * longest { continue }
+    turn = (degrees_of(edge.direction()) - degrees_of(direction)).floor_mod(90.0)
+    least = min(least, min(turn, 90.0 - turn))
+  }
+
+  least
+}
+
+pub fn Flow.skew_of(self, shape: Shape) -> F64 {
+  skew(shape.polygon(), @at(shape.center()).direction)
+}
+
+pub fn Flow.is_crooked(self, shape: Shape) -> Bool {
+  claim result == (skew(shape.polygon(), @at(shape.center()).direction) > 12.0)
+
+  @skew_of(shape) > most_skew
+}
+
+// However the flow runs anywhere else, a tile gets the same verdict.
+pub proof fn only_its_own_position_counts(shape: Shape, one: Flow, other: Flow) {
+  require identical(one.at(shape.center()).direction, other.at(shape.center()).direction)
+
+  claim one.is_crooked(shape) == other.is_crooked(shape)
+}

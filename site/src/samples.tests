@@ -1,0 +1,32 @@
+// Simple figures and tiles for the other tests, whose answers can be worked out by hand.
+import ./floor { Floor, Maker, Tile }
+import ./flow { Flow }
+import ./piece { Piece, Stone }
+import ./plane { Polygon, heading, point, rectangle }
+import ./shape { Shape }
+
+// A disk of radius 100, centered on (500, 350).
+pub fn disk() -> Flow {
+  corners = List.filled_by(120, i => point(500.0, 350.0) + heading(3.0 * F64(i)) * 100.0)
+  Flow { outline: Polygon { corners } }
+}
+
+// A figure whose top edge crosses the whole floor at y = 400, so that the flow is level.
+pub fn shore() -> Flow {
+  Flow { outline: rectangle(point(500.0, 2400.0), heading(0.0), 8000.0, 4000.0).rounded().rounded() }
+}
+
+pub fn shape_of(outline: Polygon) -> Shape { Shape.nearest(outline) else panic("not a shape") }
+
+pub fn square_at(x: F64, y: F64, degrees: F64 = 0.0, stone: Stone = :gold) -> Piece {
+  Piece { shape: shape_of(rectangle(point(x, y), heading(degrees), 20.0, 20.0)), stone }
+}
+
+pub fn floor_of(pieces: [Piece], laid_by: Maker = :hand) -> Floor {
+  var laid = Floor()
+  for piece in pieces {
+    if not laid.lay(Tile { piece, laid_by }) { panic("a sample tile has no room") }
+  }
+
+  laid
+}
