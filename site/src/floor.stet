@@ -1,10 +1,11 @@
 // The bed of mortar, and the tiles that have been pressed into it.
 import ./piece { Piece }
-import ./plane { Point, Polygon }
+import ./plane { Point, Polygon, point }
 import ./shape { Shape, are_apart, units_per_mm }
 
-pub const width = 1056
-pub const height = 704
+const width = 1056
+const height = 704
+pub const size = point(F64(width), F64(height))
 
 pub type Maker = hand | page
 
@@ -14,7 +15,9 @@ pub data Tile { piece: Piece, laid_by: Maker }
 pub type Floor { pub readonly tiles: List<Tile> }
   claim every tile in @tiles { is_in_frame(tile.piece.shape) }
   claim every later in 0..@tiles.size {
-    every earlier in 0..later { are_apart(@tiles[earlier].piece.shape, @tiles[later].piece.shape) }
+    every earlier in 0..later {
+      are_apart(@tiles[earlier].piece.shape, @tiles[later].piece.shape)
+    }
   }
 
 pub fn Floor.new() -> Floor { Floor { tiles: [] } }
@@ -25,12 +28,14 @@ pub fn is_in_frame(shape: Shape) -> Bool {
   }
 
   bounds = shape.bounds
-  bounds.left >= 0 and bounds.top >= 0
-    and bounds.right <= width * units_per_mm and bounds.bottom <= height * units_per_mm
+  bounds.left >= 0
+    and bounds.top >= 0
+    and bounds.right <= width * units_per_mm
+    and bounds.bottom <= height * units_per_mm
 }
 
 pub fn is_on_bed(spot: Point, margin: F64 = 0.0) -> Bool {
-  -margin <= spot.x <= F64(width) + margin and -margin <= spot.y <= F64(height) + margin
+  -margin <= spot.x <= size.x + margin and -margin <= spot.y <= size.y + margin
 }
 
 pub fn Floor.has_room_for(self, shape: Shape) -> Bool {

@@ -13,7 +13,9 @@ pub fn disk() -> Flow {
 
 // A figure whose top edge crosses the whole floor at y = 400, so that the flow is level.
 pub fn shore() -> Flow {
-  Flow { outline: rectangle(point(500.0, 2400.0), heading(0.0), 8000.0, 4000.0).rounded().rounded() }
+  Flow {
+    outline: rectangle(point(500.0, 2400.0), heading(0.0), 8000.0, 4000.0).rounded().rounded(),
+  }
 }
 
 pub fn shape_of(outline: Polygon) -> Shape { Shape.nearest(outline) else panic("not a shape") }

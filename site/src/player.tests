@@ -1,0 +1,14 @@
+// What a player does and sees, in the floor's millimeters, for the page tests.
+import test_tabs { BrowserTab, TestColor, css }
+
+// With its border the floor is 1140 by 788, and it's centered on the stage.
+pub fn pixel_of(tab: BrowserTab, x: F64, y: F64) -> (F64, F64) {
+  box = tab.bounding_box(css(".stage"))
+  scale = min(box.width / 1140.0, box.height / 788.0)
+  (box.width / 2.0 + (x - 528.0) * scale, box.height / 2.0 + (y - 352.0) * scale)
+}
+
+pub fn color_at(tab: BrowserTab, canvas: Str, x: F64, y: F64) -> TestColor {
+  (across, down) = pixel_of(tab, x, y)
+  tab.color_at(css(canvas), across, down)
+}
