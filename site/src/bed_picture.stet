@@ -1,8 +1,9 @@
 // Paints the bare bed: its border, its mortar, and the drawing that the tiles will cover.
 import browser
 import random
-import ./brush { Pen, fill, stroke, trace_circle, trace_polygon }
+import ./brush { Pen, fill, stroke, trace_circle, trace_line, trace_polygon }
 import ./camera { border }
+import ./course { Stretch }
 import ./dolphin { Dolphin }
 import ./floor
 import ./piece { Stone }
@@ -34,7 +35,7 @@ pub fn paint_mortar(pen: Pen) {
 pub fn paint_drawing(pen: Pen, dolphin: Dolphin) {
   pen.save()
   trace_polygon(pen, dolphin.flow.outline)
-  fill(pen, "rgb(50 85 150 / 0.42)")
+  fill(pen, "rgb(40 85 165 / 0.45)")
   pen.clip()
   trace_polygon(pen, dolphin.flank)
   fill(pen, "rgb(200 215 228 / 0.45)")
@@ -48,10 +49,29 @@ pub fn paint_drawing(pen: Pen, dolphin: Dolphin) {
   fill(pen, "#3a4358")
 }
 
+// The lines between the lanes, which show the flow.
+pub fn lane_lines(dolphin: Dolphin) -> List<Stretch> {
+  var lines = List<Stretch>()
+  for lane in dolphin.lanes() {
+    lines.append(course.stretches(course.stations(dolphin.flow, F64(lane) * course.pitch)))
+  }
+
+  lines
+}
+
+pub fn paint_lanes(pen: Pen, lines: [Stretch]) {
+  for line in lines {
+    trace_line(pen, line.stations.map(station => station.at))
+    stroke(pen, "rgb(110 60 35 / 0.32)", 0.9)
+  }
+}
+
 // A band of sawteeth between two dark lines, with a gold block in each corner.
 pub fn paint_border(pen: Pen) {
-  trace_polygon(pen, slab(border))
-  fill(pen, "#8f8571")
+  pen.line_join = :miter
+  trace_polygon(pen, slab(border / 2.0))
+  stroke(pen, "#8f8571", border)
+  pen.line_join = :round
   for side in slab(0.0).edges() {
     for i in 0..(side.length() / 22.0).round().to_int_clamped() {
       (start, end) = (22.0 * F64(i), 22.0 * F64(i + 1))

@@ -1,4 +1,5 @@
 // Computes a dolphin, by bending a straight one along a spine and fitting it to the floor.
+import ./course
 import ./floor
 import ./flow { Flow }
 import ./plane { Point, Polygon, heading, point }
@@ -44,6 +45,9 @@ const flank_patch: List<(F64, F64)> = [
 // This leaves room for two rows between the dolphin and the frame.
 const margin = 48.0
 
+// The dolphin is less than twice this many lanes thick.
+const deepest_lanes = 6
+
 pub fn Dolphin.new(posture: Posture) -> Dolphin {
   outline = posture.bent(profile)
   fit = Fit.of(outline)
@@ -53,6 +57,13 @@ pub fn Dolphin.new(posture: Posture) -> Dolphin {
     flank: fit.polygon(posture.bent(flank_patch)),
     eye: fit.point(posture.bend(point(85.0, -0.6))),
   }
+}
+
+// Every lane that crosses the bed, starting at the outline: first inward, and then outward.
+pub fn Dolphin.lanes(self) -> List<Int> {
+  corners = [point(0.0, 0.0), point(floor.size.x, 0.0), floor.size, point(0.0, floor.size.y)]
+  outermost = corners.map(corner => course.lane_at(@flow.at(corner).level)).max() else 0
+  List.filled_by(deepest_lanes, i => -1 - i) + List.filled_by(outermost + 1, i => i)
 }
 
 // The flukes and the head are stiff, so the spine bends only between them.

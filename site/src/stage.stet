@@ -7,6 +7,8 @@ import ./dolphin { Dolphin }
 import ./plane { point }
 
 var camera = Camera {}
+var dolphin = Dolphin(:leaping)
+live lane_lines = bed_picture.lane_lines(@dolphin)
 
 fn watch_size(stage: HTMLElement) {
   ResizeObserver(_ => {
@@ -23,9 +25,10 @@ pub view Stage() {
     canvas = document.element("canvas#bed")
     pen = brush.fresh_pen(canvas, @camera.window, @camera.lens(), window.device_pixel_ratio)
       else return
-    bed_picture.paint_border(pen)
     bed_picture.paint_mortar(pen)
-    bed_picture.paint_drawing(pen, Dolphin(:leaping))
+    bed_picture.paint_drawing(pen, @dolphin)
+    bed_picture.paint_lanes(pen, @lane_lines)
+    bed_picture.paint_border(pen)
   }
 
   <div class="stage" on.mount={watch_size(element)}>
