@@ -9,15 +9,32 @@
 
 .workshop {
   display: grid;
-  grid-template: auto minmax(0, 1fr) / minmax(0, 1fr);
-  gap: 0.75rem 1.25rem;
+  grid-template: auto minmax(0, 1fr) / minmax(0, 1fr) 19.5rem;
+  gap: 0.6rem 1.25rem;
   height: 100dvh;
+  min-height: 32rem;
   padding: 0.75rem 1.25rem;
 }
 
-h1 { margin: 0; font-size: 1.7rem; font-weight: 500; color: #f3e7cd }
+h1 { margin: 0; font-size: 1.7rem; font-weight: 500; color: #f3e7cd; white-space: nowrap }
 
-main { display: grid }
+.workshop > header {
+  display: flex;
+  flex-wrap: wrap;
+  grid-column: 1 / -1;
+  gap: 0.5rem 1rem;
+  align-items: center;
+  justify-content: space-between;
+}
 
-.stage { position: relative }
+main { display: flex; flex-direction: column; gap: 0.5rem }
+main > footer { display: flex; gap: 0.5rem; align-items: center; height: 3.2rem }
+
+.coach { flex: 1; margin: 0; line-height: 1.3 }
+
+.stage { position: relative; flex: 1; touch-action: none; user-select: none; cursor: crosshair }
 .stage canvas { position: absolute; inset: 0; width: 100%; height: 100% }
+
+aside { display: flex; flex-direction: column; gap: 1rem; padding-inline: 3px; overflow-y: auto }
+aside h2 { margin: 0 0 0.4rem; font-size: 1.15rem; font-weight: 500; color: #f3e7cd }
+aside h2 small { font: 0.8rem var(--font-sans); color: var(--muted-foreground) }

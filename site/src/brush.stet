@@ -2,6 +2,7 @@
 import browser
 import math { tau }
 import ./camera { Lens }
+import ./floor { Tile }
 import ./piece { Stone }
 import ./plane { Point, Polygon, point }
 
@@ -86,4 +87,11 @@ pub fn paint_stone(pen: Pen, outline: Polygon, stone: Stone, grain: F64) {
   }
 
   stroke(pen, "rgb(255 255 255 / 0.3)", 0.8)
+}
+
+pub fn paint_tiles(pen: Pen, tiles: [Tile]) {
+  for tile in tiles {
+    outline = tile.piece.shape.polygon()
+    paint_stone(pen, outline, tile.piece.stone, grain_at(outline.center()))
+  }
 }

@@ -7,6 +7,14 @@ const width = 1056
 const height = 704
 pub const size = point(F64(width), F64(height))
 
+// The direction out through each side of the frame, and how far the bed reaches that way.
+pub const walls = [
+  (point(-1.0, 0.0), 0.0),
+  (point(0.0, -1.0), 0.0),
+  (point(1.0, 0.0), size.x),
+  (point(0.0, 1.0), size.y),
+]
+
 pub type Maker = hand | page
 
 pub data Tile { piece: Piece, laid_by: Maker }

@@ -1,5 +1,5 @@
 // What a player does and sees, in the floor's millimeters, for the page tests.
-import test_tabs { BrowserTab, TestColor, css }
+import test_tabs { BrowserTab, TestColor, css, open_tab, wait }
 
 // With its border the floor is 1140 by 788, and it's centered on the stage.
 pub fn pixel_of(tab: BrowserTab, x: F64, y: F64) -> (F64, F64) {
@@ -11,4 +11,30 @@ pub fn pixel_of(tab: BrowserTab, x: F64, y: F64) -> (F64, F64) {
 pub fn color_at(tab: BrowserTab, canvas: Str, x: F64, y: F64) -> TestColor {
   (across, down) = pixel_of(tab, x, y)
   tab.color_at(css(canvas), across, down)
+}
+
+pub fn point_at(tab: BrowserTab, x: F64, y: F64) {
+  (across, down) = pixel_of(tab, x, y)
+  tab.point_at(css(".stage"), across, down)
+}
+
+pub fn click_at(tab: BrowserTab, x: F64, y: F64) {
+  point_at(tab, x, y)
+  tab.pointer_down()
+  tab.pointer_up()
+  wait(50ms)
+}
+
+pub fn has_tile_at(tab: BrowserTab, x: F64, y: F64) -> Bool {
+  color_at(tab, "#tiles", x, y).a == 255
+}
+
+pub fn tile_count(tab: BrowserTab) -> Int? {
+  tab.name_of(css(".stage")).split(' ').list().filter_map(word => word.to_int()).first()
+}
+
+pub fn open_floor() -> BrowserTab {
+  tab = open_tab("/")
+  wait(100ms)
+  tab
 }

@@ -1,37 +1,58 @@
-// The floor as it's seen while it's being laid.
+// The floor as it's seen while it's being laid. The tiles have a canvas to themselves, so that they
+// needn't be painted again whenever the pointer moves.
 import browser
 import ./bed_picture
 import ./brush
-import ./camera { Camera }
-import ./dolphin { Dolphin }
-import ./plane { point }
+import ./hand
+import ./overlay
+import ./pointer
+import ./session
+import ./viewpoint
 
-var camera = Camera {}
-var dolphin = Dolphin(:leaping)
-live lane_lines = bed_picture.lane_lines(@dolphin)
-
-fn watch_size(stage: HTMLElement) {
-  ResizeObserver(_ => {
-    box = stage.get_bounding_client_rect()
-    @camera.window = point(max(box.width, 1.0), max(box.height, 1.0))
-  }).observe(stage)
-}
+live lane_lines = bed_picture.lane_lines(session.dolphin)
 
 pub view Stage() {
   task paint_bed {
-    restart on @camera
+    restart on viewpoint.camera, session.posture
 
     await next_draw()
-    canvas = document.element("canvas#bed")
-    pen = brush.fresh_pen(canvas, @camera.window, @camera.lens(), window.device_pixel_ratio)
-      else return
+    pen = viewpoint.fresh_pen(document.element("canvas#bed")) else return
     bed_picture.paint_mortar(pen)
-    bed_picture.paint_drawing(pen, @dolphin)
+    bed_picture.paint_drawing(pen, session.dolphin)
     bed_picture.paint_lanes(pen, @lane_lines)
     bed_picture.paint_border(pen)
   }
 
-  <div class="stage" on.mount={watch_size(element)}>
+  task paint_tiles {
+    restart on viewpoint.camera, session.work.floor
+
+    await next_draw()
+    pen = viewpoint.fresh_pen(document.element("canvas#tiles")) else return
+    brush.paint_tiles(pen, session.work.floor.tiles)
+  }
+
+  task paint_overlay {
+    restart on viewpoint.camera, hand.piece, hand.pose, hand.has_room
+
+    await next_draw()
+    pen = viewpoint.fresh_pen(document.element("canvas#overlay")) else return
+    if hand.pose is some(pose) { overlay.paint_held(pen, hand.piece, pose, hand.has_room) }
+  }
+
+  <div
+    class="stage"
+    role="img"
+    aria-label="A dolphin's floor, with {session.work.floor.tiles.size.with_noun("tile", "tiles")}"
+    on.mount={viewpoint.follow_size(element)}
+    on.pointerdown={pointer.down(event)}
+    on.pointermove={pointer.move(event)}
+    on.pointerup={pointer.up(event)}
+    on.pointercancel={pointer.cancel()}
+    on.pointerleave={pointer.leave()}
+    on.wheel={pointer.wheel(event)}
+  >
     <canvas id="bed"></canvas>
+    <canvas id="tiles"></canvas>
+    <canvas id="overlay"></canvas>
   </div>
 }

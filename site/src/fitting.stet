@@ -1,0 +1,53 @@
+// Helps a held piece into place, as the mortar would let it slide off a neighbor.
+import ./course { joint }
+import ./floor { Floor }
+import ./piece { Piece, Pose, square_side }
+import ./plane { Point, Polygon, distance, point }
+import ./shape { Shape }
+
+const longest_slide = 8.0
+
+// The pose itself or one close by where the piece has room, with a proper joint if it can have one.
+pub fn settled(laid: Floor, loose: Piece, wanted: Pose) -> Pose? {
+  neighbors = laid.outlines_near(wanted.at, square_side + longest_slide + joint)
+  for clearance in [joint, 1.0, 0.2] {
+    var pose = wanted
+    for _ in 0..6 {
+      for neighbor in neighbors {
+        pose.at += escape(loose.outline_at(pose), neighbor, clearance)
+      }
+
+      pose.at += return_to_bed(loose.outline_at(pose), clearance / 2.0)
+    }
+
+    shape = Shape.nearest(loose.outline_at(pose)) else continue
+    if distance(pose.at, wanted.at) <= longest_slide and laid.has_room_for(shape) { return pose }
+  }
+
+  none
+}
+
+// The directions from a polygon toward a neighbor in which there could be a gap between the two.
+pub fn facings(outline: Polygon, neighbor: Polygon) -> List<Point> {
+  outline.edges().map(edge => edge.normal()) + neighbor.edges().map(edge => -edge.normal())
+}
+
+// The shortest move that leaves this much room between a polygon and its neighbor.
+fn escape(outline: Polygon, neighbor: Polygon, clearance: F64) -> Point {
+  var shortest = point(0.0, 0.0), least = F64.infinity()
+  for toward in facings(outline, neighbor) {
+    depth = max(0.0, outline.reach(toward) + neighbor.reach(-toward) + clearance)
+    if depth < least { (shortest, least) = (toward * -depth, depth) }
+  }
+
+  shortest
+}
+
+fn return_to_bed(outline: Polygon, clearance: F64) -> Point {
+  var move = point(0.0, 0.0)
+  for (outward, limit) in floor.walls {
+    move -= outward * max(0.0, outline.reach(outward) + clearance - limit)
+  }
+
+  move
+}

@@ -1,0 +1,11 @@
+// The mosaic that's being made.
+import ./dolphin { Dolphin, Posture }
+import ./piece { Pose }
+import ./work { Source, Work }
+
+pub var posture = Posture.leaping
+pub var work = Work()
+
+pub live dolphin = Dolphin(@posture)
+
+pub fn press(source: Source, pose: Pose) { @work.press(source, pose) }
