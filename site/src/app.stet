@@ -1,7 +1,8 @@
 import widgets/tooltips
 import ./coach { Coach }
+import ./nippers { Nippers }
 import ./stage { Stage }
-import ./supplies { Bowl }
+import ./supplies { Bowl, Tray }
 
 view Page() {
   <div class="workshop dark">
@@ -10,7 +11,7 @@ view Page() {
       <Stage/>
       <footer><Coach/></footer>
     </main>
-    <aside><Bowl/></aside>
+    <aside><Nippers/><Bowl/><Tray/></aside>
     <tooltips.Tooltips/>
   </div>
 }

@@ -31,6 +31,15 @@ pub fn paint_mortar(pen: Pen) {
   }
 }
 
+// This is painted at each move of the pointer, so it leaves out the fine detail.
+pub fn paint_close_up(pen: Pen, dolphin: Dolphin) {
+  trace_polygon(pen, slab(border))
+  fill(pen, "#1e2638")
+  trace_polygon(pen, slab(0.0))
+  fill(pen, mortar)
+  paint_drawing(pen, dolphin)
+}
+
 // Roman masons drew the figure on the mortar in red chalk, and washed in its colors.
 pub fn paint_drawing(pen: Pen, dolphin: Dolphin) {
   pen.save()

@@ -1,7 +1,7 @@
 // The piece that the player is holding, and what they can do with it.
 import ./fitting
-import ./piece { Pose, Stone }
-import ./plane { Point }
+import ./piece { NipRefusal, Piece, Pose }
+import ./plane { Point, Segment, point }
 import ./session
 import ./work { PressRefusal, Source }
 
@@ -24,6 +24,10 @@ live fit = if @aim is some(aim) { fitting.settled(session.work.floor, @piece, ai
 // This is none while the piece isn't over the floor.
 pub live pose = @fit else @aim
 pub live has_room = @fit is not none
+pub live is_resting = @hover is none and @resting is not none
+
+// How the piece lies under the nippers, whether or not it's over the floor.
+pub live bench_pose = @pose else Pose { at: point(0.0, 0.0), degrees: F64(@degrees) }
 
 pub fn pick_up(chosen: Source) {
   @source = chosen
@@ -46,6 +50,37 @@ pub fn press() {
 
   pick_up(:bowl(stone))
   (@hover, @resting) = (none, none)
+}
+
+// Here the cut is drawn over the piece as it lies under the nippers.
+pub fn nip_as_seen(cut: Segment) {
+  from = @piece.point_under(@bench_pose, cut.from)
+  nip(Segment { from, to: @piece.point_under(@bench_pose, cut.to) })
+}
+
+// The larger part stays in hand, unless only the smaller one fits where the piece was lying.
+pub fn nip(cut: Segment) {
+  (whole, place) = (@piece, @pose)
+  session.nip(@source, cut) catch refusal {
+    @complaint = why_not_nipped(refusal)
+    return
+  }
+
+  parts = [session.work.tray.size - 2, session.work.tray.size - 1]
+  pick_up(:tray(parts[0]))
+  lying = place else return
+  kept = parts.first_where(index => would_fit(whole, lying, session.work.tray[index])) else parts[0]
+  pick_up(:tray(kept))
+  @resting = whole.pose_of_part(lying, @piece).at
+}
+
+fn would_fit(whole: Piece, lying: Pose, part: Piece) -> Bool {
+  fitting.settled(session.work.floor, part, whole.pose_of_part(lying, part)) is not none
+}
+
+table why_not_nipped(refusal: NipRefusal) -> Str {
+  :missed   => "That line misses the piece. Drag right across it."
+  :too_thin => "A sliver that thin would crumble, so the piece is still whole."
 }
 
 table why_not_pressed(refusal: PressRefusal) -> Str {

@@ -47,6 +47,29 @@ fn Piece.part(self, outline: Polygon) -> Piece {
   Piece { shape: Shape.nearest(outline) else fail NipRefusal.too_thin, stone: @stone }
 }
 
+pub table QuickCut | label: Str {
+  halve            | "Halve"
+  diagonal         | "Diagonal"
+  wedge            | "Wedge"
+}
+
+// Each quick cut passes through the piece's center.
+pub fn Piece.line_of(self, cut: QuickCut) -> Segment {
+  (outline, center) = (@shape.polygon(), @shape.center())
+  longest = outline.edges().max_by(edge => edge.length()) else panic("a shape has edges")
+  along = match cut {
+    :halve => longest.normal()
+    :diagonal => longest.from - center
+    :wedge => longest.normal().rotate(heading(20.0))
+  }
+
+  Segment { from: center, to: center + along }
+}
+
+pub fn Piece.description(self) -> Text {
+  "{@stone.label}, {@shape.corners.size} corners, {@shape.polygon().area().to_fixed(0)} mm²"
+}
+
 // Where a piece's center is held, and how far the piece has been turned about it.
 pub data Pose { at: Point, degrees: F64 }
 
@@ -58,4 +81,10 @@ pub fn Piece.outline_at(self, pose: Pose) -> Polygon {
 // The point of the piece's own shape that lies at `spot` while the piece is held in this pose.
 pub fn Piece.point_under(self, pose: Pose, spot: Point) -> Point {
   @shape.center() + (spot - pose.at).rotate(heading(-pose.degrees))
+}
+
+// The pose that leaves a part of this piece just where it was before the nip.
+pub fn Piece.pose_of_part(self, pose: Pose, part: Piece) -> Pose {
+  offset = part.shape.center() - @shape.center()
+  Pose { ..pose, at: pose.at + offset.rotate(heading(pose.degrees)) }
 }

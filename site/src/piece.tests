@@ -43,3 +43,15 @@ test "a held piece turns about its center" {
   expect not strip.outline_at(pose).contains(point(102.0, 59.0))
   expect plane.distance(strip.point_under(pose, point(109.0, 52.0)), point(9.5, -9.0)) < 1e-9
 }
+
+test "the quick cuts give the shapes that they name" {
+  for (quick, name) in [
+    (QuickCut.halve, "Gold, 4 corners, 200 mm²"),
+    (QuickCut.diagonal, "Gold, 3 corners, 200 mm²"),
+    (QuickCut.wedge, "Gold, 4 corners, 200 mm²"),
+  ] {
+    (one, other) = square(:gold).nipped(square(:gold).line_of(quick))
+    expect one.description() == name and other.description() == name
+    expect (one.shape.polygon().thickness() == 10.0) == (quick == :halve)
+  }
+}

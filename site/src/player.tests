@@ -38,3 +38,8 @@ pub fn open_floor() -> BrowserTab {
   wait(100ms)
   tab
 }
+
+pub fn tray(tab: BrowserTab) -> List<Text> {
+  count = tab.count(css(".tray button"))
+  List.filled_by(count, i => tab.name_of(css(".tray button:nth-of-type({i + 1})")))
+}

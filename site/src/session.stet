@@ -1,6 +1,7 @@
 // The mosaic that's being made.
 import ./dolphin { Dolphin, Posture }
 import ./piece { Pose }
+import ./plane { Segment }
 import ./work { Source, Work }
 
 pub var posture = Posture.leaping
@@ -8,4 +9,5 @@ pub var work = Work()
 
 pub live dolphin = Dolphin(@posture)
 
+pub fn nip(source: Source, cut: Segment) { @work.nip(source, cut) }
 pub fn press(source: Source, pose: Pose) { @work.press(source, pose) }

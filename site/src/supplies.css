@@ -17,3 +17,20 @@
 .bowl rect { stroke: #0005; stroke-width: 0.7 }
 
 button[aria-pressed="true"] { background: #ffe9b933; box-shadow: 0 0 0 2px #ffe2a0 }
+
+.tray {
+  display: flex;
+  flex-wrap: wrap;
+  align-content: start;
+  height: 6.9rem;
+  padding: 0.4rem;
+  overflow-y: auto;
+  border-radius: 0.6rem;
+  background: #6b5a45;
+  box-shadow: inset 0.1rem 0.2rem 0.6rem #0009;
+}
+
+.tray p { margin: auto; font-size: 0.9rem; color: #f3e7cd }
+.tray button { width: calc(100% / 7); padding: 0; border-radius: 0.4rem }
+.tray svg { display: block; width: 100%; height: auto; filter: drop-shadow(1px 1px 1px #0008) }
+.tray polygon { stroke: #fff6; stroke-width: 0.5 }

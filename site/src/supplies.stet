@@ -1,7 +1,8 @@
 // Where the player gets stone from.
 import ./hand
-import ./piece { Stone }
-import ./plane { heading }
+import ./piece { Piece, Pose, Stone }
+import ./plane { heading, point }
+import ./session
 
 pub view Bowl() {
   <section>
@@ -36,4 +37,39 @@ view Heap(stone: Stone) {
       }
     </svg>
   </button>
+}
+
+// The newest pieces come first, so that both parts of a nip are in sight however full the tray is.
+pub view Tray() {
+  <section>
+    <h2>
+      "Tray " <small>{session.work.tray.size.with_noun("loose piece", "loose pieces")}</small>
+    </h2>
+    <div class="tray">
+      if session.work.tray.is_empty() { <p>"Both parts of every nip wait here."</p> }
+      for place in 0..session.work.tray.size {
+        index = session.work.tray.size - 1 - place
+        loose = session.work.tray.get(index) else continue
+        <button
+          class="plain"
+          aria-label={loose.description()}
+          aria-pressed={hand.source == :tray(index)}
+          on.click={hand.pick_up(:tray(index))}
+        >
+          <Shard loose={loose}/>
+        </button>
+      }
+    </div>
+  </section>
+}
+
+view Shard(loose: Piece) {
+  outline = loose.outline_at(Pose { at: point(0.0, 0.0), degrees: 0.0 })
+
+  <svg viewBox="-17 -17 34 34" aria-hidden="true">
+    <polygon
+      points={outline.corners.map(corner => "{corner.x},{corner.y}").join(" ")}
+      fill="hsl({loose.stone.hue} {loose.stone.saturation}% {loose.stone.lightness}%)"
+    />
+  </svg>
 }

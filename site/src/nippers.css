@@ -1,0 +1,19 @@
+.block { position: relative }
+.block button { position: absolute; right: 0.4rem; bottom: 0.4rem }
+
+/* With no floor under it, the piece lies on the end grain of a chopping block. */
+canvas {
+  display: block;
+  width: 100%;
+  aspect-ratio: 312 / 204;
+  border-radius: 0.6rem;
+  background:
+    radial-gradient(circle, transparent 30%, #2a160899),
+    repeating-radial-gradient(ellipse at 38% 58%, #b48a58 0, #bf9763 9px, #a27746 12px, #b48a58 14px);
+  touch-action: none;
+  cursor: crosshair;
+}
+
+.cuts, .turn { display: flex; gap: 0.4rem; align-items: center; margin-top: 0.5rem }
+.cuts button, .turn input { flex: 1; min-width: 0 }
+.turn span { width: 2.8rem; text-align: end }

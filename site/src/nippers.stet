@@ -1,0 +1,120 @@
+// A close view of the held piece, over its place on the floor, where the player draws their cuts.
+import browser
+import ./bed_picture
+import ./brush { Pen, fill, stroke, trace_circle, trace_line }
+import ./camera { Lens }
+import ./hand
+import ./overlay
+import ./piece { QuickCut }
+import ./plane { Point, Segment, point }
+import ./session
+
+const size = point(312.0, 204.0)
+const magnification = 4.6
+
+// In millimeters. A shorter drag is a click, and has no direction to speak of.
+const shortest_cut = 3.0
+
+live lens = Lens.centered(hand.bench_pose.at, size, magnification)
+
+data Drag { pointer: Int, cut: Segment }
+
+var drag: Drag? = none
+
+fn spot_under(event: PointerEvent) -> Point {
+  @lens.point_under(point(event.x, event.y) * (size.x / event.width))
+}
+
+fn begin_cut(event: PointerEvent) {
+  if event.button != 0 { return }
+  spot = spot_under(event)
+  @drag = Drag { pointer: event.id, cut: Segment { from: spot, to: spot } }
+}
+
+fn extend_cut(event: PointerEvent) {
+  if edit @drag is some(drag) and drag.pointer == event.id { drag.cut.to = spot_under(event) }
+}
+
+fn end_cut(event: PointerEvent) {
+  Drag { pointer, cut } = @drag else return
+  if pointer != event.id { return }
+  cancel_cut()
+  if cut.length() >= shortest_cut { hand.nip_as_seen(cut) }
+}
+
+pub fn cancel_cut() { @drag = none }
+
+pub view Nippers() {
+  task paint {
+    restart on hand.piece, hand.bench_pose, session.work.floor, @drag
+
+    await next_draw()
+    canvas = document.element("canvas#nippers")
+    pen = brush.fresh_pen(canvas, size, @lens, max(2.0, window.device_pixel_ratio)) else return
+    if hand.pose is some(pose) { paint_surroundings(pen, pose.at) }
+    paint_piece(pen)
+    if @drag is some(drag) { paint_cut(pen, drag.cut) }
+  }
+
+  <section>
+    <h2>"Nippers " <small>"Drag a line across the piece"</small></h2>
+    <div class="block">
+      <canvas
+        id="nippers"
+        role="img"
+        aria-label="The held piece: {hand.piece.description()}"
+        on.pointerdown={begin_cut(event)}
+        on.pointermove={extend_cut(event)}
+        on.pointerup={end_cut(event)}
+        on.pointercancel={cancel_cut()}
+      ></canvas>
+      if hand.is_resting {
+        <button class="primary small" disabled={not hand.has_room} on.click={hand.press()}>
+          "Press it in"
+        </button>
+      }
+    </div>
+    <div class="cuts">
+      for cut in QuickCut.all {
+        <button class="small" on.click={hand.nip(hand.piece.line_of(cut))}>{cut.label}</button>
+      }
+    </div>
+    <div class="turn">
+      <label for="turn">"Turn"</label>
+      <input
+        id="turn"
+        type="range"
+        min="-180"
+        max="179"
+        value={hand.degrees}
+        on.input={hand.turn_to(value)}
+      />
+      <span class="number">"{hand.degrees}°"</span>
+    </div>
+  </section>
+}
+
+fn paint_surroundings(pen: Pen, spot: Point) {
+  bed_picture.paint_close_up(pen, session.dolphin)
+  reach = size.x / magnification
+  brush.paint_tiles(
+    pen,
+    session.work.floor.tiles.filter(it => it.piece.shape.may_be_near(spot, reach)),
+  )
+}
+
+// A piece that has no room is drawn faint, so that the tiles under it show where to cut.
+fn paint_piece(pen: Pen) {
+  overlay.paint_held(pen, hand.piece, hand.bench_pose, hand.has_room or hand.pose is none)
+}
+
+fn paint_cut(pen: Pen, cut: Segment) {
+  beyond = cut.direction() * 100.0
+  trace_line(pen, [cut.from - beyond, cut.to + beyond])
+  stroke(pen, "rgb(0 0 0 / 0.6)", 0.8)
+  stroke(pen, "#ffe2a0", 0.35)
+  for end in [cut.from, cut.to] {
+    trace_circle(pen, end, 0.9)
+    fill(pen, "#ffe2a0")
+  }
+}

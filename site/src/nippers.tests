@@ -1,0 +1,62 @@
+import test_tabs { BrowserTab, css, wait }
+import ./player { click_at, has_tile_at, open_floor, tile_count, tray }
+
+with test_tabs
+
+// The cut is in millimeters from the middle of the held piece.
+fn drag_cut(tab: BrowserTab, x1: F64, y1: F64, x2: F64, y2: F64) {
+  box = tab.bounding_box(css("#nippers"))
+  scale = 4.6 * box.width / 312.0
+  tab.point_at(css("#nippers"), box.width / 2.0 + x1 * scale, box.height / 2.0 + y1 * scale)
+  tab.pointer_down()
+  tab.point_at(css("#nippers"), box.width / 2.0 + x2 * scale, box.height / 2.0 + y2 * scale)
+  tab.pointer_up()
+}
+
+test "both parts of a nip go to the tray, and either can be laid or nipped again" {
+  tab = open_floor()
+  tab.click("Gold")
+  drag_cut(tab, 5.0, -15.0, 5.0, 15.0)
+  expect tray(tab) == ["Gold, 4 corners, 100 mm²", "Gold, 4 corners, 300 mm²"]
+  click_at(tab, 100.0, 100.0)
+  expect tray(tab) == ["Gold, 4 corners, 100 mm²"] and tile_count(tab) == 1
+
+  tab.click("Gold, 4 corners, 100 mm²")
+  tab.click("Diagonal")
+  expect tray(tab) == ["Gold, 3 corners, 50 mm²", "Gold, 3 corners, 50 mm²"]
+}
+
+test "a turned piece is cut as it's seen" {
+  tab = open_floor()
+  tab.type("Turn", "30")
+
+  // This line runs at 30 degrees too, 5 mm from the middle.
+  drag_cut(tab, -15.49, -3.17, 10.49, 11.83)
+  expect tray(tab) == ["Basalt, 4 corners, 100 mm²", "Basalt, 4 corners, 300 mm²"]
+}
+
+test "a click, a miss, a sliver and an interrupted cut all leave the piece whole" {
+  tab = open_floor()
+  tab.click(css("#nippers"))
+  drag_cut(tab, 15.0, -15.0, 15.0, 15.0)
+  expect tab.has_text(css(".coach"), "That line misses the piece.")
+  drag_cut(tab, 9.0, -15.0, 9.0, 15.0)
+  expect tab.has_text(css(".coach"), "would crumble")
+  tab.finger_down(css("#nippers"), 150.0, 10.0)
+  tab.finger_move(css("#nippers"), 150.0, 170.0)
+  tab.cancel_touch()
+  expect tray(tab).is_empty()
+}
+
+test "a square that's too wide for a slot waits there, and is nipped to fit" {
+  tab = open_floor()
+  for x in [100.0, 132.0, 116.0] { click_at(tab, x, 100.0) }
+  tab.hover(css("#nippers"))
+  expect tab.is_disabled("Press it in")
+
+  // Only the smaller part fits, so that's the one that stays in hand.
+  drag_cut(tab, 3.0, -15.0, 3.0, 15.0)
+  tab.click("Press it in")
+  wait(50ms)
+  expect has_tile_at(tab, 116.0, 100.0) and tray(tab) == ["Basalt, 4 corners, 260 mm²"]
+}
