@@ -5,8 +5,10 @@ import ./plane { Point, Polygon, point }
 pub const units_per_mm = 100
 
 // Ten meters each way, which is far beyond the floor, keeps every product exact in a browser.
-pub type Coordinate = Int where -1_000_000 <= it <= 1_000_000
-type Step = Int where -2_000_000 <= it <= 2_000_000
+const farthest = 1_000_000
+
+pub type Coordinate = Int where -farthest <= it <= farthest
+type Step = Int where -2 * farthest <= it <= 2 * farthest
 
 pub data Corner { x: Coordinate, y: Coordinate }
 pub data Bounds { left: Coordinate, top: Coordinate, right: Coordinate, bottom: Coordinate }
@@ -19,7 +21,17 @@ pub fn Bounds.holds(self, corner: Corner) -> Bool {
   @left <= corner.x <= @right and @top <= corner.y <= @bottom
 }
 
-fn Bounds.misses(self, other: Bounds) -> Bool {
+pub fn Bounds.grown(self, mm: F64) -> Bounds {
+  margin = (mm * F64(units_per_mm)).ceil().to_int_clamped(0, farthest)
+  Bounds {
+    left: max(@left - margin, -farthest),
+    top: max(@top - margin, -farthest),
+    right: min(@right + margin, farthest),
+    bottom: min(@bottom + margin, farthest),
+  }
+}
+
+pub fn Bounds.misses(self, other: Bounds) -> Bool {
   @right < other.left or other.right < @left or @bottom < other.top or other.bottom < @top
 }
 

@@ -1,0 +1,78 @@
+// Measures the gaps between tiles, by looking straight out from each edge.
+import ./floor { Floor }
+import ./piece { square_side }
+import ./plane { Point, Polygon, Segment }
+
+pub const widest_joint = 5.0
+
+// A shorter edge is a chipped corner, and has no joint of its own.
+const shortest_edge = 6.0
+
+// `neighbor` is the tile that's across the joint, or none for the frame.
+pub data Joint { neighbor: Int?, span: Segment }
+
+// Shapes are only good to a hundredth of a millimeter, so any less than that is rounding.
+pub fn Joint.is_wide(self) -> Bool { @span.length() > widest_joint + 0.005 }
+
+data Neighbor { index: Int, outline: Polygon }
+
+// An edge that has room for a whole square beside it faces bare floor, and not a gap.
+pub fn joints_of(laid: Floor, index: Int) -> List<Joint> {
+  own = laid.tiles[index].piece.shape
+  reach = own.bounds.grown(square_side)
+  var neighbors = List<Neighbor>()
+  for other, tile in laid.tiles {
+    if other != index and not reach.misses(tile.piece.shape.bounds) {
+      neighbors.push(Neighbor { index: other, outline: tile.piece.shape.polygon() })
+    }
+  }
+
+  edges = own.polygon().edges().filter(edge => edge.length() >= shortest_edge)
+  edges.filter_map(edge => joint_along(edge, neighbors))
+}
+
+// This takes the median of three soundings, since one may slip down a joint in the next row.
+fn joint_along(edge: Segment, neighbors: [Neighbor]) -> Joint? {
+  outward = edge.normal()
+  soundings = [0.25, 0.5, 0.75].filter_map(share => sounding(edge.at(share), outward, neighbors))
+  soundings.sorted_by(joint => joint.span.length()).get(1)
+}
+
+fn sounding(from: Point, outward: Point, neighbors: [Neighbor]) -> Joint? {
+  var width = distance_to_frame(from, outward), nearest: Int? = none
+  for neighbor in neighbors {
+    reached = distance_to(neighbor.outline, from, outward)
+    if reached < width { (width, nearest) = (reached, neighbor.index) }
+  }
+
+  if width >= square_side { return none }
+  Joint { neighbor: nearest, span: Segment { from, to: from + outward * width } }
+}
+
+fn distance_to_frame(from: Point, along: Point) -> F64 {
+  var least = F64.infinity()
+  for (outward, limit) in floor.walls {
+    if along.dot(outward) > 0.0 {
+      least = min(least, (limit - from.dot(outward)) / along.dot(outward))
+    }
+  }
+
+  least
+}
+
+// How far a ray goes before it enters a polygon, which is infinitely far if it misses.
+fn distance_to(outline: Polygon, from: Point, along: Point) -> F64 {
+  (line, start) = (along.cross(from), along.dot(from))
+  var previous = outline.corners.last() else return F64.infinity()
+  for corner in outline.corners {
+    (before, after) = (along.cross(previous) - line, along.cross(corner) - line)
+    if before >= 0.0 and after < 0.0 {
+      ahead = along.dot(previous.mix(corner, before / (before - after))) - start
+      if ahead >= 0.0 { return ahead }
+    }
+
+    previous = corner
+  }
+
+  F64.infinity()
+}

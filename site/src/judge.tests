@@ -1,0 +1,36 @@
+import ./samples { floor_of, shore, square_at }
+
+fn gap_widths(report: Report) -> List<F64> { report.wide_gaps.map(gap => gap.length().round_to(2)) }
+
+test "a gap is wide from over 5 mm until a whole square would fit" {
+  for (gap, tight, is_wide) in [
+    (0.1, 1, false), (5.0, 1, false), (5.1, 0, true), (19.9, 0, true), (20.1, 0, false),
+  ] {
+    report = judge(floor_of([square_at(100.0, 100.0), square_at(120.0 + gap, 100.0)]), shore())
+    expect report.tight_joints == tight
+    expect gap_widths(report) == if is_wide { [gap] } else { [] }
+  }
+}
+
+test "staggered rows have no wide gaps" {
+  rows = [square_at(100.0, 100.0), square_at(122.0, 100.0), square_at(111.0, 122.0)]
+  report = judge(floor_of(rows), shore())
+  expect report.wide_gaps.is_empty() and report.joint_score() == 100
+}
+
+test "a gap against the frame counts" {
+  report = judge(floor_of([square_at(18.0, 100.0), square_at(1044.0, 100.0)]), shore())
+  expect gap_widths(report) == [8.0] and report.tight_joints == 1
+}
+
+test "the scores are the shares of straight tiles and of tight joints" {
+  row = [100.0, 122.0, 144.0, 174.0].map(x => square_at(x, 100.0))
+  report = judge(floor_of(row + [square_at(400.0, 100.0, degrees: 30.0)]), shore())
+  expect report.flow_score() == 80 and report.joint_score() == 66
+}
+
+test "the page's tiles earn no score" {
+  report =
+    judge(floor_of([square_at(100.0, 100.0), square_at(122.0, 100.0)], laid_by: :page), shore())
+  expect report.flow_score() is none and report.joint_score() is none
+}
