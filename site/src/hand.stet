@@ -1,5 +1,6 @@
 // The piece that the player is holding, and what they can do with it.
 import ./fitting
+import ./flow
 import ./piece { NipRefusal, Piece, Pose }
 import ./plane { Point, Segment, point }
 import ./session
@@ -19,7 +20,7 @@ pub var complaint: Text? = none
 pub live piece = session.work.piece(@source)
 
 live aim = (@hover else @resting).map(at => Pose { at, degrees: F64(@degrees) })
-live fit = if @aim is some(aim) { fitting.settled(session.work.floor, @piece, aim) } else { none }
+live fit = if @aim is some(aim) { fitting.settled(session.laid, @piece, aim) } else { none }
 
 // This is none while the piece isn't over the floor.
 pub live pose = @fit else @aim
@@ -28,6 +29,10 @@ pub live is_resting = @hover is none and @resting is not none
 
 // How the piece lies under the nippers, whether or not it's over the floor.
 pub live bench_pose = @pose else Pose { at: point(0.0, 0.0), degrees: F64(@degrees) }
+
+pub live flow_direction = session.dolphin.flow.at(@bench_pose.at).direction
+pub live skew = flow.skew(@piece.outline_at(@bench_pose), @flow_direction)
+pub live is_straight = @skew <= flow.most_skew
 
 pub fn pick_up(chosen: Source) {
   @source = chosen
@@ -75,7 +80,7 @@ pub fn nip(cut: Segment) {
 }
 
 fn would_fit(whole: Piece, lying: Pose, part: Piece) -> Bool {
-  fitting.settled(session.work.floor, part, whole.pose_of_part(lying, part)) is not none
+  fitting.settled(session.laid, part, whole.pose_of_part(lying, part)) is not none
 }
 
 table why_not_nipped(refusal: NipRefusal) -> Str {

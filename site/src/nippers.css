@@ -17,3 +17,14 @@ canvas {
 .cuts, .turn { display: flex; gap: 0.4rem; align-items: center; margin-top: 0.5rem }
 .cuts button, .turn input { flex: 1; min-width: 0 }
 .turn span { width: 2.8rem; text-align: end }
+
+.skew {
+  position: absolute;
+  top: 0.4rem;
+  left: 0.4rem;
+  padding: 0.1rem 0.5rem;
+  border-radius: 1rem;
+  background: #000b;
+  font-size: 0.8rem;
+  pointer-events: none;
+}

@@ -46,7 +46,7 @@ pub fn cancel_cut() { @drag = none }
 
 pub view Nippers() {
   task paint {
-    restart on hand.piece, hand.bench_pose, session.work.floor, @drag
+    restart on hand.piece, hand.bench_pose, session.laid, @drag
 
     await next_draw()
     canvas = document.element("canvas#nippers")
@@ -68,6 +68,12 @@ pub view Nippers() {
         on.pointerup={end_cut(event)}
         on.pointercancel={cancel_cut()}
       ></canvas>
+      if hand.pose is not none {
+        verdict = if hand.is_straight { "Straight" } else { "Crooked" }
+        <span class="skew" class.success={hand.is_straight} class.danger={not hand.is_straight}>
+          "{verdict}: {hand.skew.ceil().to_fixed(0)}° off the flow"
+        </span>
+      }
       if hand.is_resting {
         <button class="primary small" disabled={not hand.has_room} on.click={hand.press()}>
           "Press it in"
@@ -97,15 +103,14 @@ pub view Nippers() {
 fn paint_surroundings(pen: Pen, spot: Point) {
   bed_picture.paint_close_up(pen, session.dolphin)
   reach = size.x / magnification
-  brush.paint_tiles(
-    pen,
-    session.work.floor.tiles.filter(it => it.piece.shape.may_be_near(spot, reach)),
-  )
+  brush.paint_tiles(pen, session.laid.tiles.filter(it => it.piece.shape.may_be_near(spot, reach)))
 }
 
 // A piece that has no room is drawn faint, so that the tiles under it show where to cut.
 fn paint_piece(pen: Pen) {
   overlay.paint_held(pen, hand.piece, hand.bench_pose, hand.has_room or hand.pose is none)
+  pose = hand.pose else return
+  overlay.paint_needle(pen, pose.at, hand.flow_direction, hand.is_straight)
 }
 
 fn paint_cut(pen: Pen, cut: Segment) {

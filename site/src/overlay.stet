@@ -1,7 +1,13 @@
 // Paints what lies over the floor without being part of it.
 import browser
-import ./brush { Pen, stroke, trace_polygon }
+import ./brush { Pen, stroke, trace_circle, trace_line, trace_polygon }
+import ./judge { Report }
 import ./piece { Piece, Pose }
+import ./plane { Point }
+
+const red = "#ff3b30"
+const amber = "#ff9f0a"
+const green = "#6dffa8"
 
 pub fn paint_held(pen: Pen, held: Piece, pose: Pose, has_room: Bool) {
   outline = held.outline_at(pose)
@@ -9,5 +15,28 @@ pub fn paint_held(pen: Pen, held: Piece, pose: Pose, has_room: Bool) {
   brush.paint_stone(pen, outline, held.stone, 0.0)
   pen.global_alpha = 1.0
   trace_polygon(pen, outline)
-  stroke(pen, if has_room { "white" } else { "#ff3b30" }, 0.7)
+  stroke(pen, if has_room { "white" } else { red }, 0.7)
+}
+
+// A dashed line through the held piece, along the flow at its center.
+pub fn paint_needle(pen: Pen, at: Point, direction: Point, is_straight: Bool) {
+  trace_line(pen, [at - direction * 32.0, at + direction * 32.0])
+  pen.set_line_dash([2.5, 2.5])
+  stroke(pen, "rgb(0 0 0 / 0.5)", 1.3)
+  stroke(pen, if is_straight { green } else { red }, 0.8)
+  pen.set_line_dash(List<F64>())
+}
+
+pub fn paint_marks(pen: Pen, report: Report) {
+  for shape in report.crooked {
+    trace_polygon(pen, shape.polygon())
+    stroke(pen, "white", 5.0)
+    stroke(pen, red, 3.0)
+  }
+
+  for gap in report.wide_gaps {
+    trace_circle(pen, gap.at(0.5), (gap.length() / 2.0).clamp(4.0, 7.0))
+    stroke(pen, "#3a2200", 5.0)
+    stroke(pen, amber, 3.0)
+  }
 }

@@ -43,3 +43,5 @@ pub fn tray(tab: BrowserTab) -> List<Text> {
   count = tab.count(css(".tray button"))
   List.filled_by(count, i => tab.name_of(css(".tray button:nth-of-type({i + 1})")))
 }
+
+pub fn scores(tab: BrowserTab) -> List<Text> { tab.texts(css(".score")) }

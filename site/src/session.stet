@@ -1,5 +1,6 @@
 // The mosaic that's being made.
 import ./dolphin { Dolphin, Posture }
+import ./judge { judge }
 import ./piece { Pose }
 import ./plane { Segment }
 import ./work { Source, Work }
@@ -8,6 +9,8 @@ pub var posture = Posture.leaping
 pub var work = Work()
 
 pub live dolphin = Dolphin(@posture)
+pub live laid = @work.floor
+pub live report = judge(@laid, @dolphin.flow)
 
 pub fn nip(source: Source, cut: Segment) { @work.nip(source, cut) }
 pub fn press(source: Source, pose: Pose) { @work.press(source, pose) }

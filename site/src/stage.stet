@@ -24,25 +24,28 @@ pub view Stage() {
   }
 
   task paint_tiles {
-    restart on viewpoint.camera, session.work.floor
+    restart on viewpoint.camera, session.laid
 
     await next_draw()
     pen = viewpoint.fresh_pen(document.element("canvas#tiles")) else return
-    brush.paint_tiles(pen, session.work.floor.tiles)
+    brush.paint_tiles(pen, session.laid.tiles)
   }
 
   task paint_overlay {
-    restart on viewpoint.camera, hand.piece, hand.pose, hand.has_room
+    restart on viewpoint.camera, session.report, hand.piece, hand.pose, hand.has_room
 
     await next_draw()
     pen = viewpoint.fresh_pen(document.element("canvas#overlay")) else return
-    if hand.pose is some(pose) { overlay.paint_held(pen, hand.piece, pose, hand.has_room) }
+    overlay.paint_marks(pen, session.report)
+    pose = hand.pose else return
+    overlay.paint_held(pen, hand.piece, pose, hand.has_room)
+    overlay.paint_needle(pen, pose.at, hand.flow_direction, hand.is_straight)
   }
 
   <div
     class="stage"
     role="img"
-    aria-label="A dolphin's floor, with {session.work.floor.tiles.size.with_noun("tile", "tiles")}"
+    aria-label="A dolphin's floor, with {session.laid.tiles.size.with_noun("tile", "tiles")}"
     on.mount={viewpoint.follow_size(element)}
     on.pointerdown={pointer.down(event)}
     on.pointermove={pointer.move(event)}

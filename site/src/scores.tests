@@ -1,0 +1,34 @@
+import test_tabs { css }
+import ./player { click_at, color_at, open_floor, point_at, scores }
+
+with test_tabs
+
+test "an empty floor has no scores" {
+  expect scores(open_floor()) == ["Flow – 0 crooked", "Joints – 0 wide gaps", "By hand 0 of 0 laid"]
+}
+
+// Along the middle of the belly, the flow is nearly level.
+test "a crooked tile and a wide gap are each counted, and marked where they are" {
+  tab = open_floor()
+  for x in [558.0, 580.0, 612.0] { click_at(tab, x, 290.0) }
+  tab.type("Turn", "35")
+  click_at(tab, 580.0, 345.0)
+  expect scores(tab) == ["Flow 75% 1 crooked", "Joints 50% 1 wide gap", "By hand 4 of 4 laid"]
+
+  edge = color_at(tab, "#overlay", 588.2, 350.7)
+  expect edge.r > 240 and edge.g < 130
+  ring = color_at(tab, "#overlay", 602.0, 290.0)
+  expect ring.r > 200 and 120 < ring.g < 170
+  expect color_at(tab, "#overlay", 548.0, 290.0).a == 0
+}
+
+// The flow here climbs by 2.7 degrees.
+test "the close view says how far the held piece is off the flow" {
+  tab = open_floor()
+  tab.type("Turn", "20")
+  point_at(tab, 580.0, 310.0)
+  expect tab.texts(css(".skew")) == ["Crooked: 23° off the flow"]
+  tab.type("Turn", "4")
+  point_at(tab, 580.0, 310.0)
+  expect tab.texts(css(".skew")) == ["Straight: 7° off the flow"]
+}
