@@ -7,7 +7,7 @@ import ./course { Stretch }
 import ./dolphin { Dolphin }
 import ./floor
 import ./piece { Stone }
-import ./plane { Polygon, Segment, heading, point, rectangle }
+import ./plane { Polygon, Segment, grain_at, heading, point, rectangle }
 
 const mortar = "#cdbfa5"
 const red_chalk = "#9c3f27"
@@ -114,5 +114,5 @@ fn paint_tooth(pen: Pen, side: Segment, corners: [(F64, F64)], stone: Stone) {
 fn paint_beside(pen: Pen, side: Segment, pattern: Polygon, stone: Stone) {
   corners = pattern.corners.map(it => side.from + side.direction() * it.x + side.normal() * it.y)
   outline = Polygon { corners: corners.reversed() }
-  brush.paint_stone(pen, outline, stone, brush.grain_at(outline.center()))
+  brush.paint_stone(pen, outline, stone, grain_at(outline.center()))
 }

@@ -4,7 +4,7 @@ import math { tau }
 import ./camera { Lens }
 import ./floor { Tile }
 import ./piece { Stone }
-import ./plane { Point, Polygon, point }
+import ./plane { Point, Polygon, grain_at, point }
 
 pub type Pen = CanvasRenderingContext2D
 
@@ -50,11 +50,6 @@ pub fn stroke(pen: Pen, color: Str, width: F64) {
   pen.stroke_style = color
   pen.line_width = width
   pen.stroke()
-}
-
-// A number from -1 to 1 that looks random, but is always the same for a spot.
-pub fn grain_at(spot: Point) -> F64 {
-  ((spot.x * 12.9898 + spot.y * 78.233).sin() * 43758.5453).floor_mod(2.0) - 1.0
 }
 
 fn tint(stone: Stone, grain: F64, lighter: F64) -> Text {

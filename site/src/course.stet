@@ -39,8 +39,7 @@ pub fn stations(flow: Flow, level: F64) -> List<Station> {
       share = F64(step) / F64(steps)
       direction = entering.mix(leaving, share).normalize_or_zero()
       at = edge.at(share) - direction.perpendicular() * level
-      is_useful = floor.is_on_bed(at, margin: square_side / 2.0)
-      if is_useful and flow.at(at).level.is_near(level, level_slack) {
+      if floor.is_on_bed(at) and flow.at(at).level.is_near(level, level_slack) {
         found.push(Station { at, direction })
       }
     }

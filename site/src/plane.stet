@@ -14,6 +14,11 @@ pub fn degrees_of(direction: Point) -> F64 { direction.y.atan2(direction.x).to_d
 
 pub fn distance(a: Point, b: Point) -> F64 { (a - b).length() }
 
+// A number from -1 to 1 that looks random, but is always the same for a spot.
+pub fn grain_at(spot: Point) -> F64 {
+  ((spot.x * 12.9898 + spot.y * 78.233).sin() * 43758.5453).floor_mod(2.0) - 1.0
+}
+
 pub data Segment { from: Point, to: Point }
 
 pub fn Segment.length(self) -> F64 { distance(@from, @to) }

@@ -1,0 +1,115 @@
+// Recognizes a well-started row, and works out how it would go on.
+import ./course { Station, pitch }
+import ./cutter
+import ./floor { Floor, Tile }
+import ./flow { Flow }
+import ./joints { joints_of }
+import ./piece { Piece, Stone }
+import ./plane { distance }
+
+pub const shortest_start = 3
+
+// How much nearer to the outline, or farther from it, a tile may be than the one that the row is
+// traced from.
+const most_drift = 6.0
+
+// A row that's this close to the middle of a chalked lane goes on in that lane.
+const lane_pull = 4.0
+
+// A place that would cost a tile more than this share of itself is left for the player's nippers.
+const most_waste = 0.3
+
+// What the row of the last hand-laid tile is ready for.
+pub type Outlook = unstarted | crooked | short(tiles: Size) | blocked | ready(List<Piece>)
+
+pub fn outlook(laid: Floor, flow: Flow) -> Outlook {
+  last = laid.tiles.find_last_where(tile => tile.laid_by == :hand) else return :unstarted
+  if flow.is_crooked(laid.tiles[last].piece.shape) { return :crooked }
+
+  indexes = followers(laid, flow, last, -1.0).reversed() + [last] + followers(laid, flow, last, 1.0)
+  if indexes.size < shortest_start { return :short(indexes.size) }
+
+  pieces = continuation(laid, flow, indexes.map(index => laid.tiles[index].piece))
+  if pieces.is_empty() { :blocked } else { :ready(pieces) }
+}
+
+// The hand-laid tiles that carry on from one, with the flow if `way` is 1 or against it if it's -1.
+fn followers(laid: Floor, flow: Flow, first: Int, way: F64) -> List<Int> {
+  level = flow.at(laid.tiles[first].piece.shape.center()).level
+  var found = List<Int>()
+  loop {
+    current = found.last() else first
+    ahead = flow.at(laid.tiles[current].piece.shape.center()).direction * way
+    joint =
+      joints_of(laid, current).first_where(it => it.span.direction().dot(ahead) > 0.6) else break
+    next = joint.neighbor else break
+    if joint.is_wide() or next == first or found.has(next) { break }
+    if not belongs_in_row(laid.tiles[next], flow, level) { break }
+    found.push(next)
+  }
+
+  found
+}
+
+fn belongs_in_row(tile: Tile, flow: Flow, level: F64) -> Bool {
+  tile.laid_by == :hand
+    and not flow.is_crooked(tile.piece.shape)
+    and flow.at(tile.piece.shape.center()).level.is_near(level, most_drift)
+}
+
+// The row is in clockwise order, and goes on from both of its ends.
+fn continuation(laid: Floor, flow: Flow, row: [Piece]) -> List<Piece> {
+  route = course.stations(flow, level_of(row, flow))
+  back = route.reversed().map(station => Station { ..station, direction: -station.direction })
+  var trial = copy laid
+  extend(edit trial, flow, row, route)
+  extend(edit trial, flow, row.reversed(), back)
+  trial.tiles[laid.tiles.size..].map(tile => tile.piece)
+}
+
+fn level_of(row: [Piece], flow: Flow) -> F64 {
+  mean = row.sum(it => flow.at(it.shape.center()).level) / F64(row.size)
+  lane = course.lane_level(course.lane_at(mean))
+  if mean.is_near(lane, lane_pull) { lane } else { mean }
+}
+
+fn extend(edit trial: Floor, flow: Flow, row: [Piece], route: [Station]) {
+  pattern = repeat_of(row.map(it => it.stone))
+  var count = row.size
+  for stretch in course.stretches(open_road(trial, route, row[row.size - 1])) {
+    for whole in cutter.keystones(stretch) {
+      outline = cutter.trimmed(whole, trial.outlines_near(whole.center(), pitch))
+      if outline.area() < (1.0 - most_waste) * whole.area() { continue }
+      next = cutter.sound_piece(outline, pattern[count % pattern.size], flow) else continue
+      trial.lay_for_page([next])
+      count += 1
+    }
+  }
+}
+
+// The stations after a tile, up to the next tile that's in the way or a break in the course.
+fn open_road(laid: Floor, route: [Station], end: Piece) -> List<Station> {
+  (outline, center) = (end.shape.polygon(), end.shape.center())
+  start =
+    List.filled_by(route.size, i => i).min_by(i => distance(route[i].at, center)) else return []
+  var road = List<Station>(), last = center
+  for step in 0..route.size {
+    station = route[(start + step) % route.size]
+    if distance(last, station.at) > pitch { break }
+    last = station.at
+    if road.is_empty() and outline.contains(station.at) { continue }
+    if laid.index_at(station.at) is not none { break }
+    road.push(station)
+  }
+
+  road
+}
+
+// The shortest run of colors that gives these when it's repeated.
+fn repeat_of(stones: [Stone]) -> List<Stone> {
+  for period in 1..stones.size {
+    if stones[period..] == stones[..stones.size - period] { return stones[..period] }
+  }
+
+  stones
+}

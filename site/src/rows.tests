@@ -1,0 +1,76 @@
+import ./judge { judge }
+import ./plane { heading, point }
+import ./samples { disk, floor_of, shore, square_at }
+
+fn pieces_for(laid: Floor, flow: Flow) -> List<Piece> {
+  :ready(pieces) = outlook(laid, flow) else return []
+  pieces
+}
+
+// Three squares in the second lane outside the disk.
+fn arc() -> List<Piece> {
+  [0.0, 9.8, 19.6].map(degrees => {
+    at = point(500.0, 350.0) + heading(degrees) * 133.0
+    square_at(at.x, at.y, degrees: degrees)
+  })
+}
+
+test "a row needs three straight, close, level tiles that were laid by hand" {
+  (first, second) = (square_at(100.0, 367.0), square_at(123.0, 367.0))
+  expect outlook(Floor(), shore()) == :unstarted
+  expect outlook(floor_of([first, second]), shore()) == :short(2)
+  expect outlook(floor_of([first, second, square_at(146.0, 367.0)]), shore()) is :ready(_)
+  expect outlook(floor_of([first, square_at(146.0, 367.0), second]), shore()) is :ready(_)
+
+  for stray in [square_at(149.0, 367.0), square_at(146.0, 360.0), square_at(123.0, 345.0)] {
+    expect outlook(floor_of([first, second, stray]), shore()) == :short(1)
+  }
+
+  askew = square_at(147.0, 367.0, degrees: 15.0)
+  expect outlook(floor_of([first, second, askew]), shore()) == :crooked
+  expect outlook(floor_of([askew, first, second]), shore()) == :short(2)
+
+  var mixed = floor_of([first, second])
+  mixed.lay_for_page([square_at(146.0, 367.0)])
+  expect outlook(mixed, shore()) == :short(2)
+}
+
+test "a row runs both ways to the frame, in its lane, and keeps its pattern" {
+  start = [square_at(495.0, 365.0), square_at(517.0, 365.0, stone: :teal), square_at(539.0, 365.0)]
+  pieces = pieces_for(floor_of(start), shore())
+  expect pieces.all(it => it.shape.center().y.is_near(367.0, 0.1))
+
+  row = (pieces + start).sorted_by(it => it.shape.center().x)
+  expect row[0].shape.bounds.left <= 300 and row[row.size - 1].shape.bounds.right >= 105_300
+  expect row.size == 48
+  for i in 1..row.size { expect row[i].stone != row[i - 1].stone }
+}
+
+test "a row goes right round a disk with no wide gap, and then has nowhere to go" {
+  var laid = floor_of(arc())
+  laid.lay_for_page(pieces_for(laid, disk()))
+
+  // The outside of the row is 898 mm round, which is 41 tiles and their joints.
+  expect laid.tiles.size == 41
+  expect judge(laid, disk()).wide_gaps.is_empty()
+  expect outlook(laid, disk()) == :blocked
+}
+
+test "a row stops at a tile that's in its way" {
+  laid = floor_of([300.0, 11.0, 33.0, 55.0].map(x => square_at(x, 367.0)))
+  pieces = pieces_for(laid, shore())
+  expect pieces.size == 10 and pieces.all(it => it.shape.center().x < 290.0)
+}
+
+test "a row keeps off the tiles that are strewn along it" (strays: List<(u8, i8, u8)>) {
+  var laid = Floor()
+  for (round, out, turn) in strays {
+    at = point(500.0, 350.0) + heading(50.0 + F64(round)) * (133.0 + F64(out % 30))
+    _ = laid.lay(Tile { piece: square_at(at.x, at.y, degrees: F64(turn)), laid_by: :hand })
+  }
+
+  for start in arc() { expect laid.lay(Tile { piece: start, laid_by: :hand }) }
+  pieces = pieces_for(laid, disk())
+  expect not pieces.is_empty()
+  expect pieces.all(it => laid.has_room_for(it.shape) and not disk().is_crooked(it.shape))
+}
