@@ -1,5 +1,7 @@
 // The line under the floor that says what to do next.
 import ./hand
+import ./rows
+import ./session
 
 pub view Coach() {
   <p class="coach" class.warning={hand.complaint is not none} role="status">
@@ -8,5 +10,15 @@ pub view Coach() {
 }
 
 fn advice() -> Text {
-  "Press on the mortar, drag to turn the tile along the chalk lines, and let go."
+  match session.outlook {
+    :unstarted =>
+      "Start in the three white frames. Press in one, drag the way the back runs, and let go."
+    :crooked => "That tile is crooked. A tile's edge should run along the chalk lines."
+    :short(tiles) => "Lay {rows.shortest_start - tiles} more close beside it in the same lane, and the page can continue the row."
+    :ready(pieces) => "A well-started row. The page can add {pieces.size.with_noun("tile", "tiles")} to it, in your pattern of colors."
+    :blocked if session.report.wide_gaps.is_empty() =>
+      "That row is done. Start another in any lane."
+    :blocked =>
+      "That row is done. Click a ringed gap and nip a piece to fit it, or start another row."
+  }
 }

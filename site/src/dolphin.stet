@@ -2,7 +2,8 @@
 import ./course
 import ./floor
 import ./flow { Flow }
-import ./plane { Point, Polygon, heading, point }
+import ./piece { square_side }
+import ./plane { Point, Polygon, heading, point, rectangle }
 
 // `tilt` is the spine's heading at its middle, in degrees. `arch` is how far it turns from tail to
 // beak, and `flick` is how much more the tail turns by itself.
@@ -12,7 +13,7 @@ pub table Posture | label: Str | tilt: F64 | arch: F64 | flick: F64 {
   rising          | "Rising"   | -30.0     | 56.0      | 84.0
 }
 
-pub data Dolphin { flow: Flow, belly: Polygon, flank: Polygon, eye: Point }
+pub data Dolphin { flow: Flow, belly: Polygon, flank: Polygon, eye: Point, nape: Point }
 
 // A straight dolphin, 100 long, that faces right. Rounding takes the points off these corners.
 const profile: List<(F64, F64)> = [
@@ -56,6 +57,7 @@ pub fn Dolphin.new(posture: Posture) -> Dolphin {
     belly: fit.polygon(posture.bent(belly_patch)),
     flank: fit.polygon(posture.bent(flank_patch)),
     eye: fit.point(posture.bend(point(85.0, -0.6))),
+    nape: fit.point(posture.bend(point(68.0, -10.0))),
   }
 }
 
@@ -100,4 +102,18 @@ fn Fit.point(self, spot: Point) -> Point { floor.size / 2.0 + (spot - @middle) *
 
 fn Fit.polygon(self, figure: Polygon) -> Polygon {
   Polygon { corners: figure.corners.map(corner => @point(corner)) }
+}
+
+// Three places for a beginner's first tiles, just inside the outline, on the easy curve of the
+// back.
+pub fn Dolphin.first_places(self) -> List<Polygon> {
+  var places = List<Polygon>(), spot = @nape
+  for _ in 0..3 {
+    reading = @flow.at(spot)
+    spot += reading.direction.perpendicular() * (reading.level - course.lane_level(-1))
+    places.push(rectangle(spot, reading.direction, square_side, square_side))
+    spot += reading.direction * (course.pitch + 0.5)
+  }
+
+  places
 }

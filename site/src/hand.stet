@@ -39,6 +39,14 @@ pub fn pick_up(chosen: Source) {
   @complaint = none
 }
 
+// Takes the piece away from the floor.
+pub fn withdraw() { (@hover, @resting, @complaint) = (none, none, none) }
+
+pub fn continue_row() {
+  withdraw()
+  session.continue_row()
+}
+
 pub fn hover_at(spot: Point?) { @hover = spot }
 
 pub fn turn_to(angle: Int) { @degrees = (angle + 180).floor_mod(360) - 180 }
@@ -54,7 +62,7 @@ pub fn press() {
   }
 
   pick_up(:bowl(stone))
-  (@hover, @resting) = (none, none)
+  withdraw()
 }
 
 // Here the cut is drawn over the piece as it lies under the nippers.

@@ -1,9 +1,9 @@
 // Paints what lies over the floor without being part of it.
 import browser
-import ./brush { Pen, stroke, trace_circle, trace_line, trace_polygon }
+import ./brush { Pen, fill, stroke, trace_circle, trace_line, trace_polygon }
 import ./judge { Report }
 import ./piece { Piece, Pose }
-import ./plane { Point }
+import ./plane { Point, Polygon }
 
 const red = "#ff3b30"
 const amber = "#ff9f0a"
@@ -38,5 +38,14 @@ pub fn paint_marks(pen: Pen, report: Report) {
     trace_circle(pen, gap.at(0.5), (gap.length() / 2.0).clamp(4.0, 7.0))
     stroke(pen, "#3a2200", 5.0)
     stroke(pen, amber, 3.0)
+  }
+}
+
+// Where tiles could go: the first three, or the rest of a row.
+pub fn paint_frames(pen: Pen, frames: [Polygon]) {
+  for frame in frames {
+    trace_polygon(pen, frame)
+    fill(pen, "rgb(255 255 255 / 0.25)")
+    stroke(pen, "rgb(255 255 255 / 0.9)", 1.3)
   }
 }

@@ -45,3 +45,12 @@ pub fn tray(tab: BrowserTab) -> List<Text> {
 }
 
 pub fn scores(tab: BrowserTab) -> List<Text> { tab.texts(css(".score")) }
+
+// Lays a tile in each of the three frames that the page suggests, in these stones.
+pub fn start_row(tab: BrowserTab, stones: [Str] = ["Basalt", "Basalt", "Basalt"]) {
+  tab.type("Turn", "15")
+  for i, (x, y) in [(724.0, 145.0), (746.0, 150.0), (767.0, 155.0)] {
+    tab.click(stones[i])
+    click_at(tab, x, y)
+  }
+}

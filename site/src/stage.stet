@@ -6,10 +6,23 @@ import ./brush
 import ./hand
 import ./overlay
 import ./pointer
+import ./rows
 import ./session
 import ./viewpoint
 
+// The page lays at least this many tiles a millisecond, and is done in this many milliseconds.
+const slowest_laying = 0.05
+const longest_laying = 4500.0
+
 live lane_lines = bed_picture.lane_lines(session.dolphin)
+
+live frames = match session.outlook {
+  :ready(pieces) => pieces.map(next => next.shape.polygon())
+  _ if session.laid.tiles.size < rows.shortest_start => {
+    session.dolphin.first_places().filter(place => session.laid.index_at(place.center()) is none)
+  }
+  else => []
+}
 
 pub view Stage() {
   task paint_bed {
@@ -23,20 +36,45 @@ pub view Stage() {
     bed_picture.paint_border(pen)
   }
 
+  // How many of the tiles have been painted. The page's appear a few at a time.
+  var shown = session.laid.tiles.size
+
   task paint_tiles {
     restart on viewpoint.camera, session.laid
 
     await next_draw()
     pen = viewpoint.fresh_pen(document.element("canvas#tiles")) else return
-    brush.paint_tiles(pen, session.laid.tiles)
+    total = session.laid.tiles.size
+    last_by_hand = session.laid.tiles.find_last_where(tile => tile.laid_by == :hand) else -1
+    @shown = @shown.clamp(last_by_hand + 1, total)
+    brush.paint_tiles(pen, session.laid.tiles[..@shown])
+
+    first = @shown
+    tiles_per_ms = max(slowest_laying, F64(total - first) / longest_laying)
+    began = await Window.next_frame()
+    while @shown < total {
+      elapsed = await Window.next_frame() - began
+      due = (F64(first) + elapsed * tiles_per_ms).to_int_clamped(@shown, total)
+      brush.paint_tiles(pen, session.laid.tiles[@shown..due])
+      @shown = due
+    }
   }
 
+  live is_laying = @shown < session.laid.tiles.size
+
   task paint_overlay {
-    restart on viewpoint.camera, session.report, hand.piece, hand.pose, hand.has_room
+    restart on viewpoint.camera,
+      session.report,
+      @frames,
+      @is_laying,
+      hand.piece,
+      hand.pose,
+      hand.has_room
 
     await next_draw()
     pen = viewpoint.fresh_pen(document.element("canvas#overlay")) else return
-    overlay.paint_marks(pen, session.report)
+    overlay.paint_frames(pen, @frames)
+    if not @is_laying { overlay.paint_marks(pen, session.report) }
     pose = hand.pose else return
     overlay.paint_held(pen, hand.piece, pose, hand.has_room)
     overlay.paint_needle(pen, pose.at, hand.flow_direction, hand.is_straight)

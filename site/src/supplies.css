@@ -30,7 +30,7 @@ button[aria-pressed="true"] { background: #ffe9b933; box-shadow: 0 0 0 2px #ffe2
   box-shadow: inset 0.1rem 0.2rem 0.6rem #0009;
 }
 
-.tray p { margin: auto; font-size: 0.9rem; color: #f3e7cd }
+.tray p { margin: 2.3rem auto 0; font-size: 0.9rem; color: #f3e7cd }
 .tray button { width: calc(100% / 7); padding: 0; border-radius: 0.4rem }
 .tray svg { display: block; width: 100%; height: auto; filter: drop-shadow(1px 1px 1px #0008) }
 .tray polygon { stroke: #fff6; stroke-width: 0.5 }

@@ -1,0 +1,36 @@
+import test_tabs { css, wait }
+import ./player { click_at, color_at, has_tile_at, open_floor, scores, start_row, tile_count }
+
+with test_tabs
+
+test "the coach counts down to a row, and points out a crooked tile" {
+  tab = open_floor()
+  expect tab.has_text(css(".coach"), "Start in the three white frames.")
+  click_at(tab, 558.0, 290.0)
+  expect tab.has_text(css(".coach"), "Lay 2 more")
+  click_at(tab, 580.0, 290.0)
+  expect tab.has_text(css(".coach"), "Lay 1 more")
+  tab.type("Turn", "30")
+  click_at(tab, 605.0, 290.0)
+  expect tab.has_text(css(".coach"), "That tile is crooked.")
+    and tab.is_disabled("Continue the row")
+}
+
+test "tiles in the suggested frames start a row, which grows by as many as the coach says" {
+  tab = open_floor()
+  expect color_at(tab, "#overlay", 746.0, 150.0).a > 0
+  start_row(tab, stones: ["Coral", "Coral", "Coral"])
+  own = color_at(tab, "#tiles", 746.0, 150.0)
+  words = tab.texts(css(".coach"))[0].split(' ').list().filter_map(word => word.to_int())
+  [promised] = words else panic("the coach gave no number")
+
+  tab.double_click("Continue the row")
+  wait(4s)
+  expect promised > 90 and tile_count(tab) == promised + 3
+  expect scores(tab)[2] == "By hand 3 of {promised + 3} laid"
+  expect tab.is_disabled("Continue the row") and color_at(tab, "#tiles", 746.0, 150.0) == own
+
+  // It has come round to the belly, whose outline is at y = 348, and keeps just inside that.
+  expect [575.0, 580.0].any(x => color_at(tab, "#tiles", x, 337.0).r > 150)
+  expect not has_tile_at(tab, 580.0, 359.0) and not has_tile_at(tab, 580.0, 315.0)
+}
