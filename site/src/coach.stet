@@ -16,9 +16,9 @@ fn advice() -> Text {
     :crooked => "That tile is crooked. A tile's edge should run along the chalk lines."
     :short(tiles) => "Lay {rows.shortest_start - tiles} more close beside it in the same lane, and the page can continue the row."
     :ready(pieces) => "A well-started row. The page can add {pieces.size.with_noun("tile", "tiles")} to it, in your pattern of colors."
-    :blocked if session.report.wide_gaps.is_empty() =>
+    :blocked if session.report.gaps.left_by_page.is_empty() =>
       "That row is done. Start another in any lane."
     :blocked =>
-      "That row is done. Click a ringed gap and nip a piece to fit it, or start another row."
+      "That row is done. Start another, or click a white ring and nip a piece to fit that gap."
   }
 }

@@ -8,11 +8,13 @@ import ./shape { Shape }
 // A gap is seen from the tiles on each side of it. Sightings as close as this are of the same one.
 const same_gap = 11.5
 
-pub data Report {
-  by_hand: Size,
-  crooked: List<Shape>,
-  tight_joints: Size,  // Only those that have a hand-laid tile on one side or both.
-  wide_gaps: List<Segment>,
+pub data Report { by_hand: Size, crooked: List<Shape>, gaps: Gaps }
+
+// The player answers for every joint that has a hand-laid tile on either side of it.
+pub data Gaps {
+  tight: Size,
+  wide: List<Segment>,
+  left_by_page: List<Segment>,  // These are wide too. They're marked, but cost nothing.
 }
 
 pub fn judge(laid: Floor, flow: Flow) -> Report {
@@ -26,26 +28,36 @@ pub fn judge(laid: Floor, flow: Flow) -> Report {
 
   // The page lays no crooked tiles, so only the player's need to be looked at.
   own = laid.tiles.filter(tile => tile.laid_by == :hand).map(tile => tile.piece.shape)
-  (tight_joints, wide_gaps) = survey_joints(laid)
   crooked = own.filter(shape => flow.is_crooked(shape))
-  Report { by_hand: own.size, crooked, tight_joints, wide_gaps }
+  Report { by_hand: own.size, crooked, gaps: survey(laid) }
 }
 
-fn survey_joints(laid: Floor) -> (Size, List<Segment>) {
-  var tight = Set<(Int, Int)>(), wide = List<Segment>()
+fn survey(laid: Floor) -> Gaps {
+  var tight = Set<(Int, Int)>(), own = List<Segment>(), others = List<Segment>()
   for index, tile in laid.tiles {
     for joint in joints_of(laid, index) {
-      if joint.is_wide() {
-        middle = joint.span.at(0.5)
-        if wide.all(gap => distance(gap.at(0.5), middle) > same_gap) { wide.push(joint.span) }
-      } else if tile.laid_by == :hand {
-        other = joint.neighbor else -1
-        tight.add((min(index, other), max(index, other)))
+      across = joint.neighbor else index
+      is_own = tile.laid_by == :hand or laid.tiles[across].laid_by == :hand
+      match (is_own, joint.is_wide()) {
+        (true, false) => tight.add((min(index, across), max(index, across)))
+        (true, true) => own.push(joint.span)
+        (false, true) => others.push(joint.span)
+        (false, false) => {}
       }
     }
   }
 
-  (tight.size, wide)
+  wide = distinct(own)
+  Gaps { tight: tight.size, wide, left_by_page: distinct(wide + others)[wide.size..] }
+}
+
+fn distinct(sightings: [Segment]) -> List<Segment> {
+  var gaps = List<Segment>()
+  for seen in sightings {
+    if gaps.all(gap => distance(gap.at(0.5), seen.at(0.5)) > same_gap) { gaps.push(seen) }
+  }
+
+  gaps
 }
 
 // This rounds down, so that 100 means no faults at all.
@@ -54,4 +66,4 @@ fn percent(good: Int, all: Int) -> Int? {
 }
 
 pub fn Report.flow_score(self) -> Int? { percent(@by_hand - @crooked.size, @by_hand) }
-pub fn Report.joint_score(self) -> Int? { percent(@tight_joints, @tight_joints + @wide_gaps.size) }
+pub fn Report.joint_score(self) -> Int? { percent(@gaps.tight, @gaps.tight + @gaps.wide.size) }

@@ -1,13 +1,13 @@
 import ./samples { floor_of, shore, square_at }
 
-fn gap_widths(report: Report) -> List<F64> { report.wide_gaps.map(gap => gap.length().round_to(2)) }
+fn gap_widths(report: Report) -> List<F64> { report.gaps.wide.map(gap => gap.length().round_to(2)) }
 
 test "a gap is wide from over 5 mm until a whole square would fit" {
   for (gap, tight, is_wide) in [
     (0.1, 1, false), (5.0, 1, false), (5.1, 0, true), (19.9, 0, true), (20.1, 0, false),
   ] {
     report = judge(floor_of([square_at(100.0, 100.0), square_at(120.0 + gap, 100.0)]), shore())
-    expect report.tight_joints == tight
+    expect report.gaps.tight == tight
     expect gap_widths(report) == if is_wide { [gap] } else { [] }
   }
 }
@@ -15,12 +15,12 @@ test "a gap is wide from over 5 mm until a whole square would fit" {
 test "staggered rows have no wide gaps" {
   rows = [square_at(100.0, 100.0), square_at(122.0, 100.0), square_at(111.0, 122.0)]
   report = judge(floor_of(rows), shore())
-  expect report.wide_gaps.is_empty() and report.joint_score() == 100
+  expect report.gaps.wide.is_empty() and report.joint_score() == 100
 }
 
 test "a gap against the frame counts" {
   report = judge(floor_of([square_at(18.0, 100.0), square_at(1044.0, 100.0)]), shore())
-  expect gap_widths(report) == [8.0] and report.tight_joints == 1
+  expect gap_widths(report) == [8.0] and report.gaps.tight == 1
 }
 
 test "the scores are the shares of straight tiles and of tight joints" {
@@ -33,4 +33,12 @@ test "the page's tiles earn no score" {
   report =
     judge(floor_of([square_at(100.0, 100.0), square_at(122.0, 100.0)], laid_by: :page), shore())
   expect report.flow_score() is none and report.joint_score() is none
+}
+
+test "a gap between the page's tiles is found, but only one beside the player's costs them" {
+  var laid = floor_of([square_at(100.0, 100.0)])
+  laid.lay_for_page([72.0, 122.0, 152.0].map(x => square_at(x, 100.0)))
+  report = judge(laid, shore())
+  expect gap_widths(report) == [8.0] and report.joint_score() == 50
+  expect report.gaps.left_by_page.map(gap => gap.length()) == [10.0]
 }

@@ -3,7 +3,7 @@ import browser
 import ./brush { Pen, fill, stroke, trace_circle, trace_line, trace_polygon }
 import ./judge { Report }
 import ./piece { Piece, Pose }
-import ./plane { Point, Polygon }
+import ./plane { Point, Polygon, Segment }
 
 const red = "#ff3b30"
 const amber = "#ff9f0a"
@@ -34,11 +34,14 @@ pub fn paint_marks(pen: Pen, report: Report) {
     stroke(pen, red, 3.0)
   }
 
-  for gap in report.wide_gaps {
-    trace_circle(pen, gap.at(0.5), (gap.length() / 2.0).clamp(4.0, 7.0))
-    stroke(pen, "#3a2200", 5.0)
-    stroke(pen, amber, 3.0)
-  }
+  for gap in report.gaps.left_by_page { paint_ring(pen, gap, "white", 1.6) }
+  for gap in report.gaps.wide { paint_ring(pen, gap, amber, 3.0) }
+}
+
+fn paint_ring(pen: Pen, gap: Segment, color: Str, width: F64) {
+  trace_circle(pen, gap.at(0.5), (gap.length() / 2.0).clamp(4.0, 7.0))
+  stroke(pen, "rgb(40 24 0 / 0.7)", width + 1.6)
+  stroke(pen, color, width)
 }
 
 // Where tiles could go: the first three, or the rest of a row.

@@ -52,7 +52,7 @@ test "a row goes right round a disk with no wide gap, and then has nowhere to go
 
   // The outside of the row is 898 mm round, which is 41 tiles and their joints.
   expect laid.tiles.size == 41
-  expect judge(laid, disk()).wide_gaps.is_empty()
+  expect judge(laid, disk()).gaps.wide.is_empty()
   expect outlook(laid, disk()) == :blocked
 }
 

@@ -10,7 +10,7 @@ pub view Scores() {
     </Score>
     <Score label="Joints" percent={report.joint_score()}>
       <i class="gap"></i>
-      {report.wide_gaps.size.with_noun("wide gap", "wide gaps")}
+      {report.gaps.wide.size.with_noun("wide gap", "wide gaps")}
     </Score>
     <div class="score">
       <dt>"By hand"</dt>
