@@ -4,11 +4,11 @@ import ./fitting { facings }
 import ./floor
 import ./flow { Flow }
 import ./piece { Piece, Stone, least_thickness, square_side }
-import ./plane { Polygon, distance, grain_at, heading, rectangle }
+import ./plane { Point, Polygon, distance, grain_at, heading, rectangle }
 import ./shape { Shape }
 
-// The least gap that's left beside a neighbor.
-const clearance = 1.4
+// The least gap that's left beside a neighbor. The thinnest piece then fits any gap that's wide.
+const clearance = 1.1
 
 // Divides a stretch into tiles. Their ends are square to the course, so on a bend they're
 // keystones.
@@ -59,14 +59,16 @@ fn keystone(start: Station, end: Station) -> Polygon {
 }
 
 // Cuts an outline clear of the frame and of each obstacle, by whichever cut wastes the least.
-pub fn trimmed(outline: Polygon, obstacles: [Polygon]) -> Polygon {
+// If there's a spot to keep, it's only cut off when every cut would lose it.
+pub fn trimmed(outline: Polygon, obstacles: [Polygon], keep: Point? = none) -> Polygon {
   var left = outline
   for (outward, limit) in floor.walls { left = left.clipped(outward, limit - joint / 2.0) }
   for obstacle in obstacles {
     cuts = facings(left, obstacle).map(toward => (toward, -obstacle.reach(-toward) - clearance))
     if cuts.any(((toward, limit)) => left.reach(toward) <= limit) { continue }
     choices = cuts.map(((toward, limit)) => left.clipped(toward, limit))
-    left = choices.max_by(choice => choice.area()) else continue
+    left = choices.max_by(choice => (keep is some(spot) and choice.contains(spot), choice.area()))
+      else continue
   }
 
   left

@@ -3,8 +3,8 @@ import ./piece { Piece }
 import ./plane { Point, Polygon, point }
 import ./shape { Shape, are_apart, units_per_mm }
 
-const width = 1056
-const height = 704
+pub const width = 1056
+pub const height = 704
 pub const size = point(F64(width), F64(height))
 
 // The direction out through each side of the frame, and how far the bed reaches that way.

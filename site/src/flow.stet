@@ -13,34 +13,13 @@ pub data Reading {
 }
 
 pub fn Flow.at(self, spot: Point) -> Reading {
-  (foot, along_edge) = @nearest(spot)
+  (foot, along_edge) = @outline.nearest(spot)
   away = spot - foot
   side = if @outline.contains(spot) { -1.0 } else { 1.0 }
 
   // Off a corner, the flow swings round it. On the outline itself there's only the edge to go by.
   along = if away.length() < 1e-6 { along_edge } else { away.perpendicular() * side }
   Reading { direction: along.normalize_or_zero(), level: away.length() * side }
-}
-
-// The nearest point of the outline, and the run of the edge that it's on. Filling a floor spends
-// much of its time here, so the loop works on plain numbers.
-fn Flow.nearest(self, spot: Point) -> (Point, Point) {
-  var best = (spot, point(1.0, 0.0)), least = F64.infinity()
-  var from = @outline.corners.last() else return best
-  for to in @outline.corners {
-    (run, rise) = (to.x - from.x, to.y - from.y)
-    (x, y) = (spot.x - from.x, spot.y - from.y)
-    share = ((x * run + y * rise) / (run * run + rise * rise)).clamp(0.0, 1.0)
-    (off_x, off_y) = (x - share * run, y - share * rise)
-    if off_x * off_x + off_y * off_y < least {
-      least = off_x * off_x + off_y * off_y
-      best = (from.mix(to, share), point(run, rise))
-    }
-
-    from = to
-  }
-
-  best
 }
 
 // By how many degrees the best of a piece's main edges misses running along the direction, or

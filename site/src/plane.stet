@@ -86,6 +86,27 @@ pub fn Polygon.contains(self, spot: Point) -> Bool {
   is_inside
 }
 
+// The nearest point of the boundary, and the run of the edge that it's on. Filling a floor spends
+// much of its time here, so the loop works on plain numbers.
+pub fn Polygon.nearest(self, spot: Point) -> (Point, Point) {
+  var best = (spot, point(1.0, 0.0)), least = F64.infinity()
+  var from = @corners.last() else return best
+  for to in @corners {
+    (run, rise) = (to.x - from.x, to.y - from.y)
+    (x, y) = (spot.x - from.x, spot.y - from.y)
+    share = ((x * run + y * rise) / (run * run + rise * rise)).clamp(0.0, 1.0)
+    (off_x, off_y) = (x - share * run, y - share * rise)
+    if off_x * off_x + off_y * off_y < least {
+      least = off_x * off_x + off_y * off_y
+      best = (from.mix(to, share), point(run, rise))
+    }
+
+    from = to
+  }
+
+  best
+}
+
 pub fn Polygon.moved(self, by: Point) -> Polygon {
   Polygon { corners: @corners.map(corner => corner + by) }
 }

@@ -1,0 +1,25 @@
+// The colors that the page uses for whatever the player has left bare.
+import ./course
+import ./dolphin { Dolphin }
+import ./piece { Stone }
+import ./plane { Point, distance, grain_at }
+
+// Beyond a pale halo, the sea spreads from the dolphin in waves of these lanes.
+const wave: List<Stone> = [:foam, :turquoise, :teal, :teal, :turquoise]
+const halo_lanes = 2
+
+pub fn stone_at(dolphin: Dolphin, spot: Point) -> Stone {
+  lane = course.lane_at(dolphin.flow.at(spot).level)
+  if lane < 0 { skin(dolphin, lane, spot) } else { sea(lane, spot) }
+}
+
+fn skin(dolphin: Dolphin, lane: Int, spot: Point) -> Stone {
+  if lane == -1 { return :basalt }
+  if dolphin.belly.contains(spot) or distance(spot, dolphin.eye) < 21.0 { return :marble }
+  if dolphin.flank.contains(spot) { :slate } else { :lapis }
+}
+
+fn sea(lane: Int, spot: Point) -> Stone {
+  if lane < halo_lanes { return :sand }
+  if grain_at(spot) > 0.96 { :gold } else { wave[(lane - halo_lanes) % wave.size] }
+}

@@ -1,0 +1,89 @@
+// Works out the tiles that would cover the rest of the floor.
+import ./course { pitch }
+import ./cutter
+import ./design
+import ./dolphin { Dolphin }
+import ./floor { Floor }
+import ./piece { Piece, Stone, square_side }
+import ./plane { Point, Polygon, Segment, distance, heading, point, rectangle }
+
+const eye_radius = 11.0
+
+// A hole gets a piece if some spot in it is this far from every tile.
+const smallest_hole = 1.7
+const soundings_per_pitch = 9
+
+type Job { trial: Floor, dolphin: Dolphin, spared: List<Segment> }
+
+// The spared gaps stay open, so that finishing doesn't hide the player's own faults.
+pub fn rest_of(laid: Floor, dolphin: Dolphin, spared: [Segment]) -> List<Piece> {
+  var job = Job { trial: laid, dolphin, spared }
+  job.set_eye()
+  for lane in dolphin.lanes() { job.fill_lane(lane) }
+  for top in 0..floor.height by pitch.to_int_clamped() {
+    for left in 0..floor.width by pitch.to_int_clamped() {
+      job.plug_holes(point(F64(left), F64(top)))
+    }
+  }
+
+  job.trial.tiles[laid.tiles.size..].map(tile => tile.piece)
+}
+
+fn Job.set_eye(edit self) {
+  (eye, along) = (@dolphin.eye, @dolphin.flow.at(@dolphin.eye).direction)
+  corners = List.filled_by(8, i => eye + along.rotate(heading(45.0 * F64(i) + 22.5)) * eye_radius)
+  @lay(cutter.trimmed(Polygon { corners }, @obstacles_near(eye, pitch)), stone: :basalt)
+}
+
+fn Job.fill_lane(edit self, lane: Int) {
+  route = course.stations(@dolphin.flow, course.lane_level(lane))
+  bare = route.filter(station => @trial.index_at(station.at) is none)
+  for stretch in course.stretches(bare) {
+    for whole in cutter.keystones(stretch) {
+      @lay(cutter.trimmed(whole, @obstacles_near(whole.center(), pitch)))
+    }
+  }
+}
+
+// Fills what the rows have left of one small square of the bed, starting with its widest hole.
+fn Job.plug_holes(edit self, top_left: Point) {
+  (middle, reach) = (top_left + pitch / 2.0, pitch / 2.0 + smallest_hole)
+  var obstacles = @obstacles_near(middle, reach)
+  open = soundings_in(top_left).filter(spot => is_in_hole(spot, obstacles))
+  for spot in open.sorted_by(spot => -room_at(spot, obstacles)) {
+    if not is_in_hole(spot, obstacles) { continue }
+    whole = rectangle(spot, @dolphin.flow.at(spot).direction, square_side, square_side)
+    @lay(cutter.trimmed(whole, @obstacles_near(spot, pitch), keep: spot))
+    obstacles = @obstacles_near(middle, reach)
+  }
+}
+
+fn soundings_in(top_left: Point) -> List<Point> {
+  step = pitch / F64(soundings_per_pitch)
+  List.filled_by(soundings_per_pitch * soundings_per_pitch, i => {
+    top_left + (point(F64(i % soundings_per_pitch), F64(i / soundings_per_pitch)) + 0.5) * step
+  })
+}
+
+// Most spots are under a tile, which is the quicker thing to find out.
+fn is_in_hole(spot: Point, obstacles: [Polygon]) -> Bool {
+  not obstacles.any(obstacle => obstacle.contains(spot))
+    and room_at(spot, obstacles) >= smallest_hole
+}
+
+fn room_at(spot: Point, obstacles: [Polygon]) -> F64 {
+  var least = F64.infinity()
+  for obstacle in obstacles { least = min(least, distance(obstacle.nearest(spot).0, spot)) }
+  least
+}
+
+fn Job.obstacles_near(self, spot: Point, reach: F64) -> List<Polygon> {
+  gaps = @spared.filter(gap => distance(gap.at(0.5), spot) < 2.0 * reach + square_side)
+  @trial.outlines_near(spot, reach)
+    + gaps.map(gap => rectangle(gap.at(0.5), gap.direction(), gap.length(), square_side))
+}
+
+fn Job.lay(edit self, outline: Polygon, stone: Stone? = none) {
+  color = stone else design.stone_at(@dolphin, outline.center())
+  @trial.lay_for_page([cutter.sound_piece(outline, color, @dolphin.flow) else return])
+}

@@ -1,0 +1,25 @@
+import ./dolphin { Posture }
+import ./judge { judge }
+import ./samples { floor_of, square_at }
+
+test "each dolphin's floor can be covered from nothing, with no crooked tile" {
+  set_time_limit(120s)
+  dolphin = Dolphin(Posture.all[each(0..3)])
+  var laid = Floor()
+  laid.lay_for_page(rest_of(laid, dolphin, []))
+
+  // Perfect squares with 2 mm joints would cover 82.6% of the bed.
+  expect laid.tiles.sum(tile => tile.piece.shape.polygon().area()) > 0.8 * 1056.0 * 704.0
+  expect not laid.tiles.any(tile => dolphin.flow.is_crooked(tile.piece.shape))
+  expect judge(laid, dolphin.flow).gaps.left_by_page.size < laid.tiles.size / 50
+  expect laid.index_at(dolphin.eye).map(index => laid.tiles[index].piece.stone) == :basalt
+}
+
+test "finishing leaves the player's wide gap open" {
+  set_time_limit(120s)
+  dolphin = Dolphin(:leaping)
+  var laid = floor_of([square_at(580.0, 290.0), square_at(612.0, 290.0)])
+  laid.lay_for_page(rest_of(laid, dolphin, judge(laid, dolphin.flow).gaps.wide))
+  expect laid.index_at(point(596.0, 290.0)) is none
+  expect judge(laid, dolphin.flow).gaps.wide.size == 1
+}
