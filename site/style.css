@@ -32,8 +32,19 @@ main > footer { display: flex; gap: 0.5rem; align-items: center; height: 3.2rem 
 
 .coach { flex: 1; margin: 0; line-height: 1.3 }
 
-.stage { position: relative; flex: 1; touch-action: none; user-select: none; cursor: crosshair }
-.stage canvas { position: absolute; inset: 0; width: 100%; height: 100% }
+.basin { position: relative; flex: 1 }
+.stage, .basin canvas { position: absolute; inset: 0; width: 100%; height: 100% }
+.stage { touch-action: none; user-select: none; cursor: crosshair }
+
+#pool {
+  object-fit: contain;
+  background: var(--background);
+  touch-action: none;
+  cursor: pointer;
+  animation: flood 1.2s ease-out;
+}
+
+@keyframes flood { from { opacity: 0 } }
 
 aside { display: flex; flex-direction: column; gap: 1rem; padding-inline: 3px; overflow-y: auto }
 aside h2 { margin: 0 0 0.4rem; font: 500 1.25rem var(--font-heading); color: #f3e7cd }

@@ -1,8 +1,11 @@
 import icons { Icon }
+import widgets/dialog
 import widgets/tooltips
 import ./coach { Coach }
+import ./ending
 import ./hand
 import ./nippers { Nippers }
+import ./pool { Pool }
 import ./scores { Scores }
 import ./session
 import ./stage { Stage }
@@ -12,20 +15,34 @@ view Page() {
   <div class="workshop dark">
     <header><h1>"Nip a Mosaic Dolphin"</h1><Scores/></header>
     <main>
-      <Stage/>
-      <footer>
-        <Coach/>
-        <button
-          class="primary"
-          disabled={session.outlook is not :ready(_)}
-          on.click={hand.continue_row()}
-        >
-          <Icon name={icons.spline}/>
-          "Continue the row"
-        </button>
-      </footer>
+      <div class="basin">
+        <div inert={ending.phase != :working}><Stage/></div>
+        if ending.phase == :flooded { <Pool/> }
+      </div>
+      <footer><Coach/><NextSteps/></footer>
     </main>
-    <aside><Nippers/><Bowl/><Tray/></aside>
+    <aside inert={ending.phase != :working}><Nippers/><Bowl/><Tray/></aside>
+    <dialog.ConfirmDialog/>
     <tooltips.Tooltips/>
   </div>
+}
+
+view NextSteps() {
+  if ending.phase == :flooded {
+    <button on.click={ending.drain()}><Icon name={icons.hammer}/>"Drain and keep working"</button>
+    return
+  }
+
+  <button
+    class="primary"
+    disabled={session.outlook is not :ready(_) or ending.phase != :working}
+    on.click={hand.continue_row()}
+  >
+    <Icon name={icons.spline}/>
+    "Continue the row"
+  </button>
+  <button aria-busy={ending.phase == :finishing} on.click={ending.finish()}>
+    <Icon name={icons.droplets}/>
+    "Finish and flood"
+  </button>
 }

@@ -54,15 +54,15 @@ pub fn stroke(pen: Pen, color: Str, width: F64) {
 
 fn tint(stone: Stone, grain: F64, lighter: F64) -> Text {
   spread = if stone.lightness > 75.0 { 3.0 } else { 4.5 }
-  hue = stone.hue + 4.0 * (grain * 9.0).sin()
+  hue = stone.hue + 2.5 * (grain * 9.0).sin()
   lightness = stone.lightness + spread * grain + lighter
   "hsl({hue.round()} {stone.saturation}% {lightness.round()}%)"
 }
 
 // No two stones are quite the same shade, and `grain` says which this one is.
 pub fn paint_stone(pen: Pen, outline: Polygon, stone: Stone, grain: F64) {
-  trace_polygon(pen, outline.moved(toward_lamp * -0.9))
-  fill(pen, "rgb(30 22 14 / 0.5)")
+  trace_polygon(pen, outline.moved(toward_lamp * -0.4))
+  stroke(pen, "rgb(38 30 22 / 0.5)", 2.0)
 
   center = outline.center()
   (lit, shaded) = (center + toward_lamp * 12.0, center - toward_lamp * 12.0)

@@ -1,4 +1,5 @@
 // The line under the floor that says what to do next.
+import ./ending
 import ./hand
 import ./rows
 import ./session
@@ -10,6 +11,16 @@ pub view Coach() {
 }
 
 fn advice() -> Text {
+  match ending.phase {
+    :working if session.laid.is_covered() =>
+      "The floor is covered. Mend what you like, and then flood it."
+    :working => row_advice()
+    :finishing => "The page is laying the rest, lane by lane…"
+    :flooded => "Touch the water to ripple it."
+  }
+}
+
+fn row_advice() -> Text {
   match session.outlook {
     :unstarted =>
       "Start in the three white frames. Press in one, drag the way the back runs, and let go."

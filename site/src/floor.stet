@@ -78,6 +78,11 @@ pub fn Floor.lay_for_page(edit self, pieces: [Piece]) {
   for piece in pieces { _ = @lay(Tile { piece, laid_by: :page }) }
 }
 
+// Joints take up about a fifth of a finished floor.
+pub fn Floor.is_covered(self) -> Bool {
+  @tiles.sum(tile => tile.piece.shape.polygon().area()) >= 0.79 * size.x * size.y
+}
+
 pub fn Floor.index_at(self, spot: Point) -> Int? {
   @tiles.find_where(tile => {
     tile.piece.shape.may_be_near(spot, 0.0) and tile.piece.shape.polygon().contains(spot)

@@ -43,8 +43,9 @@ pub fn pick_up(chosen: Source) {
 pub fn withdraw() { (@hover, @resting, @complaint) = (none, none, none) }
 
 pub fn continue_row() {
+  :ready(pieces) = session.outlook else return
   withdraw()
-  session.continue_row()
+  session.lay_for_page(pieces)
 }
 
 pub fn hover_at(spot: Point?) { @hover = spot }

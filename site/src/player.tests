@@ -30,7 +30,12 @@ pub fn has_tile_at(tab: BrowserTab, x: F64, y: F64) -> Bool {
 }
 
 pub fn tile_count(tab: BrowserTab) -> Int? {
-  tab.name_of(css(".stage")).split(' ').list().filter_map(word => word.to_int()).first()
+  tab.name_of(css(".stage"))
+    .replace(",", "")
+    .split(' ')
+    .list()
+    .filter_map(word => word.to_int())
+    .first()
 }
 
 pub fn open_floor() -> BrowserTab {
@@ -53,4 +58,11 @@ pub fn start_row(tab: BrowserTab, stones: [Str] = ["Basalt", "Basalt", "Basalt"]
     tab.click(stones[i])
     click_at(tab, x, y)
   }
+}
+
+pub fn flood(tab: BrowserTab) {
+  tab.set_frame_rate(4)
+  tab.click("Finish and flood")
+  tab.click("Lay the rest")
+  wait(6s)
 }

@@ -1,7 +1,7 @@
 // The mosaic that's being made.
 import ./dolphin { Dolphin, Posture }
 import ./judge { judge }
-import ./piece { Pose }
+import ./piece { Piece, Pose }
 import ./plane { Segment }
 import ./rows
 import ./work { Source, Work }
@@ -17,7 +17,4 @@ pub live outlook = rows.outlook(@laid, @dolphin.flow)
 pub fn nip(source: Source, cut: Segment) { @work.nip(source, cut) }
 pub fn press(source: Source, pose: Pose) { @work.press(source, pose) }
 
-pub fn continue_row() {
-  :ready(pieces) = @outlook else return
-  @work.lay_for_page(pieces)
-}
+pub fn lay_for_page(pieces: [Piece]) { @work.lay_for_page(pieces) }

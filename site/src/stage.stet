@@ -14,6 +14,11 @@ import ./viewpoint
 const slowest_laying = 0.05
 const longest_laying = 4500.0
 
+// How many of the tiles have been painted. The page's appear a few at a time.
+var shown = 0
+
+pub live is_laying = @shown < session.laid.tiles.size
+
 live lane_lines = bed_picture.lane_lines(session.dolphin)
 
 live frames = match session.outlook {
@@ -36,9 +41,6 @@ pub view Stage() {
     bed_picture.paint_border(pen)
   }
 
-  // How many of the tiles have been painted. The page's appear a few at a time.
-  var shown = session.laid.tiles.size
-
   task paint_tiles {
     restart on viewpoint.camera, session.laid
 
@@ -59,8 +61,6 @@ pub view Stage() {
       @shown = due
     }
   }
-
-  live is_laying = @shown < session.laid.tiles.size
 
   task paint_overlay {
     restart on viewpoint.camera,

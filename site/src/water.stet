@@ -29,8 +29,8 @@ pub data Ripple { center: Point, seconds: F64 = 0.0 }
 pub const ripple_seconds = 3.5
 
 const ripple_speed = 150.0
-const ripple_wavelength = 40.0
-const ripple_half_width = 70.0
+const ripple_wavelength = 52.0
+const ripple_half_width = 110.0
 
 // How far the water moves what's seen through each node, row by row.
 pub data Surface { across: List<F64>, down: List<F64> }
@@ -68,7 +68,7 @@ fn Surface.add_swell(edit self, swell: Swell, seconds: F64) {
 }
 
 fn Surface.add_ripple(edit self, ripple: Ripple) {
-  strength = 6.0 * max(0.0, 1.0 - ripple.seconds / ripple_seconds).powi(2)
+  strength = 3.4 * max(0.0, 1.0 - ripple.seconds / ripple_seconds).powi(2)
   for row in 0..rows {
     for column in 0..columns {
       (x, y) = (F64(column * cell) - ripple.center.x, F64(row * cell) - ripple.center.y)
@@ -87,10 +87,11 @@ fn Surface.add_ripple(edit self, ripple: Ripple) {
 pub fn Surface.refract(self, dry: [u8], edit wet: [u8]) {
   for y in 0..height {
     share = F64(y % cell) / F64(cell)
+    first = y / cell * columns
+    var left_x = below(@across, first, share), left_y = below(@down, first, share)
     for column in 0..columns - 1 {
-      node = y / cell * columns + column
-      (left_x, right_x) = (below(@across, node, share), below(@across, node + 1, share))
-      (left_y, right_y) = (below(@down, node, share), below(@down, node + 1, share))
+      right_x = below(@across, first + column + 1, share)
+      right_y = below(@down, first + column + 1, share)
 
       // These count 256ths of a pixel, so that the innermost loop needs no floats.
       var seen_x = 256 * cell * column + 128 + left_x, seen_y = 256 * y + 128 + left_y
@@ -104,6 +105,8 @@ pub fn Surface.refract(self, dry: [u8], edit wet: [u8]) {
         seen_x += step_x
         seen_y += step_y
       }
+
+      (left_x, left_y) = (right_x, right_y)
     }
   }
 }

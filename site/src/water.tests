@@ -28,7 +28,9 @@ test "a ripple stirs only the ring that it has reached, and dies away" {
   var surface = Surface.still()
   surface.add_ripple(Ripple { center: point(0.0, 0.0), seconds: ripple_seconds })
   expect surface.across.all(shift => shift == 0.0)
+
+  // After a second, the ring runs from 40 to 260 mm.
   surface.add_ripple(Ripple { center: point(0.0, 0.0), seconds: 1.0 })
   expect surface.across[160 / cell] > 1.0
-  expect surface.across[40 / cell] == 0.0 and surface.across[240 / cell] == 0.0
+  expect surface.across[36 / cell] == 0.0 and surface.across[264 / cell] == 0.0
 }

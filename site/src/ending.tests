@@ -1,0 +1,51 @@
+import test_tabs { BrowserTab, TestColor, css, role, wait }
+import ./player { click_at, flood, open_floor, scores, tile_count }
+
+with test_tabs
+
+// The pool's canvas is as large as the stage, and these are some pixels across its middle.
+fn water_colors(tab: BrowserTab) -> List<TestColor> {
+  box = tab.bounding_box(css("#pool"))
+  List.filled_by(
+    6,
+    i => tab.color_at(css("#pool"), box.width / 2.0 + 20.0 * F64(i), box.height / 2.0),
+  )
+}
+
+test "the page asks before it lays the rest, and lays nothing if that's declined" {
+  set_time_limit(120s)
+  tab = open_floor()
+  for x in [580.0, 612.0] { click_at(tab, x, 290.0) }
+  tab.click("Finish and flood")
+  expect tab.has_text(css("dialog"), "Your 1 wide gap will stay open.")
+  tab.press("escape")
+  expect tile_count(tab) == 2 and not tab.is_visible(css("#pool"))
+}
+
+test "the finished floor lies under moving water, and can be drained and flooded again" {
+  set_time_limit(120s)
+  tab = open_floor()
+  flood(tab)
+  before = water_colors(tab)
+  wait(500ms)
+  expect before.all(color => color.a == 255) and water_colors(tab) != before
+
+  tab.click("Drain and keep working")
+  expect not tab.is_visible(css("#pool")) and (tile_count(tab) else 0) > 1536
+  tab.click("Finish and flood")
+  wait(2s)
+  expect tab.is_visible(css("#pool"))
+}
+
+test "with reduced motion, the water is still until it's touched" {
+  set_time_limit(120s)
+  tab = open_floor()
+  tab.set_reduced_motion(true)
+  flood(tab)
+  before = water_colors(tab)
+  wait(500ms)
+  expect water_colors(tab) == before
+  tab.click(css("#pool"))
+  wait(500ms)
+  expect water_colors(tab) != before
+}
