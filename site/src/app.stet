@@ -10,6 +10,7 @@ import ./scores { Scores }
 import ./session
 import ./stage { Stage }
 import ./supplies { Bowl, Tray }
+import ./verdict { Verdict }
 
 view Page() {
   <div class="workshop dark">
@@ -21,7 +22,9 @@ view Page() {
       </div>
       <footer><Coach/><NextSteps/></footer>
     </main>
-    <aside inert={ending.phase != :working}><Nippers/><Bowl/><Tray/></aside>
+    <aside inert={ending.phase == :finishing}>
+      if ending.phase == :flooded { <Verdict/> } else { <Nippers/><Bowl/><Tray/> }
+    </aside>
     <dialog.ConfirmDialog/>
     <tooltips.Tooltips/>
   </div>

@@ -1,5 +1,5 @@
-import test_tabs { BrowserTab, TestColor, css, role, wait }
-import ./player { click_at, flood, open_floor, scores, tile_count }
+import test_tabs { BrowserTab, TestColor, becomes_true, css, role, wait }
+import ./player { click_at, flood, open_floor, scores, start_row, tile_count }
 
 with test_tabs
 
@@ -35,6 +35,18 @@ test "the finished floor lies under moving water, and can be drained and flooded
   tab.click("Finish and flood")
   wait(2s)
   expect tab.is_visible(css("#pool"))
+}
+
+test "the flooded floor gets a verdict, and can be saved as a picture" {
+  set_time_limit(120s)
+  tab = open_floor()
+  start_row(tab)
+  flood(tab)
+  expect tab.texts(css(".verdict h2")) == ["Apprentice"]
+  expect tab.texts(css(".earned b")) == ["Apprentice"]
+  tab.click("Save a picture")
+  expect becomes_true(5s, () => tab.downloads().size == 1)
+  expect tab.downloads()[0].body[1..4] == "PNG".bytes
 }
 
 test "with reduced motion, the water is still until it's touched" {

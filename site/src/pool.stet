@@ -96,3 +96,11 @@ fn dry_floor(density: F64) -> Pen? {
   bed_picture.paint_border(pen)
   pen
 }
+
+pub fn save_picture() {
+  document.element("canvas#pool").to_blob(picture => {
+    if picture is some(png) {
+      Files.download(File([png], "mosaic-dolphin.png", type: "image/png"))
+    }
+  })
+}

@@ -1,0 +1,15 @@
+// What the guild calls the maker of a floor.
+import ./judge { Report }
+
+// A rank takes this many tiles laid by hand, and this percentage for both the flow and the joints.
+pub table Rank | title: Str   | tiles: Int | score: Int | remark: Str {
+  patron       | "Patron"     | 0          | 0          | "You have a fine floor, and clean hands."
+  apprentice   | "Apprentice" | 3          | 0          | "There's mortar under your nails, and a dolphin to show for it."
+  journeyman   | "Journeyman" | 15         | 75         | "Your rows swim with the dolphin, and your joints hold."
+  master       | "Master"     | 45         | 95         | "They'll dig this up in two thousand years, and stare."
+}
+
+pub fn rank_of(report: Report) -> Rank {
+  weaker = min(report.flow_score() else 0, report.joint_score() else 0)
+  Rank.all.last_where(rank => report.by_hand >= rank.tiles and weaker >= rank.score) else :patron
+}
