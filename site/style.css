@@ -27,6 +27,8 @@ h1 { margin: 0; font-size: 1.7rem; font-weight: 500; color: #f3e7cd; white-space
   justify-content: space-between;
 }
 
+.tools { display: flex; gap: 0.1rem; margin: 0; padding: 0; border: 0 }
+
 main { display: flex; flex-direction: column; gap: 0.5rem }
 main > footer { display: flex; gap: 0.5rem; align-items: center; height: 3.2rem }
 

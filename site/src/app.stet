@@ -10,11 +10,12 @@ import ./scores { Scores }
 import ./session
 import ./stage { Stage }
 import ./supplies { Bowl, Tray }
+import ./toolbar { Toolbar }
 import ./verdict { Verdict }
 
 view Page() {
   <div class="workshop dark">
-    <header><h1>"Nip a Mosaic Dolphin"</h1><Scores/></header>
+    <header><h1>"Nip a Mosaic Dolphin"</h1><Toolbar/><Scores/></header>
     <main>
       <div class="basin">
         <div inert={ending.phase != :working}><Stage/></div>

@@ -12,6 +12,7 @@ pub view Coach() {
 
 fn advice() -> Text {
   match ending.phase {
+    :working if hand.is_lifting => "Choose a tile to lift, or drag to move the view."
     :working if session.laid.is_covered() =>
       "The floor is covered. Mend what you like, and then flood it."
     :working => row_advice()
@@ -24,7 +25,8 @@ fn row_advice() -> Text {
   match session.outlook {
     :unstarted =>
       "Start in the three white frames. Press in one, drag the way the back runs, and let go."
-    :crooked => "That tile is crooked. A tile's edge should run along the chalk lines."
+    :crooked =>
+      "That tile is crooked. Lift it, and turn it until an edge runs along the chalk lines."
     :short(tiles) => "Lay {rows.shortest_start - tiles} more close beside it in the same lane, and the page can continue the row."
     :ready(pieces) => "A well-started row. The page can add {pieces.size.with_noun("tile", "tiles")} to it, in your pattern of colors."
     :blocked if session.report.gaps.left_by_page.is_empty() =>

@@ -9,6 +9,9 @@ import ./work { PressRefusal, Source }
 pub var source = Source.bowl(:basalt)
 pub var degrees = 0
 
+// Whether the next click on the floor takes a tile up.
+pub var is_lifting = false
+
 // The piece follows the pointer over the floor. When that leaves, the piece goes back to where it
 // was last set down, if anywhere, so that it can be nipped to fit there.
 var hover: Point? = none
@@ -37,6 +40,40 @@ pub live is_straight = @skew <= flow.most_skew
 pub fn pick_up(chosen: Source) {
   @source = chosen
   @complaint = none
+  @is_lifting = false
+}
+
+// This has to come before anything that replaces the tray, since the held piece may be in it.
+pub fn take_fresh_square() {
+  pick_up(:bowl(@piece.stone))
+  withdraw()
+}
+
+pub fn undo() {
+  take_fresh_square()
+  session.step_back()
+}
+
+pub fn redo() {
+  take_fresh_square()
+  session.step_forward()
+}
+
+pub fn toggle_lifting() {
+  withdraw()
+  @is_lifting = not @is_lifting
+}
+
+// The tile stays over its place, as it lay, ready to be turned or nipped.
+pub fn lift_at(spot: Point) {
+  index = session.laid.index_at(spot) else {
+    @complaint = "There's no tile there to lift."
+    return
+  }
+
+  session.lift(index)
+  pick_up(:tray(session.work.tray.size - 1))
+  (@resting, @degrees) = (@piece.shape.center(), 0)
 }
 
 // Takes the piece away from the floor.

@@ -1,4 +1,5 @@
 // What a mouse, a pen or a finger does on the floor.
+import extra/gestures
 import ./hand
 import ./plane { Point, degrees_of, point }
 import ./viewpoint
@@ -6,37 +7,57 @@ import ./viewpoint
 // A drag has to go this many pixels before it turns the piece, so that a shaky click doesn't.
 const shortest_lever = 14.0
 
-// A press holds the piece at `pivot`, dragging turns it, and letting go presses it in.
-type Gesture = idle | laying(pointer: Int, pivot: Point)
+// In `laying`, a press holds the piece at `pivot`, dragging turns it, and letting go presses it in.
+// `lifting` takes up a tile if the press ends as a click, and pans the view if it's dragged.
+type Gesture = idle | laying(pivot: Point) | lifting | panning
 
 var gesture = Gesture.idle
+var pointers = gestures.Pointers.new()
 
 pub fn down(event: PointerEvent) {
-  if event.button != 0 or @gesture != :idle { return }
-  @gesture = :laying(event.id, point(event.x, event.y))
-  hand.hover_at(viewpoint.spot_under(event))
+  @pointers.press(event)
+  @gesture = if @pointers.count() > 1 or event.shift or event.button is not 0 | 2 {
+    :panning
+  } else if event.button == 2 or hand.is_lifting {
+    :lifting
+  } else {
+    :laying(point(event.x, event.y))
+  }
+
+  hand.hover_at(if @gesture is :laying(_) { viewpoint.spot_under(event) } else { none })
 }
 
 pub fn move(event: PointerEvent) {
+  motion = @pointers.move(event)
   match @gesture {
-    :idle => hand.hover_at(viewpoint.spot_under(event))
-    :laying(pointer, pivot) => {
+    :idle => if not hand.is_lifting { hand.hover_at(viewpoint.spot_under(event)) }
+    :laying(pivot) => {
       lever = point(event.x, event.y) - pivot
-      if event.id == pointer and lever.length() >= shortest_lever {
+      if lever.length() >= shortest_lever {
         hand.turn_to(degrees_of(lever).round().to_int_clamped())
       }
     }
+    :lifting | :panning => if motion is some(step) { viewpoint.follow(step) }
   }
 }
 
 pub fn up(event: PointerEvent) {
-  :laying(pointer, _) = @gesture else return
-  if event.id != pointer { return }
-  hand.press()
-  cancel()
+  is_click = @pointers.lift(event)
+  match @gesture {
+    :laying(_) => hand.press()
+    :lifting => if is_click { hand.lift_at(viewpoint.spot_under(event)) }
+    :idle | :panning => {}
+  }
+
+  if @pointers.count() == 0 { abandon() }
 }
 
-pub fn cancel() {
+pub fn cancel(event: PointerEvent) {
+  @pointers.cancel(event)
+  abandon()
+}
+
+pub fn abandon() {
   @gesture = :idle
   hand.hover_at(none)
 }
@@ -47,6 +68,7 @@ pub fn leave() {
 
 pub fn wheel(event: PointerEvent) {
   event.prevent_default()
+  if event.ctrl or event.meta { return viewpoint.follow(gestures.wheel(event)) }
   if event.dy == 0.0 { return }
 
   // A notch of a mouse's wheel is five degrees, and a trackpad's small steps are one each.

@@ -1,4 +1,5 @@
 // The mosaic that's being made.
+import extra/undo { History }
 import ./dolphin { Dolphin, Posture }
 import ./judge { judge }
 import ./piece { Piece, Pose }
@@ -8,13 +9,22 @@ import ./work { Source, Work }
 
 pub var posture = Posture.leaping
 pub var work = Work()
+var history = History<Work>.new(max_steps: 100)
+
+pub live can_undo = @history.can_undo()
+pub live can_redo = @history.can_redo()
 
 pub live dolphin = Dolphin(@posture)
 pub live laid = @work.floor
 pub live report = judge(@laid, @dolphin.flow)
 pub live outlook = rows.outlook(@laid, @dolphin.flow)
 
-pub fn nip(source: Source, cut: Segment) { @work.nip(source, cut) }
-pub fn press(source: Source, pose: Pose) { @work.press(source, pose) }
+pub fn nip(source: Source, cut: Segment) { change(it => it.nip(source, cut)) }
+pub fn press(source: Source, pose: Pose) { change(it => it.press(source, pose)) }
+pub fn lift(index: Int) { change(it => it.lift(index)) }
+pub fn lay_for_page(pieces: [Piece]) { change(it => it.lay_for_page(pieces)) }
 
-pub fn lay_for_page(pieces: [Piece]) { @work.lay_for_page(pieces) }
+fn change<E>(step: fn(edit Work) fails E) fails E { @history.change(edit @work, step) }
+
+pub fn step_back() { @history.undo(edit @work) }
+pub fn step_forward() { @history.redo(edit @work) }

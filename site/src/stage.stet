@@ -88,7 +88,8 @@ pub view Stage() {
     on.pointerdown={pointer.down(event)}
     on.pointermove={pointer.move(event)}
     on.pointerup={pointer.up(event)}
-    on.pointercancel={pointer.cancel()}
+    on.pointercancel={pointer.cancel(event)}
+    on.contextmenu={event.prevent_default()}
     on.pointerleave={pointer.leave()}
     on.wheel={pointer.wheel(event)}
   >

@@ -1,0 +1,39 @@
+import icons { Icon }
+import ./camera { most_zoom }
+import ./ending
+import ./hand
+import ./session
+import ./viewpoint
+
+pub view Toolbar() {
+  <fieldset class="tools" aria-label="Tools" disabled={ending.phase != :working}>
+    <button class="ghost" aria-pressed={hand.is_lifting} on.click={hand.toggle_lifting()}>
+      <Icon name={icons.pickaxe}/>
+      "Lift"
+    </button>
+    <Tool label="Undo" disabled={not session.can_undo} on.click={hand.undo()}>
+      <Icon name={icons.undo_2}/>
+    </Tool>
+    <Tool label="Redo" disabled={not session.can_redo} on.click={hand.redo()}>
+      <Icon name={icons.redo_2}/>
+    </Tool>
+    <Tool
+      label="Zoom out"
+      disabled={viewpoint.camera.zoom <= 1.0}
+      on.click={viewpoint.zoom_by(0.5)}
+    >
+      <Icon name={icons.zoom_out}/>
+    </Tool>
+    <Tool
+      label="Zoom in"
+      disabled={viewpoint.camera.zoom >= most_zoom}
+      on.click={viewpoint.zoom_by(2.0)}
+    >
+      <Icon name={icons.zoom_in}/>
+    </Tool>
+  </fieldset>
+}
+
+view Tool(label: Str, children: view(), ...button) {
+  <button class="ghost icon" aria-label={label} data-tip={label} ...>children()</button>
+}

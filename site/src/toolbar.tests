@@ -1,0 +1,67 @@
+import test_tabs { css, wait }
+import ./player {
+  click_at, has_tile_at, open_floor, pixel_of, point_at, start_row, tile_count, tray,
+}
+
+with test_tabs
+
+test "a lifted tile comes into the hand, and can be laid somewhere else" {
+  tab = open_floor()
+  click_at(tab, 100.0, 100.0)
+  tab.click("Lift")
+  click_at(tab, 200.0, 100.0)
+  expect tab.has_text(css(".coach"), "There's no tile there") and tile_count(tab) == 1
+  click_at(tab, 100.0, 100.0)
+  expect not has_tile_at(tab, 100.0, 100.0) and tray(tab) == ["Basalt, 4 corners, 400 mm²"]
+  click_at(tab, 200.0, 100.0)
+  expect has_tile_at(tab, 200.0, 100.0) and tray(tab).is_empty()
+
+  point_at(tab, 200.0, 100.0)
+  tab.right_click(css(".stage"))
+  expect tile_count(tab) == 0
+}
+
+test "undoing a nip takes its part out of the hand" {
+  tab = open_floor()
+  tab.click("Halve")
+  tab.click("Undo")
+  expect tray(tab).is_empty() and tab.is_disabled("Undo")
+  expect tab.name_of(css("#nippers")) == "The held piece: Basalt, 4 corners, 400 mm²"
+  tab.click("Redo")
+  expect tray(tab).size == 2
+}
+
+test "a row is undone in one step, even while it's being laid, and a refusal is no step" {
+  tab = open_floor()
+  start_row(tab)
+  tab.click("Continue the row")
+  wait(500ms)
+  expect has_tile_at(tab, 789.0, 163.0)
+  click_at(tab, 746.0, 150.0)
+  tab.click("Undo")
+  wait(500ms)
+  expect tile_count(tab) == 3 and not has_tile_at(tab, 789.0, 163.0)
+}
+
+test "a tile lands under the pointer when the view is zoomed" {
+  tab = open_floor()
+  tab.click("Zoom in")
+  click_at(tab, 728.0, 452.0)
+  tab.click("Zoom out")
+  wait(50ms)
+  expect has_tile_at(tab, 628.0, 402.0)
+}
+
+test "a pinch zooms, and lays nothing" {
+  tab = open_floor()
+  click_at(tab, 528.0, 352.0)
+  (x, y) = pixel_of(tab, 528.0, 352.0)
+  tab.finger_down(css(".stage"), x - 50.0, y)
+  tab.finger_down(css(".stage"), x + 50.0, y, finger: 2)
+  tab.finger_move(css(".stage"), x - 150.0, y)
+  tab.finger_move(css(".stage"), x + 150.0, y, finger: 2)
+  tab.finger_up()
+  tab.finger_up(finger: 2)
+  wait(50ms)
+  expect tile_count(tab) == 1 and has_tile_at(tab, 528.0, 377.0)
+}
