@@ -1,4 +1,5 @@
 // Computes a dolphin, by bending a straight one along a spine and fitting it to the floor.
+import json { Json }
 import ./course
 import ./floor
 import ./flow { Flow }
@@ -12,6 +13,8 @@ pub table Posture | label: Str | tilt: F64 | arch: F64 | flick: F64 {
   diving          | "Diving"   | 28.0      | -46.0     | -62.0
   rising          | "Rising"   | -30.0     | 56.0      | 84.0
 }
+
+pub Posture is Json
 
 pub data Dolphin { flow: Flow, belly: Polygon, flank: Polygon, eye: Point, nape: Point }
 

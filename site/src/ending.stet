@@ -17,7 +17,7 @@ pub action finish() {
 
   pieces = finishing.rest_of(session.laid, session.dolphin, session.report.gaps.wide)
   if pieces.size >= many_tiles {
-    before = session.laid
+    before = (session.posture, session.laid)
     if not await dialog.confirm(
       "Let the page lay the rest?",
       detail: warning(pieces.size),
@@ -27,14 +27,14 @@ pub action finish() {
     }
 
     // Another tab may have changed the floor while the question was open.
-    if session.laid != before { return }
+    if (session.posture, session.laid) != before { return }
   }
 
   hand.withdraw()
   session.lay_for_page(pieces)
   @phase = :finishing
-  await until not stage.is_laying
-  @phase = :flooded
+  await until not stage.is_laying or @phase != :finishing
+  if @phase == :finishing { @phase = :flooded }
 }
 
 fn warning(tiles: Int) -> Text {

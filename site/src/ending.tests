@@ -49,6 +49,18 @@ test "the flooded floor gets a verdict, and can be saved as a picture" {
   expect tab.downloads()[0].body[1..4] == "PNG".bytes
 }
 
+test "a new floor that's chosen while the page is still laying isn't flooded" {
+  set_time_limit(120s)
+  tab = open_floor()
+  tab.set_frame_rate(4)
+  tab.click("Finish and flood")
+  tab.click("Lay the rest")
+  tab.click("New floor")
+  tab.click("Rising")
+  wait(6s)
+  expect tile_count(tab) == 0 and not tab.is_visible(css("#pool"))
+}
+
 test "with reduced motion, the water is still until it's touched" {
   set_time_limit(120s)
   tab = open_floor()

@@ -1,4 +1,5 @@
 // The bed of mortar, and the tiles that have been pressed into it.
+import json { Json }
 import ./piece { Piece }
 import ./plane { Point, Polygon, point }
 import ./shape { Shape, are_apart, units_per_mm }
@@ -16,6 +17,7 @@ pub const walls = [
 ]
 
 pub type Maker = hand | page
+pub Maker is Json
 
 pub data Tile { piece: Piece, laid_by: Maker }
 

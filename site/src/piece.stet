@@ -1,4 +1,5 @@
 // Pieces of stone, and what the nippers do to them.
+import json { Json }
 import ./plane { Point, Polygon, Segment, heading, point, rectangle }
 import ./shape { Shape }
 
@@ -20,6 +21,8 @@ pub table Stone | label: Str  | hue: F64 | saturation: F64 | lightness: F64 {
   turquoise     | "Turquoise" | 178.0    | 42.0            | 51.0
   foam          | "Foam"      | 165.0    | 38.0            | 73.0
 }
+
+pub Stone is Json
 
 pub data Piece { shape: Shape, stone: Stone }
 

@@ -127,3 +127,5 @@ pub fn Polygon.clipped(self, along: Point, limit: F64) -> Polygon {
 pub fn Polygon.rounded(self) -> Polygon {
   Polygon { corners: @edges().flat_map(edge => [edge.at(0.25), edge.at(0.75)]) }
 }
+
+pub fn Polygon.svg_points(self) -> Text { @corners.map(it => "{it.x},{it.y}").join(" ") }

@@ -1,14 +1,20 @@
 // The mosaic that's being made.
+import storage
 import extra/undo { History }
 import ./dolphin { Dolphin, Posture }
+import ./ending
+import ./hand
 import ./judge { judge }
 import ./piece { Piece, Pose }
 import ./plane { Segment }
 import ./rows
+import ./saved { Saved }
 import ./work { Source, Work }
 
-pub var posture = Posture.leaping
-pub var work = Work()
+live slot = storage.slot("mosaic", Saved {}, on.outside_change: load())
+
+pub var posture = @slot.value.posture
+pub var work = @slot.value.restored()
 var history = History<Work>.new(max_steps: 100)
 
 pub live can_undo = @history.can_undo()
@@ -24,7 +30,32 @@ pub fn press(source: Source, pose: Pose) { change(it => it.press(source, pose)) 
 pub fn lift(index: Int) { change(it => it.lift(index)) }
 pub fn lay_for_page(pieces: [Piece]) { change(it => it.lay_for_page(pieces)) }
 
-fn change<E>(step: fn(edit Work) fails E) fails E { @history.change(edit @work, step) }
+fn change<E>(step: fn(edit Work) fails E) fails E {
+  @history.change(edit @work, step)
+  save()
+}
 
-pub fn step_back() { @history.undo(edit @work) }
-pub fn step_forward() { @history.redo(edit @work) }
+pub fn step_back() {
+  @history.undo(edit @work)
+  save()
+}
+
+pub fn step_forward() {
+  @history.redo(edit @work)
+  save()
+}
+
+pub fn start_over(chosen: Posture) {
+  open(Saved { posture: chosen })
+  save()
+}
+
+fn save() { @slot.set(Saved(@posture, @work)) }
+fn load() { open(@slot.value) }
+
+fn open(mosaic: Saved) {
+  hand.take_fresh_square()
+  ending.drain()
+  @history.clear()
+  (@posture, @work) = (mosaic.posture, mosaic.restored())
+}

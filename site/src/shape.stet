@@ -1,5 +1,6 @@
 // The exact outline of a piece of stone. Its corners are whole hundredths of a millimeter, so
 // rounding plays no part in deciding whether two pieces overlap.
+import json { Json }
 import ./plane { Point, Polygon, point }
 
 pub const units_per_mm = 100
@@ -10,7 +11,7 @@ const farthest = 1_000_000
 pub type Coordinate = Int where -farthest <= it <= farthest
 type Step = Int where -2 * farthest <= it <= 2 * farthest
 
-pub data Corner { x: Coordinate, y: Coordinate }
+pub data Corner is Json { x: Coordinate, y: Coordinate }
 pub data Bounds { left: Coordinate, top: Coordinate, right: Coordinate, bottom: Coordinate }
 
 pub type Shape { pub readonly corners: List<Corner>, pub readonly bounds: Bounds }

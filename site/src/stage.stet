@@ -15,7 +15,7 @@ const slowest_laying = 0.05
 const longest_laying = 4500.0
 
 // How many of the tiles have been painted. The page's appear a few at a time.
-var shown = 0
+var shown: Int = session.laid.tiles.size
 
 pub live is_laying = @shown < session.laid.tiles.size
 

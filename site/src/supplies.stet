@@ -68,7 +68,7 @@ view Shard(loose: Piece) {
 
   <svg viewBox="-17 -17 34 34" aria-hidden="true">
     <polygon
-      points={outline.corners.map(corner => "{corner.x},{corner.y}").join(" ")}
+      points={outline.svg_points()}
       fill="hsl({loose.stone.hue} {loose.stone.saturation}% {loose.stone.lightness}%)"
     />
   </svg>

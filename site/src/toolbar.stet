@@ -2,10 +2,21 @@ import icons { Icon }
 import ./camera { most_zoom }
 import ./ending
 import ./hand
+import ./new_floor { NewFloor }
 import ./session
 import ./viewpoint
 
 pub view Toolbar() {
+  var is_choosing = false
+
+  <div class="tools">
+    <WorkTools/>
+    <Tool label="New floor" on.click={@is_choosing = true}><Icon name={icons.square_plus}/></Tool>
+    if @is_choosing { <NewFloor on.close={@is_choosing = false}/> }
+  </div>
+}
+
+view WorkTools() {
   <fieldset class="tools" aria-label="Tools" disabled={ending.phase != :working}>
     <button class="ghost" aria-pressed={hand.is_lifting} on.click={hand.toggle_lifting()}>
       <Icon name={icons.pickaxe}/>

@@ -1,0 +1,55 @@
+import test_tabs { css, wait }
+import ./player { click_at, color_at, has_tile_at, open_floor, scores, start_row, tile_count, tray }
+
+with test_tabs
+
+test "the floor and the tray outlast a reload" {
+  tab = open_floor()
+  start_row(tab)
+  tab.click("Continue the row")
+  tab.click("Gold")
+  tab.click("Diagonal")
+  before = scores(tab)
+  tab.reload()
+  wait(100ms)
+  expect scores(tab) == before and has_tile_at(tab, 746.0, 150.0)
+  expect tray(tab) == ["Gold, 3 corners, 200 mm²", "Gold, 3 corners, 200 mm²"]
+}
+
+test "another tab's work comes in, even if it uses the piece that this tab is holding" {
+  (first, second) = (open_floor(), open_floor())
+  first.click("Halve")
+  first.click(css(".tray button:first-of-type"))
+  second.click(css(".tray button:first-of-type"))
+  click_at(second, 100.0, 100.0)
+  expect tile_count(first) == 1 and tray(first).size == 1 and first.is_disabled("Undo")
+  click_at(first, 200.0, 100.0)
+  expect tile_count(second) == 2 and tray(second).size == 1
+}
+
+test "a save with overlapping or shapeless tiles loses just those" {
+  tab = open_floor()
+  corners = `[{"x":9000,"y":9000},{"x":11000,"y":9000},{"x":9000,"y":11000}]`
+  tiles = [corners, corners, "[]"].map(
+    it => `{"laid_by":"hand","piece":{"stone":"gold","corners":` + it + "}}"
+  )
+  tab.store(:local, "mosaic", `{"tiles":[` + tiles.join(",") + "]}")
+  expect tile_count(tab) == 1
+}
+
+test "a new floor has the chosen dolphin and nothing on it, unless the player thinks again" {
+  tab = open_floor()
+  tab.click("Halve")
+  click_at(tab, 100.0, 100.0)
+  tab.click("New floor")
+  tab.click("Keep this floor")
+  expect tile_count(tab) == 1
+
+  tab.click("New floor")
+  tab.click("Diving")
+  expect tile_count(tab) == 0 and tray(tab).is_empty() and tab.is_disabled("Undo")
+  tab.reload()
+  wait(100ms)
+  fluke = color_at(tab, "#bed", 100.0, 160.0)
+  expect fluke.b > fluke.r + 15
+}
