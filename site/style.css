@@ -51,3 +51,5 @@ main > footer { display: flex; gap: 0.5rem; align-items: center; height: 3.2rem 
 aside { display: flex; flex-direction: column; gap: 1rem; padding-inline: 3px; overflow-y: auto }
 aside h2 { margin: 0 0 0.4rem; font: 500 1.25rem var(--font-heading); color: #f3e7cd }
 aside h2 small { margin-inline-start: 0.3rem; letter-spacing: 0; font: 0.8rem var(--font-sans); color: var(--muted-foreground) }
+
+dialog.help { width: min(52rem, 100vw - 2rem); max-width: none }

@@ -4,6 +4,7 @@ import widgets/tooltips
 import ./coach { Coach }
 import ./ending
 import ./hand
+import ./keys
 import ./nippers { Nippers }
 import ./pool { Pool }
 import ./scores { Scores }
@@ -14,7 +15,7 @@ import ./toolbar { Toolbar }
 import ./verdict { Verdict }
 
 view Page() {
-  <div class="workshop dark">
+  <div class="workshop dark" on.keydown={keys.press_anywhere(event)}>
     <header><h1>"Nip a Mosaic Dolphin"</h1><Toolbar/><Scores/></header>
     <main>
       <div class="basin">

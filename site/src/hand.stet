@@ -1,7 +1,8 @@
 // The piece that the player is holding, and what they can do with it.
 import ./fitting
+import ./floor
 import ./flow
-import ./piece { NipRefusal, Piece, Pose }
+import ./piece { NipRefusal, Piece, Pose, QuickCut }
 import ./plane { Point, Segment, point }
 import ./session
 import ./work { PressRefusal, Source }
@@ -22,7 +23,7 @@ pub var complaint: Text? = none
 
 pub live piece = session.work.piece(@source)
 
-live aim = (@hover else @resting).map(at => Pose { at, degrees: F64(@degrees) })
+pub live aim = (@hover else @resting).map(at => Pose { at, degrees: F64(@degrees) })
 live fit = if @aim is some(aim) { fitting.settled(session.laid, @piece, aim) } else { none }
 
 // This is none while the piece isn't over the floor.
@@ -87,6 +88,16 @@ pub fn continue_row() {
 
 pub fn hover_at(spot: Point?) { @hover = spot }
 
+// A piece that isn't over the floor starts from the player's last tile, or the first white frame.
+pub fn nudge(by: Point) {
+  last = session.laid.tiles.last_where(tile => tile.laid_by == :hand)
+  start =
+    last.map(tile => tile.piece.shape.center()) else session.dolphin.first_places()[0].center()
+  from = @aim?.at else start
+  (@hover, @complaint, @is_lifting) = (none, none, false)
+  @resting = (from + by).max(point(0.0, 0.0)).min(floor.size)
+}
+
 pub fn turn_to(angle: Int) { @degrees = (angle + 180).floor_mod(360) - 180 }
 pub fn turn_by(angle: Int) { turn_to(@degrees + angle) }
 
@@ -103,6 +114,8 @@ pub fn press() {
   withdraw()
 }
 
+pub fn nip_quickly(cut: QuickCut) { nip(@piece.line_of(cut)) }
+
 // Here the cut is drawn over the piece as it lies under the nippers.
 pub fn nip_as_seen(cut: Segment) {
   from = @piece.point_under(@bench_pose, cut.from)
@@ -110,7 +123,7 @@ pub fn nip_as_seen(cut: Segment) {
 }
 
 // The larger part stays in hand, unless only the smaller one fits where the piece was lying.
-pub fn nip(cut: Segment) {
+fn nip(cut: Segment) {
   (whole, place) = (@piece, @pose)
   session.nip(@source, cut) catch refusal {
     @complaint = why_not_nipped(refusal)

@@ -82,7 +82,7 @@ pub view Nippers() {
     </div>
     <div class="cuts">
       for cut in QuickCut.all {
-        <button class="small" on.click={hand.nip(hand.piece.line_of(cut))}>{cut.label}</button>
+        <button class="small" on.click={hand.nip_quickly(cut)}>{cut.label}</button>
       }
     </div>
     <div class="turn">

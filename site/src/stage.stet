@@ -4,6 +4,7 @@ import browser
 import ./bed_picture
 import ./brush
 import ./hand
+import ./keys
 import ./overlay
 import ./pointer
 import ./rows
@@ -82,7 +83,8 @@ pub view Stage() {
 
   <div
     class="stage"
-    role="img"
+    role="application"
+    tabindex="0"
     aria-label="A dolphin's floor, with {session.laid.tiles.size.with_noun("tile", "tiles")}"
     on.mount={viewpoint.follow_size(element)}
     on.pointerdown={pointer.down(event)}
@@ -91,6 +93,7 @@ pub view Stage() {
     on.pointercancel={pointer.cancel(event)}
     on.contextmenu={event.prevent_default()}
     on.pointerleave={pointer.leave()}
+    on.keydown={keys.press_on_floor(event)}
     on.wheel={pointer.wheel(event)}
   >
     <canvas id="bed"></canvas>

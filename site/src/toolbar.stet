@@ -2,16 +2,22 @@ import icons { Icon }
 import ./camera { most_zoom }
 import ./ending
 import ./hand
+import ./help { Help }
 import ./new_floor { NewFloor }
 import ./session
 import ./viewpoint
 
 pub view Toolbar() {
   var is_choosing = false
+  var is_reading = false
 
   <div class="tools">
     <WorkTools/>
     <Tool label="New floor" on.click={@is_choosing = true}><Icon name={icons.square_plus}/></Tool>
+    <Tool label="How to play" on.click={@is_reading = true}>
+      <Icon name={icons.circle_question_mark}/>
+    </Tool>
+    if @is_reading { <Help on.close={@is_reading = false}/> }
     if @is_choosing { <NewFloor on.close={@is_choosing = false}/> }
   </div>
 }

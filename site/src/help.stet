@@ -1,0 +1,48 @@
+import widgets/dialog
+import widgets/shortcuts
+import ./flow { most_skew }
+import ./joints { widest_joint }
+import ./keys
+
+pub view Help(on.close) {
+  <dialog.Dialog class="help" aria-label="How to play" on.close={on.close()}>
+    <h2 tabindex="-1" autofocus>"How to play"</h2>
+    <div class="columns">
+      <div class="stack">
+        <p>
+          <b>"Lay. "</b>
+          "Press on the mortar, drag to turn the tile, and let go. The wheel turns it too. "
+          "The dashed needle shows the flow there, and is green when the tile follows it."
+        </p>
+        <p>
+          <b>"Nip. "</b>
+          "Drag a line across the piece in the close view. To fill an awkward gap, click it first: "
+          "the piece waits there, and you can see where to cut."
+        </p>
+        <p>
+          <b>"Continue. "</b>
+          "Three straight tiles close together in a lane start a row, which the page will carry on "
+          "in the same colors."
+        </p>
+        <p>
+          <b>"Mend. "</b>
+          "A red tile is over {most_skew.to_fixed(0)}° off the flow. An amber ring is a gap of over "
+          "{widest_joint.to_fixed(0)} mm beside one of your tiles. A white ring is one that the page "
+          "left, and costs you nothing. A right click lifts a tile."
+        </p>
+        <p>
+          <b>"Look. "</b>
+          "Pinch, or hold Ctrl and scroll, to zoom. Drag with two fingers, or with Shift, to move."
+        </p>
+      </div>
+      <div class="stack">
+        <p>
+          <b>"Keys. "</b>
+          "On the floor, the arrows move the piece, a tile at a time with Shift. Enter presses it in."
+        </p>
+        <shortcuts.Sheet commands={keys.commands}/>
+      </div>
+    </div>
+    <footer><button on.click={on.close()}>"Close"</button></footer>
+  </dialog.Dialog>
+}

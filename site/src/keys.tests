@@ -1,0 +1,44 @@
+import test_tabs { css, wait }
+import ./player { has_tile_at, open_floor, point_at, scores, tile_count, tray }
+
+with test_tabs
+
+test "a row can be started and continued with the keyboard alone" {
+  tab = open_floor()
+  tab.focus(css(".stage"))
+  for key in "e e e e e left enter shift+right down down enter shift+right down down down enter".split(
+    ' '
+  ) {
+    tab.press(key)
+  }
+
+  expect scores(tab) == ["Flow 100% 0 crooked", "Joints 100% 0 wide gaps", "By hand 3 of 3 laid"]
+  tab.press("c")
+  expect (tile_count(tab) else 0) > 90
+  for key in ["ctrl+z", "up", "l", "h"] { tab.press(key) }
+  expect tile_count(tab) == 2 and tray(tab).size == 2
+}
+
+test "Escape calls off a press or a cut" {
+  tab = open_floor()
+  point_at(tab, 100.0, 100.0)
+  tab.pointer_down()
+  tab.press("escape")
+  tab.pointer_up()
+
+  tab.point_at(css("#nippers"), 150.0, 10.0)
+  tab.pointer_down()
+  tab.point_at(css("#nippers"), 150.0, 170.0)
+  tab.press("escape")
+  tab.pointer_up()
+  expect tile_count(tab) == 0 and tray(tab).is_empty()
+}
+
+test "the help gives the limits, and keys do nothing behind it" {
+  tab = open_floor()
+  tab.click("How to play")
+  expect tab.has_text(css("dialog"), "over 12° off") and tab.has_text(css("dialog"), "over 5 mm")
+  tab.press("h")
+  tab.click("Close")
+  expect tray(tab).is_empty()
+}
