@@ -53,3 +53,12 @@ aside h2 { margin: 0 0 0.4rem; font: 500 1.25rem var(--font-heading); color: #f3
 aside h2 small { margin-inline-start: 0.3rem; letter-spacing: 0; font: 0.8rem var(--font-sans); color: var(--muted-foreground) }
 
 dialog.help { width: min(52rem, 100vw - 2rem); max-width: none }
+
+@media (max-width: 50rem) {
+  .workshop { grid-template: none / minmax(0, 1fr); height: auto; padding-inline: 0.6rem }
+  .workshop > header { justify-content: center; gap: 0.2rem 1rem }
+  .basin { flex: none; aspect-ratio: 4 / 3; max-height: 80dvh }
+  main > footer { flex-wrap: wrap; justify-content: center; height: auto }
+  .coach { flex-basis: 100%; min-height: 2.6em; text-align: center }
+  aside { display: grid; grid-template-columns: repeat(auto-fit, minmax(17rem, 1fr)); overflow: visible }
+}

@@ -1,4 +1,4 @@
-import test_tabs { open_tab, wait }
+import test_tabs { css, open_tab, wait }
 import ./player { color_at }
 
 with test_tabs
@@ -9,4 +9,18 @@ test "the page opens on a dolphin that's drawn on bare mortar" {
   (back, mortar) = (color_at(tab, "#bed", 600.0, 185.0), color_at(tab, "#bed", 60.0, 60.0))
   expect back.b > back.r + 15
   expect mortar.r > mortar.b + 15
+}
+
+test "the page fits a phone" {
+  tab = open_tab("/")
+  tab.resize(360, 740)
+  expect not tab.overflows_horizontally(css("html"))
+  expect tab.bounding_box(css(".stage")).width > 330.0
+}
+
+test "no run of clicks and keys breaks the page" {
+  set_time_limit(240s)
+  tab = open_tab("/")
+  tab.set_frame_rate(2)
+  tab.run_random_steps(80)
 }

@@ -89,11 +89,16 @@ pub fn continue_row() {
 pub fn hover_at(spot: Point?) { @hover = spot }
 
 // A piece that isn't over the floor starts from the player's last tile, or the first white frame.
+fn starting_spot() -> Point {
+  if session.laid.tiles.last_where(tile => tile.laid_by == :hand) is some(last) {
+    return last.piece.shape.center()
+  }
+
+  session.dolphin.first_places()[0].center()
+}
+
 pub fn nudge(by: Point) {
-  last = session.laid.tiles.last_where(tile => tile.laid_by == :hand)
-  start =
-    last.map(tile => tile.piece.shape.center()) else session.dolphin.first_places()[0].center()
-  from = @aim?.at else start
+  from = @aim?.at else starting_spot()
   (@hover, @complaint, @is_lifting) = (none, none, false)
   @resting = (from + by).max(point(0.0, 0.0)).min(floor.size)
 }
