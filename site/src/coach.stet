@@ -23,6 +23,8 @@ fn advice() -> Text {
 
 fn row_advice() -> Text {
   match session.outlook {
+    :unstarted if not session.laid.tiles.is_empty() =>
+      "Lay three tiles along a lane to start a row."
     :unstarted =>
       "Start in the three white frames. Press in one, drag the way the back runs, and let go."
     :crooked =>
@@ -30,8 +32,8 @@ fn row_advice() -> Text {
     :short(tiles) => "Lay {rows.shortest_start - tiles} more close beside it in the same lane, and the page can continue the row."
     :ready(pieces) => "A well-started row. The page can add {pieces.size.with_noun("tile", "tiles")} to it, in your pattern of colors."
     :blocked if session.report.gaps.left_by_page.is_empty() =>
-      "That row is done. Start another in any lane."
+      "That row can go no farther. Start another in any lane."
     :blocked =>
-      "That row is done. Start another, or click a white ring and nip a piece to fit that gap."
+      "That row can go no farther. Start another, or click a white ring and nip a piece to fit it."
   }
 }

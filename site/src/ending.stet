@@ -4,6 +4,7 @@ import ./finishing
 import ./hand
 import ./session
 import ./stage
+import ./viewpoint
 
 // The page asks before it lays this many tiles.
 const many_tiles = 25
@@ -32,6 +33,7 @@ pub action finish() {
 
   hand.withdraw()
   session.lay_for_page(pieces)
+  viewpoint.show_all()
   @phase = :finishing
   await until not stage.is_laying or @phase != :finishing
   if @phase == :finishing { @phase = :flooded }

@@ -29,7 +29,7 @@ live fit = if @aim is some(aim) { fitting.settled(session.laid, @piece, aim) } e
 // This is none while the piece isn't over the floor.
 pub live pose = @fit else @aim
 pub live has_room = @fit is not none
-pub live is_resting = @hover is none and @resting is not none
+pub live can_press = @hover is none and @has_room
 
 // How the piece lies under the nippers, whether or not it's over the floor.
 pub live bench_pose = @pose else Pose { at: point(0.0, 0.0), degrees: F64(@degrees) }
@@ -89,7 +89,7 @@ pub fn continue_row() {
 pub fn hover_at(spot: Point?) { @hover = spot }
 
 // A piece that isn't over the floor starts from the player's last tile, or the first white frame.
-fn starting_spot() -> Point {
+pub fn starting_spot() -> Point {
   if session.laid.tiles.last_where(tile => tile.laid_by == :hand) is some(last) {
     return last.piece.shape.center()
   }

@@ -1,5 +1,4 @@
 .block { position: relative }
-.block button { position: absolute; right: 0.4rem; bottom: 0.4rem }
 
 /* With no floor under it, the piece lies on the end grain of a chopping block. */
 canvas {
@@ -15,7 +14,8 @@ canvas {
 }
 
 .cuts, .turn { display: flex; gap: 0.4rem; align-items: center; margin-top: 0.5rem }
-.cuts button, .turn input { flex: 1; min-width: 0 }
+.cuts button { flex: auto; padding-inline: 0.3rem; white-space: nowrap }
+.turn input { flex: 1; min-width: 0 }
 .turn span { width: 2.8rem; text-align: end }
 
 .skew {

@@ -74,16 +74,19 @@ pub view Nippers() {
           "{verdict}: {hand.skew.ceil().to_fixed(0)}° off the flow"
         </span>
       }
-      if hand.is_resting {
-        <button class="primary small" disabled={not hand.has_room} on.click={hand.press()}>
-          "Press it in"
-        </button>
-      }
     </div>
     <div class="cuts">
       for cut in QuickCut.all {
         <button class="small" on.click={hand.nip_quickly(cut)}>{cut.label}</button>
       }
+      <button
+        class="small"
+        class.primary={hand.can_press}
+        disabled={not hand.can_press}
+        on.click={hand.press()}
+      >
+        "Press it in"
+      </button>
     </div>
     <div class="turn">
       <label for="turn">"Turn"</label>

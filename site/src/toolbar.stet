@@ -41,14 +41,17 @@ view WorkTools() {
     >
       <Icon name={icons.zoom_out}/>
     </Tool>
-    <Tool
-      label="Zoom in"
-      disabled={viewpoint.camera.zoom >= most_zoom}
-      on.click={viewpoint.zoom_by(2.0)}
-    >
+    <Tool label="Zoom in" disabled={viewpoint.camera.zoom >= most_zoom} on.click={zoom_in()}>
       <Icon name={icons.zoom_in}/>
     </Tool>
   </fieldset>
+}
+
+// From the whole floor, this goes to where the player is working.
+fn zoom_in() {
+  was_whole = viewpoint.camera.zoom <= 1.0
+  viewpoint.zoom_by(2.0)
+  if was_whole { viewpoint.look_at(hand.aim?.at else hand.starting_spot()) }
 }
 
 view Tool(label: Str, children: view(), ...button) {

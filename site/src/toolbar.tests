@@ -43,13 +43,14 @@ test "a row is undone in one step, even while it's being laid, and a refusal is 
   expect tile_count(tab) == 3 and not has_tile_at(tab, 789.0, 163.0)
 }
 
-test "a tile lands under the pointer when the view is zoomed" {
+test "the view zooms in on the last tile, and the next lands under the pointer" {
   tab = open_floor()
+  click_at(tab, 428.0, 302.0)
   tab.click("Zoom in")
   click_at(tab, 728.0, 452.0)
   tab.click("Zoom out")
   wait(50ms)
-  expect has_tile_at(tab, 628.0, 402.0)
+  expect has_tile_at(tab, 528.0, 352.0)
 }
 
 test "a pinch zooms, and lays nothing" {

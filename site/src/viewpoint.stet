@@ -29,3 +29,4 @@ pub fn follow(motion: gestures.Motion) {
 
 pub fn zoom_by(factor: F64) { @camera.move(point(0.0, 0.0), @camera.window / 2.0, factor) }
 pub fn look_at(spot: Point) { @camera.look_at(spot) }
+pub fn show_all() { @camera = Camera { window: @camera.window } }
