@@ -10,6 +10,7 @@ import ./piece { Stone }
 import ./plane { Polygon, Segment, grain_at, heading, point, rectangle }
 
 const mortar = "#cdbfa5"
+pub const grout = "#8f8571"
 const red_chalk = "#9c3f27"
 
 // The bed, with this much more on every side.
@@ -79,7 +80,7 @@ pub fn paint_lanes(pen: Pen, lines: [Stretch]) {
 pub fn paint_border(pen: Pen) {
   pen.line_join = :miter
   trace_polygon(pen, slab(border / 2.0))
-  stroke(pen, "#8f8571", border)
+  stroke(pen, grout, border)
   pen.line_join = :round
   for side in slab(0.0).edges() {
     for i in 0..(side.length() / 22.0).round().to_int_clamped() {

@@ -91,7 +91,7 @@ fn dry_floor(density: F64) -> Pen? {
   lens = Lens { origin: point(border, border), scale: 1.0 }
   pen = try brush.fresh_pen(document.create_element("canvas"), size, lens, density)
   brush.trace_polygon(pen, bed_picture.slab(border))
-  brush.fill(pen, "#8f8571")
+  brush.fill(pen, bed_picture.grout)
   brush.paint_tiles(pen, session.laid.tiles)
   bed_picture.paint_border(pen)
   pen

@@ -1,16 +1,12 @@
 import ./piece { NipRefusal }
 import ./plane { point }
+import ./samples { square_at }
 
 const down_the_middle = Segment { from: point(0.0, -1.0), to: point(0.0, 1.0) }
 const across_the_top = Segment { from: point(-1.0, -5.0), to: point(1.0, -5.0) }
 
 fn upright(x: F64, y: F64) -> Pose { Pose { at: point(x, y), degrees: 0.0 } }
 fn areas(work: Work) -> List<F64> { work.tray.map(loose => loose.shape.polygon().area()) }
-
-fn square_at(x: F64, y: F64) -> Piece {
-  outline = square(:teal).outline_at(upright(x, y))
-  Piece { shape: Shape.nearest(outline) else panic("out of range"), stone: :teal }
-}
 
 test "both parts of a nip can be nipped again, or laid" {
   var work = Work()
