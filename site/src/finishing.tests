@@ -23,3 +23,10 @@ test "finishing leaves the player's wide gap open" {
   expect laid.index_at(point(596.0, 290.0)) is none
   expect judge(laid, dolphin.flow).gaps.wide.size == 1
 }
+
+test "the page colors the back, the flank, the belly, the outline and the halo as they're drawn" {
+  dolphin = Dolphin(:leaping)
+  stones =
+    [165.0, 235.0, 300.0, 337.0, 370.0, 403.0].map(y => design.stone_at(dolphin, point(580.0, y)))
+  expect stones == [:lapis, :slate, :marble, :basalt, :sand, :foam]
+}

@@ -1,6 +1,7 @@
+import ./dolphin { Dolphin, Posture }
 import ./judge { judge }
 import ./plane { heading, point }
-import ./samples { disk, floor_of, shore, square_at }
+import ./samples { disk, floor_of, shape_of, shore, square_at }
 
 fn pieces_for(laid: Floor, flow: Flow) -> List<Piece> {
   :ready(pieces) = outlook(laid, flow) else return []
@@ -73,4 +74,14 @@ test "a row keeps off the tiles that are strewn along it" (strays: List<(u8, i8,
   pieces = pieces_for(laid, disk())
   expect not pieces.is_empty()
   expect pieces.all(it => laid.has_room_for(it.shape) and not disk().is_crooked(it.shape))
+}
+
+test "each dolphin's first three places start a row that goes right round it" {
+  dolphin = Dolphin(Posture.all[each(0..3)])
+  start = dolphin.first_places().map(place => Piece { shape: shape_of(place), stone: :basalt })
+  pieces = pieces_for(floor_of(start), dolphin.flow)
+  expect pieces.all(it => dolphin.flow.outline.contains(it.shape.center()))
+  for corner in dolphin.flow.outline.corners {
+    expect (pieces + start).any(it => distance(it.shape.center(), corner) < 2.0 * pitch)
+  }
 }
