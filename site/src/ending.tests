@@ -1,15 +1,16 @@
-import test_tabs { BrowserTab, TestColor, becomes_true, css, role, wait }
-import ./player { click_at, flood, open_floor, scores, start_row, tile_count }
+import test_tabs { BrowserTab, TestColor, becomes_true, css, wait }
+import ./player { click_at, flood, open_floor, start_row, tile_count }
 
 with test_tabs
 
-// The pool's canvas is as large as the stage, and these are some pixels across its middle.
-fn water_colors(tab: BrowserTab) -> List<TestColor> {
+// `color_at` spreads a canvas's pixels over its whole box, whatever its `object-fit`.
+fn pool_color(tab: BrowserTab, x: F64, y: F64) -> TestColor {
   box = tab.bounding_box(css("#pool"))
-  List.filled_by(
-    6,
-    i => tab.color_at(css("#pool"), box.width / 2.0 + 20.0 * F64(i), box.height / 2.0),
-  )
+  tab.color_at(css("#pool"), (x + 42.0) * box.width / 1140.0, (y + 42.0) * box.height / 788.0)
+}
+
+fn water_colors(tab: BrowserTab) -> List<TestColor> {
+  List.filled_by(6, i => pool_color(tab, 528.0 + 25.0 * F64(i), 352.0))
 }
 
 test "the page asks before it lays the rest, and lays nothing if that's declined" {
@@ -37,11 +38,13 @@ test "the finished floor lies under moving water, and can be drained and flooded
   expect tab.is_visible(css("#pool"))
 }
 
-test "the flooded floor gets a verdict, and can be saved as a picture" {
+test "the pool shows the player's tiles with a verdict, and can be saved as a picture" {
   set_time_limit(120s)
   tab = open_floor()
-  start_row(tab)
+  start_row(tab, stones: ["Coral", "Coral", "Coral"])
   flood(tab)
+  (own, back) = (pool_color(tab, 746.0, 150.0), pool_color(tab, 580.0, 170.0))
+  expect own.r > own.b and back.b > back.r + 40
   expect tab.texts(css(".verdict h2")) == ["Apprentice"]
   expect tab.texts(css(".earned b")) == ["Apprentice"]
   tab.click("Save a picture")

@@ -1,5 +1,5 @@
 // The way that rows should run at each spot, which is parallel to the nearest part of the outline.
-import ./plane { Point, Polygon, degrees_of, point }
+import ./plane { Point, Polygon, degrees_of }
 import ./shape { Shape }
 
 // In degrees.

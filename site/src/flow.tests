@@ -1,4 +1,4 @@
-import ./plane { distance, heading, rectangle }
+import ./plane { distance, heading, point, rectangle }
 import ./samples { disk, shape_of, shore, square_at }
 
 test "the flow circles a disk, inside it and out" (degrees: u16) {

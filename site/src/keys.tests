@@ -1,5 +1,5 @@
-import test_tabs { css, wait }
-import ./player { has_tile_at, open_floor, point_at, scores, tile_count, tray }
+import test_tabs { css }
+import ./player { open_floor, point_at, scores, tile_count, tray }
 
 with test_tabs
 

@@ -60,3 +60,14 @@ test "a square that's too wide for a slot waits there, and is nipped to fit" {
   wait(50ms)
   expect has_tile_at(tab, 116.0, 100.0) and tray(tab) == ["Basalt, 4 corners, 260 mm²"]
 }
+
+test "the part that's kept stays where it lay" {
+  tab = open_floor()
+  click_at(tab, 300.0, 100.0)
+  tab.click("Lift")
+  click_at(tab, 300.0, 100.0)
+  drag_cut(tab, 1.0, -15.0, 1.0, 15.0)
+  tab.click("Press it in")
+  wait(50ms)
+  expect has_tile_at(tab, 292.0, 100.0) and not has_tile_at(tab, 304.0, 100.0)
+}

@@ -1,4 +1,4 @@
-import test_tabs { css, role, wait }
+import test_tabs { css, wait }
 import ./player { click_at, color_at, has_tile_at, open_floor, pixel_of, point_at, tile_count }
 
 with test_tabs

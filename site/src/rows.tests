@@ -85,3 +85,10 @@ test "each dolphin's first three places start a row that goes right round it" {
     expect (pieces + start).any(it => distance(it.shape.center(), corner) < 2.0 * pitch)
   }
 }
+
+test "a pattern that's left halfway is taken up where it stopped" {
+  pattern: List<Stone> = [:gold, :teal, :coral]
+  start = List.filled_by(4, i => square_at(77.0 + 22.0 * F64(i), 367.0, stone: pattern[i % 3]))
+  row = (pieces_for(floor_of(start), shore()) + start).sorted_by(it => it.shape.center().x)
+  expect row.map(it => it.stone) == List.filled_by(48, i => pattern[i % 3])
+}

@@ -1,4 +1,4 @@
-import test_tabs { css }
+import test_tabs { css, wait }
 import ./player { click_at, color_at, open_floor, point_at, scores }
 
 with test_tabs
@@ -31,4 +31,17 @@ test "the close view says how far the held piece is off the flow" {
   tab.type("Turn", "4")
   point_at(tab, 580.0, 310.0)
   expect tab.texts(css(".skew")) == ["Straight: 7° off the flow"]
+}
+
+test "the needle is green along a straight piece, and red along a crooked one" {
+  (degrees, is_straight) = each(("0", true), ("20", false))
+  tab = open_floor()
+  tab.type("Turn", degrees)
+  point_at(tab, 580.0, 310.0)
+  wait(50ms)
+
+  // The needle is dashed and thin, so this adds up a patch that it crosses beside the piece.
+  patch = List.filled_by(20, i => color_at(tab, "#overlay", 600.0 + F64(i % 5), 307.5 + F64(i / 5)))
+  greenness = patch.sum(color => color.g - color.r)
+  expect if is_straight { greenness > 0 } else { greenness < 0 }
 }

@@ -9,6 +9,8 @@ test "the floor and the tray outlast a reload" {
   tab.click("Continue the row")
   tab.click("Gold")
   tab.click("Diagonal")
+  tab.click("Halve")
+  tab.click("Undo")
   before = scores(tab)
   tab.reload()
   wait(100ms)
