@@ -24,6 +24,10 @@ pub fn square_at(x: F64, y: F64, degrees: F64 = 0.0, stone: Stone = :gold) -> Pi
   Piece { shape: shape_of(rectangle(point(x, y), heading(degrees), 20.0, 20.0)), stone }
 }
 
+pub fn brick_at(x: F64, y: F64, width: F64, height: F64, stone: Stone = :gold) -> Piece {
+  Piece { shape: shape_of(rectangle(point(x, y), heading(0.0), width, height)), stone }
+}
+
 pub fn floor_of(pieces: [Piece], laid_by: Maker = :hand) -> Floor {
   var laid = Floor()
   for piece in pieces {

@@ -18,6 +18,27 @@ test "the floor and the tray outlast a reload" {
   expect tray(tab) == ["Gold, 3 corners, 200 mm²", "Gold, 3 corners, 200 mm²"]
 }
 
+test "a lift is saved, and so is redoing it" {
+  is_redone = each(false, true)
+  tab = open_floor()
+  click_at(tab, 100.0, 100.0)
+  tab.click("Lift")
+  click_at(tab, 100.0, 100.0)
+  if is_redone {
+    for tool in ["Undo", "Redo"] { tab.click(tool) }
+  }
+
+  tab.reload()
+  expect tile_count(tab) == 0 and tray(tab) == ["Basalt, 4 corners, 400 mm²"]
+}
+
+test "a nip that can't be saved still leaves both parts, and the player is told" {
+  tab = open_floor()
+  tab.set_storage_full(true)
+  tab.click("Halve")
+  expect tray(tab).size == 2 and tab.screen().contains("couldn't be saved")
+}
+
 test "another tab's work comes in, even if it uses the piece that this tab is holding" {
   (first, second) = (open_floor(), open_floor())
   first.click("Halve")
