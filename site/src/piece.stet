@@ -8,6 +8,10 @@ pub const square_side = 20.0
 // Stone crumbles if it's nipped any thinner than this.
 pub const least_thickness = 2.5
 
+// A cut that comes this close to a corner goes through it. A new corner any nearer could flatten
+// the old one when it's rounded.
+const corner_pull = 0.1
+
 // The colors are HSL.
 pub table Stone | label: Str  | hue: F64 | saturation: F64 | lightness: F64 {
   basalt        | "Basalt"    | 222.0    | 30.0            | 17.0
@@ -41,7 +45,8 @@ pub fn Piece.nipped(self, cut: Segment) -> (Piece, Piece) {
   line = cut.from.dot(across)
   if not (-outline.reach(-across) < line < outline.reach(across)) { fail NipRefusal.missed }
 
-  (one, other) = (outline.clipped(across, line), outline.clipped(-across, -line))
+  one = outline.clipped(across, line, pull: corner_pull)
+  other = outline.clipped(-across, -line, pull: corner_pull)
   if one.area() >= other.area() { (@part(one), @part(other)) } else { (@part(other), @part(one)) }
 }
 

@@ -1,3 +1,5 @@
+import ./samples { corners_at, square_at }
+
 fn cut(x1: F64, y1: F64, x2: F64, y2: F64) -> Segment {
   Segment { from: point(x1, y1), to: point(x2, y2) }
 }
@@ -13,6 +15,23 @@ test "a nip from corner to corner gives two triangles" {
   expect one.shape.corners.size == 3 and other.shape.corners.size == 3
 }
 
+test "a square that was lifted at any angle still gives two triangles" {
+  for degrees in 0..90 {
+    lifted = square_at(100.123, 100.456, degrees: F64(degrees))
+    (one, other) = lifted.nipped(lifted.line_of(:diagonal))
+    expect one.shape.corners.size == 3 and other.shape.corners.size == 3
+  }
+}
+
+test "a cut that all but meets a corner leaves that corner on both parts" {
+  corners =
+    corners_at([(630, -1000), (1000, -1000), (1000, -729), (875, -367), (-141, -242), (-424, -678)])
+  whole = Piece { shape: Shape.around(corners) else panic("not a shape"), stone: :gold }
+  from = whole.shape.center() + heading(137.0).perpendicular()
+  (one, other) = whole.nipped(Segment { from, to: from + heading(137.0) })
+  expect one.shape.corners.has(corners[0]) and other.shape.corners.has(corners[0])
+}
+
 test "a cut that misses, grazes or has no length is no nip" {
   expect square(:gold).nipped(cut(15.0, 0.0, 15.0, 1.0)) fails NipRefusal.missed
   expect square(:gold).nipped(cut(10.0, 0.0, 10.0, 1.0)) fails NipRefusal.missed
@@ -20,7 +39,7 @@ test "a cut that misses, grazes or has no length is no nip" {
   expect square(:gold).nipped(cut(8.0, 0.0, 8.0, 1.0)) fails NipRefusal.too_thin
 }
 
-test "however a piece is nipped, its parts make it up again" (cuts: List<(u8, i8)>) {
+fn expect_parts_to_make_up_the_whole(cuts: [(u8, i8)]) {
   var piece = square(:lapis)
   for (degrees, offset) in cuts {
     along = heading(F64(degrees))
@@ -32,8 +51,24 @@ test "however a piece is nipped, its parts make it up again" (cuts: List<(u8, i8
     expect (one.area() + other.area()).is_near(whole.area(), 0.25)
     expect whole.corners.all(corner => one.corners.has(corner) or other.corners.has(corner))
     expect not one.contains(other.center()) and not other.contains(one.center())
+
+    // Each part keeps to its own side of the cut, but for a corner that the cut was pulled to.
+    side = along.perpendicular() * if along.cross(one.center() - from) > 0.0 { 1.0 } else { -1.0 }
+    expect one.corners.all(corner => (corner - from).dot(side) > -0.1)
+    expect other.corners.all(corner => (corner - from).dot(side) < 0.1)
+    expect one.corners.count(corner => other.corners.has(corner)) == 2
     piece = large
   }
+}
+
+test "however a piece is nipped, its parts make it up again" (cuts: List<(u8, i8)>) {
+  expect_parts_to_make_up_the_whole(cuts)
+}
+
+test "a cut through a tiny edge doesn't give that edge to both parts" {
+  expect_parts_to_make_up_the_whole([
+    (44, 1), (217, 0), (28, -58), (93, -108), (248, -2), (88, 0), (171, 18),
+  ])
 }
 
 test "a held piece turns about its center" {

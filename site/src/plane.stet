@@ -112,15 +112,21 @@ pub fn Polygon.moved(self, by: Point) -> Polygon {
 }
 
 // The part of a convex polygon that reaches no farther than `limit` along a unit vector.
-pub fn Polygon.clipped(self, along: Point, limit: F64) -> Polygon {
+// Where the line crosses an edge within `pull` of a corner, that corner is used for the crossing.
+pub fn Polygon.clipped(self, along: Point, limit: F64, pull: F64 = 0.0) -> Polygon {
   var corners = List<Point>()
   for edge in @edges() {
     (start, end) = (edge.from.dot(along) - limit, edge.to.dot(along) - limit)
     if start <= 0.0 { corners.push(edge.from) }
-    if start * end < 0.0 { corners.push(edge.at(start / (start - end))) }
+    if start * end < 0.0 { corners.push(edge.pulled(start / (start - end), pull)) }
   }
 
   Polygon { corners }
+}
+
+fn Segment.pulled(self, share: F64, pull: F64) -> Point {
+  end = if share < 0.5 { @from } else { @to }
+  if distance(@at(share), end) < pull { end } else { @at(share) }
 }
 
 // Cuts off every corner, a quarter of the way along its edges. Doing it again makes a smooth curve.

@@ -3,7 +3,7 @@ import ./floor { Floor, Maker, Tile }
 import ./flow { Flow }
 import ./piece { Piece, Stone }
 import ./plane { Polygon, heading, point, rectangle }
-import ./shape { Shape }
+import ./shape { Coordinate, Corner, Shape }
 
 // A disk of radius 100, centered on (500, 350).
 pub fn disk() -> Flow {
@@ -16,6 +16,10 @@ pub fn shore() -> Flow {
   Flow {
     outline: rectangle(point(500.0, 2400.0), heading(0.0), 8000.0, 4000.0).rounded().rounded(),
   }
+}
+
+pub fn corners_at(spots: [(Coordinate, Coordinate)]) -> List<Corner> {
+  spots.map(((x, y)) => Corner { x, y })
 }
 
 pub fn shape_of(outline: Polygon) -> Shape { Shape.nearest(outline) else panic("not a shape") }

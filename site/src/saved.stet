@@ -34,6 +34,7 @@ fn packed(whole: Piece) -> SavedPiece {
   SavedPiece { stone: whole.stone, corners: whole.shape.corners }
 }
 
+// Older saves have a few tiles that rounding dented, so a bad outline is mended and not refused.
 fn unpacked(kept: SavedPiece) -> Piece? {
-  Piece { shape: try Shape.from_corners(kept.corners), stone: kept.stone }
+  Piece { shape: try Shape.around(kept.corners), stone: kept.stone }
 }

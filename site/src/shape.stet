@@ -15,8 +15,28 @@ pub data Corner is Json { x: Coordinate, y: Coordinate }
 pub data Bounds { left: Coordinate, top: Coordinate, right: Coordinate, bottom: Coordinate }
 
 pub type Shape { pub readonly corners: List<Corner>, pub readonly bounds: Bounds }
-  claim @corners.size >= 3
+  claim is_convex_and_clockwise(@corners)
   claim every corner in @corners { @bounds.holds(corner) }
+
+// Cuts, gaps and fitting all rely on this. It also rules out a repeated corner, a star and a shape
+// with no area.
+pub spec fn is_convex_and_clockwise(corners: [Corner]) -> Bool {
+  corners.size >= 3 and every from in 0..corners.size { has_the_rest_on_its_right(corners, from) }
+}
+
+// This is about the edge that runs from one corner to the next.
+spec fn has_the_rest_on_its_right(corners: [Corner], from: Int) -> Bool {
+  require 0 <= from < corners.size
+
+  to = if from == corners.size - 1 { 0 } else { from + 1 }
+  every other in 0..corners.size {
+    other == from or other == to or twice_area(corners[from], corners[to], corners[other]) > 0
+  }
+}
+
+spec fn twice_area(a: Corner, b: Corner, c: Corner) -> Int {
+  (a.x * b.y - b.x * a.y) + (b.x * c.y - c.x * b.y) + (c.x * a.y - a.x * c.y)
+}
 
 pub fn Bounds.holds(self, corner: Corner) -> Bool {
   @left <= corner.x <= @right and @top <= corner.y <= @bottom
@@ -36,8 +56,17 @@ pub fn Bounds.misses(self, other: Bounds) -> Bool {
   @right < other.left or other.right < @left or @bottom < other.top or other.bottom < @top
 }
 
-pub fn Shape.from_corners(take corners: List<Corner>) -> Shape? {
-  if corners.size < 3 { return none }
+// The smallest shape that holds these corners. It's none if they're all on one line.
+pub fn Shape.around(corners: [Corner]) -> Shape? {
+  claim if is_convex_and_clockwise(corners) { result is some(made) and made.corners == corners }
+
+  Shape.from_corners(corners) else Shape.from_corners(hull(corners))
+}
+
+fn Shape.from_corners(take corners: List<Corner>) -> Shape? {
+  claim (result is not none) == is_convex_and_clockwise(old corners)
+
+  if not is_outline(corners) { return none }
   (xs, ys) = (corners.map(corner => corner.x), corners.map(corner => corner.y))
   bounds = Bounds {
     left: try xs.min(),
@@ -49,7 +78,55 @@ pub fn Shape.from_corners(take corners: List<Corner>) -> Shape? {
   Shape { corners, bounds }
 }
 
+fn is_outline(corners: [Corner]) -> Bool {
+  claim result == is_convex_and_clockwise(corners)
+
+  for from in 0..corners.size {
+    invariant every done in 0..from { has_the_rest_on_its_right(corners, done) }
+
+    to = if from + 1 < corners.size { from + 1 } else { 0 }
+    for other, corner in corners {
+      invariant every done in 0..other {
+        done == from or done == to or twice_area(corners[from], corners[to], corners[done]) > 0
+      }
+
+      if other == from or other == to { continue }
+      if not turns_right(corners[from], corners[to], corner) { return false }
+    }
+  }
+
+  corners.size >= 3
+}
+
+fn turns_right(a: Corner, b: Corner, c: Corner) -> Bool {
+  claim result == (twice_area(a, b, c) > 0)
+
+  (b.x - a.x) * (c.y - a.y) > (b.y - a.y) * (c.x - a.x)
+}
+
+// The corners that a band stretched round them all would bend at, over the top and then back.
+fn hull(corners: [Corner]) -> List<Corner> {
+  rightward = corners.sorted_by(corner => (corner.x, corner.y))
+  half_hull(rightward) + half_hull(rightward.reversed())
+}
+
+// This leaves out the last corner, with which the other half begins.
+fn half_hull(corners: [Corner]) -> List<Corner> {
+  var kept = List<Corner>()
+  for corner in corners {
+    while kept.size >= 2 and not turns_right(kept[kept.size - 2], kept[kept.size - 1], corner) {
+      _ = kept.pop()
+    }
+
+    kept.push(corner)
+  }
+
+  _ = kept.pop()
+  kept
+}
+
 // The nearest shape to a polygon. It's none if the polygon is a speck, or is out of range.
+// Rounding can push a nearly flat corner inward, and that corner is then left out.
 pub fn Shape.nearest(polygon: Polygon) -> Shape? {
   var corners = List<Corner>()
   for spot in polygon.corners {
@@ -57,7 +134,7 @@ pub fn Shape.nearest(polygon: Polygon) -> Shape? {
     if not corners.has(corner) { corners.push(corner) }
   }
 
-  Shape.from_corners(corners)
+  Shape.around(corners)
 }
 
 fn to_units(mm: F64) -> Coordinate? { Coordinate.of(try (mm * F64(units_per_mm)).round().to_int()) }
