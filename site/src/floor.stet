@@ -32,6 +32,24 @@ pub type Floor { pub readonly tiles: List<Tile> }
 
 pub fn Floor.new() -> Floor { Floor { tiles: [] } }
 
+// Lays the tiles in order, and leaves out any that has no room.
+pub fn Floor.relaid(tiles: [Tile]) -> Floor {
+  claim every whole: Floor {
+    if whole.tiles == tiles { result.tiles == tiles }
+  }
+
+  var laid = Floor()
+  for at, tile in tiles {
+    invariant every whole: Floor {
+      if whole.tiles == tiles { laid.tiles == tiles[..at] }
+    }
+
+    _ = laid.lay(tile)
+  }
+
+  laid
+}
+
 pub fn is_in_frame(shape: Shape) -> Bool {
   claim if result {
     every corner in shape.corners { 0 <= corner.x <= 105_600 and 0 <= corner.y <= 70_400 }

@@ -17,6 +17,11 @@ pub data Bounds { left: Coordinate, top: Coordinate, right: Coordinate, bottom: 
 pub type Shape { pub readonly corners: List<Corner>, pub readonly bounds: Bounds }
   claim is_convex_and_clockwise(@corners)
   claim every corner in @corners { @bounds.holds(corner) }
+  // The corners settle the bounds, so a save needs to keep only the corners.
+  claim @corners.map(it => it.x).min() == @bounds.left
+    and @corners.map(it => it.x).max() == @bounds.right
+  claim @corners.map(it => it.y).min() == @bounds.top
+    and @corners.map(it => it.y).max() == @bounds.bottom
 
 // Cuts, gaps and fitting all rely on this. It also rules out a repeated corner, a star and a shape
 // with no area.
