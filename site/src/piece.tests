@@ -39,6 +39,27 @@ test "a cut that misses, grazes or has no length is no nip" {
   expect square(:gold).nipped(cut(8.0, 0.0, 8.0, 1.0)) fails NipRefusal.too_thin
 }
 
+test "a strip of 2.5 mm can be nipped off, and none that's thinner" {
+  (edge, way) = (each(-1.0, 1.0), each(-1.0, 1.0))
+  (_, strip) = square(:gold).nipped(cut(7.5 * edge, 0.0, 7.5 * edge, way))
+  expect strip.description() == "Gold, 4 corners, 50 mm²"
+  expect square(:gold).nipped(cut(7.51 * edge, 0.0, 7.51 * edge, way)) fails NipRefusal.too_thin
+}
+
+// Legs of 3.55 mm make a chip 2.51 mm thick, and legs of 3.52 mm make it 2.49.
+test "a chip off a corner is measured from the cut to its tip" {
+  expect square(:gold).nipped(cut(6.45, 10.0, 10.0, 6.45)) succeeds
+  expect square(:gold).nipped(cut(6.48, 10.0, 10.0, 6.48)) fails NipRefusal.too_thin
+}
+
+// The strip along this triangle's base would have 36 of its 50 mm².
+test "the larger part mustn't be a sliver either" {
+  corners = corners_at([(0, 0), (2000, 0), (1000, 500)])
+  whole = Piece { shape: Shape.around(corners) else panic("not a shape"), stone: :gold }
+  expect whole.nipped(cut(0.0, 2.5, 1.0, 2.5)) succeeds
+  expect whole.nipped(cut(0.0, 2.4, 1.0, 2.4)) fails NipRefusal.too_thin
+}
+
 fn expect_parts_to_make_up_the_whole(cuts: [(u8, i8)]) {
   var piece = square(:lapis)
   for (degrees, offset) in cuts {
