@@ -3,7 +3,6 @@ import ./course { joint }
 import ./floor { Floor }
 import ./piece { Piece, Pose, square_side }
 import ./plane { Point, Polygon, distance, point }
-import ./shape { Shape }
 
 const longest_slide = 8.0
 
@@ -20,7 +19,7 @@ pub fn settled(laid: Floor, loose: Piece, wanted: Pose) -> Pose? {
       pose.at += return_to_bed(loose.outline_at(pose), clearance / 2.0)
     }
 
-    shape = Shape.nearest(loose.outline_at(pose)) else continue
+    shape = loose.placed(pose)?.shape else continue
     if distance(pose.at, wanted.at) <= longest_slide and laid.has_room_for(shape) { return pose }
   }
 

@@ -33,6 +33,8 @@ pub data Piece { shape: Shape, stone: Stone }
 pub type NipRefusal = missed | too_thin
 
 pub fn square(stone: Stone) -> Piece {
+  claim result.stone == stone
+
   outline = rectangle(point(0.0, 0.0), heading(0.0), square_side, square_side)
   Piece { shape: Shape.nearest(outline) else panic("a square is a shape"), stone }
 }
@@ -84,6 +86,15 @@ pub data Pose { at: Point, degrees: F64 }
 pub fn Piece.outline_at(self, pose: Pose) -> Polygon {
   (center, turn) = (@shape.center(), heading(pose.degrees))
   Polygon { corners: @shape.polygon().corners.map(spot => pose.at + (spot - center).rotate(turn)) }
+}
+
+// The piece as it would lie on the floor. It's none if it would be a speck, or far out of range.
+pub fn Piece.placed(self, pose: Pose) -> Piece? {
+  claim if result is some(lying) {
+    lying.stone == @stone and lying.shape == Shape.nearest(@outline_at(pose))
+  }
+
+  Piece { shape: try Shape.nearest(@outline_at(pose)), stone: @stone }
 }
 
 // The point of the piece's own shape that lies at `spot` while the piece is held in this pose.

@@ -2,7 +2,7 @@
 import ./floor { Floor, Tile }
 import ./piece { Piece, Pose, Stone, square }
 import ./plane { Segment }
-import ./shape { Shape }
+import ./shape
 
 // The bowl never runs out of squares.
 pub type Source = bowl(Stone) | tray(Int)
@@ -25,6 +25,9 @@ pub fn Work.has(self, source: Source) -> Bool {
 pub fn Work.piece(self, source: Source) -> Piece {
   require @has(source)
 
+  claim if source is :bowl(stone) { result == square(stone) }
+  claim if source is :tray(index) { result == @tray[index] }
+
   match source {
     :bowl(stone) => square(stone)
     :tray(index) => @tray[index]
@@ -44,6 +47,7 @@ pub fn Work.nip(edit self, source: Source, cut: Segment) {
 
   claim @floor == old @floor
   claim if fails { @tray == old @tray }
+  claim if succeeds { (old self).piece(source).nipped(cut) returns _ }
   claim if succeeds { @tray.size == without(old @tray, source).size + 2 }
   claim if (old self).piece(source).nipped(cut) returns (larger, smaller) {
     succeeds and @tray == without(old @tray, source) + [larger, smaller]
@@ -58,19 +62,17 @@ pub fn Work.nip(edit self, source: Source, cut: Segment) {
 pub fn Work.press(edit self, source: Source, pose: Pose) {
   require @has(source)
 
+  spec held = (old self).piece(source).placed(pose)
+  claim succeeds == (held is some(lying) and (old @floor).has_room_for(lying.shape))
   claim if fails { self == old self }
-  claim if succeeds {
-    @tray == without(old @tray, source)
-      and @floor.tiles.size == old @floor.tiles.size + 1
-      and @floor.tiles[..old @floor.tiles.size] == old @floor.tiles
-      and @floor.tiles[old @floor.tiles.size].laid_by == :hand
+  claim if succeeds and held is some(lying) {
+    @floor.tiles == old @floor.tiles + [Tile { piece: lying, laid_by: :hand }]
+      and @tray == without(old @tray, source)
   }
 
-  loose = @piece(source)
-  shape = Shape.nearest(loose.outline_at(pose)) else fail PressRefusal.off_the_bed
-  if not floor.is_in_frame(shape) { fail PressRefusal.off_the_bed }
-  tile = Tile { piece: Piece { shape, stone: loose.stone }, laid_by: :hand }
-  if not @floor.lay(tile) { fail PressRefusal.overlaps }
+  placed = @piece(source).placed(pose) else fail PressRefusal.off_the_bed
+  if not floor.is_in_frame(placed.shape) { fail PressRefusal.off_the_bed }
+  if not @floor.lay(Tile { piece: placed, laid_by: :hand }) { fail PressRefusal.overlaps }
   @use_up(source)
 }
 

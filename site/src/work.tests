@@ -1,6 +1,7 @@
 import ./piece { NipRefusal }
 import ./plane { point }
-import ./samples { square_at }
+import ./samples { corners_at, square_at }
+import ./shape { Shape }
 
 const down_the_middle = Segment { from: point(0.0, -1.0), to: point(0.0, 1.0) }
 const across_the_top = Segment { from: point(-1.0, -5.0), to: point(1.0, -5.0) }
@@ -22,6 +23,24 @@ test "both parts of a nip can be nipped again, or laid" {
 
   work.lift(0)
   expect areas(work) == [200.0, 50.0, 150.0] and work.floor.tiles.is_empty()
+}
+
+// The triangle's center is its origin, and it has no symmetry to hide a wrong turn or a mirroring.
+test "a pressed tile is the held piece, turned and moved" (stone: Stone, x: u8, y: u8, turn: i16) {
+  corners = corners_at([(-600, -300), (1200, -300), (-600, 600)])
+  held = Piece { shape: Shape.around(corners) else panic("not a shape"), stone }
+  var work = Work(tray: [square(:gold), held, square(:teal)])
+  pose = Pose { at: point(20.0 + 3.917 * F64(x), 20.0 + 2.583 * F64(y)), degrees: F64(turn) }
+  work.press(:tray(1), pose)
+
+  laid = work.floor.tiles[0].piece
+  expect laid.stone == stone and laid.shape.corners.size == 3
+  (cos, sin) = (pose.degrees.to_radians().cos(), pose.degrees.to_radians().sin())
+  for i, corner in laid.shape.corners {
+    (right, down) = (F64(corners[i].x), F64(corners[i].y))
+    expect F64(corner.x).is_near(100.0 * pose.at.x + right * cos - down * sin, 0.501)
+    expect F64(corner.y).is_near(100.0 * pose.at.y + right * sin + down * cos, 0.501)
+  }
 }
 
 test "a refused nip or press says why" {
