@@ -8,7 +8,7 @@ import ./shape { Shape }
 // A gap is seen from the tiles on each side of it. Sightings as close as this are of the same one.
 const same_gap = 11.5
 
-pub data Report { by_hand: Size, crooked: List<Shape>, gaps: Gaps }
+pub data Report { by_hand: Size, crooked: List<Shape>, gaps: Gaps } where crooked.size <= by_hand
 
 // The player answers for every joint that has a hand-laid tile on either side of it.
 pub data Gaps {
@@ -25,6 +25,14 @@ pub fn judge(laid: Floor, flow: Flow) -> Report {
       result.crooked.has(tile.piece.shape)
     }
   }
+
+  // The player is charged only for tiles that they laid, and once for each.
+  claim every shape in result.crooked {
+    any tile in laid.tiles { tile.laid_by == :hand and tile.piece.shape == shape }
+  }
+
+  claim result.crooked.size
+    == laid.tiles.count(tile => tile.laid_by == :hand and flow.is_crooked(tile.piece.shape))
 
   // The page lays no crooked tiles, so only the player's need to be looked at.
   own = laid.tiles.filter(tile => tile.laid_by == :hand).map(tile => tile.piece.shape)
@@ -60,10 +68,30 @@ fn distinct(sightings: [Segment]) -> List<Segment> {
   gaps
 }
 
-// This rounds down, so that 100 means no faults at all.
+// A score rounds down, and there's none while there's nothing to judge.
+pub spec fn is_share(score: Int?, good: Int, all: Int) -> Bool {
+  match score {
+    some(share) => share * all <= 100 * good < (share + 1) * all
+    none => all == 0
+  }
+}
+
 fn percent(good: Int, all: Int) -> Int? {
   if all <= 0 { none } else { 100 * good / all }
 }
 
-pub fn Report.flow_score(self) -> Int? { percent(@by_hand - @crooked.size, @by_hand) }
-pub fn Report.joint_score(self) -> Int? { percent(@gaps.tight, @gaps.tight + @gaps.wide.size) }
+pub fn Report.flow_score(self) -> Int? {
+  claim is_share(result, @by_hand - @crooked.size, @by_hand)
+  claim if result is some(score) { 0 <= score <= 100 and (score == 100) == @crooked.is_empty() }
+
+  percent(@by_hand - @crooked.size, @by_hand)
+}
+
+pub fn Report.joint_score(self) -> Int? {
+  claim is_share(result, @gaps.tight, @gaps.tight + @gaps.wide.size)
+  claim if result is some(score) {
+    0 <= score <= 100 and (score == 100) == @gaps.wide.is_empty()
+  }
+
+  percent(@gaps.tight, @gaps.tight + @gaps.wide.size)
+}

@@ -9,7 +9,20 @@ pub table Rank | title: Str   | tiles: Int | score: Int | remark: Str {
   master       | "Master"     | 45         | 95         | "They'll dig this up in two thousand years, and stare."
 }
 
+// This goes by the counts themselves, so that no rounding can earn a rank or cost one.
+spec fn reaches(report: Report, tiles: Int, percent: Int) -> Bool {
+  joints = report.gaps.tight + report.gaps.wide.size
+  report.by_hand >= tiles
+    and 100 * (report.by_hand - report.crooked.size) >= percent * report.by_hand
+    and joints > 0
+    and 100 * report.gaps.tight >= percent * joints
+}
+
 pub fn rank_of(report: Report) -> Rank {
+  claim (result == :master) == reaches(report, 45, 95)
+  claim (result is :journeyman | :master) == reaches(report, 15, 75)
+  claim (result == :patron) == (report.by_hand < 3)
+
   weaker = min(report.flow_score() else 0, report.joint_score() else 0)
   Rank.all.last_where(rank => report.by_hand >= rank.tiles and weaker >= rank.score) else :patron
 }

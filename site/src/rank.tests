@@ -1,4 +1,5 @@
-import ./judge { judge }
+import ./judge { Gaps, judge }
+import ./plane { Segment, point }
 import ./samples { floor_of, shore, square_at }
 
 fn rank_for(straight: Size, crooked: Size = 0, spacing: F64 = 22.0) -> Rank {
@@ -13,3 +14,23 @@ expect rank_for(44) == :journeyman and rank_for(45) == :master
 expect rank_for(15, crooked: 5) == :journeyman and rank_for(15, crooked: 6) == :apprentice
 expect rank_for(43, crooked: 2) == :master and rank_for(43, crooked: 3) == :journeyman
 expect rank_for(30, spacing: 28.0) == :apprentice
+
+// The rank for a thousand tiles and a thousand joints, with this many faults.
+fn rank_with(crooked: Size, wide: Size) -> Rank {
+  gap = Segment { from: point(0.0, 0.0), to: point(8.0, 0.0) }
+  rank_of(Report {
+    by_hand: 1000,
+    crooked: List.filled(crooked, square_at(0.0, 0.0).shape),
+    gaps: Gaps { tight: 1000 - wide, wide: List.filled(wide, gap), left_by_page: [] },
+  })
+}
+
+test rank_with {
+  50, 50     => :master
+  51, 0      => :journeyman
+  0, 51      => :journeyman
+  250, 250   => :journeyman
+  251, 0     => :apprentice
+  0, 251     => :apprentice
+  1000, 1000 => :apprentice
+}
