@@ -24,14 +24,18 @@ pub fn Flow.at(self, spot: Point) -> Reading {
 
 // By how many degrees the best of a piece's main edges misses running along the direction, or
 // square across it. A short edge doesn't lead the eye, so chipping a corner straightens nothing.
-pub fn skew(outline: Polygon, direction: Point) -> F64 {
+fn skew(outline: Polygon, direction: Point) -> F64 {
+  // In particular it's never NaN, which would pass for straight.
+  claim result <= 45.0
+
   edges = outline.edges()
   longest = edges.map(edge => edge.length()).max() else 0.0
   var least = 45.0
   for edge in edges {
     if edge.length() < 0.6 * longest { continue }
     turn = (degrees_of(edge.direction()) - degrees_of(direction)).floor_mod(90.0)
-    least = min(least, min(turn, 90.0 - turn))
+    off = min(turn, 90.0 - turn)
+    if off < least { least = off }
   }
 
   least

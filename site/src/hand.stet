@@ -1,7 +1,7 @@
 // The piece that the player is holding, and what they can do with it.
 import ./fitting
 import ./floor
-import ./flow
+import ./needle { Needle }
 import ./piece { NipRefusal, Piece, Pose, QuickCut }
 import ./plane { Point, Segment, point }
 import ./session
@@ -34,9 +34,11 @@ pub live can_press = @hover is none and @has_room
 // How the piece lies under the nippers, whether or not it's over the floor.
 pub live bench_pose = @pose else Pose { at: point(0.0, 0.0), degrees: F64(@degrees) }
 
-pub live flow_direction = session.dolphin.flow.at(@bench_pose.at).direction
-pub live skew = flow.skew(@piece.outline_at(@bench_pose), @flow_direction)
-pub live is_straight = @skew <= flow.most_skew
+pub live needle = if @pose is some(pose) {
+  Needle.over(@piece, pose, session.dolphin.flow)
+} else {
+  none
+}
 
 pub fn pick_up(chosen: Source) {
   @source = chosen

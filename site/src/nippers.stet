@@ -46,7 +46,7 @@ pub fn cancel_cut() { @drag = none }
 
 pub view Nippers() {
   task paint {
-    restart on hand.piece, hand.bench_pose, session.laid, @drag
+    restart on hand.piece, hand.bench_pose, hand.needle, session.laid, @drag
 
     await next_draw()
     canvas = document.element("canvas#nippers")
@@ -68,10 +68,10 @@ pub view Nippers() {
         on.pointerup={end_cut(event)}
         on.pointercancel={cancel_cut()}
       ></canvas>
-      if hand.pose is not none {
-        verdict = if hand.is_straight { "Straight" } else { "Crooked" }
-        <span class="skew" class.success={hand.is_straight} class.danger={not hand.is_straight}>
-          "{verdict}: {hand.skew.ceil().to_fixed(0)}° off the flow"
+      if hand.needle is some(needle) {
+        verdict = if needle.is_straight { "Straight" } else { "Crooked" }
+        <span class="skew" class.success={needle.is_straight} class.danger={not needle.is_straight}>
+          "{verdict}: {needle.degrees_off}° off the flow"
         </span>
       }
     </div>
@@ -112,8 +112,7 @@ fn paint_surroundings(pen: Pen, spot: Point) {
 // A piece that has no room is drawn faint, so that the tiles under it show where to cut.
 fn paint_piece(pen: Pen) {
   overlay.paint_held(pen, hand.piece, hand.bench_pose, hand.has_room or hand.pose is none)
-  pose = hand.pose else return
-  overlay.paint_needle(pen, pose.at, hand.flow_direction, hand.is_straight)
+  if hand.needle is some(needle) { overlay.paint_needle(pen, needle) }
 }
 
 fn paint_cut(pen: Pen, cut: Segment) {

@@ -2,8 +2,9 @@
 import browser
 import ./brush { Pen, fill, stroke, trace_circle, trace_line, trace_polygon }
 import ./judge { Report }
+import ./needle { Needle }
 import ./piece { Piece, Pose }
-import ./plane { Point, Polygon, Segment }
+import ./plane { Polygon, Segment }
 
 const red = "#ff3b30"
 const amber = "#ff9f0a"
@@ -19,11 +20,12 @@ pub fn paint_held(pen: Pen, held: Piece, pose: Pose, has_room: Bool) {
 }
 
 // A dashed line through the held piece, along the flow at its center.
-pub fn paint_needle(pen: Pen, at: Point, direction: Point, is_straight: Bool) {
-  trace_line(pen, [at - direction * 32.0, at + direction * 32.0])
+pub fn paint_needle(pen: Pen, needle: Needle) {
+  arm = needle.direction * 32.0
+  trace_line(pen, [needle.at - arm, needle.at + arm])
   pen.set_line_dash([2.5, 2.5])
   stroke(pen, "rgb(0 0 0 / 0.5)", 1.3)
-  stroke(pen, if is_straight { green } else { red }, 0.8)
+  stroke(pen, if needle.is_straight { green } else { red }, 0.8)
   pen.set_line_dash(List<F64>())
 }
 

@@ -1,5 +1,8 @@
 // What a player does and sees, in the floor's millimeters, for the page tests.
+import json
 import test_tabs { BrowserTab, TestColor, css, open_tab, wait }
+import ./saved { Saved }
+import ./work { Work }
 
 // With its border the floor is 1140 by 788, and it's centered on the stage.
 pub fn pixel_of(tab: BrowserTab, x: F64, y: F64) -> (F64, F64) {
@@ -41,6 +44,12 @@ pub fn tile_count(tab: BrowserTab) -> Int? {
 pub fn open_floor() -> BrowserTab {
   tab = open_tab("/")
   wait(100ms)
+  tab
+}
+
+pub fn open_with(work: Work) -> BrowserTab {
+  tab = open_floor()
+  tab.store(:local, "mosaic", json.encode(Saved(:leaping, work)))
   tab
 }
 

@@ -1,5 +1,7 @@
 import test_tabs { css, wait }
-import ./player { click_at, color_at, open_floor, point_at, scores }
+import ./player { click_at, color_at, open_floor, open_with, point_at, scores }
+import ./samples { floor_of, square_at }
+import ./work { Work }
 
 with test_tabs
 
@@ -31,6 +33,23 @@ test "the close view says how far the held piece is off the flow" {
   tab.type("Turn", "4")
   point_at(tab, 580.0, 310.0)
   expect tab.texts(css(".skew")) == ["Straight: 7° off the flow"]
+}
+
+// At these spots, rounding the square's corners takes it across the limit of 12 degrees.
+test "the close view says of a borderline piece what the judge will say" {
+  (x, y, degrees, reading, score) = each(
+    (1007.0, 475.0, "1", "Crooked: 13° off the flow", "Flow 0% 1 crooked"),
+    (20.0, 440.0, "-28", "Straight: 12° off the flow", "Flow 100% 0 crooked"),
+  )
+
+  // A lifted square is held exactly where it lay, which a pointer couldn't manage.
+  tab = open_with(Work(floor: floor_of([square_at(x, y)])))
+  tab.click("Lift")
+  click_at(tab, x, y)
+  tab.type("Turn", degrees)
+  expect tab.texts(css(".skew")) == [reading]
+  tab.click("Press it in")
+  expect scores(tab)[0] == score
 }
 
 test "the needle is green along a straight piece, and red along a crooked one" {

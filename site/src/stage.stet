@@ -78,7 +78,7 @@ pub view Stage() {
     if not @is_laying { overlay.paint_marks(pen, session.report) }
     pose = hand.pose else return
     overlay.paint_held(pen, hand.piece, pose, hand.has_room)
-    overlay.paint_needle(pen, pose.at, hand.flow_direction, hand.is_straight)
+    if hand.needle is some(needle) { overlay.paint_needle(pen, needle) }
   }
 
   <div
