@@ -5,6 +5,9 @@ import ./shape { Shape }
 // In degrees.
 pub const most_skew = 12.0
 
+// A main edge is at least this share of the length of its tile's longest.
+const main_edge_share = 0.6
+
 pub data Flow { outline: Polygon }
 
 pub data Reading {
@@ -32,7 +35,7 @@ fn skew(outline: Polygon, direction: Point) -> F64 {
   longest = edges.map(edge => edge.length()).max() else 0.0
   var least = 45.0
   for edge in edges {
-    if edge.length() < 0.6 * longest { continue }
+    if edge.length() < main_edge_share * longest { continue }
     turn = (degrees_of(edge.direction()) - degrees_of(direction)).floor_mod(90.0)
     off = min(turn, 90.0 - turn)
     if off < least { least = off }

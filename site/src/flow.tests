@@ -1,3 +1,4 @@
+import ./dolphin { Dolphin, Posture }
 import ./plane { distance, heading, point, rectangle }
 import ./samples { disk, shape_of, shore, square_at }
 
@@ -27,4 +28,43 @@ test "a triangle can follow its long side, but a chipped corner doesn't count" {
   diamond = rectangle(point(500.0, 300.0), heading(45.0), 20.0, 20.0)
   expect not shore().is_crooked(shape_of(diamond.clipped(heading(90.0), 300.0)))
   expect shore().is_crooked(shape_of(diamond.clipped(heading(90.0), 311.0)))
+}
+
+// This parallelogram's longest edges are 20 mm at full size, and 37 degrees off. The others are
+// level.
+test "a main edge is at least six tenths of the longest, whatever the tile's size" {
+  scale = each(1.0, 0.5)
+  for (level, is_main) in [(12.02, true), (12.0, true), (11.98, false)] {
+    corners = [point(0.0, 0.0), point(level, 0.0), point(level + 12.0, 16.0), point(12.0, 16.0)]
+    tile = shape_of(Polygon { corners: corners.map(it => point(500.0, 300.0) + it * scale) })
+    expect shore().is_crooked(tile) == not is_main
+  }
+}
+
+// This keystone's center of gravity is at (7, 0), though the middle of its corners is at (9, 0).
+// The flow circles a speck, so it's level only straight above that.
+test "the flow that counts is the one at a tile's center of gravity" {
+  corners = [point(0.0, -10.0), point(18.0, -2.0), point(18.0, 2.0), point(0.0, 10.0)]
+  for (x, is_crooked) in [(7.0, false), (9.0, true)] {
+    speck = Flow { outline: rectangle(point(x, 2.0), heading(0.0), 0.01, 0.01) }
+    expect speck.is_crooked(shape_of(Polygon { corners })) == is_crooked
+  }
+}
+
+const dolphins = Posture.all.map(posture => Dolphin(posture).flow)
+
+test "round each dolphin, the flow is square to the way to the nearest of its outline" (
+  x: u8,
+  y: u8,
+) {
+  spot = point(4.14 * F64(x), 2.76 * F64(y))
+  for flow in dolphins {
+    reading = flow.at(spot)
+    foot = spot + reading.direction.perpendicular() * reading.level
+    edges = flow.outline.edges()
+    expect edges.any(it => distance(it.from, foot) + distance(foot, it.to) < it.length() + 1e-6)
+
+    marks = edges.flat_map(edge => List.filled_by(10, i => edge.at(F64(i) / 10.0)))
+    expect marks.all(mark => distance(mark, spot) > reading.level.abs() - 1e-6)
+  }
 }
