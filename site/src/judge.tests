@@ -4,7 +4,8 @@ fn gap_widths(report: Report) -> List<F64> { report.gaps.wide.map(gap => gap.len
 
 test "a gap is wide from over 5 mm until a whole square would fit" {
   for (gap, tight, is_wide) in [
-    (0.1, 1, false), (5.0, 1, false), (5.1, 0, true), (19.9, 0, true), (20.1, 0, false),
+    (0.1, 1, false), (5.0, 1, false), (5.01, 0, true), (5.1, 0, true), (19.9, 0, true),
+    (20.1, 0, false),
   ] {
     report = judge(floor_of([square_at(100.0, 100.0), square_at(120.0 + gap, 100.0)]), shore())
     expect report.gaps.tight == tight

@@ -1,0 +1,51 @@
+import ./piece { Piece }
+import ./plane { point }
+import ./samples { brick_at, floor_of, shape_of, square_at }
+
+// The widths of the first piece's joints, clockwise.
+fn widths(pieces: [Piece]) -> List<F64> {
+  joints_of(floor_of(pieces), 0).map(joint => joint.span.length().round_to(2))
+}
+
+test "a quarter tile has a joint of its own on each side" {
+  spots = [(100.0, 100.0), (100.0, 88.0), (113.0, 100.0), (100.0, 117.0), (71.0, 100.0)]
+  expect widths(spots.map(((x, y)) => brick_at(x, y, 10.0, 10.0))) == [2.0, 3.0, 7.0, 19.0]
+}
+
+test "an edge of 6 mm has a joint, and none that's shorter" {
+  neighbor = square_at(128.0, 100.0)
+  expect widths([brick_at(100.0, 100.0, 20.0, 6.0), neighbor]) == [8.0]
+  expect widths([brick_at(100.0, 100.0, 20.0, 5.98), neighbor]).is_empty()
+}
+
+test "a joint that tapers is as wide as its middle" {
+  corners = [point(111.0, 90.0), point(130.0, 90.0), point(130.0, 110.0), point(119.0, 110.0)]
+  wedge = Piece { shape: shape_of(Polygon { corners }), stone: :gold }
+  expect widths([square_at(100.0, 100.0), wedge]) == [5.0]
+}
+
+test "a neighbor has to face the middle of an edge, and a point a quarter of the way along" {
+  way = each(-1.0, 1.0)
+  for (from, to, is_joint) in [(-0.1, 5.1, true), (0.1, 10.0, false), (-0.1, 4.9, false)] {
+    neighbor = brick_at(118.0, 100.0 + way * (from + to) / 2.0, 10.0, to - from)
+    expect widths([square_at(100.0, 100.0), neighbor]) == if is_joint { [3.0] } else { [] }
+  }
+}
+
+test "a joint ends at the nearest tile, whichever was laid first" {
+  (near, far) = (brick_at(115.0, 100.0, 4.0, 20.0), square_at(129.0, 100.0))
+  expect widths([square_at(100.0, 100.0), near, far]) == [3.0]
+  expect widths([square_at(100.0, 100.0), far, near]) == [3.0]
+}
+
+test "a neighbor is seen on any side, until a whole square would fit" {
+  (x, y) = each((1.0, 0.0), (-1.0, 0.0), (0.0, 1.0), (0.0, -1.0))
+  own = square_at(100.0, 100.0)
+  expect widths([own, square_at(100.0 + 39.99 * x, 100.0 + 39.99 * y)]) == [19.99]
+  expect widths([own, square_at(100.0 + 40.0 * x, 100.0 + 40.0 * y)]).is_empty()
+}
+
+test "each side of the frame makes a joint" {
+  expect widths([square_at(12.0, 13.0)]) == [3.0, 2.0]
+  expect widths([square_at(1039.0, 685.0)]) == [7.0, 9.0]
+}
