@@ -49,6 +49,12 @@ fn sounding(from: Point, outward: Point, neighbors: [Neighbor]) -> Joint? {
   Joint { neighbor: nearest, span: Segment { from, to: from + outward * width } }
 }
 
+// The path has to start on bare mortar.
+pub fn runs_into_tile(laid: Floor, path: Segment) -> Bool {
+  outlines = laid.outlines_near(path.from, path.length())
+  outlines.any(outline => distance_to(outline, path.from, path.direction()) < path.length())
+}
+
 fn distance_to_frame(from: Point, along: Point) -> F64 {
   var least = F64.infinity()
   for (outward, limit) in floor.walls {

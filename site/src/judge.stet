@@ -1,11 +1,12 @@
 // Judges a floor on the flow of its rows and the width of its gaps.
 import ./floor { Floor }
 import ./flow { Flow }
-import ./joints { joints_of }
-import ./plane { Segment, distance }
+import ./joints { joints_of, runs_into_tile }
+import ./plane { Segment }
 import ./shape { Shape }
 
-// A gap is seen from the tiles on each side of it. Sightings as close as this are of the same one.
+// A gap is seen from the tiles on each side of it. Sightings as close as this are of the same one,
+// unless there's a tile between them.
 const same_gap = 11.5
 
 pub data Report { by_hand: Size, crooked: List<Shape>, gaps: Gaps } where crooked.size <= by_hand
@@ -55,17 +56,22 @@ fn survey(laid: Floor) -> Gaps {
     }
   }
 
-  wide = distinct(own)
-  Gaps { tight: tight.size, wide, left_by_page: distinct(wide + others)[wide.size..] }
+  wide = distinct(own, laid)
+  Gaps { tight: tight.size, wide, left_by_page: distinct(wide + others, laid)[wide.size..] }
 }
 
-fn distinct(sightings: [Segment]) -> List<Segment> {
+fn distinct(sightings: [Segment], laid: Floor) -> List<Segment> {
   var gaps = List<Segment>()
   for seen in sightings {
-    if gaps.all(gap => distance(gap.at(0.5), seen.at(0.5)) > same_gap) { gaps.push(seen) }
+    if not gaps.any(gap => are_same_gap(gap, seen, laid)) { gaps.push(seen) }
   }
 
   gaps
+}
+
+fn are_same_gap(one: Segment, other: Segment, laid: Floor) -> Bool {
+  between = Segment { from: one.at(0.5), to: other.at(0.5) }
+  between.length() <= same_gap and not runs_into_tile(laid, between)
 }
 
 // A score rounds down, and there's none while there's nothing to judge.

@@ -1,4 +1,4 @@
-import ./samples { floor_of, shore, square_at }
+import ./samples { brick_at, floor_of, shore, square_at }
 
 fn gap_widths(report: Report) -> List<F64> { report.gaps.wide.map(gap => gap.length().round_to(2)) }
 
@@ -17,6 +17,24 @@ test "staggered rows have no wide gaps" {
   rows = [square_at(100.0, 100.0), square_at(122.0, 100.0), square_at(111.0, 122.0)]
   report = judge(floor_of(rows), shore())
   expect report.gaps.wide.is_empty() and report.joint_score() == 100
+}
+
+test "the gaps on two sides of a small tile are two gaps" {
+  quarters =
+    [(100.0, 100.0), (116.0, 100.0), (100.0, 116.0)].map(((x, y)) => brick_at(x, y, 10.0, 10.0))
+  expect gap_widths(judge(floor_of(quarters), shore())) == [6.0, 6.0]
+
+  row = [square_at(82.0, 100.0), brick_at(100.0, 100.0, 4.0, 20.0), square_at(119.0, 100.0)]
+  expect gap_widths(judge(floor_of(row), shore())) == [6.0, 7.0]
+  expect judge(floor_of(row, laid_by: :page), shore()).gaps.left_by_page.size == 2
+}
+
+test "sightings along one channel are the same gap if they're within 11.5 mm" {
+  for (apart, gaps) in [(11.4, 1), (11.6, 2)] {
+    spots = [(100.0, 100.0), (100.0, 118.0), (100.0 + apart, 100.0), (100.0 + apart, 118.0)]
+    quarters = spots.map(((x, y)) => brick_at(x, y, 10.0, 10.0))
+    expect judge(floor_of(quarters), shore()).gaps.wide.size == gaps
+  }
 }
 
 test "a gap against the frame counts" {
