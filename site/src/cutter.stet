@@ -1,7 +1,7 @@
 // Shapes the tiles that the page lays. It only proposes them, and the floor decides what has room.
 import ./course { Station, Stretch, joint, pitch }
 import ./fitting { facings }
-import ./floor
+import ./floor { Floor }
 import ./flow { Flow }
 import ./piece { Piece, Stone, least_thickness, square_side }
 import ./plane { Point, Polygon, distance, grain_at, heading, rectangle }
@@ -81,4 +81,14 @@ pub fn sound_piece(outline: Polygon, stone: Stone, flow: Flow) -> Piece? {
   if outline.thickness() < least_thickness { return none }
   shape = try Shape.nearest(outline)
   if flow.is_crooked(shape) { none } else { Piece { shape, stone } }
+}
+
+// This is all that the page does to the floor on which it tries out its tiles.
+pub spec fn adds_straight_tiles(before: Floor, after: Floor, flow: Flow) -> Bool {
+  count = before.tiles.size
+  after.tiles.size >= count
+    and after.tiles[..count] == before.tiles
+    and every added in count..after.tiles.size {
+      not flow.is_crooked(after.tiles[added].piece.shape)
+    }
 }

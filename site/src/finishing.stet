@@ -1,6 +1,6 @@
 // Works out the tiles that would cover the rest of the floor.
 import ./course { pitch }
-import ./cutter
+import ./cutter { adds_straight_tiles }
 import ./design
 import ./dolphin { Dolphin }
 import ./floor { Floor }
@@ -13,11 +13,16 @@ const eye_radius = 11.0
 const smallest_hole = 1.7
 const soundings_per_pitch = 9
 
-type Job { trial: Floor, dolphin: Dolphin, spared: List<Segment> }
+type Job { start: ProofOnly<Floor>, trial: Floor, dolphin: Dolphin, spared: List<Segment> }
+  claim adds_straight_tiles(@start, @trial, @dolphin.flow)
 
 // The spared gaps stay open, so that finishing doesn't hide the player's own faults.
 pub fn rest_of(laid: Floor, dolphin: Dolphin, spared: [Segment]) -> List<Piece> {
-  var job = Job { trial: laid, dolphin, spared }
+  claim every next in result {
+    laid.has_room_for(next.shape) and not dolphin.flow.is_crooked(next.shape)
+  }
+
+  var job = Job { start: proof_only(laid), trial: laid, dolphin, spared }
   job.set_eye()
   for lane in dolphin.lanes() { job.fill_lane(lane) }
   for top in 0..floor.height by pitch.to_int_clamped() {

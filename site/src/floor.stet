@@ -51,9 +51,8 @@ pub fn Floor.relaid(tiles: [Tile]) -> Floor {
 }
 
 pub fn is_in_frame(shape: Shape) -> Bool {
-  claim if result {
-    every corner in shape.corners { 0 <= corner.x <= 105_600 and 0 <= corner.y <= 70_400 }
-  }
+  claim result
+    == every corner in shape.corners { 0 <= corner.x <= 105_600 and 0 <= corner.y <= 70_400 }
 
   bounds = shape.bounds
   bounds.left >= 0
@@ -94,6 +93,9 @@ pub fn Floor.lift(edit self, index: Int) -> Tile {
 pub fn Floor.lay_for_page(edit self, pieces: [Piece]) {
   claim @tiles.size >= old @tiles.size and @tiles[..old @tiles.size] == old @tiles
   claim every tile in @tiles[old @tiles.size..] { tile.laid_by == :page and pieces.has(tile.piece) }
+  claim every piece in pieces {
+    @tiles.has(Tile { piece, laid_by: :page }) or not @has_room_for(piece.shape)
+  }
 
   for piece in pieces { _ = @lay(Tile { piece, laid_by: :page }) }
 }

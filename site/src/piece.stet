@@ -90,9 +90,8 @@ pub fn Piece.outline_at(self, pose: Pose) -> Polygon {
 
 // The piece as it would lie on the floor. It's none if it would be a speck, or far out of range.
 pub fn Piece.placed(self, pose: Pose) -> Piece? {
-  claim if result is some(lying) {
-    lying.stone == @stone and lying.shape == Shape.nearest(@outline_at(pose))
-  }
+  claim result?.shape == Shape.nearest(@outline_at(pose))
+  claim if result is some(lying) { lying.stone == @stone }
 
   Piece { shape: try Shape.nearest(@outline_at(pose)), stone: @stone }
 }

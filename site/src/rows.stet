@@ -1,6 +1,6 @@
 // Recognizes a well-started row, and works out how it would go on.
 import ./course { Station, pitch }
-import ./cutter
+import ./cutter { adds_straight_tiles }
 import ./floor { Floor, Tile }
 import ./flow { Flow }
 import ./joints { joints_of }
@@ -23,6 +23,16 @@ const most_waste = 0.3
 pub type Outlook = unstarted | crooked | short(tiles: Size) | blocked | ready(List<Piece>)
 
 pub fn outlook(laid: Floor, flow: Flow) -> Outlook {
+  // The coach calls the latest tile crooked just when the judge does.
+  claim (result is :crooked)
+    == (laid.tiles.last_where(tile => tile.laid_by == :hand) is some(latest)
+      and flow.is_crooked(latest.piece.shape))
+  claim if result is :ready(offered) {
+    every next in offered {
+      laid.has_room_for(next.shape) and not flow.is_crooked(next.shape)
+    }
+  }
+
   last = laid.tiles.find_last_where(tile => tile.laid_by == :hand) else return :unstarted
   if flow.is_crooked(laid.tiles[last].piece.shape) { return :crooked }
 
@@ -59,6 +69,10 @@ fn belongs_in_row(tile: Tile, flow: Flow, level: F64) -> Bool {
 
 // The row is in clockwise order, and goes on from both of its ends.
 fn continuation(laid: Floor, flow: Flow, row: [Piece]) -> List<Piece> {
+  claim every next in result {
+    laid.has_room_for(next.shape) and not flow.is_crooked(next.shape)
+  }
+
   route = course.stations(flow, level_of(row, flow))
   back = route.reversed().map(station => Station { ..station, direction: -station.direction })
   var trial = copy laid
@@ -74,10 +88,16 @@ fn level_of(row: [Piece], flow: Flow) -> F64 {
 }
 
 fn extend(edit trial: Floor, flow: Flow, row: [Piece], route: [Station]) {
+  claim adds_straight_tiles(old trial, trial, flow)
+
   pattern = repeat_of(row.map(it => it.stone))
   var count = row.size
   for stretch in course.stretches(open_road(trial, route, row[row.size - 1])) {
+    invariant adds_straight_tiles(old trial, trial, flow)
+
     for whole in cutter.keystones(stretch) {
+      invariant adds_straight_tiles(old trial, trial, flow)
+
       outline = cutter.trimmed(whole, trial.outlines_near(whole.center(), pitch))
       if outline.area() < (1.0 - most_waste) * whole.area() { continue }
       next = cutter.sound_piece(outline, pattern[count % pattern.size], flow) else continue

@@ -95,6 +95,12 @@ pub fn Work.lay_for_page(edit self, pieces: [Piece]) {
     }
   }
 
+  // Laying nothing would keep those rules too, so a piece is left out only if it has no room.
+  claim every offered in pieces {
+    @floor.tiles.has(Tile { piece: offered, laid_by: :page })
+      or not @floor.has_room_for(offered.shape)
+  }
+
   @floor.lay_for_page(pieces)
 }
 
