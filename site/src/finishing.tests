@@ -13,6 +13,7 @@ test "each dolphin's floor can be covered from nothing, with no crooked tile" {
   expect not laid.tiles.any(tile => dolphin.flow.is_crooked(tile.piece.shape))
   expect judge(laid, dolphin.flow).gaps.left_by_page.size < laid.tiles.size / 50
   expect laid.index_at(dolphin.eye).map(index => laid.tiles[index].piece.stone) == :basalt
+  expect laid.is_covered() and not Floor.relaid(laid.tiles[100..]).is_covered()
 }
 
 test "finishing leaves the player's wide gap open" {

@@ -13,6 +13,8 @@ test "a piece that has room stays where it's put" {
 test "a piece slides off a neighbor or the frame, but not far" {
   laid = floor_of([square_at(100.0, 100.0)])
   expect lands_at(laid, 115.0, 103.0) == point(122.0, 103.0)
+  expect lands_at(laid, 112.3, 103.0) == point(120.2, 103.0)
+  expect lands_at(laid, 112.1, 103.0) is none
   expect lands_at(laid, 111.0, 103.0) is none
   expect lands_at(laid, 6.0, 697.0) == point(11.0, 693.0)
   expect lands_at(laid, 0.0, 300.0) is none

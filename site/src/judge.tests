@@ -61,3 +61,9 @@ test "a gap between the page's tiles is found, but only one beside the player's 
   expect gap_widths(report) == [8.0] and report.joint_score() == 50
   expect report.gaps.left_by_page.map(gap => gap.length()) == [10.0]
 }
+
+test "a chip that's too small for joints of its own is charged for a gap that its neighbor sees" {
+  var laid = floor_of([brick_at(100.0, 100.0, 5.8, 5.8)])
+  laid.lay_for_page([brick_at(115.9, 100.0, 10.0, 10.0)])
+  expect gap_widths(judge(laid, shore())) == [8.0]
+}

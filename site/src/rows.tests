@@ -1,7 +1,7 @@
 import ./dolphin { Dolphin, Posture }
 import ./judge { judge }
 import ./plane { heading, point }
-import ./samples { disk, floor_of, shape_of, shore, square_at }
+import ./samples { brick_at, disk, floor_of, shape_of, shore, square_at }
 
 fn pieces_for(laid: Floor, flow: Flow) -> List<Piece> {
   :ready(pieces) = outlook(laid, flow) else return []
@@ -34,6 +34,34 @@ test "a row needs three straight, close, level tiles that were laid by hand" {
   var mixed = floor_of([first, second])
   mixed.lay_for_page([square_at(146.0, 367.0)])
   expect outlook(mixed, shore()) == :short(2)
+}
+
+test "a row's tiles may be up to 6 mm out of level" {
+  way = each(-1.0, 1.0)
+  pair = [square_at(100.0, 367.0), square_at(123.0, 367.0)]
+  for (drift, is_row) in [(5.9, true), (6.1, false)] {
+    // The last tile is narrow, so that it faces its neighbor squarely either way.
+    laid = floor_of(pair + [brick_at(146.0, 367.0 + way * drift, 20.0, 8.0)])
+    expect (outlook(laid, shore()) is :ready(_)) == is_row
+  }
+}
+
+test "a row within 4 mm of its lane goes on in the lane, and any other at its own level" {
+  (start, rest) = each((363.1, 367.0), (362.9, 362.9), (370.9, 367.0), (371.1, 371.1))
+  pieces = pieces_for(floor_of([495.0, 517.0, 539.0].map(x => square_at(x, start))), shore())
+  expect not pieces.is_empty() and pieces.all(it => it.shape.center().y.is_near(rest, 0.1))
+}
+
+test "a row is trimmed to pass a neighbor, unless that would waste over three tenths of a tile" {
+  (intrusion, is_laid) = each((4.0, true), (6.0, false))
+  wall = brick_at(300.0, 347.0 + intrusion, 100.0, 20.0)
+  laid = floor_of([wall] + [11.0, 33.0, 55.0].map(x => square_at(x, 367.0)))
+  pieces = pieces_for(laid, shore())
+  beside = pieces.filter(it => it.shape.center().x.is_near(300.0, 25.0))
+  expect beside.is_empty() != is_laid and pieces.any(it => it.shape.center().x > 1000.0)
+
+  // What's trimmed still leaves a millimeter of mortar.
+  expect beside.all(it => F64(it.shape.bounds.top) >= 100.0 * (358.0 + intrusion))
 }
 
 test "a row runs both ways to the frame, in its lane, and keeps its pattern" {
