@@ -1,5 +1,7 @@
+import json
 import test_tabs { BrowserTab, TestColor, becomes_true, css, wait }
-import ./player { click_at, flood, open_floor, start_row, tile_count }
+import ./player { click_at, flood, open_floor, scores, start_row, tile_count, tray }
+import ./saved { Saved, SavedTile }
 
 with test_tabs
 
@@ -11,6 +13,10 @@ fn pool_color(tab: BrowserTab, x: F64, y: F64) -> TestColor {
 
 fn water_colors(tab: BrowserTab) -> List<TestColor> {
   List.filled_by(6, i => pool_color(tab, 528.0 + 25.0 * F64(i), 352.0))
+}
+
+fn saved_tiles(tab: BrowserTab) -> List<SavedTile> {
+  json.decode<Saved>(tab.stored(:local, "mosaic") else panic("nothing is saved")).tiles
 }
 
 test "the page asks before it lays the rest, and lays nothing if that's declined" {
@@ -36,6 +42,21 @@ test "the finished floor lies under moving water, and can be drained and flooded
   tab.click("Finish and flood")
   wait(2s)
   expect tab.is_visible(css("#pool"))
+}
+
+test "a continued row, a finished floor and a reload leave the player's stone exactly as it was" {
+  set_time_limit(120s)
+  tab = open_floor()
+  start_row(tab, stones: ["Coral", "Gold", "Coral"])
+  tab.click("Wedge")
+  (own, loose) = (saved_tiles(tab), tray(tab))
+  tab.click("Continue the row")
+  flood(tab)
+  expect saved_tiles(tab)[..3] == own
+
+  finished = scores(tab)
+  tab.reload()
+  expect scores(tab) == finished and tray(tab) == loose and (tile_count(tab) else 0) > 1536
 }
 
 test "the pool shows the player's tiles with a verdict, and can be saved as a picture" {

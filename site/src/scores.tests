@@ -30,9 +30,11 @@ test "the close view says how far the held piece is off the flow" {
   tab.type("Turn", "20")
   point_at(tab, 580.0, 310.0)
   expect tab.texts(css(".skew")) == ["Crooked: 23° off the flow"]
+  expect tab.is_visible(css(".skew.danger:not(.success)"))
   tab.type("Turn", "4")
   point_at(tab, 580.0, 310.0)
   expect tab.texts(css(".skew")) == ["Straight: 7° off the flow"]
+  expect tab.is_visible(css(".skew.success:not(.danger)"))
 }
 
 // At these spots, rounding the square's corners takes it across the limit of 12 degrees.

@@ -31,6 +31,28 @@ test "undoing a nip takes its part out of the hand" {
   expect tray(tab).size == 2
 }
 
+test "Undo and Redo pass through every floor and tray that there has been" {
+  set_time_limit(120s)
+  tab = open_floor()
+  var stages: List<(Int?, List<Text>)> = [(0, [])]
+  tab.focus(css(".stage"))
+  for presses in ["h", "d", "up enter", "w", "up l"] {
+    for key in presses.split(' ') { tab.press(key) }
+    stages.push((tile_count(tab), tray(tab)))
+  }
+
+  expect stages.map(((_, loose)) => loose.size) == [0, 2, 3, 2, 4, 5]
+  for stage in reverse stages[..5] {
+    tab.click("Undo")
+    expect (tile_count(tab), tray(tab)) == stage
+  }
+
+  for stage in stages[1..] {
+    tab.click("Redo")
+    expect (tile_count(tab), tray(tab)) == stage
+  }
+}
+
 test "a row is undone in one step, even while it's being laid, and a refusal is no step" {
   tab = open_floor()
   start_row(tab)
