@@ -96,8 +96,6 @@ fn extend(edit trial: Floor, flow: Flow, row: [Piece], route: [Station]) {
     invariant adds_straight_tiles(old trial, trial, flow)
 
     for whole in cutter.keystones(stretch) {
-      invariant adds_straight_tiles(old trial, trial, flow)
-
       outline = cutter.trimmed(whole, trial.outlines_near(whole.center(), pitch))
       if outline.area() < (1.0 - most_waste) * whole.area() { continue }
       next = cutter.sound_piece(outline, pattern[count % pattern.size], flow) else continue

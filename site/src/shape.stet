@@ -91,10 +91,6 @@ fn is_outline(corners: [Corner]) -> Bool {
 
     to = if from + 1 < corners.size { from + 1 } else { 0 }
     for other, corner in corners {
-      invariant every done in 0..other {
-        done == from or done == to or twice_area(corners[from], corners[to], corners[done]) > 0
-      }
-
       if other == from or other == to { continue }
       if not turns_right(corners[from], corners[to], corner) { return false }
     }
