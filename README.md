@@ -21,54 +21,85 @@ The question mark lists the keys, and how to lift and zoom. The floor is kept in
 
 ## How it's judged
 
-The *flow* at a spot runs parallel to the nearest part of the outline. A tile is *crooked* if none
-of its main edges is within 12° of running along the flow at its center, or square across it. A gap
-is *wide* if it's over 5 mm but too narrow for a whole 20 mm square. Gaps are measured at three
-points of each edge of 6 mm or more, so a small hole at a corner may go unmarked.
+The *flow* at a spot runs parallel to the nearest part of the outline. A tile's *main edges* are
+those at least 0.6 as long as its longest. It's *crooked* if none of them is within 12° of running
+along the flow at its center of gravity, or square across it.
+
+A gap is *wide* if it's over 5 mm but too narrow for a whole 20 mm square. Gaps are measured at three
+points of each edge of 6 mm or more, and the median counts, so a small hole at a corner may go
+unmarked. Wide spots within 11.5 mm of each other are one gap, unless a tile lies between them.
 
 The Flow score is the share of your tiles that are straight. The Joints score is the share of the
-joints beside your tiles that aren't wide, whoever laid the neighbor. A wide gap between two of the
-page's tiles is ringed in white and costs nothing. Finishing doesn't fill your wide gaps.
+joints beside your tiles that aren't wide, whoever laid the neighbor. Both round down. A wide gap
+between two of the page's tiles is ringed in white and costs nothing. Finishing doesn't fill your
+wide gaps.
+
+An Apprentice has laid 3 tiles by hand. A Journeyman has laid 15, with both scores at 75% or more,
+and a Master 45, at 95%. Anyone else is a Patron.
 
 ## Where the brief was open
 
 - **Does the page nip?** Here it doesn't. Its tiles come ready shaped from its own stock, so it
   neither takes from your tray nor fills it with a thousand offcuts.
 - **Is every cut a nip?** One that misses, or would leave a sliver under 2.5 mm, is refused, and the
-  piece stays whole.
+  piece stays whole. One that meets an edge within 0.1 mm of a corner goes through that corner.
+- **What's a well-started row?** Three straight tiles of yours with no wide gap between them, whose
+  distances from the outline are within 6 mm of the latest one's.
+- **What if a saved piece is misshapen?** If its corners are out of order or dent inward, it loads
+  as the smallest convex shape around them. A piece with no area, or a tile with no room, is left out.
 - **When is a floor finished?** When you say so. Laying all 1,900 or so tiles by hand is optional.
 
 ## The rules that it keeps
 
-**Every nip turns one piece into exactly two, and both stay available** (work.stet).
+**Every nip turns one piece into exactly two, and both stay available** (piece.stet, work.stet and
+saved.stet).
 - Proved: a nip takes away only the piece that was cut, and puts two of the same stone in the tray.
   A refused nip or press changes nothing. A lifted tile goes to the tray, and the page's rows leave
   the tray alone.
-- Only tested: that the two parts are the two sides of the cut and make up the piece, and which
-  cuts are refused.
+- Proved: a press succeeds just when the piece has room. The one new tile has the held piece's stone,
+  and the shape that turning and moving it gives. No other piece leaves the tray.
+- Proved: restoring a save gives back the same floor and tray, however full they are.
+- Only tested: that the two parts are the two sides of the cut and make up the piece, which cuts are
+  refused, and that turning and moving a piece keeps its shape. So is the rest of "available": that
+  the tray shows every piece, and that a save gets into the browser's storage and back.
 
-**A tile is called crooked only by comparison with the flow at its own position** (flow.stet and
-judge.stet).
+**A tile is called crooked only by comparison with the flow at its own position** (flow.stet,
+judge.stet and needle.stet).
 - Proved: two flows that agree at a tile's center give it the same verdict. The judge lists every
-  hand-laid tile that's crooked, and nothing that's straight.
-- Only tested: finding the center, the flow and the angle.
-- Checked on every call: the page drops any tile of its own that would be crooked.
+  hand-laid tile that's crooked and nothing else, and counts each once.
+- Proved: a press adds one to that count if the verdict for the close view and the needle was
+  "crooked", and none if it was "straight". Its degrees are over 12 just when it's "crooked". The
+  coach's verdict on your latest tile is the judge's too.
+- Only tested: finding the center, the flow, the main edges and the angle, and that the page shows
+  these verdicts for the piece and the place that it would press.
+- Checked on every call: the page drops any tile of its own that would be crooked. It's proved that
+  no tile of a continued row or a finished floor gets round that check.
 
-**Rows that the page continues never overlap or move a tile laid by hand** (shape.stet, floor.stet
-and work.stet).
+**Rows that the page continues never overlap or move a tile laid by hand** (shape.stet, floor.stet,
+work.stet and rows.stet).
 - Proved: no two tiles on a floor share a point, and each is inside the frame. Corners are whole
-  numbers, so that's exact. When the page lays tiles, all that were there stay just as they were.
-- Only tested: recognizing a well-started row, and that the page really does lay a good one.
+  numbers, so that's exact. When the page lays tiles, all that were there stay just as they were, and
+  it leaves out only those of its pieces that have no room.
+- Only tested: that a piece which is clear of its neighbors is found to have room, recognizing a
+  well-started row, and that the page really does come up with a good row or a whole floor.
 
-The gaps, the scores, the ranks, saving, Undo, the water, the controls and all that's drawn are
-only tested.
+**Every piece is convex and clockwise,** which cuts and gaps rely on (shape.stet).
+- Checked whenever a shape is made, from a cut, a press or a save. It's proved that no shape gets
+  round the check, and that corners which are already right are kept as they are.
+- Only tested: putting right the corners that aren't.
+
+**The scores and the ranks are as given above** (judge.stet and rank.stet).
+- Proved: each follows from the judge's counts, and a score is 100% only if there's no fault.
+- Only tested: measuring the joints, and counting the tight and the wide ones.
+
+Undo, the water, the controls and all that's drawn are only tested.
 
 ## The code, in site/src
 
 | For | Files |
 |-|-|
 | Stone and the floor | plane, shape, piece, floor, work, fitting, saved |
-| The figure and the judging | dolphin, flow, course, joints, judge, rank |
+| The figure and the judging | dolphin, flow, course, joints, judge, needle, rank |
 | The page's own tiles | cutter, rows, design, finishing |
 | Water | water, sunlight, pool |
 | State and input | session, hand, ending, camera, viewpoint, pointer, keys |
