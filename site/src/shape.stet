@@ -197,28 +197,29 @@ pub proof fn apart_shapes_share_no_point(first: Shape, second: Shape, p: Blend, 
   claim p.x() != q.x() or p.y() != q.y()
 
   if first.edge_normals().first_where(axis => axis.separates(first, second)) is some(axis) {
-    blends_keep_their_order(axis, p, q)
+    blends_keep_their_order(axis, first, second, p, q)
   } else if second.edge_normals().first_where(axis => axis.separates(second, first)) is some(axis) {
-    blends_keep_their_order(axis, q, p)
+    blends_keep_their_order(axis, second, first, q, p)
   } else if first.bounds.right < second.bounds.left {
-    blends_keep_their_order(Axis { x: 1, y: 0 }, p, q)
+    blends_keep_their_order(Axis { x: 1, y: 0 }, first, second, p, q)
   } else if second.bounds.right < first.bounds.left {
-    blends_keep_their_order(Axis { x: 1, y: 0 }, q, p)
+    blends_keep_their_order(Axis { x: 1, y: 0 }, second, first, q, p)
   } else if first.bounds.bottom < second.bounds.top {
-    blends_keep_their_order(Axis { x: 0, y: 1 }, p, q)
+    blends_keep_their_order(Axis { x: 0, y: 1 }, first, second, p, q)
   } else {
-    blends_keep_their_order(Axis { x: 0, y: 1 }, q, p)
+    blends_keep_their_order(Axis { x: 0, y: 1 }, second, first, q, p)
   }
 }
 
-proof fn blends_keep_their_order(axis: Axis, p: Blend, q: Blend) {
+proof fn blends_keep_their_order(axis: Axis, near: Shape, far: Shape, p: Blend, q: Blend) {
   spec line = max(axis.measure(p.a), max(axis.measure(p.b), axis.measure(p.c)))
 
-  require line < axis.measure(q.a) and line < axis.measure(q.b) and line < axis.measure(q.c)
-  require p.is_mean() and q.is_mean() and p.weight() == q.weight()
+  require axis.separates(near, far)
+  require p.is_in(near) and q.is_in(far) and p.weight() == q.weight()
 
   claim p.x() != q.x() or p.y() != q.y()
 
+  prove line < axis.measure(q.a) and line < axis.measure(q.b) and line < axis.measure(q.c)
   prove axis.x * p.x() + axis.y * p.y() <= line * p.weight()
   prove axis.x * q.x() + axis.y * q.y() >= (line + 1) * q.weight()
 }
