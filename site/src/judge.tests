@@ -67,3 +67,8 @@ test "a chip that's too small for joints of its own is charged for a gap that it
   laid.lay_for_page([brick_at(115.9, 100.0, 10.0, 10.0)])
   expect gap_widths(judge(laid, shore())) == [8.0]
 }
+
+test "a tile in a corner has a tight joint with each side of the frame" {
+  report = judge(floor_of([square_at(12.0, 12.0), square_at(40.0, 12.0)]), shore())
+  expect report.gaps.tight == 3 and report.joint_score() == 75
+}
