@@ -72,3 +72,19 @@ test "a tile in a corner has a tight joint with each side of the frame" {
   report = judge(floor_of([square_at(12.0, 12.0), square_at(40.0, 12.0)]), shore())
   expect report.gaps.tight == 3 and report.joint_score() == 75
 }
+
+test "a block in any corner has each of its joints counted once" (
+  across: u8,
+  down: u8,
+  is_right: Bool,
+  is_bottom: Bool,
+) {
+  (columns, rows) = (1 + Int(across % 5), 1 + Int(down % 5))
+  block = List.filled_by(columns * rows, i => {
+    (x, y) = (12.0 + 22.0 * F64(i % columns), 12.0 + 22.0 * F64(i / columns))
+    square_at(if is_right { 1056.0 - x } else { x }, if is_bottom { 704.0 - y } else { y })
+  })
+
+  // Each tile has a joint on both of the sides that face the corner.
+  expect judge(floor_of(block), shore()).gaps.tight == 2 * block.size
+}
