@@ -8,8 +8,10 @@ pub const widest_joint = 5.0
 // A shorter edge is a chipped corner, and has no joint of its own.
 const shortest_edge = 6.0
 
-// `neighbor` is the tile that's across the joint, or none for the frame.
-pub data Joint { neighbor: Int?, span: Segment }
+// What's across a joint, by its place among the floor's tiles or its walls.
+pub type Side = tile(Int) | wall(Int)
+
+pub data Joint { across: Side, span: Segment }
 
 // Shapes are only good to a hundredth of a millimeter, so any less than that is rounding.
 pub fn Joint.is_wide(self) -> Bool { @span.length() > widest_joint + 0.005 }
@@ -39,31 +41,25 @@ fn joint_along(edge: Segment, neighbors: [Neighbor]) -> Joint? {
 }
 
 fn sounding(from: Point, outward: Point, neighbors: [Neighbor]) -> Joint? {
-  var width = distance_to_frame(from, outward), nearest: Int? = none
-  for neighbor in neighbors {
-    reached = distance_to(neighbor.outline, from, outward)
-    if reached < width { (width, nearest) = (reached, neighbor.index) }
+  var width = square_side, nearest: Side? = none
+  for index, (through, limit) in floor.walls {
+    if outward.dot(through) <= 0.0 { continue }
+    reached = (limit - from.dot(through)) / outward.dot(through)
+    if reached < width { (width, nearest) = (reached, Side.wall(index)) }
   }
 
-  if width >= square_side { return none }
-  Joint { neighbor: nearest, span: Segment { from, to: from + outward * width } }
+  for neighbor in neighbors {
+    reached = distance_to(neighbor.outline, from, outward)
+    if reached < width { (width, nearest) = (reached, Side.tile(neighbor.index)) }
+  }
+
+  Joint { across: try nearest, span: Segment { from, to: from + outward * width } }
 }
 
 // The path has to start on bare mortar.
 pub fn runs_into_tile(laid: Floor, path: Segment) -> Bool {
   outlines = laid.outlines_near(path.from, path.length())
   outlines.any(outline => distance_to(outline, path.from, path.direction()) < path.length())
-}
-
-fn distance_to_frame(from: Point, along: Point) -> F64 {
-  var least = F64.infinity()
-  for (outward, limit) in floor.walls {
-    if along.dot(outward) > 0.0 {
-      least = min(least, (limit - from.dot(outward)) / along.dot(outward))
-    }
-  }
-
-  least
 }
 
 // How far a ray goes before it enters a polygon, which is infinitely far if it misses.

@@ -1,7 +1,7 @@
 // Judges a floor on the flow of its rows and the width of its gaps.
 import ./floor { Floor }
 import ./flow { Flow }
-import ./joints { joints_of, runs_into_tile }
+import ./joints { Side, joints_of, runs_into_tile }
 import ./plane { Segment }
 import ./shape { Shape }
 
@@ -42,13 +42,13 @@ pub fn judge(laid: Floor, flow: Flow) -> Report {
 }
 
 fn survey(laid: Floor) -> Gaps {
-  var tight = Set<(Int, Int)>(), own = List<Segment>(), others = List<Segment>()
+  var tight = Set<(Int, Side)>(), own = List<Segment>(), others = List<Segment>()
   for index, tile in laid.tiles {
     for joint in joints_of(laid, index) {
-      across = joint.neighbor else index
-      is_own = tile.laid_by == :hand or laid.tiles[across].laid_by == :hand
+      is_own = tile.laid_by == :hand
+        or (joint.across is :tile(other) and laid.tiles[other].laid_by == :hand)
       match (is_own, joint.is_wide()) {
-        (true, false) => tight.add((min(index, across), max(index, across)))
+        (true, false) => tight.add(pair_of(index, joint.across))
         (true, true) => own.push(joint.span)
         (false, true) => others.push(joint.span)
         (false, false) => {}
@@ -58,6 +58,11 @@ fn survey(laid: Floor) -> Gaps {
 
   wide = distinct(own, laid)
   Gaps { tight: tight.size, wide, left_by_page: distinct(wide + others, laid)[wide.size..] }
+}
+
+// This is the same from both sides of a joint.
+fn pair_of(index: Int, across: Side) -> (Int, Side) {
+  if across is :tile(other) and other > index { (other, :tile(index)) } else { (index, across) }
 }
 
 fn distinct(sightings: [Segment], laid: Floor) -> List<Segment> {

@@ -52,7 +52,7 @@ fn followers(laid: Floor, flow: Flow, first: Int, way: F64) -> List<Int> {
     ahead = flow.at(laid.tiles[current].piece.shape.center()).direction * way
     joint =
       joints_of(laid, current).first_where(it => it.span.direction().dot(ahead) > 0.6) else break
-    next = joint.neighbor else break
+    :tile(next) = joint.across else break
     if joint.is_wide() or next == first or found.has(next) { break }
     if not belongs_in_row(laid.tiles[next], flow, level) { break }
     found.push(next)
