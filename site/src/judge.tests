@@ -88,3 +88,9 @@ test "a block in any corner has each of its joints counted once" (
   // Each tile has a joint on both of the sides that face the corner.
   expect judge(floor_of(block), shore()).gaps.tight == 2 * block.size
 }
+
+test "staggered quarters with 3 mm joints have no wide gap" {
+  spots = [(100.0, 100.0), (94.7, 113.0), (107.7, 113.0), (100.0, 126.0)]
+  report = judge(floor_of(spots.map(((x, y)) => brick_at(x, y, 10.0, 10.0))), shore())
+  expect gap_widths(report) == [] and report.joint_score() == 100
+}
