@@ -1,4 +1,7 @@
-import ./samples { brick_at, floor_of, shore, square_at }
+import random
+import ./piece { Piece }
+import ./plane { Point, heading, point, rectangle }
+import ./samples { brick_at, floor_of, shape_of, shore, square_at }
 
 fn gap_widths(report: Report) -> List<F64> { report.gaps.wide.map(gap => gap.length().round_to(2)) }
 
@@ -93,4 +96,29 @@ test "staggered quarters with 3 mm joints have no wide gap" {
   spots = [(100.0, 100.0), (94.7, 113.0), (107.7, 113.0), (100.0, 126.0)]
   report = judge(floor_of(spots.map(((x, y)) => brick_at(x, y, 10.0, 10.0))), shore())
   expect gap_widths(report) == [] and report.joint_score() == 100
+}
+
+// Four rows that are flush at both ends, of tiles from 3 to 20 mm, with joints of up to 4.9 mm.
+fn tight_wall(seed: u16, along: Point) -> List<Piece> {
+  var rng = random.new(seed), bricks = List<Piece>(), top = 0.0
+  for _ in 0..4 {
+    height = 3.0 + 17.0 * rng.float()
+    var left = 0.0
+    while left < 80.0 {
+      drawn = 3.0 + 17.0 * rng.float()
+      length = if left + drawn > 72.0 { 80.0 - left } else { drawn }
+      center = point(500.0, 300.0) + point(left + length / 2.0, top + height / 2.0).rotate(along)
+      bricks.push(Piece { shape: shape_of(rectangle(center, along, length, height)), stone: :gold })
+      left += length + 0.2 + 4.7 * rng.float()
+    }
+
+    top += height + 0.2 + 4.7 * rng.float()
+  }
+
+  bricks
+}
+
+test "a wall whose joints are all tight has no wide gap, whatever its bond" (seed: u16, turn: u8) {
+  laid = floor_of(tight_wall(seed, heading(F64(turn))))
+  expect judge(laid, shore()).joint_score() == 100
 }
