@@ -27,7 +27,7 @@ along the flow at its center of gravity, or square across it.
 
 A gap is *wide* if it's over 5 mm but too narrow for a whole 20 mm square. Gaps are measured at three
 points of each edge of 6 mm or more, and the median counts, so a small hole at a corner may go
-unmarked. Wide spots within 11.5 mm of each other are one gap, unless a tile lies between them.
+unmarked. A point that faces a tight joint in the next row counts as tight. Wide spots within 11.5 mm of each other are one gap, unless a tile lies between them.
 
 The Flow score is the share of your tiles that are straight. The Joints score is the share of the
 joints beside your tiles that aren't wide, whoever laid the neighbor. Both round down. A wide gap

@@ -1,6 +1,6 @@
 // Measures the gaps between tiles, by looking straight out from each edge.
 import ./floor { Floor }
-import ./piece { square_side }
+import ./piece { least_thickness, square_side }
 import ./plane { Point, Polygon, Segment }
 
 pub const widest_joint = 5.0
@@ -13,8 +13,10 @@ pub type Side = tile(Int) | wall(Int)
 
 pub data Joint { across: Side, span: Segment }
 
+pub fn Joint.is_wide(self) -> Bool { is_too_wide(@span.length()) }
+
 // Shapes are only good to a hundredth of a millimeter, so any less than that is rounding.
-pub fn Joint.is_wide(self) -> Bool { @span.length() > widest_joint + 0.005 }
+fn is_too_wide(gap: F64) -> Bool { gap > widest_joint + 0.005 }
 
 data Neighbor { index: Int, outline: Polygon }
 
@@ -33,14 +35,34 @@ pub fn joints_of(laid: Floor, index: Int) -> List<Joint> {
   edges.filter_map(edge => joint_along(edge, neighbors))
 }
 
-// This takes the median of three soundings, since one may slip down a joint in the next row.
+// This takes the median of three soundings, since one may pass a neighbor's corner.
 fn joint_along(edge: Segment, neighbors: [Neighbor]) -> Joint? {
   outward = edge.normal()
   soundings = [0.25, 0.5, 0.75].filter_map(share => sounding(edge.at(share), outward, neighbors))
   soundings.sorted_by(joint => joint.span.length()).get(1)
 }
 
+// One that slips down a tight joint in the next row would measure its length and not its width, so
+// it stops there. No row is thin enough to lie between the two depths that are tried.
 fn sounding(from: Point, outward: Point, neighbors: [Neighbor]) -> Joint? {
+  ahead = first_met(from, outward, neighbors)
+  if ahead is some(joint) and not joint.is_wide() { return ahead }
+
+  stopped_in_joint(Segment { from, to: from + outward * least_thickness }, neighbors)
+    else stopped_in_joint(Segment { from, to: from + outward * widest_joint }, neighbors)
+    else ahead
+}
+
+// If the span ends in a tight joint, it's taken to have met the nearer side of that.
+fn stopped_in_joint(span: Segment, neighbors: [Neighbor]) -> Joint? {
+  left = try first_met(span.to, span.normal(), neighbors)
+  right = try first_met(span.to, -span.normal(), neighbors)
+  if is_too_wide(left.span.length() + right.span.length()) { return none }
+  nearer = if left.span.length() < right.span.length() { left } else { right }
+  Joint { ..nearer, span }
+}
+
+fn first_met(from: Point, outward: Point, neighbors: [Neighbor]) -> Joint? {
   var width = square_side, nearest: Side? = none
   for index, (through, limit) in floor.walls {
     if outward.dot(through) <= 0.0 { continue }

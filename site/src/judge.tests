@@ -122,3 +122,9 @@ test "a wall whose joints are all tight has no wide gap, whatever its bond" (see
   laid = floor_of(tight_wall(seed, heading(F64(turn))))
   expect judge(laid, shore()).joint_score() == 100
 }
+
+test "a joint in a thin row isn't a way through to the row beyond" {
+  strips = [92.0, 110.0].map(x => brick_at(x, 107.0, 14.0, 3.0))
+  quarters = [100.0, 116.0].map(y => brick_at(100.0, y, 10.0, 10.0))
+  expect judge(floor_of(strips + quarters), shore()).joint_score() == 100
+}
