@@ -128,3 +128,8 @@ test "a joint in a thin row isn't a way through to the row beyond" {
   quarters = [100.0, 116.0].map(y => brick_at(100.0, y, 10.0, 10.0))
   expect judge(floor_of(strips + quarters), shore()).joint_score() == 100
 }
+
+test "a gap between the ends of two narrow strips is wide" {
+  strips = [100.0, 135.0].map(x => brick_at(x, 100.0, 20.0, 5.0))
+  expect gap_widths(judge(floor_of(strips), shore())) == [15.0]
+}
