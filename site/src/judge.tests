@@ -133,3 +133,17 @@ test "a gap between the ends of two narrow strips is wide" {
   strips = [100.0, 135.0].map(x => brick_at(x, 100.0, 20.0, 5.0))
   expect gap_widths(judge(floor_of(strips), shore())) == [15.0]
 }
+
+test "the gap between two tiles that face each other is judged, whatever their size" (
+  length: u8,
+  width: u8,
+  apart: u8,
+  turn: u8,
+) {
+  (long, wide) = (2.5 + F64(length % 176) / 10.0, 2.5 + F64(width % 176) / 10.0)
+  (gap, along) = (0.25 + F64(apart % 197) / 10.0, heading(F64(turn)))
+  pair =
+    [0.0, long + gap].map(far => rectangle(point(500.0, 300.0) + along * far, along, long, wide))
+  gaps = judge(floor_of(pair.map(it => Piece { shape: shape_of(it), stone: :gold })), shore()).gaps
+  expect (gaps.tight, gaps.wide.size) == if gap > 5.0 { (0, 1) } else { (1, 0) }
+}
