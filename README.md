@@ -25,9 +25,11 @@ The *flow* at a spot runs parallel to the nearest part of the outline. A tile's 
 those at least 0.6 as long as its longest. It's *crooked* if none of them is within 12° of running
 along the flow at its center of gravity, or square across it.
 
-A gap is *wide* if it's over 5 mm but too narrow for a whole 20 mm square. Gaps are measured at three
-points of each edge of 6 mm or more, and the median counts, so a small hole at a corner may go
-unmarked. A point that faces a tight joint in the next row counts as tight. Wide spots within 11.5 mm of each other are one gap, unless a tile lies between them.
+A gap is *wide* if it's over 5 mm but too narrow for a whole 20 mm square. Gaps are measured at
+three points of each edge that's 6 mm long, or nine tenths as long as its tile is thick. The median
+counts, so a small hole at a corner may go unmarked. A point that faces a tight joint in the next
+row counts as tight. Wide spots within 11.5 mm of each other are one gap, unless a tile lies between
+them.
 
 The Flow score is the share of your tiles that are straight. The Joints score is the share of the
 joints beside your tiles that aren't wide, whoever laid the neighbor. Both round down. A wide gap

@@ -5,8 +5,10 @@ import ./plane { Point, Polygon, Segment }
 
 pub const widest_joint = 5.0
 
-// A shorter edge is a chipped corner, and has no joint of its own.
+// A shorter edge is a chipped corner, with no joint of its own, unless it spans this share of a
+// narrow tile.
 const shortest_edge = 6.0
+const end_share = 0.9
 
 // What's across a joint, by its place among the floor's tiles or its walls.
 pub type Side = tile(Int) | wall(Int)
@@ -31,7 +33,9 @@ pub fn joints_of(laid: Floor, index: Int) -> List<Joint> {
     }
   }
 
-  edges = own.polygon().edges().filter(edge => edge.length() >= shortest_edge)
+  outline = own.polygon()
+  shortest = min(shortest_edge, end_share * outline.thickness())
+  edges = outline.edges().filter(edge => edge.length() >= shortest)
   edges.filter_map(edge => joint_along(edge, neighbors))
 }
 

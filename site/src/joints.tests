@@ -12,10 +12,17 @@ test "a quarter tile has a joint of its own on each side" {
   expect widths(spots.map(((x, y)) => brick_at(x, y, 10.0, 10.0))) == [2.0, 3.0, 7.0, 19.0]
 }
 
-test "an edge of 6 mm has a joint, and none that's shorter" {
-  neighbor = square_at(128.0, 100.0)
-  expect widths([brick_at(100.0, 100.0, 20.0, 6.0), neighbor]) == [8.0]
-  expect widths([brick_at(100.0, 100.0, 20.0, 5.98), neighbor]).is_empty()
+test "an edge has a joint if it's 6 mm long, or nine tenths as long as its tile is thick" {
+  (butt, tip, has_joint) =
+    each((10.0, 6.0, true), (10.0, 5.98, false), (4.0, 3.62, true), (4.0, 3.58, false))
+  corners = [
+    point(90.0, 100.0),
+    point(110.0, 100.0),
+    point(110.0, 100.0 + tip),
+    point(90.0, 100.0 + butt),
+  ]
+  wedge = Piece { shape: shape_of(Polygon { corners }), stone: :gold }
+  expect widths([wedge, square_at(128.0, 100.0)]) == if has_joint { [8.0] } else { [] }
 }
 
 test "a joint that tapers is as wide as its middle" {
