@@ -120,3 +120,11 @@ test "a pattern that's left halfway is taken up where it stopped" {
   row = (pieces_for(floor_of(start), shore()) + start).sorted_by(it => it.shape.center().x)
   expect row.map(it => it.stone) == List.filled_by(48, i => pattern[i % 3])
 }
+
+test "a gap that a continued row leaves beside the player's tiles is ringed, and costs nothing" {
+  earlier = [100.0, 122.0, 144.0].map(x => square_at(x, 339.0))
+  var laid = floor_of(earlier + [495.0, 517.0, 539.0].map(x => square_at(x, 367.0)))
+  laid.lay_for_page(pieces_for(laid, shore()))
+  report = judge(laid, shore())
+  expect report.joint_score() == 100 and report.gaps.left_by_page.size >= 3
+}
