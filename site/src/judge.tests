@@ -1,6 +1,7 @@
 import random
+import ./floor { Tile }
 import ./piece { Piece }
-import ./plane { Point, heading, point, rectangle }
+import ./plane { Point, distance, heading, point, rectangle }
 import ./samples { brick_at, floor_of, shape_of, shore, square_at }
 
 fn gap_widths(report: Report) -> List<F64> { report.gaps.wide.map(gap => gap.length().round_to(2)) }
@@ -146,4 +147,36 @@ test "the gap between two tiles that face each other is judged, whatever their s
     [0.0, long + gap].map(far => rectangle(point(500.0, 300.0) + along * far, along, long, wide))
   gaps = judge(floor_of(pair.map(it => Piece { shape: shape_of(it), stone: :gold })), shore()).gaps
   expect (gaps.tight, gaps.wide.size) == if gap > 5.0 { (0, 1) } else { (1, 0) }
+}
+
+fn strewn_in_corner(seed: u16) -> List<Piece> {
+  var rng = random.new(seed)
+  List.filled_by(60, _ => {
+    (at, along) = (point(rng.float(), rng.float()) * 100.0, heading(90.0 * rng.float()))
+    Piece { shape: shape_of(rectangle(at, along, 20.0, 3.0 + 17.0 * rng.float())), stone: :gold }
+  })
+}
+
+test "nothing that the page lays gives a faultless player a wide gap" (seed: u16) {
+  pieces = strewn_in_corner(seed)
+  var laid = Floor()
+  for piece in pieces[..20] {
+    if not laid.lay(Tile { piece, laid_by: :hand }) { continue }
+    if not judge(laid, shore()).gaps.wide.is_empty() { _ = laid.lift(laid.tiles.size - 1) }
+  }
+
+  laid.lay_for_page(pieces[20..])
+  expect judge(laid, shore()).gaps.wide.is_empty()
+}
+
+test "the player answers for a wide gap beside the tile that they've just laid" (seed: u16) {
+  pieces = strewn_in_corner(seed)
+  var laid = Floor()
+  laid.lay_for_page(pieces[..10])
+  piece = pieces.first_where(it => laid.has_room_for(it.shape)) else panic("the corner is full")
+  expect laid.lay(Tile { piece, laid_by: :hand })
+  charged = judge(laid, shore()).gaps.wide
+  for joint in joints_of(laid, laid.tiles.size - 1).filter(it => it.is_wide()) {
+    expect charged.any(gap => distance(gap.at(0.5), joint.span.at(0.5)) <= 11.5)
+  }
 }
