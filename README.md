@@ -31,10 +31,10 @@ counts, so a small hole at a corner may go unmarked. A point that faces a tight 
 row counts as tight. Wide spots within 11.5 mm of each other are one gap, unless a tile lies between
 them.
 
-The Flow score is the share of your tiles that are straight. The Joints score is the share of the
-joints beside your tiles that aren't wide, whoever laid the neighbor. Both round down. A wide gap
-between two of the page's tiles is ringed in white and costs nothing. Finishing doesn't fill your
-wide gaps.
+The Flow score is the share of your tiles that are straight. The Joints score is the share of your
+joints that aren't wide. Both round down. A tight joint beside a tile of yours is yours, whoever laid
+the neighbor, but a wide gap belongs to whoever laid the later of its tiles. The page's are ringed in
+white and cost nothing. Finishing doesn't fill yours.
 
 An Apprentice has laid 3 tiles by hand. A Journeyman has laid 15, with both scores at 75% or more,
 and a Master 45, at 95%. Anyone else is a Patron.

@@ -27,7 +27,7 @@ pub view Help(on.close) {
         <p>
           <b>"Mend. "</b>
           "A tile outlined in red is over {most_skew.to_fixed(0)}° off the flow. An amber ring is "
-          "a gap of over {widest_joint.to_fixed(0)} mm beside one of your tiles. A white ring is "
+          "a gap of over {widest_joint.to_fixed(0)} mm that you left. A white ring is "
           "one that the page left, and costs you nothing. A right click lifts a tile."
         </p>
         <p>

@@ -1,5 +1,5 @@
 // Measures the gaps between tiles, by looking straight out from each edge.
-import ./floor { Floor }
+import ./floor { Floor, Tile }
 import ./piece { least_thickness, square_side }
 import ./plane { Point, Polygon, Segment }
 
@@ -24,8 +24,30 @@ data Neighbor { index: Int, outline: Polygon }
 
 // An edge that has room for a whole square beside it faces bare floor, and not a gap.
 pub fn joints_of(laid: Floor, index: Int) -> List<Joint> {
-  own = laid.tiles[index].piece.shape
-  reach = own.bounds.grown(square_side)
+  neighbors = neighbors_of(laid, index)
+  jointed_edges(laid.tiles[index]).filter_map(edge => joint_along(edge, neighbors))
+}
+
+// Those of a tile's wide joints that would be wide even without what the page has laid since.
+pub fn gaps_left_by_hand(laid: Floor, index: Int) -> List<Joint> {
+  neighbors = neighbors_of(laid, index)
+  joined_by_hand = neighbors.filter(it => is_joined_by_hand(laid, index, :tile(it.index)))
+  edges = jointed_edges(laid.tiles[index]).filter(edge => {
+    joint = joint_along(edge, joined_by_hand) else return false
+    joint.is_wide() and is_joined_by_hand(laid, index, joint.across)
+  })
+
+  edges.filter_map(edge => joint_along(edge, neighbors)).filter(joint => joint.is_wide())
+}
+
+// A joint is made by whoever lays the later of its tiles.
+fn is_joined_by_hand(laid: Floor, index: Int, across: Side) -> Bool {
+  later = if across is :tile(other) { max(index, other) } else { index }
+  laid.tiles[later].laid_by == :hand
+}
+
+fn neighbors_of(laid: Floor, index: Int) -> List<Neighbor> {
+  reach = laid.tiles[index].piece.shape.bounds.grown(square_side)
   var neighbors = List<Neighbor>()
   for other, tile in laid.tiles {
     if other != index and not reach.misses(tile.piece.shape.bounds) {
@@ -33,10 +55,13 @@ pub fn joints_of(laid: Floor, index: Int) -> List<Joint> {
     }
   }
 
-  outline = own.polygon()
+  neighbors
+}
+
+fn jointed_edges(tile: Tile) -> List<Segment> {
+  outline = tile.piece.shape.polygon()
   shortest = min(shortest_edge, end_share * outline.thickness())
-  edges = outline.edges().filter(edge => edge.length() >= shortest)
-  edges.filter_map(edge => joint_along(edge, neighbors))
+  outline.edges().filter(edge => edge.length() >= shortest)
 }
 
 // This takes the median of three soundings, since one may pass a neighbor's corner.

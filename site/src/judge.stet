@@ -1,7 +1,7 @@
 // Judges a floor on the flow of its rows and the width of its gaps.
 import ./floor { Floor }
 import ./flow { Flow }
-import ./joints { Side, joints_of, runs_into_tile }
+import ./joints { Side, gaps_left_by_hand, joints_of, runs_into_tile }
 import ./plane { Segment }
 import ./shape { Shape }
 
@@ -11,7 +11,8 @@ const same_gap = 11.5
 
 pub data Report { by_hand: Size, crooked: List<Shape>, gaps: Gaps } where crooked.size <= by_hand
 
-// The player answers for every joint that has a hand-laid tile on either side of it.
+// The player earns each tight joint beside a tile of theirs, and answers for the gaps that they
+// left.
 pub data Gaps {
   tight: Size,
   wide: List<Segment>,
@@ -45,13 +46,13 @@ fn survey(laid: Floor) -> Gaps {
   var tight = Set<(Int, Side)>(), own = List<Segment>(), others = List<Segment>()
   for index, tile in laid.tiles {
     for joint in joints_of(laid, index) {
-      is_own = tile.laid_by == :hand
-        or (joint.across is :tile(other) and laid.tiles[other].laid_by == :hand)
-      match (is_own, joint.is_wide()) {
-        (true, false) => tight.add(pair_of(index, joint.across))
-        (true, true) => own.push(joint.span)
-        (false, true) => others.push(joint.span)
-        (false, false) => {}
+      if not joint.is_wide() {
+        is_beside_hand = joint.across is :tile(other) and laid.tiles[other].laid_by == :hand
+        if tile.laid_by == :hand or is_beside_hand { tight.add(pair_of(index, joint.across)) }
+      } else if gaps_left_by_hand(laid, index).has(joint) {
+        own.push(joint.span)
+      } else {
+        others.push(joint.span)
       }
     }
   }

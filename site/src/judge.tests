@@ -58,17 +58,17 @@ test "the page's tiles earn no score" {
   expect report.flow_score() is none and report.joint_score() is none
 }
 
-test "a gap between the page's tiles is found, but only one beside the player's costs them" {
-  var laid = floor_of([square_at(100.0, 100.0)])
-  laid.lay_for_page([72.0, 122.0, 152.0].map(x => square_at(x, 100.0)))
+test "a gap between the page's tiles is found, but only one that the player left costs them" {
+  var laid = floor_of([72.0, 122.0, 152.0].map(x => square_at(x, 100.0)), laid_by: :page)
+  expect laid.lay(Tile { piece: square_at(100.0, 100.0), laid_by: :hand })
   report = judge(laid, shore())
   expect gap_widths(report) == [8.0] and report.joint_score() == 50
   expect report.gaps.left_by_page.map(gap => gap.length()) == [10.0]
 }
 
-test "a chip that's too small for joints of its own is charged for a gap that its neighbor sees" {
-  var laid = floor_of([brick_at(100.0, 100.0, 5.8, 5.8)])
-  laid.lay_for_page([brick_at(115.9, 100.0, 10.0, 10.0)])
+test "a chip that's laid wide of one of the page's tiles is charged for the gap" {
+  var laid = floor_of([brick_at(115.9, 100.0, 10.0, 10.0)], laid_by: :page)
+  expect laid.lay(Tile { piece: brick_at(100.0, 100.0, 5.8, 5.8), laid_by: :hand })
   expect gap_widths(judge(laid, shore())) == [8.0]
 }
 
@@ -179,4 +179,10 @@ test "the player answers for a wide gap beside the tile that they've just laid" 
   for joint in joints_of(laid, laid.tiles.size - 1).filter(it => it.is_wide()) {
     expect charged.any(gap => distance(gap.at(0.5), joint.span.at(0.5)) <= 11.5)
   }
+}
+
+test "the player is charged for a gap that only the page's tile sees" {
+  var laid = floor_of([brick_at(128.0, 108.0, 20.0, 4.0)], laid_by: :page)
+  expect laid.lay(Tile { piece: square_at(100.0, 100.0), laid_by: :hand })
+  expect joints_of(laid, 1).is_empty() and gap_widths(judge(laid, shore())) == [8.0]
 }
