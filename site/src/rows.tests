@@ -1,6 +1,6 @@
 import ./dolphin { Dolphin, Posture }
 import ./judge { judge }
-import ./plane { heading, point }
+import ./plane { Polygon, heading, point }
 import ./samples { brick_at, disk, floor_of, shape_of, shore, square_at }
 
 fn pieces_for(laid: Floor, flow: Flow) -> List<Piece> {
@@ -127,4 +127,16 @@ test "a gap that a continued row leaves beside the player's tiles is ringed, and
   laid.lay_for_page(pieces_for(laid, shore()))
   report = judge(laid, shore())
   expect report.joint_score() == 100 and report.gaps.left_by_page.size >= 3
+}
+
+test "a strip between two squares is part of their row" {
+  strip = brick_at(122.0, 367.0, 20.0, 8.0)
+  expect outlook(floor_of([square_at(100.0, 367.0), strip, square_at(144.0, 367.0)]), shore())
+    is :ready(_)
+}
+
+test "a tile that faces another with two edges doesn't count it twice" {
+  corners = [point(495.0, 364.0), point(505.0, 364.0), point(500.0, 368.0)]
+  chip = Piece { shape: shape_of(Polygon { corners }), stone: :gold }
+  expect outlook(floor_of([brick_at(500.0, 370.3, 20.0, 2.6), chip]), shore()) is :short(_)
 }
