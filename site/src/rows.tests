@@ -1,6 +1,8 @@
+import random
 import ./dolphin { Dolphin, Posture }
 import ./judge { judge }
-import ./plane { Polygon, heading, point }
+import ./piece { Pose, square }
+import ./plane { Polygon, Segment, heading, point }
 import ./samples { brick_at, disk, floor_of, shape_of, shore, square_at }
 
 fn pieces_for(laid: Floor, flow: Flow) -> List<Piece> {
@@ -139,4 +141,32 @@ test "a tile that faces another with two edges doesn't count it twice" {
   corners = [point(495.0, 364.0), point(505.0, 364.0), point(500.0, 368.0)]
   chip = Piece { shape: shape_of(Polygon { corners }), stone: :gold }
   expect outlook(floor_of([brick_at(500.0, 370.3, 20.0, 2.6), chip]), shore()) is :short(_)
+}
+
+// Three parts of squares, each 1.5 mm beyond the last, and up to 4 mm out of level.
+fn nipped_start(seed: u16) -> Floor {
+  var rng = random.new(seed), row = List<Piece>(), left = 500.0
+  while row.size < 3 {
+    from = point(rng.float(), rng.float()) * 16.0 - 8.0
+    cut = Segment { from, to: from + heading(360.0 * rng.float()) }
+    (larger, smaller) = square(:gold).nipped(cut) catch _ { continue }
+    part = if rng.below(4) == 0 { smaller } else { larger }
+    level = part.outline_at(Pose { at: point(0.0, 365.0 + 4.0 * rng.float()), degrees: 0.0 })
+    outline = level.moved(point(left + level.reach(point(-1.0, 0.0)), 0.0))
+    left = outline.reach(point(1.0, 0.0)) + 1.5
+    row.push(Piece { shape: shape_of(outline), stone: :gold })
+  }
+
+  floor_of(row)
+}
+
+test "any three pieces in line that the judge finds straight and tight are continued" (seed: u16) {
+  laid = nipped_start(seed)
+  report = judge(laid, shore())
+  if report.crooked.is_empty() and report.gaps.wide.is_empty() and report.gaps.tight >= 2 {
+    centers = pieces_for(laid, shore()).map(it => it.shape.center().x)
+    expect centers.any(x => x < 22.0) and centers.any(x => x > 1034.0)
+  }
+
+  expect outlook(Floor.relaid(laid.tiles[..2]), shore()) is :short(_) | :crooked
 }
