@@ -28,6 +28,16 @@ pub fn joints_of(laid: Floor, index: Int) -> List<Joint> {
   jointed_edges(laid.tiles[index]).filter_map(edge => joint_along(edge, neighbors))
 }
 
+// A narrow tile sees its joint with a broad one that looks past it, so this asks both sides.
+pub fn tightly_joined_to(laid: Floor, index: Int) -> List<Int> {
+  own = joints_of(laid, index)
+  neighbors_of(laid, index).map(neighbor => neighbor.index).filter(other => {
+    shared = own.filter(joint => joint.across == :tile(other))
+      + joints_of(laid, other).filter(joint => joint.across == :tile(index))
+    not shared.is_empty() and not shared.any(joint => joint.is_wide())
+  })
+}
+
 // Those of a tile's wide joints that would be wide even without what the page has laid since.
 pub fn gaps_left_by_hand(laid: Floor, index: Int) -> List<Joint> {
   neighbors = neighbors_of(laid, index)

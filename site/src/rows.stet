@@ -3,15 +3,18 @@ import ./course { Station, pitch }
 import ./cutter { adds_straight_tiles }
 import ./floor { Floor, Tile }
 import ./flow { Flow }
-import ./joints { joints_of }
+import ./joints { tightly_joined_to }
 import ./piece { Piece, Stone }
-import ./plane { distance }
+import ./plane { Segment, distance }
 
 pub const shortest_start = 3
 
 // How much nearer to the outline, or farther from it, a tile may be than the one that the row is
 // traced from.
 const most_drift = 6.0
+
+// The cosine of 53 degrees. A tile that's farther round than that is beside another, and not ahead.
+const least_headway = 0.6
 
 // A row that's this close to the middle of a chalked lane goes on in that lane.
 const lane_pull = 4.0
@@ -49,12 +52,14 @@ fn followers(laid: Floor, flow: Flow, first: Int, way: F64) -> List<Int> {
   var found = List<Int>()
   loop {
     current = found.last() else first
-    ahead = flow.at(laid.tiles[current].piece.shape.center()).direction * way
-    joint =
-      joints_of(laid, current).first_where(it => it.span.direction().dot(ahead) > 0.6) else break
-    :tile(next) = joint.across else break
-    if joint.is_wide() or next == first or found.has(next) { break }
-    if not belongs_in_row(laid.tiles[next], flow, level) { break }
+    center = laid.tiles[current].piece.shape.center()
+    ahead = flow.at(center).direction * way
+    next = tightly_joined_to(laid, current).first_where(index => {
+      step = Segment { from: center, to: laid.tiles[index].piece.shape.center() }
+      step.direction().dot(ahead) > least_headway and belongs_in_row(laid.tiles[index], flow, level)
+    }) else break
+
+    if next == first or found.has(next) { break }
     found.push(next)
   }
 
