@@ -24,3 +24,8 @@ test "a piece squeezes into a slot that's too tight for proper joints" {
   laid = floor_of([square_at(100.0, 100.0), square_at(141.0, 100.0)])
   expect lands_at(laid, 123.0, 100.0) == point(120.8, 100.0)
 }
+
+test "a piece that only just fits its slot has room there" {
+  laid = floor_of([square_at(100.0, 100.0), square_at(140.16, 100.0)])
+  expect lands_at(laid, 120.08, 100.0) == point(120.08, 100.0)
+}
