@@ -8,6 +8,8 @@ const longest_slide = 8.0
 
 // The pose itself or one close by where the piece has room, with a proper joint if it can have one.
 pub fn settled(laid: Floor, loose: Piece, wanted: Pose) -> Pose? {
+  claim if result is some(found) { fits(laid, loose, found) } else { not fits(laid, loose, wanted) }
+
   neighbors = laid.outlines_near(wanted.at, square_side + longest_slide + joint)
   for clearance in [joint, 1.0, 0.2] {
     var pose = wanted
@@ -19,11 +21,15 @@ pub fn settled(laid: Floor, loose: Piece, wanted: Pose) -> Pose? {
       pose.at += return_to_bed(loose.outline_at(pose), clearance / 2.0)
     }
 
-    shape = loose.placed(pose)?.shape else continue
-    if distance(pose.at, wanted.at) <= longest_slide and laid.has_room_for(shape) { return pose }
+    if distance(pose.at, wanted.at) <= longest_slide and fits(laid, loose, pose) { return pose }
   }
 
   none
+}
+
+// This is just when a press succeeds.
+fn fits(laid: Floor, loose: Piece, pose: Pose) -> Bool {
+  loose.placed(pose) is some(lying) and laid.has_room_for(lying.shape)
 }
 
 // The directions from a polygon toward a neighbor in which there could be a gap between the two.
