@@ -24,7 +24,7 @@ pub fn settled(laid: Floor, loose: Piece, wanted: Pose) -> Pose? {
     if distance(pose.at, wanted.at) <= longest_slide and fits(laid, loose, pose) { return pose }
   }
 
-  none
+  if fits(laid, loose, wanted) { wanted } else { none }
 }
 
 // This is just when a press succeeds.
