@@ -1,5 +1,7 @@
-import test_tabs { css, wait }
+import json
+import test_tabs { BrowserTab, css, wait }
 import ./player { click_at, color_at, has_tile_at, open_floor, scores, start_row, tile_count, tray }
+import ./samples { floor_of, square_at }
 
 with test_tabs
 
@@ -75,4 +77,19 @@ test "a new floor has the chosen dolphin and nothing on it, unless the player th
   wait(100ms)
   fluke = color_at(tab, "#bed", 100.0, 160.0)
   expect fluke.b > fluke.r + 15
+}
+
+// Another tab saves a floor with one tile, while this one is frozen.
+fn save_unheard(tab: BrowserTab) -> Text {
+  text = json.encode(Saved(:leaping, Work(floor: floor_of([square_at(100.0, 100.0)]))))
+  tab.store(:local, "mosaic", text, is_heard: false)
+  text
+}
+
+test "a nip in a tab that missed another's save doesn't erase it" {
+  tab = open_floor()
+  _ = save_unheard(tab)
+  tab.click("Halve")
+  tab.reload()
+  expect tile_count(tab) == 1
 }
