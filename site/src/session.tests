@@ -93,3 +93,35 @@ test "a nip in a tab that missed another's save doesn't erase it" {
   tab.reload()
   expect tile_count(tab) == 1
 }
+
+test "whatever is done in a tab that missed another's save, the newer floor is kept and shown" {
+  set_time_limit(120s)
+  step = each("h", "shift+up enter", "up l", "c", "ctrl+z", "ctrl+shift+z", "New floor")
+  tab = open_floor()
+  start_row(tab)
+  for tool in ["Halve", "Undo"] { tab.click(tool) }
+  newer = save_unheard(tab)
+  if step == "New floor" {
+    for button in [step, "Diving"] { tab.click(button) }
+  } else {
+    for key in step.split(' ') { tab.press_in(css(".stage"), key) }
+  }
+
+  expect tab.stored(:local, "mosaic") == newer
+  expect tile_count(tab) == 1 and tray(tab).is_empty() and tab.is_disabled("Undo")
+  tab.click("Halve")
+  tab.reload()
+  expect tile_count(tab) == 1 and tray(tab).size == 2
+}
+
+test "work that couldn't be saved is kept, and is saved with the next step that can be" {
+  tab = open_floor()
+  tab.click("Halve")
+  tab.set_storage_full(true)
+  for _ in 0..2 { tab.click("Halve") }
+  expect tray(tab).size == 4
+  tab.set_storage_full(false)
+  tab.click("Halve")
+  tab.reload()
+  expect tray(tab).size == 5
+}
