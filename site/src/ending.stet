@@ -32,7 +32,7 @@ pub action finish() {
   }
 
   hand.withdraw()
-  session.lay_for_page(pieces)
+  if not session.lay_for_page(pieces) { return }
   viewpoint.show_all()
   @phase = :finishing
   await until not stage.is_laying or @phase != :finishing

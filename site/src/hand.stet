@@ -74,7 +74,7 @@ pub fn lift_at(spot: Point) {
     return
   }
 
-  session.lift(index)
+  if not session.lift(index) { return }
   pick_up(:tray(session.work.tray.size - 1))
   (@resting, @degrees) = (@piece.shape.center(), 0)
 }
@@ -85,7 +85,7 @@ pub fn withdraw() { (@hover, @resting, @complaint) = (none, none, none) }
 pub fn continue_row() {
   :ready(pieces) = session.outlook else return
   withdraw()
-  session.lay_for_page(pieces)
+  _ = session.lay_for_page(pieces)
 }
 
 pub fn hover_at(spot: Point?) { @hover = spot }
@@ -111,7 +111,7 @@ pub fn turn_by(angle: Int) { turn_to(@degrees + angle) }
 pub fn press() {
   place = @pose else return
   stone = @piece.stone
-  session.press(@source, place) catch refusal {
+  _ = session.press(@source, place) catch refusal {
     @resting = place.at
     @complaint = why_not_pressed(refusal)
     return
@@ -132,11 +132,12 @@ pub fn nip_as_seen(cut: Segment) {
 // The larger part stays in hand, unless only the smaller one fits where the piece was lying.
 fn nip(cut: Segment) {
   (whole, place) = (@piece, @pose)
-  session.nip(@source, cut) catch refusal {
+  is_kept = session.nip(@source, cut) catch refusal {
     @complaint = why_not_nipped(refusal)
     return
   }
 
+  if not is_kept { return }
   parts = [session.work.tray.size - 2, session.work.tray.size - 1]
   pick_up(:tray(parts[0]))
   lying = place else return

@@ -25,32 +25,42 @@ pub live laid = @work.floor
 pub live report = judge(@laid, @dolphin.flow)
 pub live outlook = rows.outlook(@laid, @dolphin.flow)
 
-pub fn nip(source: Source, cut: Segment) { change(it => it.nip(source, cut)) }
-pub fn press(source: Source, pose: Pose) { change(it => it.press(source, pose)) }
-pub fn lift(index: Int) { change(it => it.lift(index)) }
-pub fn lay_for_page(pieces: [Piece]) { change(it => it.lay_for_page(pieces)) }
+// These return false if the step has been dropped for a newer floor, from another tab.
+pub fn nip(source: Source, cut: Segment) -> Bool { change(it => it.nip(source, cut)) }
+pub fn press(source: Source, pose: Pose) -> Bool { change(it => it.press(source, pose)) }
+pub fn lift(index: Int) -> Bool { change(it => it.lift(index)) }
+pub fn lay_for_page(pieces: [Piece]) -> Bool { change(it => it.lay_for_page(pieces)) }
 
-fn change<E>(step: fn(edit Work) fails E) fails E {
+fn change<E>(step: fn(edit Work) fails E) -> Bool fails E {
   @history.change(edit @work, step)
   save()
 }
 
 pub fn step_back() {
   @history.undo(edit @work)
-  save()
+  _ = save()
 }
 
 pub fn step_forward() {
   @history.redo(edit @work)
-  save()
+  _ = save()
 }
 
 pub fn start_over(chosen: Posture) {
   open(Saved { posture: chosen })
-  save()
+  _ = save()
 }
 
-fn save() { @slot.set(Saved(@posture, @work)) }
+// If this tab has missed another's save, that one is loaded instead, and this returns false.
+fn save() -> Bool {
+  (known, latest) = (@slot.value, Saved(@posture, @work))
+  @slot.change(it => {
+    if it != known { return false }
+    it = latest
+    true
+  })
+}
+
 fn load() { open(@slot.value) }
 
 fn open(mosaic: Saved) {

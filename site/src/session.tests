@@ -1,6 +1,8 @@
 import json
 import test_tabs { BrowserTab, css, wait }
-import ./player { click_at, color_at, has_tile_at, open_floor, scores, start_row, tile_count, tray }
+import ./player {
+  click_at, color_at, flood, has_tile_at, open_floor, scores, start_row, tile_count, tray,
+}
 import ./samples { floor_of, square_at }
 
 with test_tabs
@@ -124,4 +126,12 @@ test "work that couldn't be saved is kept, and is saved with the next step that 
   tab.click("Halve")
   tab.reload()
   expect tray(tab).size == 5
+}
+
+test "finishing in a tab that missed another's save doesn't flood the newer floor" {
+  set_time_limit(120s)
+  tab = open_floor()
+  _ = save_unheard(tab)
+  flood(tab)
+  expect tile_count(tab) == 1 and not tab.is_visible(css("#pool"))
 }
