@@ -135,3 +135,14 @@ test "finishing in a tab that missed another's save doesn't flood the newer floo
   flood(tab)
   expect tile_count(tab) == 1 and not tab.is_visible(css("#pool"))
 }
+
+test "the browser asks before a tab is left, just when its work couldn't be saved" {
+  is_full = each(false, true)
+  tab = open_floor()
+  tab.set_storage_full(true)
+  tab.click("Halve")
+  tab.set_storage_full(is_full)
+  tab.click("Halve")
+  tab.reload()
+  expect tab.browser_messages() == if is_full { ["Leave site?"] } else { [] }
+}
