@@ -1,4 +1,5 @@
 // The mosaic that's being made.
+import router
 import storage
 import extra/undo { History }
 import ./dolphin { Dolphin, Posture }
@@ -24,6 +25,12 @@ pub live dolphin = Dolphin(@posture)
 pub live laid = @work.floor
 pub live report = judge(@laid, @dolphin.flow)
 pub live outlook = rows.outlook(@laid, @dolphin.flow)
+
+task guard_unsaved_work {
+  run while @slot.has_failed
+
+  await router.ask_before_leaving("Your floor couldn't be saved. Leave it anyway?")
+}
 
 // These return false if the step has been dropped for a newer floor, from another tab.
 pub fn nip(source: Source, cut: Segment) -> Bool { change(it => it.nip(source, cut)) }
