@@ -42,3 +42,9 @@ test "the help gives the limits, and keys do nothing behind it" {
   tab.click("Close")
   expect tray(tab).is_empty()
 }
+
+test "Redo's key leaves a nipped piece in the hand if there's nothing to redo" {
+  tab = open_floor()
+  for key in ["h", "ctrl+shift+z"] { tab.press(key) }
+  expect tab.name_of(css("#nippers")) == "The held piece: Basalt, 4 corners, 200 mm²"
+}
