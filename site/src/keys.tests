@@ -1,5 +1,7 @@
 import test_tabs { css }
-import ./player { open_floor, point_at, scores, tile_count, tray }
+import ./player { open_floor, open_with, point_at, scores, tile_count, tray }
+import ./samples { brick_at }
+import ./work { Work }
 
 with test_tabs
 
@@ -47,4 +49,14 @@ test "Redo's key leaves a nipped piece in the hand if there's nothing to redo" {
   tab = open_floor()
   for key in ["h", "ctrl+shift+z"] { tab.press(key) }
   expect tab.name_of(css("#nippers")) == "The held piece: Basalt, 4 corners, 200 mm²"
+}
+
+test "a key does nothing while its button is disabled" {
+  (button, key) = each(("Undo", "ctrl+z"), ("Redo", "ctrl+shift+z"), ("Continue the row", "c"))
+  tab = open_with(Work(tray: [brick_at(0.0, 0.0, 10.0, 20.0)]))
+  tab.click(css(".tray button"))
+  tab.press_in(css(".stage"), "up")
+  before = tab.screen()
+  tab.press(key)
+  expect tab.is_disabled(button) and tab.screen() == before
 }
