@@ -53,11 +53,13 @@ pub fn take_fresh_square() {
 }
 
 pub fn undo() {
+  if not session.can_undo { return }
   take_fresh_square()
   session.step_back()
 }
 
 pub fn redo() {
+  if not session.can_redo { return }
   take_fresh_square()
   session.step_forward()
 }
