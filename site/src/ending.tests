@@ -97,3 +97,15 @@ test "with reduced motion, the water is still until it's touched" {
   wait(500ms)
   expect water_colors(tab) != before
 }
+
+test "the keyboard alone can ripple the water" {
+  set_time_limit(120s)
+  tab = open_floor()
+  tab.set_reduced_motion(true)
+  flood(tab)
+  before = water_colors(tab)
+  tab.focus("Drain and keep working")
+  for key in ["shift+tab", "enter"] { tab.press(key) }
+  wait(500ms)
+  expect water_colors(tab) != before
+}

@@ -71,3 +71,10 @@ test "the part that's kept stays where it lay" {
   wait(50ms)
   expect has_tile_at(tab, 292.0, 100.0) and not has_tile_at(tab, 304.0, 100.0)
 }
+
+test "the keyboard alone can nip a strip off a square" {
+  tab = open_floor()
+  tab.focus("Halve")
+  for key in ["shift+tab", "right", "right", "right", "enter"] { tab.press(key) }
+  expect tray(tab) == ["Basalt, 4 corners, 140 mm²", "Basalt, 4 corners, 260 mm²"]
+}
