@@ -1,5 +1,5 @@
 import test_tabs { css, open_tab, wait }
-import ./player { color_at }
+import ./player { color_at, flood }
 
 with test_tabs
 
@@ -23,4 +23,13 @@ test "no run of clicks and keys breaks the page" {
   tab = open_tab("/")
   tab.set_frame_rate(2)
   tab.run_random_steps(80)
+}
+
+test "every canvas can be reached by Tab, at work and under water" {
+  set_time_limit(120s)
+  tab = open_tab("/")
+  out_of_reach = css(`canvas:not([tabindex="0"], [tabindex="0"] *)`)
+  expect tab.count(out_of_reach) == 0
+  flood(tab)
+  expect tab.is_visible(css("#pool")) and tab.count(out_of_reach) == 0
 }
