@@ -38,7 +38,8 @@ pub view Help(on.close) {
       <div class="stack">
         <p>
           <b>"Keys. "</b>
-          "On the floor, the arrows move the piece, a tile at a time with Shift. Enter presses it in."
+          "On the floor, the arrows move the piece, a tile at a time with Shift. Enter presses it in. "
+          "In the close view, Left and Right move a cut, Up and Down turn it, and Enter nips."
         </p>
         <shortcuts.Sheet commands={keys.commands}/>
       </div>

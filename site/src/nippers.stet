@@ -6,7 +6,7 @@ import ./camera { Lens }
 import ./hand
 import ./overlay
 import ./piece { QuickCut }
-import ./plane { Point, Segment, point }
+import ./plane { Point, Segment, heading, point }
 import ./session
 
 const size = point(312.0, 204.0)
@@ -15,11 +15,28 @@ const magnification = 4.6
 // In millimeters. A shorter drag is a click, and has no direction to speak of.
 const shortest_cut = 3.0
 
+const mm_per_press = 1.0
+const degrees_per_press = 3.0
+
+// In millimeters. This keeps a blade in view.
+const farthest_blade = 20.0
+
 live lens = Lens.centered(hand.bench_pose.at, size, magnification)
 
 data Drag { pointer: Int, cut: Segment }
 
+// A cut that's aimed by the keys. It starts upright, and `offset` is in millimeters to its right.
+data Blade { offset: F64 = 0.0, degrees: F64 = 0.0 }
+
+fn Blade.cut(self, center: Point) -> Segment {
+  from = center + heading(@degrees) * @offset
+  Segment { from, to: from + heading(@degrees + 90.0) }
+}
+
 var drag: Drag? = none
+var blade: Blade? = none
+
+live aimed_cut = @drag?.cut else @blade.map(it => it.cut(hand.bench_pose.at))
 
 fn spot_under(event: PointerEvent) -> Point {
   @lens.point_under(point(event.x, event.y) * (size.x / event.width))
@@ -42,18 +59,44 @@ fn end_cut(event: PointerEvent) {
   if cut.length() >= shortest_cut { hand.nip_as_seen(cut) }
 }
 
-pub fn cancel_cut() { @drag = none }
+fn aim_cut(event: KeyEvent) {
+  if event.ctrl or event.alt or event.meta { return }
+  (offset, degrees) = (@blade?.offset else 0.0, @blade?.degrees else 0.0)
+  match event.key {
+    "ArrowLeft" => @blade = Blade { offset: max(offset - mm_per_press, -farthest_blade), degrees }
+    "ArrowRight" => @blade = Blade { offset: min(offset + mm_per_press, farthest_blade), degrees }
+    "ArrowUp" => @blade = Blade { offset, degrees: degrees - degrees_per_press }
+    "ArrowDown" => @blade = Blade { offset, degrees: degrees + degrees_per_press }
+    "Enter" | " " => close_blade()
+    else => return
+  }
+
+  event.prevent_default()
+}
+
+// Nothing is cut until its line has been shown.
+fn close_blade() {
+  cut = @aimed_cut else {
+    @blade = Blade {}
+    return
+  }
+
+  cancel_cut()
+  hand.nip_as_seen(cut)
+}
+
+pub fn cancel_cut() { (@drag, @blade) = (none, none) }
 
 pub view Nippers() {
   task paint {
-    restart on hand.piece, hand.bench_pose, hand.needle, session.laid, @drag
+    restart on hand.piece, hand.bench_pose, hand.needle, session.laid, @aimed_cut
 
     await next_draw()
     canvas = document.element("canvas#nippers")
     pen = brush.fresh_pen(canvas, size, @lens, max(2.0, window.device_pixel_ratio)) else return
     if hand.pose is some(pose) { paint_surroundings(pen, pose.at) }
     paint_piece(pen)
-    if @drag is some(drag) { paint_cut(pen, drag.cut) }
+    if @aimed_cut is some(cut) { paint_cut(pen, cut) }
   }
 
   <section>
@@ -61,12 +104,15 @@ pub view Nippers() {
     <div class="block">
       <canvas
         id="nippers"
-        role="img"
+        role="application"
+        tabindex="0"
         aria-label="The held piece: {hand.piece.description()}"
         on.pointerdown={begin_cut(event)}
         on.pointermove={extend_cut(event)}
         on.pointerup={end_cut(event)}
         on.pointercancel={cancel_cut()}
+        on.keydown={aim_cut(event)}
+        on.blur={@blade = none}
       ></canvas>
       if hand.needle is some(needle) {
         verdict = if needle.is_straight { "Straight" } else { "Crooked" }

@@ -78,3 +78,21 @@ test "the keyboard alone can nip a strip off a square" {
   for key in ["shift+tab", "right", "right", "right", "enter"] { tab.press(key) }
   expect tray(tab) == ["Basalt, 4 corners, 140 mm²", "Basalt, 4 corners, 260 mm²"]
 }
+
+test "the keys show a cut before it's made, can turn it, and can call it off" {
+  tab = open_floor()
+  tab.focus(css("#nippers"))
+  middle = tab.bounding_box(css("#nippers")).width / 2.0
+  for (key, is_shown) in [("enter", true), ("escape", false), ("enter", true), ("tab", false)] {
+    tab.press(key)
+    wait(50ms)
+    expect (tab.color_at(css("#nippers"), middle, 10.0).a > 0) == is_shown and tray(tab).is_empty()
+  }
+
+  // At 45 degrees and 7 mm out, the chip is 7.14 mm from its tip to the cut.
+  for (key, times) in [("down", 16), ("up", 1), ("left", 7), ("enter", 1)] {
+    for _ in 0..times { tab.press_in(css("#nippers"), key) }
+  }
+
+  expect tray(tab) == ["Basalt, 3 corners, 51 mm²", "Basalt, 5 corners, 349 mm²"]
+}

@@ -49,11 +49,14 @@ pub view Pool() {
 
   <canvas
     id="pool"
-    role="img"
+    role="button"
+    tabindex="0"
     aria-label="The finished floor, under rippling water"
     on.mount={await animate(element)}
     on.pointerdown={splash(spot_under(event))}
     on.pointermove={stir(event)}
+    on.keydown.enter={splash(size / 2.0)}
+    on.keydown.space.prevent={splash(size / 2.0)}
   ></canvas>
 }
 
