@@ -170,3 +170,16 @@ test "any three pieces in line that the judge finds straight and tight are conti
 
   expect outlook(Floor.relaid(laid.tiles[..2]), shore()) is :short(_) | :crooked
 }
+
+// How many tiles are added to a row that has to pass a line of others, which stick into its lane.
+fn count_past(length: F64, shift: F64, intrusion: F64) -> Int {
+  line = List.filled_by(30, i => {
+    brick_at(200.0 + shift + (length + 2.0) * F64(i), 347.0 + intrusion, length, 20.0)
+  })
+
+  pieces_for(floor_of(line + [11.0, 33.0, 55.0].map(x => square_at(x, 367.0))), shore()).size
+}
+
+test "a row is trimmed to pass a line of squares that are half a tile out of step with it" {
+  expect count_past(20.0, 12.0, 4.0) == 45
+}
