@@ -183,3 +183,12 @@ fn count_past(length: F64, shift: F64, intrusion: F64) -> Int {
 test "a row is trimmed to pass a line of squares that are half a tile out of step with it" {
   expect count_past(20.0, 12.0, 4.0) == 45
 }
+
+test "a row has no hole where it has three quarters of its lane, however its neighbors fall" (
+  length: u8,
+  shift: u8,
+  intrusion: u8,
+) {
+  expect count_past(F64(20 - length % 18), F64(shift) / 10.0, 4.0 - F64(intrusion % 41) / 10.0)
+    == 45
+}
