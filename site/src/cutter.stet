@@ -58,20 +58,38 @@ fn keystone(start: Station, end: Station) -> Polygon {
     .clipped(end.direction, end.at.dot(end.direction) - joint / 2.0)
 }
 
-// Cuts an outline clear of the frame and of each obstacle, by whichever cut wastes the least.
+// Cuts an outline clear of the frame and the obstacles, with a cut for each or one for them all.
 // If there's a spot to keep, it's only cut off when every cut would lose it.
 pub fn trimmed(outline: Polygon, obstacles: [Polygon], keep: Point? = none) -> Polygon {
-  var left = outline
-  for (outward, limit) in floor.walls { left = left.clipped(outward, limit - joint / 2.0) }
-  for obstacle in obstacles {
-    cuts = facings(left, obstacle).map(toward => (toward, -obstacle.reach(-toward) - clearance))
-    if cuts.any(((toward, limit)) => left.reach(toward) <= limit) { continue }
-    choices = cuts.map(((toward, limit)) => left.clipped(toward, limit))
-    left = choices.max_by(choice => (keep is some(spot) and choice.contains(spot), choice.area()))
-      else continue
-  }
+  var on_bed = outline
+  for (outward, limit) in floor.walls { on_bed = on_bed.clipped(outward, limit - joint / 2.0) }
 
-  left
+  var piecemeal = on_bed
+  for obstacle in obstacles { piecemeal = cut_once(piecemeal, [obstacle], keep) }
+  least_wasteful([cut_once(on_bed, obstacles, keep), piecemeal], keep)
+}
+
+fn cut_once(outline: Polygon, obstacles: [Polygon], keep: Point?) -> Polygon {
+  in_the_way = obstacles.filter(obstacle => {
+    facings(outline, obstacle).all(toward => outline.reach(toward) > room_before(obstacle, toward))
+  })
+
+  if in_the_way.is_empty() { return outline }
+  choices = in_the_way.flat_map(obstacle => facings(outline, obstacle)).map(toward => {
+    var limit = F64.infinity()
+    for obstacle in in_the_way { limit = min(limit, room_before(obstacle, toward)) }
+    outline.clipped(toward, limit)
+  })
+
+  least_wasteful(choices, keep)
+}
+
+// How far a tile may reach toward an obstacle.
+fn room_before(obstacle: Polygon, toward: Point) -> F64 { -obstacle.reach(-toward) - clearance }
+
+fn least_wasteful(choices: [Polygon], keep: Point?) -> Polygon {
+  choices.max_by(choice => (keep is some(spot) and choice.contains(spot), choice.area()))
+    else panic("there's always a cut to choose")
 }
 
 // The page holds itself to the player's standard, and makes no slivers or crooked tiles.
