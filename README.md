@@ -17,7 +17,10 @@ whose pages are experimental, and it has only been tried in Chromium.
   your latest tile, both ways, in your pattern of colors. It leaves the tight corners to you.
 - **Finish and flood.** The page lays what's still bare and lets the water in, and you get a rank.
 
-The question mark lists the keys, and how to lift and zoom. The floor is kept in your browser.
+The question mark lists the keys, and how to lift and zoom. The keyboard can aim a cut too.
+
+The floor is kept in your browser. If it couldn't be saved, the browser asks before you leave. A tab
+that has missed another's save drops its own next step, and shows the newer floor.
 
 ## How it's judged
 
@@ -39,14 +42,24 @@ white and cost nothing. Finishing doesn't fill yours.
 An Apprentice has laid 3 tiles by hand. A Journeyman has laid 15, with both scores at 75% or more,
 and a Master 45, at 95%. Anyone else is a Patron.
 
+## Questions for the owner
+
+- **Should the page's tight joints count for the player?** They do, so finishing can raise a rank,
+  and 45 straight tiles with no joint between them can make a Master. If only the joints that the
+  player made counted, the ranks would be harder to earn, and some saved floors would lose theirs.
+- **Should a floor outlast a crash?** A browser that's killed can lose the last minute of work.
+  Stet's `:unsent` storage would keep it, but saved floors would have to be moved there.
+- **Should the page say when a save can't be read?** It just opens a bare floor, and keeps the old
+  text under the key "mosaic.unread".
+
 ## Where the brief was open
 
 - **Does the page nip?** Here it doesn't. Its tiles come ready shaped from its own stock, so it
   neither takes from your tray nor fills it with a thousand offcuts.
 - **Is every cut a nip?** One that misses, or would leave a sliver under 2.5 mm, is refused, and the
   piece stays whole. One that meets an edge within 0.1 mm of a corner goes through that corner.
-- **What's a well-started row?** Three straight tiles of yours with no wide gap between them, whose
-  distances from the outline are within 6 mm of the latest one's.
+- **What's a well-started row?** Three straight tiles of yours, each with a tight joint to the next
+  and no wide one, whose centers' distances from the outline are within 6 mm of the latest one's.
 - **What if a saved piece is misshapen?** If its corners are out of order or dent inward, it loads
   as the smallest convex shape around them. A piece with no area, or a tile with no room, is left out.
 - **When is a floor finished?** When you say so. Laying all 1,900 or so tiles by hand is optional.
@@ -60,10 +73,13 @@ saved.stet).
   the tray alone.
 - Proved: a press succeeds just when the piece has room. The one new tile has the held piece's stone,
   and the shape that turning and moving it gives. No other piece leaves the tray.
+- Proved: a held piece slides only to where it has room, and is never found to have none if it fits
+  where it's held.
 - Proved: restoring a save gives back the same floor and tray, however full they are.
 - Only tested: that the two parts are the two sides of the cut and make up the piece, which cuts are
   refused, and that turning and moving a piece keeps its shape. So is the rest of "available": that
-  the tray shows every piece, and that a save gets into the browser's storage and back.
+  the tray shows every piece, that a save gets into the browser's storage and back, and that one tab
+  doesn't save over another's work.
 
 **A tile is called crooked only by comparison with the flow at its own position** (flow.stet,
 judge.stet and needle.stet).
@@ -92,7 +108,7 @@ work.stet and rows.stet).
 
 **The scores and the ranks are as given above** (judge.stet and rank.stet).
 - Proved: each follows from the judge's counts, and a score is 100% only if there's no fault.
-- Only tested: measuring the joints, and counting the tight and the wide ones.
+- Only tested: measuring the joints, counting the tight and the wide ones, and saying whose they are.
 
 Undo, the water, the controls and all that's drawn are only tested.
 
