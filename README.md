@@ -20,7 +20,12 @@ whose pages are experimental, and it has only been tried in Chromium.
 The question mark lists the keys, and how to lift and zoom. The keyboard can aim a cut too.
 
 The floor is kept in your browser. If it couldn't be saved, the browser asks before you leave. A tab
-that has missed another's save drops its own next step, and shows the newer floor.
+that has missed another's save drops its own next step, and shows the newer floor. A browser that's
+killed may lose the last minute of work.
+
+If a save can't be read, you get a bare floor, and the old text is kept under "mosaic.unread". The
+line of advice warns of it until you nip, press a tile, finish or start a new floor, or a readable
+floor comes in from another tab.
 
 ## How it's judged
 
@@ -35,22 +40,21 @@ row counts as tight. Wide spots within 11.5 mm of each other are one gap, unless
 them.
 
 The Flow score is the share of your tiles that are straight. The Joints score is the share of your
-joints that aren't wide. Both round down. A tight joint beside a tile of yours is yours, whoever laid
-the neighbor, but a wide gap belongs to whoever laid the later of its tiles. The page's are ringed in
-white and cost nothing. Finishing doesn't fill yours.
+joints that aren't wide, and is "–" while you have none. Both round down.
 
-An Apprentice has laid 3 tiles by hand. A Journeyman has laid 15, with both scores at 75% or more,
-and a Master 45, at 95%. Anyone else is a Patron.
+What the page lays neither costs nor earns you anything. Continuing a row or finishing the floor
+never changes either score, the count of your wide gaps, or your rank.
+- Every joint, tight or wide, belongs to whoever laid the later of its two tiles, and a joint with
+  the frame to whoever laid the tile. So a piece that you fit among the page's tiles earns its joints
+  with them. A tile of the page's that you lift and press again is yours.
+- A joint of yours is judged as though the tiles that the page laid after it weren't there, both for
+  its width and for whether two wide spots are one gap.
+- A wide gap of yours stays counted, and ringed in amber, until you lay a piece in it or lift a tile.
+  Finishing doesn't fill it. The page's gaps are ringed in white.
 
-## Questions for the owner
-
-- **Should the page's tight joints count for the player?** They do, so finishing can raise a rank,
-  and 45 straight tiles with no joint between them can make a Master. If only the joints that the
-  player made counted, the ranks would be harder to earn, and some saved floors would lose theirs.
-- **Should a floor outlast a crash?** A browser that's killed can lose the last minute of work.
-  Stet's `:unsent` storage would keep it, but saved floors would have to be moved there.
-- **Should the page say when a save can't be read?** It just opens a bare floor, and keeps the old
-  text under the key "mosaic.unread".
+An Apprentice has laid 3 tiles by hand. A Journeyman has laid 15 and made 10 tight joints, with both
+scores at 75% or more. A Master has laid 45 and made 30, at 95%. Anyone else is a Patron. A save holds
+no score or rank, so every floor is judged by these rules, however old it is.
 
 ## Where the brief was open
 
