@@ -25,6 +25,22 @@ test "finishing leaves the player's wide gap open" {
   expect judge(laid, dolphin.flow).gaps.wide.size == 1
 }
 
+test "finishing hides no wide gap between turned squares" {
+  set_time_limit(120s)
+  (places, gaps) = each(
+    ([(340.0, 400.0, 0.0), (375.0, 389.0, 30.0), (342.0, 425.0, 30.0)], 1),
+    ([(210.0, 70.0, 0.0), (236.0, 79.0, 30.0), (228.0, 105.0, 45.0)], 2),
+  )
+
+  dolphin = Dolphin(:leaping)
+  var laid = floor_of(places.map(((x, y, degrees)) => square_at(x, y, degrees: degrees)))
+  before = judge(laid, dolphin.flow)
+  laid.lay_for_page(rest_of(laid, dolphin, before.gaps.wide))
+  after = judge(laid, dolphin.flow)
+  expect before.gaps.wide.size == gaps and before.joint_score() == 0
+  expect after.gaps.wide.size == gaps
+}
+
 test "the page colors the back, the flank, the belly, the outline and the halo as they're drawn" {
   dolphin = Dolphin(:leaping)
   stones =
