@@ -157,6 +157,12 @@ fn strewn_in_corner(seed: u16) -> List<Piece> {
   })
 }
 
+// These are small enough to fall into the gaps.
+fn chips_in_corner(seed: u16) -> List<Piece> {
+  var rng = random.new(Int(seed) + 1)
+  List.filled_by(60, _ => brick_at(100.0 * rng.float(), 100.0 * rng.float(), 4.0, 4.0))
+}
+
 test "nothing that the page lays gives a faultless player a wide gap" (seed: u16) {
   pieces = strewn_in_corner(seed)
   var laid = Floor()
@@ -167,6 +173,27 @@ test "nothing that the page lays gives a faultless player a wide gap" (seed: u16
 
   laid.lay_for_page(pieces[20..])
   expect judge(laid, shore()).gaps.wide.is_empty()
+}
+
+// The player lays about two thirds of the pieces that have room, and the page the others.
+fn laid_by_turns(pieces: [Piece], seed: u16) -> Floor {
+  var rng = random.new(seed)
+  Floor.relaid(pieces.map(piece => Tile {
+    piece,
+    laid_by: if rng.below(3) == 0 { :page } else { :hand },
+  }))
+}
+
+test "the player's gaps stay as they are, whatever the page lays, and after a tile elsewhere" (
+  seed: u16,
+) {
+  pieces = strewn_in_corner(seed)
+  var laid = laid_by_turns(pieces[..20], seed)
+  before = judge(laid, shore()).gaps
+  laid.lay_for_page(pieces[20..] + chips_in_corner(seed))
+  expect judge(laid, shore()).gaps.wide == before.wide
+  expect laid.lay(Tile { piece: square_at(300.0, 100.0), laid_by: :hand })
+  expect judge(laid, shore()).gaps.wide == before.wide
 }
 
 test "the player answers for a wide gap beside the tile that they've just laid" (seed: u16) {
