@@ -24,42 +24,82 @@ data Neighbor { index: Int, outline: Polygon }
 
 // An edge that has room for a whole square beside it faces bare floor, and not a gap.
 pub fn joints_of(laid: Floor, index: Int) -> List<Joint> {
-  neighbors = neighbors_of(laid, index)
+  neighbors = neighbors_of(laid.tiles, index)
   jointed_edges(laid.tiles[index]).filter_map(edge => joint_along(edge, neighbors))
 }
 
 // A narrow tile sees its joint with a broad one that looks past it, so this asks both sides.
 pub fn tightly_joined_to(laid: Floor, index: Int) -> List<Int> {
   own = joints_of(laid, index)
-  neighbors_of(laid, index).map(neighbor => neighbor.index).filter(other => {
+  neighbors_of(laid.tiles, index).map(neighbor => neighbor.index).filter(other => {
     shared = own.filter(joint => joint.across == :tile(other))
       + joints_of(laid, other).filter(joint => joint.across == :tile(index))
     not shared.is_empty() and not shared.any(joint => joint.is_wide())
   })
 }
 
-// Those of a tile's wide joints that would be wide even without what the page has laid since.
-pub fn gaps_left_by_hand(laid: Floor, index: Int) -> List<Joint> {
-  neighbors = neighbors_of(laid, index)
-  joined_by_hand = neighbors.filter(it => is_joined_by_hand(laid, index, :tile(it.index)))
-  edges = jointed_edges(laid.tiles[index]).filter(edge => {
-    joint = joint_along(edge, joined_by_hand) else return false
-    joint.is_wide() and is_joined_by_hand(laid, index, joint.across)
+// A tile's turn is its place among the floor's tiles, and a joint is made on its later tile's turn.
+fn turn_of(index: Int, across: Side) -> Int {
+  if across is :tile(other) { max(index, other) } else { index }
+}
+
+// What's judged as of a turn is judged without the tiles that the page laid after it. The player's
+// later tiles do count, so that they can mend a gap.
+fn counts_as_of(tiles: [Tile], index: Int, turn: Int) -> Bool {
+  index <= turn or tiles[index].laid_by == :hand
+}
+
+// A joint as it's seen from one side, and the turn as of which it's judged.
+pub data Sighting { joint: Joint, turn: Int }
+
+// The player's joints that are seen from a tile, whoever laid it.
+pub fn joints_by_hand(tiles: [Tile], index: Int) -> List<Sighting> {
+  neighbors = neighbors_of(tiles, index)
+  jointed_edges(tiles[index]).flat_map(edge => by_hand_along(edge, neighbors, tiles, index))
+}
+
+// A tile's wide joints as the floor lies now, on those edges where the player has left none.
+pub fn gaps_left_by_page(tiles: [Tile], index: Int) -> List<Sighting> {
+  neighbors = neighbors_of(tiles, index)
+  jointed_edges(tiles[index]).filter_map(edge => {
+    joint = try joint_along(edge, neighbors)
+    if not joint.is_wide() { return none }
+    if by_hand_along(edge, neighbors, tiles, index).any(own => own.joint.is_wide()) { return none }
+    some(Sighting { joint, turn: tiles.size - 1 })
   })
-
-  edges.filter_map(edge => joint_along(edge, neighbors)).filter(joint => joint.is_wide())
 }
 
-// A joint is made by whoever lays the later of its tiles.
-fn is_joined_by_hand(laid: Floor, index: Int, across: Side) -> Bool {
-  later = if across is :tile(other) { max(index, other) } else { index }
-  laid.tiles[later].laid_by == :hand
+// An edge can have several, if the player came back to it after the page had laid more.
+fn by_hand_along(
+  edge: Segment,
+  neighbors: [Neighbor],
+  tiles: [Tile],
+  index: Int,
+) -> List<Sighting> {
+  var own = List<Sighting>(), measured: Joint? = none, is_stale = true
+  for turn in [index] + neighbors.map(it => it.index).filter(other => other > index) {
+    if tiles[turn].laid_by == :page {
+      is_stale = true
+      continue
+    }
+
+    // The player's tiles count on every turn, so only one of the page's can change the measure.
+    if is_stale {
+      measured = joint_along(edge, neighbors.filter(it => counts_as_of(tiles, it.index, turn)))
+      is_stale = false
+    }
+
+    joint = measured else continue
+    if turn_of(index, joint.across) == turn { own.push(Sighting { joint, turn }) }
+  }
+
+  own
 }
 
-fn neighbors_of(laid: Floor, index: Int) -> List<Neighbor> {
-  reach = laid.tiles[index].piece.shape.bounds.grown(square_side)
+fn neighbors_of(tiles: [Tile], index: Int) -> List<Neighbor> {
+  reach = tiles[index].piece.shape.bounds.grown(square_side)
   var neighbors = List<Neighbor>()
-  for other, tile in laid.tiles {
+  for other, tile in tiles {
     if other != index and not reach.misses(tile.piece.shape.bounds) {
       neighbors.push(Neighbor { index: other, outline: tile.piece.shape.polygon() })
     }
@@ -117,10 +157,22 @@ fn first_met(from: Point, outward: Point, neighbors: [Neighbor]) -> Joint? {
   Joint { across: try nearest, span: Segment { from, to: from + outward * width } }
 }
 
-// The path has to start on bare mortar.
-pub fn runs_into_tile(laid: Floor, path: Segment) -> Bool {
-  outlines = laid.outlines_near(path.from, path.length())
-  outlines.any(outline => distance_to(outline, path.from, path.direction()) < path.length())
+// Whether, as of that turn, a tile lies between the path's ends and covers neither.
+pub fn crosses_tile(tiles: [Tile], path: Segment, turn: Int) -> Bool {
+  length = path.length()
+  for index, tile in tiles {
+    if not counts_as_of(tiles, index, turn) or not tile.piece.shape.may_be_near(path.from, length) {
+      continue
+    }
+
+    outline = tile.piece.shape.polygon()
+    if distance_to(outline, path.from, path.direction()) < length
+        and not outline.contains(path.to) {
+      return true
+    }
+  }
+
+  false
 }
 
 // How far a ray goes before it enters a polygon, which is infinitely far if it misses.

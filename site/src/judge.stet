@@ -1,7 +1,7 @@
 // Judges a floor on the flow of its rows and the width of its gaps.
-import ./floor { Floor }
+import ./floor { Floor, Tile }
 import ./flow { Flow }
-import ./joints { Side, gaps_left_by_hand, joints_of, runs_into_tile }
+import ./joints { Side, Sighting, crosses_tile, gaps_left_by_page, joints_by_hand, joints_of }
 import ./plane { Segment }
 import ./shape { Shape }
 
@@ -43,22 +43,25 @@ pub fn judge(laid: Floor, flow: Flow) -> Report {
 }
 
 fn survey(laid: Floor) -> Gaps {
-  var tight = Set<(Int, Side)>(), own = List<Segment>(), others = List<Segment>()
+  var tight = Set<(Int, Side)>(), own = List<Sighting>(), others = List<Sighting>()
   for index, tile in laid.tiles {
     for joint in joints_of(laid, index) {
       if not joint.is_wide() {
         is_beside_hand = joint.across is :tile(other) and laid.tiles[other].laid_by == :hand
         if tile.laid_by == :hand or is_beside_hand { tight.add(pair_of(index, joint.across)) }
-      } else if gaps_left_by_hand(laid, index).has(joint) {
-        own.push(joint.span)
-      } else {
-        others.push(joint.span)
       }
     }
+
+    own += joints_by_hand(laid.tiles, index).filter(seen => seen.joint.is_wide())
+    others += gaps_left_by_page(laid.tiles, index)
   }
 
-  wide = distinct(own, laid)
-  Gaps { tight: tight.size, wide, left_by_page: distinct(wide + others, laid)[wide.size..] }
+  wide = distinct(own, laid.tiles)
+  Gaps {
+    tight: tight.size,
+    wide: wide.map(gap => gap.joint.span),
+    left_by_page: distinct(wide + others, laid.tiles)[wide.size..].map(gap => gap.joint.span),
+  }
 }
 
 // This is the same from both sides of a joint.
@@ -66,18 +69,19 @@ fn pair_of(index: Int, across: Side) -> (Int, Side) {
   if across is :tile(other) and other > index { (other, :tile(index)) } else { (index, across) }
 }
 
-fn distinct(sightings: [Segment], laid: Floor) -> List<Segment> {
-  var gaps = List<Segment>()
+fn distinct(sightings: [Sighting], tiles: [Tile]) -> List<Sighting> {
+  var gaps = List<Sighting>()
   for seen in sightings {
-    if not gaps.any(gap => are_same_gap(gap, seen, laid)) { gaps.push(seen) }
+    if not gaps.any(gap => are_same_gap(gap, seen, tiles)) { gaps.push(seen) }
   }
 
   gaps
 }
 
-fn are_same_gap(one: Segment, other: Segment, laid: Floor) -> Bool {
-  between = Segment { from: one.at(0.5), to: other.at(0.5) }
-  between.length() <= same_gap and not runs_into_tile(laid, between)
+// A tile of the page's parts two spots only if it was there when the later of them was left.
+fn are_same_gap(one: Sighting, other: Sighting, tiles: [Tile]) -> Bool {
+  between = Segment { from: one.joint.span.at(0.5), to: other.joint.span.at(0.5) }
+  between.length() <= same_gap and not crosses_tile(tiles, between, max(one.turn, other.turn))
 }
 
 // A score rounds down, and there's none while there's nothing to judge.

@@ -1,5 +1,5 @@
 import random
-import ./floor { Tile }
+import ./floor { Maker, Tile }
 import ./piece { Piece }
 import ./plane { Point, distance, heading, point, rectangle }
 import ./samples { brick_at, floor_of, shape_of, shore, square_at }
@@ -212,4 +212,60 @@ test "the player is charged for a gap that only the page's tile sees" {
   var laid = floor_of([brick_at(128.0, 108.0, 20.0, 4.0)], laid_by: :page)
   expect laid.lay(Tile { piece: square_at(100.0, 100.0), laid_by: :hand })
   expect joints_of(laid, 1).is_empty() and gap_widths(judge(laid, shore())) == [8.0]
+}
+
+fn judge_in_order(steps: [(Maker, Piece)]) -> Report {
+  var laid = Floor()
+  for (laid_by, piece) in steps {
+    if not laid.lay(Tile { piece, laid_by }) { panic("a sample tile has no room") }
+  }
+
+  judge(laid, shore())
+}
+
+test "a gap that the page has covered stays, when the player goes on beside it" {
+  report = judge_in_order([
+    (:hand, square_at(100.0, 100.0)),
+    (:hand, square_at(134.0, 100.0)),
+    (:page, brick_at(117.0, 100.0, 10.0, 20.0)),
+    (:hand, square_at(100.0, 122.0)),
+    (:hand, square_at(134.0, 78.0)),
+  ])
+  expect gap_widths(report) == [14.0] and report.gaps.left_by_page.is_empty()
+}
+
+test "a gap that the page has narrowed is the player's, until they lay a piece in it or lift a tile" {
+  var laid = floor_of([square_at(100.0, 100.0), square_at(138.0, 100.0)])
+  laid.lay_for_page([brick_at(114.0, 100.0, 4.0, 20.0)])
+  narrowed = judge(laid, shore())
+  expect gap_widths(narrowed) == [18.0] and narrowed.gaps.left_by_page.is_empty()
+
+  if each(false, true) {
+    _ = laid.lift(1)
+  } else {
+    expect laid.lay(Tile { piece: brick_at(122.0, 100.0, 8.0, 20.0), laid_by: :hand })
+  }
+
+  expect judge(laid, shore()).gaps.wide.is_empty()
+}
+
+test "a strip across a gap makes it two, unless the page laid it after both parts" {
+  (laid_by, turn, gaps) =
+    each((Maker.page, 4, 1), (Maker.page, 2, 2), (Maker.page, 0, 2), (Maker.hand, 4, 2))
+  spots = [(100.0, 100.0), (100.0, 118.0), (111.0, 100.0), (111.0, 118.0), (300.0, 100.0)]
+  var steps = spots.map(((x, y)) => (Maker.hand, brick_at(x, y, 7.0, 10.0)))
+  steps.insert(turn, (laid_by, brick_at(105.5, 109.0, 3.0, 7.0)))
+  expect gap_widths(judge_in_order(steps)) == List.filled(gaps, 8.0)
+}
+
+test "a tile of the page's that covers one wide spot doesn't part it from the next" {
+  (first, second) = each((100.0, 111.0), (111.0, 100.0))
+  report = judge_in_order([
+    (:hand, brick_at(100.0, 100.0, 7.0, 10.0)),
+    (:hand, brick_at(111.0, 100.0, 7.0, 10.0)),
+    (:hand, brick_at(first, 118.0, 7.0, 10.0)),
+    (:page, brick_at(first, 109.0, 4.0, 4.0)),
+    (:hand, brick_at(second, 118.0, 7.0, 10.0)),
+  ])
+  expect gap_widths(report) == [8.0]
 }
