@@ -1,7 +1,9 @@
 import json
 import test_tabs { BrowserTab, TestColor, becomes_true, css, wait }
-import ./player { click_at, flood, open_floor, scores, start_row, tile_count, tray }
+import ./player { click_at, flood, open_floor, open_with, scores, start_row, tile_count, tray }
+import ./samples { floor_of, square_at }
 import ./saved { Saved, SavedTile }
+import ./work { Work }
 
 with test_tabs
 
@@ -57,6 +59,16 @@ test "a continued row, a finished floor and a reload leave the player's stone ex
   finished = scores(tab)
   tab.reload()
   expect scores(tab) == finished and tray(tab) == loose and (tile_count(tab) else 0) > 1536
+}
+
+test "the Joints score is the same before finishing, after it, and after a reload" {
+  set_time_limit(120s)
+  tab = open_with(Work(floor: floor_of([100.0, 122.0, 152.0].map(x => square_at(x, 100.0)))))
+  expect scores(tab)[1] == "Joints 50% 1 wide gap"
+  flood(tab)
+  expect scores(tab)[1] == "Joints 50% 1 wide gap"
+  tab.reload()
+  expect scores(tab)[1] == "Joints 50% 1 wide gap" and (tile_count(tab) else 0) > 1536
 }
 
 test "the pool shows the player's tiles with a verdict, and can be saved as a picture" {

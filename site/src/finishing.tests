@@ -38,7 +38,7 @@ test "finishing hides no wide gap between turned squares" {
   laid.lay_for_page(rest_of(laid, dolphin, before.gaps.wide))
   after = judge(laid, dolphin.flow)
   expect before.gaps.wide.size == gaps and before.joint_score() == 0
-  expect after.gaps.wide.size == gaps
+  expect after.gaps.wide.size == gaps and after.joint_score() == 0
 }
 
 test "the page colors the back, the flank, the belly, the outline and the halo as they're drawn" {

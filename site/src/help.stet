@@ -27,8 +27,14 @@ pub view Help(on.close) {
         <p>
           <b>"Mend. "</b>
           "A tile outlined in red is over {most_skew.to_fixed(0)}° off the flow. An amber ring is "
-          "a gap of over {widest_joint.to_fixed(0)} mm that you left. A white ring is "
-          "one that the page left, and costs you nothing. A right click lifts a tile."
+          "a gap of over {widest_joint.to_fixed(0)} mm that you left, which counts until you lay a "
+          "piece in it or lift a tile. A white ring is one that the page left, and costs you "
+          "nothing. A right click lifts a tile."
+        </p>
+        <p>
+          <b>"Score. "</b>
+          "A joint is yours if you laid the later of its two tiles, or the tile that meets the frame. "
+          "Only your joints count, so what the page lays neither costs nor earns you anything."
         </p>
         <p>
           <b>"Look. "</b>

@@ -1,7 +1,8 @@
 // Measures the gaps between tiles, by looking straight out from each edge.
-import ./floor { Floor, Tile }
+import ./floor { Floor, Maker, Tile }
 import ./piece { least_thickness, square_side }
 import ./plane { Point, Polygon, Segment }
+import ./shape { Bounds }
 
 pub const widest_joint = 5.0
 
@@ -96,8 +97,20 @@ fn by_hand_along(
   own
 }
 
+// The tiles that this maker laid, and their neighbors.
+pub fn tiles_around(tiles: [Tile], maker: Maker) -> List<Int> {
+  reaches =
+    tiles.filter_map(tile => if tile.laid_by == maker { some(reach_of(tile)) } else { none })
+  List.filled_by(tiles.size, index => index).filter(index => {
+    tile = tiles[index]
+    tile.laid_by == maker or reaches.any(reach => not reach.misses(tile.piece.shape.bounds))
+  })
+}
+
+fn reach_of(tile: Tile) -> Bounds { tile.piece.shape.bounds.grown(square_side) }
+
 fn neighbors_of(tiles: [Tile], index: Int) -> List<Neighbor> {
-  reach = tiles[index].piece.shape.bounds.grown(square_side)
+  reach = reach_of(tiles[index])
   var neighbors = List<Neighbor>()
   for other, tile in tiles {
     if other != index and not reach.misses(tile.piece.shape.bounds) {

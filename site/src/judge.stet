@@ -1,7 +1,7 @@
 // Judges a floor on the flow of its rows and the width of its gaps.
 import ./floor { Floor, Tile }
 import ./flow { Flow }
-import ./joints { Side, Sighting, crosses_tile, gaps_left_by_page, joints_by_hand, joints_of }
+import ./joints { Side, Sighting, crosses_tile, gaps_left_by_page, joints_by_hand, tiles_around }
 import ./plane { Segment }
 import ./shape { Shape }
 
@@ -11,8 +11,7 @@ const same_gap = 11.5
 
 pub data Report { by_hand: Size, crooked: List<Shape>, gaps: Gaps } where crooked.size <= by_hand
 
-// The player earns each tight joint beside a tile of theirs, and answers for the gaps that they
-// left.
+// The player's joints, which are those whose later tile they laid.
 pub data Gaps {
   tight: Size,
   wide: List<Segment>,
@@ -43,25 +42,35 @@ pub fn judge(laid: Floor, flow: Flow) -> Report {
 }
 
 fn survey(laid: Floor) -> Gaps {
-  var tight = Set<(Int, Side)>(), own = List<Sighting>(), others = List<Sighting>()
-  for index, tile in laid.tiles {
-    for joint in joints_of(laid, index) {
-      if not joint.is_wide() {
-        is_beside_hand = joint.across is :tile(other) and laid.tiles[other].laid_by == :hand
-        if tile.laid_by == :hand or is_beside_hand { tight.add(pair_of(index, joint.across)) }
-      }
-    }
-
-    own += joints_by_hand(laid.tiles, index).filter(seen => seen.joint.is_wide())
-    others += gaps_left_by_page(laid.tiles, index)
-  }
-
-  wide = distinct(own, laid.tiles)
+  (tight, wide) = own_joints(as_player_left(laid))
+  others = tiles_around(laid.tiles, :page).flat_map(index => gaps_left_by_page(laid.tiles, index))
   Gaps {
-    tight: tight.size,
+    tight,
     wide: wide.map(gap => gap.joint.span),
     left_by_page: distinct(wide + others, laid.tiles)[wide.size..].map(gap => gap.joint.span),
   }
+}
+
+// What the page has laid since the player's last tile bears on none of their joints.
+fn as_player_left(laid: Floor) -> [Tile] {
+  last = laid.tiles.find_last_where(tile => tile.laid_by == :hand) else -1
+  laid.tiles[..last + 1]
+}
+
+// How many of the player's joints are tight, and a sighting of each of their wide gaps.
+fn own_joints(tiles: [Tile]) -> (Size, List<Sighting>) {
+  var tight = Set<(Int, Side)>(), wide = List<Sighting>()
+  for index in tiles_around(tiles, :hand) {
+    for seen in joints_by_hand(tiles, index) {
+      if seen.joint.is_wide() {
+        wide.push(seen)
+      } else {
+        tight.add(pair_of(index, seen.joint.across))
+      }
+    }
+  }
+
+  (tight.size, distinct(wide, tiles))
 }
 
 // This is the same from both sides of a joint.

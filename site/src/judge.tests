@@ -1,5 +1,6 @@
 import random
 import ./floor { Maker, Tile }
+import ./joints { joints_of }
 import ./piece { Piece }
 import ./plane { Point, distance, heading, point, rectangle }
 import ./samples { brick_at, floor_of, shape_of, shore, square_at }
@@ -184,16 +185,18 @@ fn laid_by_turns(pieces: [Piece], seed: u16) -> Floor {
   }))
 }
 
-test "the player's gaps stay as they are, whatever the page lays, and after a tile elsewhere" (
+test "the player's joints stay as they are, whatever the page lays, and after a tile elsewhere" (
   seed: u16,
 ) {
   pieces = strewn_in_corner(seed)
   var laid = laid_by_turns(pieces[..20], seed)
   before = judge(laid, shore()).gaps
   laid.lay_for_page(pieces[20..] + chips_in_corner(seed))
-  expect judge(laid, shore()).gaps.wide == before.wide
+  covered = judge(laid, shore()).gaps
+  expect (covered.tight, covered.wide) == (before.tight, before.wide)
   expect laid.lay(Tile { piece: square_at(300.0, 100.0), laid_by: :hand })
-  expect judge(laid, shore()).gaps.wide == before.wide
+  resumed = judge(laid, shore()).gaps
+  expect (resumed.tight, resumed.wide) == (before.tight, before.wide)
 }
 
 test "the player answers for a wide gap beside the tile that they've just laid" (seed: u16) {
@@ -268,4 +271,50 @@ test "a tile of the page's that covers one wide spot doesn't part it from the ne
     (:hand, brick_at(second, 118.0, 7.0, 10.0)),
   ])
   expect gap_widths(report) == [8.0]
+}
+
+test "a tight joint belongs to whoever laid the later of its tiles" {
+  own = (Maker.hand, square_at(100.0, 100.0))
+  other = (Maker.page, square_at(122.0, 100.0))
+  expect judge_in_order([other, own]).joint_score() == 100
+  expect judge_in_order([own, other]).joint_score() is none
+  expect judge_in_order([own, other, (:hand, square_at(300.0, 100.0))]).joint_score() is none
+}
+
+test "a joint with the frame belongs to whoever laid the tile" {
+  report = judge_in_order([(:page, square_at(12.0, 18.0)), (:hand, square_at(12.0, 40.0))])
+  expect report.gaps.tight == 2 and report.gaps.wide.is_empty()
+  expect report.gaps.left_by_page.map(gap => gap.length()) == [8.0]
+}
+
+test "a strip between two squares closes the gap, unless the page laid it last" {
+  (laid_by, turn, tight, wide, score) =
+    each((Maker.page, 1, 1, 0, 100), (Maker.page, 2, 0, 1, 0), (Maker.hand, 2, 2, 0, 100))
+  var steps = [100.0, 134.0].map(x => (Maker.hand, square_at(x, 100.0)))
+  steps.insert(turn, (laid_by, brick_at(117.0, 100.0, 10.0, 20.0)))
+  report = judge_in_order(steps)
+  expect report.gaps.tight == tight and report.gaps.wide.size == wide
+  expect report.joint_score() == score
+}
+
+// The rule, word for word: each turn of the player's gets a floor without the page's later tiles.
+test "the player's joints are those found by taking up the page's later tiles" (seed: u16) {
+  laid = laid_by_turns(strewn_in_corner(seed) + chips_in_corner(seed)[..20], seed)
+  var tight = Set<(Int, Side)>(), wide = List<Segment>()
+  for turn, latest in laid.tiles {
+    if latest.laid_by == :page { continue }
+    bared = Floor.relaid(laid.tiles[..turn] + laid.tiles[turn..].filter(it => it.laid_by == :hand))
+    for index in 0..=turn {
+      for joint in joints_of(bared, index) {
+        if joint.across is :tile(other) and other > turn { continue }
+        if index != turn and joint.across != :tile(turn) { continue }
+        earlier = if index == turn { joint.across } else { Side.tile(index) }
+        if joint.is_wide() { wide.push(joint.span) } else { tight.add((turn, earlier)) }
+      }
+    }
+  }
+
+  gaps = judge(laid, shore()).gaps
+  expect gaps.tight == tight.size and gaps.wide.all(gap => wide.has(gap))
+  expect wide.all(spot => gaps.wide.any(gap => distance(gap.at(0.5), spot.at(0.5)) <= 11.5))
 }

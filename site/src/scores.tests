@@ -24,6 +24,16 @@ test "a crooked tile and a wide gap are each counted, and marked where they are"
   expect color_at(tab, "#overlay", 548.0, 290.0).a == 0
 }
 
+test "a tile of the page's that's lifted and pressed again earns its joints" {
+  row = [558.0, 580.0, 602.0].map(x => square_at(x, 290.0))
+  tab = open_with(Work(floor: floor_of(row, laid_by: :page)))
+  expect scores(tab)[1..] == ["Joints – 0 wide gaps", "By hand 0 of 3 laid"]
+  tab.click("Lift")
+  click_at(tab, 580.0, 290.0)
+  tab.click("Press it in")
+  expect scores(tab)[1..] == ["Joints 100% 0 wide gaps", "By hand 1 of 3 laid"]
+}
+
 // The flow here climbs by 2.7 degrees.
 test "the close view says how far the held piece is off the flow" {
   tab = open_floor()
