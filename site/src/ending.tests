@@ -66,7 +66,7 @@ test "the Joints score is the same before finishing, after it, and after a reloa
   tab = open_with(Work(floor: floor_of([100.0, 122.0, 152.0].map(x => square_at(x, 100.0)))))
   expect scores(tab)[1] == "Joints 50% 1 wide gap"
   flood(tab)
-  expect scores(tab)[1] == "Joints 50% 1 wide gap"
+  expect scores(tab)[1] == "Joints 50% 1 wide gap" and tab.is_visible("You made 1 tight joint.")
   tab.reload()
   expect scores(tab)[1] == "Joints 50% 1 wide gap" and (tile_count(tab) else 0) > 1536
 }

@@ -3,6 +3,7 @@ import widgets/shortcuts
 import ./flow { most_skew }
 import ./joints { widest_joint }
 import ./keys
+import ./rank { Rank }
 
 pub view Help(on.close) {
   <dialog.Dialog class="help" aria-label="How to play" on.close={on.close()}>
@@ -34,7 +35,8 @@ pub view Help(on.close) {
         <p>
           <b>"Score. "</b>
           "A joint is yours if you laid the later of its two tiles, or the tile that meets the frame. "
-          "Only your joints count, so what the page lays neither costs nor earns you anything."
+          "Only your joints count, so what the page lays neither costs nor earns you anything. "
+          "A Journeyman needs {Rank.journeyman.joints} tight joints, and a Master {Rank.master.joints}."
         </p>
         <p>
           <b>"Look. "</b>

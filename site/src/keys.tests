@@ -40,6 +40,7 @@ test "the help gives the limits, and keys do nothing behind it" {
   tab = open_floor()
   tab.click("How to play")
   expect tab.has_text(css("dialog"), "over 12° off") and tab.has_text(css("dialog"), "over 5 mm")
+  expect tab.has_text(css("dialog"), "A Journeyman needs 10 tight joints, and a Master 30.")
   tab.press("h")
   tab.click("Close")
   expect tray(tab).is_empty()

@@ -1,28 +1,31 @@
 // What the guild calls the maker of a floor.
 import ./judge { Report }
 
-// A rank takes this many tiles laid by hand, and this percentage for both the flow and the joints.
-pub table Rank | title: Str   | tiles: Int | score: Int | remark: Str {
-  patron       | "Patron"     | 0          | 0          | "You have a fine floor, and clean hands."
-  apprentice   | "Apprentice" | 3          | 0          | "There's mortar under your nails, and a dolphin to show for it."
-  journeyman   | "Journeyman" | 15         | 75         | "Your rows swim with the dolphin, and your joints hold."
-  master       | "Master"     | 45         | 95         | "They'll dig this up in two thousand years, and stare."
+// A rank takes this many tiles laid by hand, this many tight joints of the player's own, and this
+// percentage for both scores.
+pub table Rank | title: Str   | tiles: Int | joints: Int | score: Int | remark: Str {
+  patron       | "Patron"     | 0          | 0           | 0          | "You have a fine floor, and clean hands."
+  apprentice   | "Apprentice" | 3          | 0           | 0          | "There's mortar under your nails, and a dolphin to show for it."
+  journeyman   | "Journeyman" | 15         | 10          | 75         | "Your rows swim with the dolphin, and your joints hold."
+  master       | "Master"     | 45         | 30          | 95         | "They'll dig this up in two thousand years, and stare."
 }
 
 // This goes by the counts themselves, so that no rounding can earn a rank or cost one.
-spec fn reaches(report: Report, tiles: Int, percent: Int) -> Bool {
+spec fn reaches(report: Report, tiles: Int, tight: Int, percent: Int) -> Bool {
   joints = report.gaps.tight + report.gaps.wide.size
   report.by_hand >= tiles
     and 100 * (report.by_hand - report.crooked.size) >= percent * report.by_hand
-    and joints > 0
+    and report.gaps.tight >= tight
     and 100 * report.gaps.tight >= percent * joints
 }
 
 pub fn rank_of(report: Report) -> Rank {
-  claim (result == :master) == reaches(report, 45, 95)
-  claim (result is :journeyman | :master) == reaches(report, 15, 75)
+  claim (result == :master) == reaches(report, 45, 30, 95)
+  claim (result is :journeyman | :master) == reaches(report, 15, 10, 75)
   claim (result == :patron) == (report.by_hand < 3)
 
   weaker = min(report.flow_score() else 0, report.joint_score() else 0)
-  Rank.all.last_where(rank => report.by_hand >= rank.tiles and weaker >= rank.score) else :patron
+  Rank.all.last_where(rank => {
+    report.by_hand >= rank.tiles and report.gaps.tight >= rank.joints and weaker >= rank.score
+  }) else :patron
 }

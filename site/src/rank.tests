@@ -34,3 +34,23 @@ test rank_with {
   0, 251     => :apprentice
   1000, 1000 => :apprentice
 }
+
+// The rank for straight tiles, of which some make a row with this many joints and the rest lie
+// apart.
+fn rank_by_joints(tiles: Size, tight: Size) -> Rank {
+  row = List.filled_by(tight + 1, i => square_at(50.0 + 22.0 * F64(i), 50.0))
+  apart = List.filled_by(tiles - row.size, i => {
+    square_at(50.0 + 50.0 * F64(i % 15), 100.0 + 50.0 * F64(i / 15))
+  })
+
+  rank_of(judge(floor_of(row + apart), shore()))
+}
+
+test rank_by_joints {
+  3, 0   => :apprentice
+  15, 9  => :apprentice
+  15, 10 => :journeyman
+  45, 1  => :apprentice
+  45, 29 => :journeyman
+  45, 30 => :master
+}
