@@ -5,9 +5,14 @@ import ./rows
 import ./session
 
 pub view Coach() {
-  <p class="coach" class.warning={hand.complaint is not none} role="status">
-    {hand.complaint else advice()}
-  </p>
+  <p class="coach" class.warning={warning() is not none} role="status">{warning() else advice()}</p>
+}
+
+// A step that's refused leaves the floor new, so the player is told both things.
+fn warning() -> Text? {
+  if not session.is_stand_in { return hand.complaint }
+  unread = "Your saved floor couldn't be read, so this is a new one."
+  if hand.complaint is some(complaint) { "{unread} {complaint}" } else { unread }
 }
 
 fn advice() -> Text {

@@ -1,4 +1,5 @@
 // The mosaic that's being made.
+import json
 import router
 import storage
 import extra/undo { History }
@@ -17,6 +18,10 @@ live slot = storage.slot("mosaic", Saved {}, on.outside_change: load())
 pub var posture = @slot.value.posture
 pub var work = @slot.value.restored()
 var history = History<Work>.new(max_steps: 100)
+
+// Whether this floor stands in for a save that couldn't be read. It ends with the player's first
+// step, even if that can't be saved.
+pub var is_stand_in = @slot.is_unreadable
 
 pub live can_undo = @history.can_undo()
 pub live can_redo = @history.can_redo()
@@ -55,11 +60,18 @@ pub fn step_forward() {
 
 pub fn start_over(chosen: Posture) {
   open(Saved { posture: chosen })
-  _ = save()
+  if save() and @slot.is_unreadable { replace_unreadable() }
+}
+
+// The slot takes its default floor for no change, and won't write that over text it can't read.
+fn replace_unreadable() {
+  if not Storage.set(:local, "mosaic.unread", Storage.get(:local, "mosaic")) { return }
+  _ = Storage.set(:local, "mosaic", json.encode(Saved(@posture, @work)))
 }
 
 // If this tab has missed another's save, that one is loaded instead, and this returns false.
 fn save() -> Bool {
+  @is_stand_in = false
   (known, latest) = (@slot.value, Saved(@posture, @work))
   @slot.change(it => {
     if it != known { return false }
@@ -68,7 +80,10 @@ fn save() -> Bool {
   })
 }
 
-fn load() { open(@slot.value) }
+fn load() {
+  open(@slot.value)
+  @is_stand_in = @slot.is_unreadable
+}
 
 fn open(mosaic: Saved) {
   hand.take_fresh_square()

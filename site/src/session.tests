@@ -1,7 +1,7 @@
 import json
 import test_tabs { BrowserTab, css, wait }
 import ./player {
-  click_at, color_at, flood, has_tile_at, open_floor, scores, start_row, tile_count, tray,
+  click_at, color_at, flood, has_tile_at, open_floor, point_at, scores, start_row, tile_count, tray,
 }
 import ./samples { floor_of, square_at }
 
@@ -145,4 +145,75 @@ test "the browser asks before a tab is left, just when its work couldn't be save
   tab.click("Halve")
   tab.reload()
   expect tab.browser_messages() == if is_full { ["Leave site?"] } else { [] }
+}
+
+const unread_warning = "Your saved floor couldn't be read, so this is a new one."
+
+fn open_unreadable() -> BrowserTab {
+  tab = open_floor()
+  tab.store(:local, "mosaic", "not a floor", is_heard: false)
+  tab.reload()
+  wait(100ms)
+  tab
+}
+
+fn is_warned(tab: BrowserTab) -> Bool { tab.has_text(css(".coach"), unread_warning) }
+
+test "an unreadable save is kept aside, and warned of until a tile is pressed" {
+  set_time_limit(120s)
+  tab = open_unreadable()
+  expect tile_count(tab) == 0 and tab.texts(css(".coach.warning")) == [unread_warning]
+  point_at(tab, 580.0, 290.0)
+  expect tab.texts(css(".coach.warning")) == [unread_warning]
+  click_at(tab, 580.0, 290.0)
+  expect tab.has_text(css(".coach:not(.warning)"), "Lay 2 more") and not is_warned(tab)
+  expect tab.stored(:local, "mosaic.unread") == "not a floor"
+  tab.reload()
+  expect tile_count(tab) == 1 and not is_warned(tab)
+}
+
+test "an unreadable save's warning outlasts every step that leaves the floor new" {
+  set_time_limit(120s)
+  tab = open_unreadable()
+  for button in ["Gold", "New floor", "Keep this floor", "Finish and flood"] { tab.click(button) }
+  tab.press("escape")
+  tab.click("Lift")
+  expect is_warned(tab)
+  click_at(tab, 100.0, 100.0)
+  expect tab.texts(css(".coach")) == ["{unread_warning} There's no tile there to lift."]
+  tab.reload()
+  expect is_warned(tab)
+}
+
+test "an unreadable save's warning ends with a nip, a new floor or a finish, saved or not" {
+  set_time_limit(120s)
+  buttons = each("Halve", "New floor,Leaping", "Finish and flood,Lay the rest")
+  is_full = each(false, true)
+  tab = open_unreadable()
+  tab.set_frame_rate(4)
+  tab.set_storage_full(is_full)
+  for button in buttons.split(',') { tab.click(button) }
+  expect not is_warned(tab)
+  expect tab.stored(:local, if is_full { "mosaic" } else { "mosaic.unread" }) == "not a floor"
+  tab.reload()
+  expect is_warned(tab) == is_full
+}
+
+test "an unreadable save's warning ends when another tab's floor comes in, even a bare one" {
+  tab = open_unreadable()
+  tab.store(:local, "mosaic", "nor is this")
+  expect is_warned(tab)
+  tab.store(:local, "mosaic", json.encode(Saved {}))
+  expect not is_warned(tab)
+}
+
+test "a first visit isn't warned, and nor is a tab that keeps its floor when the save turns unreadable" {
+  tab = open_floor()
+  expect not is_warned(tab)
+  click_at(tab, 100.0, 100.0)
+  tab.store(:local, "mosaic", "not a floor")
+  expect tile_count(tab) == 1 and not is_warned(tab)
+  tab.click("Halve")
+  tab.reload()
+  expect tile_count(tab) == 1 and not is_warned(tab)
 }
