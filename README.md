@@ -25,7 +25,7 @@ killed may lose the last minute of work.
 
 If a save can't be read, you get a bare floor, and the old text is kept under "mosaic.unread". The
 line of advice warns of it until you nip, press a tile, finish or start a new floor, or a readable
-floor comes in from another tab.
+floor comes in from another tab. Meanwhile, the reason for a refused step follows the warning.
 
 ## How it's judged
 
@@ -66,6 +66,8 @@ no score or rank, so every floor is judged by these rules, however old it is.
   and no wide one, whose centers' distances from the outline are within 6 mm of the latest one's.
 - **What if a saved piece is misshapen?** If its corners are out of order or dent inward, it loads
   as the smallest convex shape around them. A piece with no area, or a tile with no room, is left out.
+- **What if the page laid a tile between two wide spots of yours, after one and before the other?**
+  It was there when you left the second, so they're two gaps. A tile that covers one doesn't part them.
 - **When is a floor finished?** When you say so. Laying all 1,900 or so tiles by hand is optional.
 
 ## The rules that it keeps
@@ -112,9 +114,14 @@ work.stet and rows.stet).
 
 **The scores and the ranks are as given above** (judge.stet and rank.stet).
 - Proved: each follows from the judge's counts, and a score is 100% only if there's no fault.
+- Proved: no one is a Journeyman unless the judge counts 10 tight joints as theirs, or a Master
+  unless it counts 30.
+- Proved: whatever tiles the page adds to a floor, both scores, the counts of your tight joints and
+  wide gaps, and the rank stay as they were.
 - Only tested: measuring the joints, counting the tight and the wide ones, and saying whose they are.
+  So is that your joints stay as they were once you lay more tiles elsewhere, and mending a gap.
 
-Undo, the water, the controls and all that's drawn are only tested.
+Undo, the warning of an unreadable save, the water, the controls and all that's drawn are only tested.
 
 ## The code, in site/src
 

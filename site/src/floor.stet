@@ -100,6 +100,13 @@ pub fn Floor.lay_for_page(edit self, pieces: [Piece]) {
   for piece in pieces { _ = @lay(Tile { piece, laid_by: :page }) }
 }
 
+pub spec fn adds_page_tiles(before: Floor, after: Floor) -> Bool {
+  count = before.tiles.size
+  after.tiles.size >= count
+    and after.tiles[..count] == before.tiles
+    and every tile in after.tiles[count..] { tile.laid_by == :page }
+}
+
 // Joints take up about a fifth of a finished floor.
 pub fn Floor.is_covered(self) -> Bool {
   @tiles.sum(tile => tile.piece.shape.polygon().area()) >= 0.79 * size.x * size.y

@@ -1,5 +1,5 @@
 // Judges a floor on the flow of its rows and the width of its gaps.
-import ./floor { Floor, Tile }
+import ./floor { Floor, Tile, adds_page_tiles }
 import ./flow { Flow }
 import ./joints { Side, Sighting, crosses_tile, gaps_left_by_page, joints_by_hand, tiles_around }
 import ./plane { Segment }
@@ -39,6 +39,20 @@ pub fn judge(laid: Floor, flow: Flow) -> Report {
   own = laid.tiles.filter(tile => tile.laid_by == :hand).map(tile => tile.piece.shape)
   crooked = own.filter(shape => flow.is_crooked(shape))
   Report { by_hand: own.size, crooked, gaps: survey(laid) }
+}
+
+pub proof fn the_page_changes_no_count(before: Floor, after: Floor, flow: Flow) {
+  require adds_page_tiles(before, after)
+
+  claim if judge(before, flow) returns was and judge(after, flow) returns now {
+    now.by_hand == was.by_hand
+      and now.crooked.size == was.crooked.size
+      and now.gaps.tight == was.gaps.tight
+      and now.gaps.wide.size == was.gaps.wide.size
+  }
+
+  prove after.tiles == before.tiles + after.tiles[before.tiles.size..]
+  prove as_player_left(after) == as_player_left(before)
 }
 
 fn survey(laid: Floor) -> Gaps {

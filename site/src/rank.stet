@@ -1,5 +1,7 @@
 // What the guild calls the maker of a floor.
-import ./judge { Report }
+import ./floor { Floor, adds_page_tiles }
+import ./flow { Flow }
+import ./judge { Report, judge, the_page_changes_no_count }
 
 // A rank takes this many tiles laid by hand, this many tight joints of the player's own, and this
 // percentage for both scores.
@@ -28,4 +30,19 @@ pub fn rank_of(report: Report) -> Rank {
   Rank.all.last_where(rank => {
     report.by_hand >= rank.tiles and report.gaps.tight >= rank.joints and weaker >= rank.score
   }) else :patron
+}
+
+// Whatever the page lays, to continue a row or to finish, the player stands just as they did.
+pub proof fn the_page_neither_costs_nor_earns(before: Floor, after: Floor, flow: Flow) {
+  require adds_page_tiles(before, after)
+
+  claim if judge(before, flow) returns was and judge(after, flow) returns now {
+    now.flow_score() == was.flow_score()
+      and now.joint_score() == was.joint_score()
+      and now.gaps.tight == was.gaps.tight
+      and now.gaps.wide.size == was.gaps.wide.size
+      and rank_of(now) == rank_of(was)
+  }
+
+  the_page_changes_no_count(before, after, flow)
 }

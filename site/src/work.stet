@@ -1,5 +1,5 @@
 // All the stone that has left the bowl: what's on the floor, and the loose pieces in the tray.
-import ./floor { Floor, Tile }
+import ./floor { Floor, Tile, adds_page_tiles }
 import ./piece { Piece, Pose, Stone, square }
 import ./plane { Segment }
 import ./shape
@@ -88,6 +88,7 @@ pub fn Work.lift(edit self, index: Int) {
 // The page's tiles come ready shaped from a stock of its own, so the tray isn't touched.
 pub fn Work.lay_for_page(edit self, pieces: [Piece]) {
   claim @tray == old @tray
+  claim adds_page_tiles(old @floor, @floor)
   claim every index, tile in old @floor.tiles { @floor.tiles.get(index) == tile }
   claim every added in old @floor.tiles.size..@floor.tiles.size {
     every tile in old @floor.tiles {
