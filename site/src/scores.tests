@@ -1,6 +1,6 @@
 import test_tabs { css, wait }
 import ./player { click_at, color_at, open_floor, open_with, point_at, scores }
-import ./samples { floor_of, square_at }
+import ./samples { brick_at, floor_of, square_at }
 import ./work { Work }
 
 with test_tabs
@@ -22,6 +22,15 @@ test "a crooked tile and a wide gap are each counted, and marked where they are"
   ring = color_at(tab, "#overlay", 602.0, 290.0)
   expect ring.r > 200 and 120 < ring.g < 170
   expect color_at(tab, "#overlay", 548.0, 290.0).a == 0
+}
+
+test "a wide gap is still ringed in amber once the page has covered it" {
+  var laid = floor_of([580.0, 612.0].map(x => square_at(x, 290.0)))
+  laid.lay_for_page([brick_at(596.0, 290.0, 8.0, 20.0)])
+  tab = open_with(Work(floor: laid))
+  wait(200ms)
+  ring = color_at(tab, "#overlay", 602.0, 290.0)
+  expect scores(tab)[1] == "Joints 0% 1 wide gap" and ring.r > 200 and 120 < ring.g < 170
 }
 
 test "a tile of the page's that's lifted and pressed again earns its joints" {
