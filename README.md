@@ -14,7 +14,8 @@ whose pages are experimental, and it has only been tried in Chromium.
 - **Nip.** Drag a line across the piece in the close view. To fill an awkward gap, click it first,
   and the piece waits there while you cut it to fit. Both parts go to the tray.
 - **Continue.** Three straight tiles close together start a row. The page can carry on the row of
-  your latest tile, both ways, in your pattern of colors. It leaves the tight corners to you.
+  your latest tile, both ways, in your size of tile and pattern of colors. It leaves the tight
+  corners to you.
 - **Finish and flood.** The page lays what's still bare and lets the water in, and you get a rank.
 
 The question mark lists the keys, and how to lift and zoom. The keyboard can aim a cut too.
@@ -33,17 +34,23 @@ The *flow* at a spot runs parallel to the nearest part of the outline. A tile's 
 those at least 0.6 as long as its longest. It's *crooked* if none of them is within 12° of running
 along the flow at its center of gravity, or square across it.
 
+A tile is *astride* if its rim, anywhere along it, reaches over 3 mm inside the outline and over 3 mm
+outside it. That never makes it crooked. Yours are crossed in violet, counted under Flow, and no part
+of a row. A held piece that would lie astride slides 4 mm straight away from the outline, if it then
+has room and isn't astride. Otherwise the close view says "Astride the outline", and you can still
+press it.
+
 A gap is *wide* if it's over 5 mm but too narrow for a whole 20 mm square. Gaps are measured at
 three points of each edge that's 6 mm long, or nine tenths as long as its tile is thick. The median
 counts, so a small hole at a corner may go unmarked. A point that faces a tight joint in the next
 row counts as tight. Wide spots within 11.5 mm of each other are one gap, unless a tile lies between
 them.
 
-The Flow score is the share of your tiles that are straight. The Joints score is the share of your
-joints that aren't wide, and is "–" while you have none. Both round down.
+The Flow score is the share of your tiles that are neither crooked nor astride. The Joints score is
+the share of your joints that aren't wide, and is "–" while you have none. Both round down.
 
 What the page lays neither costs nor earns you anything. Continuing a row or finishing the floor
-never changes either score, the count of your wide gaps, or your rank.
+never changes either score, any count of yours, or your rank.
 - Every joint, tight or wide, belongs to whoever laid the later of its two tiles, and a joint with
   the frame to whoever laid the tile. So a piece that you fit among the page's tiles earns its joints
   with them. A tile of the page's that you lift and press again is yours.
@@ -53,8 +60,23 @@ never changes either score, the count of your wide gaps, or your rank.
   Finishing doesn't fill it. The page's gaps are ringed in white.
 
 An Apprentice has laid 3 tiles by hand. A Journeyman has laid 15 and made 10 tight joints, with both
-scores at 75% or more. A Master has laid 45 and made 30, at 95%. Anyone else is a Patron. A save holds
-no score or rank, so every floor is judged by these rules, however old it is.
+scores at 75% or more. A Master has laid 45 and made 30, at 95%, and has 10 *fine* tiles: laid by hand,
+300 mm² or less, and neither crooked nor astride. Anyone else is a Patron. A save holds no score or
+rank, so every floor is judged by these rules, however old it is.
+
+## What the page lays
+
+A tile's *length* is its extent along the flow and its *width* its extent across it, both measured
+square to the main edge that best follows the flow. A row's length and width are each the median of
+its hand-laid tiles (the lower of two middles), kept between 8 and 20 mm, and the page continues it in
+tiles of that size.
+
+A row under 18 mm wide is *narrow*, and keeps its tiles' mean distance from the outline. Any other is
+drawn to the middle of its lane, if that's within 4 mm. Where a narrow row leaves 8 mm or more of its
+lane bare, finishing lays an even row there. Behind a narrow row that edges the dolphin, it uses the
+body's colors. It gives the eye a rim of marble.
+
+The page never lays a tile astride, but cuts it back. Any that it laid in an old save stay, unmarked.
 
 ## Where the brief was open
 
@@ -62,8 +84,9 @@ no score or rank, so every floor is judged by these rules, however old it is.
   neither takes from your tray nor fills it with a thousand offcuts.
 - **Is every cut a nip?** One that misses, or would leave a sliver under 2.5 mm, is refused, and the
   piece stays whole. One that meets an edge within 0.1 mm of a corner goes through that corner.
-- **What's a well-started row?** Three straight tiles of yours, each with a tight joint to the next
-  and no wide one, whose centers' distances from the outline are within 6 mm of the latest one's.
+- **What's a well-started row?** Three straight tiles of yours, none astride, each with a tight joint
+  to the next and no wide one, whose centers' distances from the outline are within 6 mm of the
+  latest one's.
 - **What if a saved piece is misshapen?** If its corners are out of order or dent inward, it loads
   as the smallest convex shape around them. A piece with no area, or a tile with no room, is left out.
 - **What if the page laid a tile between two wide spots of yours, after one and before the other?**
