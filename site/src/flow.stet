@@ -1,5 +1,5 @@
 // The way that rows should run at each spot, which is parallel to the nearest part of the outline.
-import ./plane { Point, Polygon, degrees_of }
+import ./plane { Point, Polygon, degrees_of, distance }
 import ./shape { Shape }
 
 // In degrees.
@@ -8,11 +8,25 @@ pub const most_skew = 12.0
 // A main edge is at least this share of the length of its tile's longest.
 const main_edge_share = 0.6
 
+// How far a tile that lies on one side of the outline may reach over to the other.
+pub const most_overhang = 3.0
+
+// A rim is measured at least this finely, so its reach is never out by more than half of this.
+const finest_step = 0.2
+
 pub data Flow { outline: Polygon }
 
 pub data Reading {
   direction: Point,  // A unit vector, which goes clockwise round the figure.
   level: F64,        // The distance from the outline, which is negative inside the figure.
+}
+
+// The unit vector that points straight out of the figure, or away from it.
+pub fn Reading.outward(self) -> Point { -@direction.perpendicular() }
+
+// This is 1 outside the figure, and -1 inside it.
+pub fn Reading.side(self) -> F64 {
+  if @level < 0.0 { -1.0 } else { 1.0 }
 }
 
 pub fn Flow.at(self, spot: Point) -> Reading {
@@ -59,4 +73,29 @@ pub proof fn only_its_own_position_counts(shape: Shape, one: Flow, other: Flow) 
   require identical(one.at(shape.center()).direction, other.at(shape.center()).direction)
 
   claim one.is_crooked(shape) == other.is_crooked(shape)
+}
+
+pub fn Flow.is_astride(self, shape: Shape) -> Bool {
+  (rim, center) = (shape.polygon(), shape.center())
+  reading = @at(center)
+
+  // Most tiles are nowhere near the outline, which is the quicker thing to find out.
+  if rim.corners.all(corner => distance(corner, center) < reading.level.abs()) { return false }
+  @overhang(rim, -reading.side()) is not none and @overhang(rim, reading.side()) is not none
+}
+
+// A spot on a rim that's over 3 mm to this side of the outline. No level changes faster than a spot
+// moves, so each step can be as long as the last spot fell short.
+pub fn Flow.overhang(self, rim: Polygon, side: F64) -> Point? {
+  for edge in rim.edges() {
+    var gone = 0.0
+    while gone < edge.length() {
+      spot = edge.from + edge.direction() * gone
+      shortfall = most_overhang - side * @at(spot).level
+      if shortfall < 0.0 { return spot }
+      gone += max(shortfall, finest_step)
+    }
+  }
+
+  none
 }

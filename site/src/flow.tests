@@ -1,6 +1,6 @@
 import ./dolphin { Dolphin, Posture }
-import ./plane { distance, heading, point, rectangle }
-import ./samples { disk, shape_of, shore, square_at }
+import ./plane { heading, point, rectangle }
+import ./samples { brick_at, disk, reach_across, shape_of, shore, square_at }
 
 test "the flow circles a disk, inside it and out" (degrees: u16) {
   radius = each(60.0, 100.0, 250.0)
@@ -67,4 +67,35 @@ test "round each dolphin, the flow is square to the way to the nearest of its ou
     marks = edges.flat_map(edge => List.filled_by(10, i => edge.at(F64(i) / 10.0)))
     expect marks.all(mark => distance(mark, spot) > reading.level.abs() - 1e-6)
   }
+}
+
+test "a tile is astride if it reaches over 3 mm to both sides of the outline" {
+  way = each(-1.0, 1.0)
+  for (off, is_astride) in [(0.0, true), (6.9, true), (7.1, false), (11.0, false), (50.0, false)] {
+    tile = square_at(500.0, 400.0 + way * off).shape
+    expect shore().is_astride(tile) == is_astride and not shore().is_crooked(tile)
+  }
+
+  expect not shore().is_astride(brick_at(500.0, 400.0 + way * 0.1, 20.0, 6.0).shape)
+  expect shore().is_astride(brick_at(500.0, 400.0, 20.0, 6.2).shape)
+}
+
+test "the flipper's tip puts a square astride, though none of its corners is inside" {
+  (flow, tile) = (dolphins[0], square_at(636.0, 448.0, degrees: 45.0).shape)
+  expect tile.polygon().corners.all(corner => flow.at(corner).level > -1.0)
+  expect flow.is_astride(tile) and not flow.is_crooked(tile)
+}
+
+test "a tile near a dolphin's outline is astride just when a slow walk round its rim says so" (
+  place: u16,
+  off: (i8, i8),
+  size: (u8, u8),
+  turn: u8,
+) {
+  flow = dolphins[place % 3]
+  at = flow.outline.corners[Int(place) % flow.outline.corners.size]
+    + point(F64(off.0), F64(off.1)) / 10.0
+  tile = shape_of(rectangle(at, heading(F64(turn)), F64(20 - size.0 % 18), F64(20 - size.1 % 18)))
+  reach = reach_across(flow, tile)
+  if not reach.is_near(3.0, 0.15) { expect flow.is_astride(tile) == (reach > 3.0) }
 }

@@ -9,7 +9,15 @@ import ./shape { Shape }
 // unless there's a tile between them.
 const same_gap = 11.5
 
-pub data Report { by_hand: Size, crooked: List<Shape>, gaps: Gaps } where crooked.size <= by_hand
+pub data Report {
+  by_hand: Size,
+  crooked: List<Shape>,
+  astride: List<Shape>,
+  faulty: Size,  // A tile that's both crooked and astride counts once here.
+  gaps: Gaps,
+} where max(crooked.size, astride.size) <= faulty <= min(by_hand, crooked.size + astride.size)
+
+data Finding { shape: Shape, is_crooked: Bool, is_astride: Bool }
 
 // The player's joints, which are those whose later tile they laid.
 pub data Gaps {
@@ -35,10 +43,30 @@ pub fn judge(laid: Floor, flow: Flow) -> Report {
   claim result.crooked.size
     == laid.tiles.count(tile => tile.laid_by == :hand and flow.is_crooked(tile.piece.shape))
 
-  // The page lays no crooked tiles, so only the player's need to be looked at.
-  own = laid.tiles.filter(tile => tile.laid_by == :hand).map(tile => tile.piece.shape)
-  crooked = own.filter(shape => flow.is_crooked(shape))
-  Report { by_hand: own.size, crooked, gaps: survey(laid) }
+  // The page's tiles in an old save may be astride, and they go unmarked.
+  claim result.astride
+    == laid.tiles
+      .filter(tile => tile.laid_by == :hand and flow.is_astride(tile.piece.shape))
+      .map(tile => tile.piece.shape)
+  claim result.faulty == laid.tiles.count(tile => {
+    tile.laid_by == :hand
+      and (flow.is_crooked(tile.piece.shape) or flow.is_astride(tile.piece.shape))
+  })
+
+  own = laid.tiles
+    .filter(tile => tile.laid_by == :hand)
+    .map(tile => finding(tile.piece.shape, flow))
+  Report {
+    by_hand: own.size,
+    crooked: own.filter(it => it.is_crooked).map(it => it.shape),
+    astride: own.filter(it => it.is_astride).map(it => it.shape),
+    faulty: own.count(it => it.is_crooked or it.is_astride),
+    gaps: survey(laid),
+  }
+}
+
+fn finding(shape: Shape, flow: Flow) -> Finding {
+  Finding { shape, is_crooked: flow.is_crooked(shape), is_astride: flow.is_astride(shape) }
 }
 
 pub proof fn the_page_changes_no_count(before: Floor, after: Floor, flow: Flow) {
@@ -47,6 +75,8 @@ pub proof fn the_page_changes_no_count(before: Floor, after: Floor, flow: Flow) 
   claim if judge(before, flow) returns was and judge(after, flow) returns now {
     now.by_hand == was.by_hand
       and now.crooked.size == was.crooked.size
+      and now.astride.size == was.astride.size
+      and now.faulty == was.faulty
       and now.gaps.tight == was.gaps.tight
       and now.gaps.wide.size == was.gaps.wide.size
   }
@@ -120,10 +150,12 @@ fn percent(good: Int, all: Int) -> Int? {
 }
 
 pub fn Report.flow_score(self) -> Int? {
-  claim is_share(result, @by_hand - @crooked.size, @by_hand)
-  claim if result is some(score) { 0 <= score <= 100 and (score == 100) == @crooked.is_empty() }
+  claim is_share(result, @by_hand - @faulty, @by_hand)
+  claim if result is some(score) {
+    0 <= score <= 100 and (score == 100) == (@crooked.is_empty() and @astride.is_empty())
+  }
 
-  percent(@by_hand - @crooked.size, @by_hand)
+  percent(@by_hand - @faulty, @by_hand)
 }
 
 pub fn Report.joint_score(self) -> Int? {

@@ -1,9 +1,10 @@
 import random
+import ./dolphin { Dolphin }
 import ./floor { Maker, Tile }
 import ./joints { joints_of }
 import ./piece { Piece }
 import ./plane { Point, distance, heading, point, rectangle }
-import ./samples { brick_at, floor_of, shape_of, shore, square_at }
+import ./samples { basalt_at, brick_at, floor_of, shape_of, shore, square_at }
 
 fn gap_widths(report: Report) -> List<F64> { report.gaps.wide.map(gap => gap.length().round_to(2)) }
 
@@ -51,6 +52,20 @@ test "the scores are the shares of straight tiles and of tight joints" {
   row = [100.0, 122.0, 144.0, 174.0].map(x => square_at(x, 100.0))
   report = judge(floor_of(row + [square_at(400.0, 100.0, degrees: 30.0)]), shore())
   expect report.flow_score() == 80 and report.joint_score() == 66
+}
+
+test "straight squares across the outline cost the Flow score, and not the Joints score" {
+  row = [(725.0, 133.0, 11.0), (747.0, 137.0, 14.0), (769.0, 143.0, 17.0)].map(it => basalt_at(it))
+  report = judge(floor_of(row), Dolphin(:leaping).flow)
+  expect report.crooked.is_empty() and report.astride == row.map(it => it.shape)
+  expect report.flow_score() == 0 and report.joint_score() == 100
+  expect judge(floor_of(row, laid_by: :page), Dolphin(:leaping).flow).astride.is_empty()
+}
+
+test "a tile that's both crooked and astride costs the Flow score once" {
+  places = [(724.0, 133.0, 45.0), (769.0, 143.0, 17.0), (724.0, 78.0, 11.0), (758.0, 85.0, 14.0)]
+  report = judge(floor_of(places.map(it => basalt_at(it))), Dolphin(:leaping).flow)
+  expect report.crooked.size == 1 and report.astride.size == 2 and report.flow_score() == 50
 }
 
 test "the page's tiles earn no score" {

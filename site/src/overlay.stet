@@ -4,10 +4,11 @@ import ./brush { Pen, fill, stroke, trace_circle, trace_line, trace_polygon }
 import ./judge { Report }
 import ./needle { Needle }
 import ./piece { Piece, Pose }
-import ./plane { Polygon, Segment }
+import ./plane { Point, Polygon, Segment, point }
 
 const red = "#ff3b30"
 const amber = "#ff9f0a"
+const violet = "#d17bff"
 const green = "#6dffa8"
 
 pub fn paint_held(pen: Pen, held: Piece, pose: Pose, has_room: Bool) {
@@ -36,8 +37,19 @@ pub fn paint_marks(pen: Pen, report: Report) {
     stroke(pen, red, 3.0)
   }
 
+  for shape in report.astride { paint_cross(pen, shape.center()) }
   for gap in report.gaps.left_by_page { paint_ring(pen, gap, "white", 1.6) }
   for gap in report.gaps.wide { paint_ring(pen, gap, amber, 3.0) }
+}
+
+// It's small enough to show inside the red outline of a tile that's crooked too.
+fn paint_cross(pen: Pen, center: Point) {
+  for (color, width) in [("white", 4.0), (violet, 2.4)] {
+    for arm in [point(4.5, 4.5), point(4.5, -4.5)] {
+      trace_line(pen, [center - arm, center + arm])
+      stroke(pen, color, width)
+    }
+  }
 }
 
 fn paint_ring(pen: Pen, gap: Segment, color: Str, width: F64) {

@@ -16,7 +16,7 @@ pub table Rank | title: Str   | tiles: Int | joints: Int | score: Int | remark: 
 spec fn reaches(report: Report, tiles: Int, tight: Int, percent: Int) -> Bool {
   joints = report.gaps.tight + report.gaps.wide.size
   report.by_hand >= tiles
-    and 100 * (report.by_hand - report.crooked.size) >= percent * report.by_hand
+    and 100 * (report.by_hand - report.faulty) >= percent * report.by_hand
     and report.gaps.tight >= tight
     and 100 * report.gaps.tight >= percent * joints
 }

@@ -21,6 +21,8 @@ fn rank_with(crooked: Size, wide: Size) -> Rank {
   rank_of(Report {
     by_hand: 1000,
     crooked: List.filled(crooked, square_at(0.0, 0.0).shape),
+    astride: [],
+    faulty: crooked,
     gaps: Gaps { tight: 1000 - wide, wide: List.filled(wide, gap), left_by_page: [] },
   })
 }

@@ -32,6 +32,19 @@ pub fn brick_at(x: F64, y: F64, width: F64, height: F64, stone: Stone = :gold) -
   Piece { shape: shape_of(rectangle(point(x, y), heading(0.0), width, height)), stone }
 }
 
+// A tile as the tickets give one: its center, its clockwise turn, and its length and width.
+pub fn basalt_at(place: (F64, F64, F64), length: F64 = 20.0, width: F64 = 20.0) -> Piece {
+  outline = rectangle(point(place.0, place.1), heading(place.2), length, width)
+  Piece { shape: shape_of(outline), stone: :basalt }
+}
+
+// The lesser of how far a tile's rim reaches inside the outline and outside it, found the slow way.
+pub fn reach_across(flow: Flow, tile: Shape) -> F64 {
+  spots = tile.polygon().edges().flat_map(edge => List.filled_by(100, i => edge.at(F64(i) / 100.0)))
+  levels = spots.map(spot => flow.at(spot).level).sorted_by(level => level)
+  min(-levels[0], levels[levels.size - 1])
+}
+
 pub fn floor_of(pieces: [Piece], laid_by: Maker = :hand) -> Floor {
   var laid = Floor()
   for piece in pieces {

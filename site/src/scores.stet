@@ -7,6 +7,10 @@ pub view Scores() {
     <Score label="Flow" percent={report.flow_score()}>
       <i class="crooked"></i>
       "{report.crooked.size} crooked"
+      if not report.astride.is_empty() {
+        " "
+        <span class="astride"><i></i>"{report.astride.size} astride"</span>
+      }
     </Score>
     <Score label="Joints" percent={report.joint_score()}>
       <i class="gap"></i>

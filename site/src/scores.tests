@@ -1,6 +1,6 @@
 import test_tabs { css, wait }
 import ./player { click_at, color_at, open_floor, open_with, point_at, scores }
-import ./samples { brick_at, floor_of, square_at }
+import ./samples { basalt_at, brick_at, floor_of, square_at }
 import ./work { Work }
 
 with test_tabs
@@ -9,19 +9,43 @@ test "an empty floor has no scores" {
   expect scores(open_floor()) == ["Flow – 0 crooked", "Joints – 0 wide gaps", "By hand 0 of 0 laid"]
 }
 
-// Along the middle of the belly, the flow is nearly level.
+// Along the middle of the belly, the flow is nearly level. The last tile lies across its outline.
 test "a crooked tile and a wide gap are each counted, and marked where they are" {
   tab = open_floor()
   for x in [558.0, 580.0, 612.0] { click_at(tab, x, 290.0) }
   tab.type("Turn", "35")
   click_at(tab, 580.0, 345.0)
-  expect scores(tab) == ["Flow 75% 1 crooked", "Joints 50% 1 wide gap", "By hand 4 of 4 laid"]
+  expect scores(tab)
+    == ["Flow 75% 1 crooked 1 astride", "Joints 50% 1 wide gap", "By hand 4 of 4 laid"]
 
   edge = color_at(tab, "#overlay", 588.2, 350.7)
   expect edge.r > 240 and edge.g < 130
   ring = color_at(tab, "#overlay", 602.0, 290.0)
   expect ring.r > 200 and 120 < ring.g < 170
   expect color_at(tab, "#overlay", 548.0, 290.0).a == 0
+}
+
+test "the player's astride tiles are crossed and counted, and those of the page's aren't" {
+  row = [(725.0, 133.0, 11.0), (747.0, 137.0, 14.0), (769.0, 143.0, 17.0)].map(it => basalt_at(it))
+  var laid = floor_of(row)
+  laid.lay_for_page([square_at(580.0, 348.0)])
+  tab = open_with(Work(floor: laid))
+  wait(200ms)
+  expect scores(tab)
+    == ["Flow 0% 0 crooked 3 astride", "Joints 100% 0 wide gaps", "By hand 3 of 4 laid"]
+
+  // A crooked tile is marked round its edge, and not in its middle.
+  cross = color_at(tab, "#overlay", 747.0, 137.0)
+  expect cross.b > 240 and cross.g < 180 and color_at(tab, "#overlay", 744.6, 146.7).a == 0
+  expect color_at(tab, "#overlay", 580.0, 348.0).a == 0
+}
+
+test "the count of astride tiles doesn't move the floor when it appears" {
+  tab = open_with(Work(floor: floor_of([square_at(580.0, 290.0)])))
+  tab.resize(each(360, 900, 1000, 1280), 800)
+  before = tab.bounding_box(css(".stage"))
+  click_at(tab, 580.0, 348.0)
+  expect tab.is_visible(css(".astride")) and tab.bounding_box(css(".stage")) == before
 }
 
 test "a wide gap is still ringed in amber once the page has covered it" {
