@@ -1,13 +1,39 @@
 // Helps a held piece into place, as the mortar would let it slide off a neighbor.
 import ./course { joint }
 import ./floor { Floor }
+import ./flow { Flow }
 import ./piece { Piece, Pose, square_side }
 import ./plane { Point, Polygon, distance, point }
 
 const longest_slide = 8.0
+const slide_off_outline = 4.0
+
+// Where a held piece comes to lie, which is none if it has no room there or close by.
+pub fn settled(laid: Floor, flow: Flow, loose: Piece, wanted: Pose) -> Pose? {
+  claim if result is some(found) { fits(laid, loose, found) } else { not fits(laid, loose, wanted) }
+
+  // The outline moves only a piece that's astride it, and only to where it isn't.
+  spec unslid = among_neighbors(laid, loose, wanted)
+  claim identical(result, unslid)
+    or (lies_astride(flow, loose, unslid else wanted)
+      and result is some(found)
+      and not lies_astride(flow, loose, found))
+
+  roomy = among_neighbors(laid, loose, wanted)
+  lying = roomy else wanted
+  if not lies_astride(flow, loose, lying) { return roomy }
+
+  reading = flow.at(lying.at)
+  slid = Pose { ..lying, at: lying.at + reading.outward() * (reading.side() * slide_off_outline) }
+  if fits(laid, loose, slid) and not lies_astride(flow, loose, slid) { slid } else { roomy }
+}
+
+fn lies_astride(flow: Flow, loose: Piece, pose: Pose) -> Bool {
+  loose.placed(pose) is some(lying) and flow.is_astride(lying.shape)
+}
 
 // The pose itself or one close by where the piece has room, with a proper joint if it can have one.
-pub fn settled(laid: Floor, loose: Piece, wanted: Pose) -> Pose? {
+fn among_neighbors(laid: Floor, loose: Piece, wanted: Pose) -> Pose? {
   claim if result is some(found) { fits(laid, loose, found) } else { not fits(laid, loose, wanted) }
 
   neighbors = laid.outlines_near(wanted.at, square_side + longest_slide + joint)

@@ -1,8 +1,9 @@
+import ./dolphin { Dolphin }
 import ./piece { square }
-import ./samples { floor_of, square_at }
+import ./samples { floor_of, shore, square_at }
 
 fn lands_at(laid: Floor, x: F64, y: F64) -> Point? {
-  pose = try settled(laid, square(:teal), Pose { at: point(x, y), degrees: 0.0 })
+  pose = try settled(laid, shore(), square(:teal), Pose { at: point(x, y), degrees: 0.0 })
   pose.at.map(mm => mm.round_to(2))
 }
 
@@ -28,4 +29,27 @@ test "a piece squeezes into a slot that's too tight for proper joints" {
 test "a piece that only just fits its slot has room there" {
   laid = floor_of([square_at(100.0, 100.0), square_at(140.16, 100.0)])
   expect lands_at(laid, 120.08, 100.0) == point(120.08, 100.0)
+}
+
+test "a piece slides 4 mm off the outline, to its own side, if that's enough" {
+  way = each(-1.0, 1.0)
+  for (held, lands) in [(7.1, 7.1), (6.9, 10.9), (3.1, 7.1), (2.9, 2.9)] {
+    expect lands_at(Floor(), 500.0, 400.0 + way * held) == point(500.0, 400.0 + way * lands)
+  }
+}
+
+test "a piece stays astride if there's no room to slide to" {
+  expect lands_at(floor_of([square_at(500.0, 372.0)]), 500.0, 395.0) == point(500.0, 395.0)
+}
+
+test "a piece that a neighbor pushes astride slides from where it's pushed to" {
+  laid = floor_of([square_at(480.0, 395.0)])
+  expect lands_at(laid, 497.0, 395.0) == point(502.0, 391.0)
+}
+
+test "a square slides square to the dolphin's back, unless it's too far over" {
+  (y, lands) = each((139.0, point(723.3, 142.9)), (135.0, point(724.0, 135.0)))
+  held = Pose { at: point(724.0, y), degrees: 12.0 }
+  pose = settled(Floor(), Dolphin(:leaping).flow, square(:basalt), held) else panic("no room")
+  expect distance(pose.at, lands) < 0.1 and pose.degrees == 12.0
 }

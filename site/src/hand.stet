@@ -24,7 +24,7 @@ pub var complaint: Text? = none
 pub live piece = session.work.piece(@source)
 
 pub live aim = (@hover else @resting).map(at => Pose { at, degrees: F64(@degrees) })
-live fit = if @aim is some(aim) { fitting.settled(session.laid, @piece, aim) } else { none }
+live fit = if @aim is some(aim) { settled(@piece, aim) } else { none }
 
 // This is none while the piece isn't over the floor.
 pub live pose = @fit else @aim
@@ -149,7 +149,11 @@ fn nip(cut: Segment) {
 }
 
 fn would_fit(whole: Piece, lying: Pose, part: Piece) -> Bool {
-  fitting.settled(session.laid, part, whole.pose_of_part(lying, part)) is not none
+  settled(part, whole.pose_of_part(lying, part)) is not none
+}
+
+fn settled(loose: Piece, wanted: Pose) -> Pose? {
+  fitting.settled(session.laid, session.dolphin.flow, loose, wanted)
 }
 
 table why_not_nipped(refusal: NipRefusal) -> Str {

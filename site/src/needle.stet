@@ -10,6 +10,7 @@ pub type Needle {
   pub readonly direction: Point,
   pub readonly degrees_off: Int,
   pub readonly is_straight: Bool,
+  pub readonly is_astride: Bool,
 }
   // The number that's shown never belies the word beside it.
   claim @is_straight == (@degrees_off <= 12)
@@ -23,6 +24,7 @@ pub fn Needle.over(held: Piece, pose: Pose, flow: Flow) -> Needle? {
     direction: flow.at(at).direction,
     degrees_off: rounded_up(flow.skew_of(shape)),
     is_straight: not flow.is_crooked(shape),
+    is_astride: flow.is_astride(shape),
   }
 }
 
@@ -39,8 +41,10 @@ pub fn foretells_the_judge(take work: Work, source: Source, pose: Pose, flow: Fl
   claim result
 
   shown = Needle.over(work.piece(source), pose, flow)
-  before = judge(work.floor, flow).crooked.size
+  before = judge(work.floor, flow)
   work.press(source, pose) catch _ { return true }
   needle = shown else return false
-  judge(work.floor, flow).crooked.size == if needle.is_straight { before } else { before + 1 }
+  after = judge(work.floor, flow)
+  after.crooked.size - before.crooked.size == (if needle.is_straight { 0 } else { 1 })
+    and after.astride.size - before.astride.size == (if needle.is_astride { 1 } else { 0 })
 }

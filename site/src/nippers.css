@@ -18,7 +18,7 @@ canvas {
 .turn input { flex: 1; min-width: 0 }
 .turn span { width: 2.8rem; text-align: end }
 
-.skew {
+.skew, .astride {
   position: absolute;
   top: 0.4rem;
   left: 0.4rem;
@@ -28,3 +28,5 @@ canvas {
   font-size: 0.8rem;
   pointer-events: none;
 }
+
+.astride { top: auto; bottom: 0.4rem; color: #e2adff }

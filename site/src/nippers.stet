@@ -119,6 +119,7 @@ pub view Nippers() {
         <span class="skew" class.success={needle.is_straight} class.danger={not needle.is_straight}>
           "{verdict}: {needle.degrees_off}° off the flow"
         </span>
+        if needle.is_astride { <span class="astride">"Astride the outline"</span> }
       }
     </div>
     <div class="cuts">

@@ -45,7 +45,7 @@ test "the count of astride tiles doesn't move the floor when it appears" {
   tab.resize(each(360, 900, 1000, 1280), 800)
   before = tab.bounding_box(css(".stage"))
   click_at(tab, 580.0, 348.0)
-  expect tab.is_visible(css(".astride")) and tab.bounding_box(css(".stage")) == before
+  expect tab.is_visible(css(".score .astride")) and tab.bounding_box(css(".stage")) == before
 }
 
 test "a wide gap is still ringed in amber once the page has covered it" {
@@ -93,6 +93,20 @@ test "the close view says of a borderline piece what the judge will say" {
   click_at(tab, x, y)
   tab.type("Turn", degrees)
   expect tab.texts(css(".skew")) == [reading]
+  tab.click("Press it in")
+  expect scores(tab)[0] == score
+}
+
+test "the close view says that a piece is astride just when it's then counted so" {
+  (y, is_astride, score) =
+    each((139.0, false, "Flow 100% 0 crooked"), (135.0, true, "Flow 0% 0 crooked 1 astride"))
+
+  tab = open_with(Work(floor: floor_of([square_at(724.0, y)])))
+  tab.click("Lift")
+  click_at(tab, 724.0, y)
+  tab.type("Turn", "12")
+  expect tab.has_text(css(".skew"), "Straight")
+    and tab.is_visible("Astride the outline") == is_astride
   tab.click("Press it in")
   expect scores(tab)[0] == score
 }
