@@ -1,5 +1,9 @@
 import test_tabs { css, wait }
-import ./player { click_at, color_at, has_tile_at, open_floor, scores, start_row, tile_count }
+import ./player {
+  click_at, color_at, has_tile_at, open_floor, open_with, scores, start_row, tile_count,
+}
+import ./samples { basalt_at, floor_of }
+import ./work { Work }
 
 with test_tabs
 
@@ -14,6 +18,14 @@ test "the coach counts down to a row, and points out a crooked tile" {
   click_at(tab, 605.0, 290.0)
   expect tab.has_text(css(".coach"), "That tile is crooked.")
     and tab.is_disabled("Continue the row")
+}
+
+test "a row that's astride the outline can't be continued, and the coach says why" {
+  row = [(725.0, 133.0, 11.0), (747.0, 137.0, 14.0), (769.0, 143.0, 17.0)].map(it => basalt_at(it))
+  tab = open_with(Work(floor: floor_of(row)))
+  expect tab.is_disabled("Continue the row")
+  expect tab.texts(css(".coach"))
+    == ["That tile is astride the outline. Lift it, and move it to one side or nip it."]
 }
 
 test "tiles in the suggested frames start a row, which grows by as many as the coach says" {

@@ -23,13 +23,17 @@ const lane_pull = 4.0
 const most_waste = 0.3
 
 // What the row of the last hand-laid tile is ready for.
-pub type Outlook = unstarted | crooked | short(tiles: Size) | blocked | ready(List<Piece>)
+pub type Outlook = unstarted | crooked | astride | short(tiles: Size) | blocked | ready(List<Piece>)
 
 pub fn outlook(laid: Floor, flow: Flow) -> Outlook {
-  // The coach calls the latest tile crooked just when the judge does.
+  // The coach calls the latest tile crooked, or else astride, just when the judge does.
   claim (result is :crooked)
     == (laid.tiles.last_where(tile => tile.laid_by == :hand) is some(latest)
       and flow.is_crooked(latest.piece.shape))
+  claim (result is :astride)
+    == (laid.tiles.last_where(tile => tile.laid_by == :hand) is some(latest)
+      and flow.is_astride(latest.piece.shape)
+      and not flow.is_crooked(latest.piece.shape))
   claim if result is :ready(offered) {
     every next in offered {
       laid.has_room_for(next.shape) and not flow.is_crooked(next.shape)
@@ -38,6 +42,7 @@ pub fn outlook(laid: Floor, flow: Flow) -> Outlook {
 
   last = laid.tiles.find_last_where(tile => tile.laid_by == :hand) else return :unstarted
   if flow.is_crooked(laid.tiles[last].piece.shape) { return :crooked }
+  if flow.is_astride(laid.tiles[last].piece.shape) { return :astride }
 
   indexes = followers(laid, flow, last, -1.0).reversed() + [last] + followers(laid, flow, last, 1.0)
   if indexes.size < shortest_start { return :short(indexes.size) }
@@ -69,6 +74,7 @@ fn followers(laid: Floor, flow: Flow, first: Int, way: F64) -> List<Int> {
 fn belongs_in_row(tile: Tile, flow: Flow, level: F64) -> Bool {
   tile.laid_by == :hand
     and not flow.is_crooked(tile.piece.shape)
+    and not flow.is_astride(tile.piece.shape)
     and flow.at(tile.piece.shape.center()).level.is_near(level, most_drift)
 }
 

@@ -192,3 +192,13 @@ test "a row has no hole where it has three quarters of its lane, however its nei
   expect count_past(F64(20 - length % 18), F64(shift) / 10.0, 4.0 - F64(intrusion % 41) / 10.0)
     == 45
 }
+
+test "a tile that's astride is no part of a row" {
+  (first, second) = (square_at(100.0, 392.0), square_at(123.0, 392.0))
+  expect outlook(floor_of([first, second, square_at(146.0, 392.9)]), shore()) is :ready(_)
+
+  astride = square_at(146.0, 393.1)
+  expect outlook(floor_of([first, second, astride]), shore()) == :astride
+  expect outlook(floor_of([astride, first, second]), shore()) == :short(2)
+  expect outlook(floor_of([square_at(146.0, 400.0, degrees: 30.0)]), shore()) == :crooked
+}
