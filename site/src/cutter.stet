@@ -10,6 +10,11 @@ import ./shape { Shape }
 // The least gap that's left beside a neighbor. The thinnest piece then fits any gap that's wide.
 const clearance = 1.1
 
+// A tile that would lie astride is cut off this far over the outline, which leaves it nearly as
+// wide as those in its row that needed no cut. A fin's tip can take several cuts.
+const cut_overhang = 2.0
+const most_cuts_back = 6
+
 // Divides a stretch into tiles. Their ends are square to the course, so on a bend they're
 // keystones.
 pub fn keystones(stretch: Stretch) -> List<Polygon> {
@@ -92,21 +97,38 @@ fn least_wasteful(choices: [Polygon], keep: Point?) -> Polygon {
     else panic("there's always a cut to choose")
 }
 
-// The page holds itself to the player's standard, and makes no slivers or crooked tiles.
+// Cuts a tile that would lie astride back to one side: 1 for the sea's, or -1 for the dolphin's.
+pub fn cut_back(outline: Polygon, flow: Flow, side: F64) -> Polygon {
+  var kept = outline
+  for _ in 0..most_cuts_back {
+    shape = Shape.nearest(kept) else break
+    if not flow.is_astride(shape) { break }
+    spot = flow.overhang(shape.polygon(), -side) else panic("an astride tile overhangs both sides")
+    reading = flow.at(spot)
+    over = reading.outward() * -side
+    kept = kept.clipped(over, spot.dot(over) - reading.level.abs() + cut_overhang)
+  }
+
+  kept
+}
+
+// The page holds itself to the player's standard, and makes no sliver and no faulty tile.
 pub fn sound_piece(outline: Polygon, stone: Stone, flow: Flow) -> Piece? {
-  claim if result is some(made) { not flow.is_crooked(made.shape) }
+  claim if result is some(made) { is_sound(made.shape, flow) }
 
   if outline.thickness() < least_thickness { return none }
   shape = try Shape.nearest(outline)
-  if flow.is_crooked(shape) { none } else { Piece { shape, stone } }
+  if flow.is_crooked(shape) or flow.is_astride(shape) { none } else { Piece { shape, stone } }
+}
+
+pub spec fn is_sound(shape: Shape, flow: Flow) -> Bool {
+  not flow.is_crooked(shape) and not flow.is_astride(shape)
 }
 
 // This is all that the page does to the floor on which it tries out its tiles.
-pub spec fn adds_straight_tiles(before: Floor, after: Floor, flow: Flow) -> Bool {
+pub spec fn adds_sound_tiles(before: Floor, after: Floor, flow: Flow) -> Bool {
   count = before.tiles.size
   after.tiles.size >= count
     and after.tiles[..count] == before.tiles
-    and every added in count..after.tiles.size {
-      not flow.is_crooked(after.tiles[added].piece.shape)
-    }
+    and every added in count..after.tiles.size { is_sound(after.tiles[added].piece.shape, flow) }
 }

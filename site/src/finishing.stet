@@ -1,9 +1,10 @@
 // Works out the tiles that would cover the rest of the floor.
 import ./course { pitch }
-import ./cutter { adds_straight_tiles }
+import ./cutter { adds_sound_tiles, is_sound }
 import ./design
 import ./dolphin { Dolphin }
 import ./floor { Floor }
+import ./flow { side_of }
 import ./piece { Piece, Stone, square_side }
 import ./plane { Point, Polygon, Segment, distance, heading, point, rectangle }
 
@@ -14,12 +15,12 @@ const smallest_hole = 1.7
 const soundings_per_pitch = 9
 
 type Job { start: ProofOnly<Floor>, trial: Floor, dolphin: Dolphin, spared: List<Segment> }
-  claim adds_straight_tiles(@start, @trial, @dolphin.flow)
+  claim adds_sound_tiles(@start, @trial, @dolphin.flow)
 
 // The spared gaps stay open, so that finishing doesn't hide the player's own faults.
 pub fn rest_of(laid: Floor, dolphin: Dolphin, spared: [Segment]) -> List<Piece> {
   claim every next in result {
-    laid.has_room_for(next.shape) and not dolphin.flow.is_crooked(next.shape)
+    laid.has_room_for(next.shape) and is_sound(next.shape, dolphin.flow)
   }
 
   var job = Job { start: proof_only(laid), trial: laid, dolphin, spared }
@@ -37,16 +38,14 @@ pub fn rest_of(laid: Floor, dolphin: Dolphin, spared: [Segment]) -> List<Piece> 
 fn Job.set_eye(edit self) {
   (eye, along) = (@dolphin.eye, @dolphin.flow.at(@dolphin.eye).direction)
   corners = List.filled_by(8, i => eye + along.rotate(heading(45.0 * F64(i) + 22.5)) * eye_radius)
-  @lay(cutter.trimmed(Polygon { corners }, @obstacles_near(eye, pitch)), stone: :basalt)
+  @lay(@fitted(Polygon { corners }), stone: :basalt)
 }
 
 fn Job.fill_lane(edit self, lane: Int) {
   route = course.stations(@dolphin.flow, course.lane_level(lane))
   bare = route.filter(station => @trial.index_at(station.at) is none)
   for stretch in course.stretches(bare) {
-    for whole in cutter.keystones(stretch) {
-      @lay(cutter.trimmed(whole, @obstacles_near(whole.center(), pitch)))
-    }
+    for whole in cutter.keystones(stretch) { @lay(@fitted(whole)) }
   }
 }
 
@@ -58,7 +57,7 @@ fn Job.plug_holes(edit self, top_left: Point) {
   for spot in open.sorted_by(spot => -room_at(spot, obstacles)) {
     if not is_in_hole(spot, obstacles) { continue }
     whole = rectangle(spot, @dolphin.flow.at(spot).direction, square_side, square_side)
-    @lay(cutter.trimmed(whole, @obstacles_near(spot, pitch), keep: spot))
+    @lay(@fitted(whole, keep: spot))
     obstacles = @obstacles_near(middle, reach)
   }
 }
@@ -86,6 +85,13 @@ fn Job.obstacles_near(self, spot: Point, reach: F64) -> List<Polygon> {
   gaps = @spared.filter(gap => distance(gap.at(0.5), spot) < 2.0 * reach + square_side)
   @trial.outlines_near(spot, reach)
     + gaps.map(gap => rectangle(gap.at(0.5), gap.direction(), gap.length(), square_side))
+}
+
+// Cuts a tile clear of its neighbors, and back to its own side of the dolphin's outline.
+fn Job.fitted(self, whole: Polygon, keep: Point? = none) -> Polygon {
+  spot = keep else whole.center()
+  clear = cutter.trimmed(whole, @obstacles_near(spot, pitch), keep: keep)
+  cutter.cut_back(clear, @dolphin.flow, side_of(@dolphin.flow.at(spot).level))
 }
 
 fn Job.lay(edit self, outline: Polygon, stone: Stone? = none) {

@@ -1,8 +1,14 @@
 import ./dolphin { Posture }
 import ./judge { judge }
-import ./samples { floor_of, square_at }
+import ./samples { floor_of, reach_across, square_at }
 
-test "each dolphin's floor can be covered from nothing, with no crooked tile" {
+fn has_tile_astride(laid: Floor, dolphin: Dolphin) -> Bool {
+  laid.tiles.map(tile => tile.piece.shape).any(shape => {
+    dolphin.flow.at(shape.center()).level.abs() < pitch and reach_across(dolphin.flow, shape) > 3.0
+  })
+}
+
+test "each dolphin's floor can be covered from nothing, with no tile crooked or astride" {
   set_time_limit(120s)
   dolphin = Dolphin(Posture.all[each(0..3)])
   var laid = Floor()
@@ -11,6 +17,7 @@ test "each dolphin's floor can be covered from nothing, with no crooked tile" {
   // Perfect squares with 2 mm joints would cover 82.6% of the bed.
   expect laid.tiles.sum(tile => tile.piece.shape.polygon().area()) > 0.8 * 1056.0 * 704.0
   expect not laid.tiles.any(tile => dolphin.flow.is_crooked(tile.piece.shape))
+  expect not has_tile_astride(laid, dolphin)
   expect judge(laid, dolphin.flow).gaps.left_by_page.size < laid.tiles.size / 50
   expect laid.index_at(dolphin.eye).map(index => laid.tiles[index].piece.stone) == :basalt
   expect laid.is_covered() and not Floor.relaid(laid.tiles[100..]).is_covered()

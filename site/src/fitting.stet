@@ -1,7 +1,7 @@
 // Helps a held piece into place, as the mortar would let it slide off a neighbor.
 import ./course { joint }
 import ./floor { Floor }
-import ./flow { Flow }
+import ./flow { Flow, side_of }
 import ./piece { Piece, Pose, square_side }
 import ./plane { Point, Polygon, distance, point }
 
@@ -24,7 +24,8 @@ pub fn settled(laid: Floor, flow: Flow, loose: Piece, wanted: Pose) -> Pose? {
   if not lies_astride(flow, loose, lying) { return roomy }
 
   reading = flow.at(lying.at)
-  slid = Pose { ..lying, at: lying.at + reading.outward() * (reading.side() * slide_off_outline) }
+  away = reading.outward() * side_of(reading.level)
+  slid = Pose { ..lying, at: lying.at + away * slide_off_outline }
   if fits(laid, loose, slid) and not lies_astride(flow, loose, slid) { slid } else { roomy }
 }
 

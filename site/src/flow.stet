@@ -25,8 +25,8 @@ pub data Reading {
 pub fn Reading.outward(self) -> Point { -@direction.perpendicular() }
 
 // This is 1 outside the figure, and -1 inside it.
-pub fn Reading.side(self) -> F64 {
-  if @level < 0.0 { -1.0 } else { 1.0 }
+pub fn side_of(level: F64) -> F64 {
+  if level < 0.0 { -1.0 } else { 1.0 }
 }
 
 pub fn Flow.at(self, spot: Point) -> Reading {
@@ -77,11 +77,11 @@ pub proof fn only_its_own_position_counts(shape: Shape, one: Flow, other: Flow) 
 
 pub fn Flow.is_astride(self, shape: Shape) -> Bool {
   (rim, center) = (shape.polygon(), shape.center())
-  reading = @at(center)
+  level = @at(center).level
 
   // Most tiles are nowhere near the outline, which is the quicker thing to find out.
-  if rim.corners.all(corner => distance(corner, center) < reading.level.abs()) { return false }
-  @overhang(rim, -reading.side()) is not none and @overhang(rim, reading.side()) is not none
+  if rim.corners.all(corner => distance(corner, center) < level.abs()) { return false }
+  @overhang(rim, -side_of(level)) is not none and @overhang(rim, side_of(level)) is not none
 }
 
 // A spot on a rim that's over 3 mm to this side of the outline. No level changes faster than a spot

@@ -1,8 +1,8 @@
 // Recognizes a well-started row, and works out how it would go on.
 import ./course { Station, pitch }
-import ./cutter { adds_straight_tiles }
+import ./cutter { adds_sound_tiles, is_sound }
 import ./floor { Floor, Tile }
-import ./flow { Flow }
+import ./flow { Flow, side_of }
 import ./joints { tightly_joined_to }
 import ./piece { Piece, Stone }
 import ./plane { Segment, distance }
@@ -35,9 +35,7 @@ pub fn outlook(laid: Floor, flow: Flow) -> Outlook {
       and flow.is_astride(latest.piece.shape)
       and not flow.is_crooked(latest.piece.shape))
   claim if result is :ready(offered) {
-    every next in offered {
-      laid.has_room_for(next.shape) and not flow.is_crooked(next.shape)
-    }
+    every next in offered { laid.has_room_for(next.shape) and is_sound(next.shape, flow) }
   }
 
   last = laid.tiles.find_last_where(tile => tile.laid_by == :hand) else return :unstarted
@@ -80,15 +78,14 @@ fn belongs_in_row(tile: Tile, flow: Flow, level: F64) -> Bool {
 
 // The row is in clockwise order, and goes on from both of its ends.
 fn continuation(laid: Floor, flow: Flow, row: [Piece]) -> List<Piece> {
-  claim every next in result {
-    laid.has_room_for(next.shape) and not flow.is_crooked(next.shape)
-  }
+  claim every next in result { laid.has_room_for(next.shape) and is_sound(next.shape, flow) }
 
-  route = course.stations(flow, level_of(row, flow))
+  level = level_of(row, flow)
+  route = course.stations(flow, level)
   back = route.reversed().map(station => Station { ..station, direction: -station.direction })
   var trial = copy laid
-  extend(edit trial, flow, row, route)
-  extend(edit trial, flow, row.reversed(), back)
+  extend(edit trial, flow, row, route, side_of(level))
+  extend(edit trial, flow, row.reversed(), back, side_of(level))
   trial.tiles[laid.tiles.size..].map(tile => tile.piece)
 }
 
@@ -98,18 +95,19 @@ fn level_of(row: [Piece], flow: Flow) -> F64 {
   if mean.is_near(lane, lane_pull) { lane } else { mean }
 }
 
-fn extend(edit trial: Floor, flow: Flow, row: [Piece], route: [Station]) {
-  claim adds_straight_tiles(old trial, trial, flow)
+fn extend(edit trial: Floor, flow: Flow, row: [Piece], route: [Station], side: F64) {
+  claim adds_sound_tiles(old trial, trial, flow)
 
   pattern = repeat_of(row.map(it => it.stone))
   var count = row.size
   for stretch in course.stretches(open_road(trial, route, row[row.size - 1])) {
-    invariant adds_straight_tiles(old trial, trial, flow)
+    invariant adds_sound_tiles(old trial, trial, flow)
 
     for whole in cutter.keystones(stretch) {
       outline = cutter.trimmed(whole, trial.outlines_near(whole.center(), pitch))
       if outline.area() < (1.0 - most_waste) * whole.area() { continue }
-      next = cutter.sound_piece(outline, pattern[count % pattern.size], flow) else continue
+      one_sided = cutter.cut_back(outline, flow, side)
+      next = cutter.sound_piece(one_sided, pattern[count % pattern.size], flow) else continue
       trial.lay_for_page([next])
       count += 1
     }

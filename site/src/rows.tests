@@ -3,7 +3,7 @@ import ./dolphin { Dolphin, Posture }
 import ./judge { judge }
 import ./piece { Pose, square }
 import ./plane { Polygon, Segment, heading, point }
-import ./samples { brick_at, disk, floor_of, shape_of, shore, square_at }
+import ./samples { brick_at, disk, floor_of, reach_across, shape_of, shore, square_at }
 
 fn pieces_for(laid: Floor, flow: Flow) -> List<Piece> {
   :ready(pieces) = outlook(laid, flow) else return []
@@ -201,4 +201,13 @@ test "a tile that's astride is no part of a row" {
   expect outlook(floor_of([first, second, astride]), shore()) == :astride
   expect outlook(floor_of([astride, first, second]), shore()) == :short(2)
   expect outlook(floor_of([square_at(146.0, 400.0, degrees: 30.0)]), shore()) == :crooked
+}
+
+test "a row whose tiles would spill over the outline is cut back, and has no hole" {
+  way = each(-1.0, 1.0)
+  start = [(495.0, 7.5, 20.0), (539.0, 7.5, 20.0), (517.0, 2.0, 8.0)].map(
+    ((x, off, width)) => brick_at(x, 400.0 + way * off, 20.0, width)
+  )
+  pieces = pieces_for(floor_of(start), shore())
+  expect pieces.size == 45 and pieces.all(it => reach_across(shore(), it.shape) <= 3.0)
 }
