@@ -2,7 +2,7 @@ import test_tabs { css, wait }
 import ./player {
   click_at, color_at, has_tile_at, open_floor, open_with, scores, start_row, tile_count,
 }
-import ./samples { basalt_at, floor_of }
+import ./samples { basalt_at, edging, floor_of }
 import ./work { Work }
 
 with test_tabs
@@ -45,4 +45,17 @@ test "tiles in the suggested frames start a row, which grows by as many as the c
   // It has come round to the belly, whose outline is at y = 348, and keeps just inside that.
   expect [575.0, 580.0].any(x => color_at(tab, "#tiles", x, 337.0).r > 150)
   expect not has_tile_at(tab, 580.0, 359.0) and not has_tile_at(tab, 580.0, 315.0)
+}
+
+test "a narrow row is previewed as narrow as it's then laid" {
+  tab = open_with(Work(floor: floor_of(edging.map(place => basalt_at(place, width: 10.0)))))
+  wait(200ms)
+
+  // The belly's outline is at y = 348 here.
+  expect [575.0, 580.0].all(x => color_at(tab, "#overlay", x, 342.0).a > 0)
+  expect [333.0, 351.0].all(y => color_at(tab, "#overlay", 580.0, y).a == 0)
+  tab.click("Continue the row")
+  wait(4s)
+  expect [575.0, 580.0].any(x => has_tile_at(tab, x, 342.0))
+  expect not [333.0, 351.0].any(y => has_tile_at(tab, 580.0, y))
 }

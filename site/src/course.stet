@@ -8,6 +8,8 @@ import ./plane { Point, distance }
 pub const joint = 2.0
 pub const pitch = square_side + joint
 
+pub fn is_narrow(width: F64) -> Bool { width < 18.0 }
+
 const station_spacing = 2.0
 
 // The outline is made of straight edges, so a smooth course strays from its level a little.
@@ -16,7 +18,8 @@ const level_slack = 0.75
 // The cosine of 20 degrees. A sharper turn between two stations is a corner.
 const sharpest_bend = 0.94
 
-pub data Station { at: Point, direction: Point }
+// `width` is how wide a tile should be here.
+pub data Station { at: Point, direction: Point, width: F64 = square_side }
 
 // A part of a course that has no corner or break in it.
 pub data Stretch { stations: List<Station> }

@@ -1,5 +1,5 @@
 // Shapes the tiles that the page lays. It only proposes them, and the floor decides what has room.
-import ./course { Station, Stretch, joint, pitch }
+import ./course { Station, Stretch, is_narrow, joint }
 import ./fitting { facings }
 import ./floor { Floor }
 import ./flow { Flow }
@@ -13,11 +13,15 @@ const clearance = 1.1
 // A tile that would lie astride is cut off this far over the outline, which leaves it nearly as
 // wide as those in its row that needed no cut. A fin's tip can take several cuts.
 const cut_overhang = 2.0
-const most_cuts_back = 6
+const most_cuts_back = 12
+
+// The cosine of 45 degrees.
+const sharpest_taper = 0.7
 
 // Divides a stretch into tiles. Their ends are square to the course, so on a bend they're
 // keystones.
-pub fn keystones(stretch: Stretch) -> List<Polygon> {
+pub fn keystones(stretch: Stretch, flow: Flow, tile_length: F64 = square_side) -> List<Polygon> {
+  (pitch, most_wobble) = (tile_length + joint, 1.2 * (tile_length / square_side))
   marks = distances_along(stretch.stations)
   length = marks.last() else return []
   count = (length / pitch).round().to_int_clamped(1, 10_000)
@@ -25,11 +29,30 @@ pub fn keystones(stretch: Stretch) -> List<Polygon> {
     mark = length * F64(i) / F64(count)
 
     // Tiles that were all the same would look machine-made.
-    wobble = if 0 < i < count { 1.2 * grain_at(stretch.stations[0].at + mark) } else { 0.0 }
-    station_at(stretch.stations, marks, mark + wobble)
+    wobble = if 0 < i < count { most_wobble * grain_at(stretch.stations[0].at + mark) } else { 0.0 }
+    mark + wobble
   })
 
-  List.filled_by(count, i => keystone(cuts[i], cuts[i + 1]))
+  var tiles = List<Polygon>()
+  for i in 0..count {
+    start = station_at(stretch.stations, marks, cuts[i])
+    end = station_at(stretch.stations, marks, cuts[i + 1])
+    whole = keystone(start, end, pitch)
+    if is_narrow(start.width) and misses_bend(whole, start, end, flow) {
+      middle = station_at(stretch.stations, marks, (cuts[i] + cuts[i + 1]) / 2.0)
+      tiles.append([keystone(start, middle, pitch), keystone(middle, end, pitch)])
+    } else {
+      tiles.push(whole)
+    }
+  }
+
+  tiles
+}
+
+// A narrow tile's ends are too short to keep it straight, so on a tight bend it's laid as two.
+fn misses_bend(whole: Polygon, start: Station, end: Station, flow: Flow) -> Bool {
+  start.direction.dot(end.direction) < sharpest_taper
+    or Shape.nearest(whole) is some(shape) and flow.is_crooked(shape)
 }
 
 // This measures round the outside of each bend, where a tile is widest.
@@ -37,7 +60,7 @@ fn distances_along(stations: [Station]) -> List<F64> {
   var marks = List<F64>(), total = 0.0
   for i, station in stations {
     previous = stations[max(i - 1, 0)]
-    swing = distance(previous.direction, station.direction) * square_side / 2.0
+    swing = distance(previous.direction, station.direction) * station.width / 2.0
     total += distance(previous.at, station.at) + swing
     marks.push(total)
   }
@@ -51,13 +74,13 @@ fn station_at(stations: [Station], marks: [F64], mark: F64) -> Station {
   (from, to) = (stations[next - 1], stations[next])
   share = (mark - marks[next - 1]) / (marks[next] - marks[next - 1])
   direction = from.direction.mix(to.direction, share).normalize_or_zero()
-  Station { at: from.at.mix(to.at, share), direction }
+  Station { at: from.at.mix(to.at, share), direction, width: min(from.width, to.width) }
 }
 
-fn keystone(start: Station, end: Station) -> Polygon {
+fn keystone(start: Station, end: Station, pitch: F64) -> Polygon {
   middle = start.at.mix(end.at, 0.5)
   along = (start.direction + end.direction).normalize_or_zero()
-  width = square_side - 0.3 + 0.4 * grain_at(start.at)
+  width = min(start.width, end.width) - 0.3 + 0.4 * grain_at(start.at)
   rectangle(middle, along.rotate(heading(1.6 * grain_at(middle))), 1.4 * pitch, width)
     .clipped(-start.direction, -start.at.dot(start.direction) - joint / 2.0)
     .clipped(end.direction, end.at.dot(end.direction) - joint / 2.0)
@@ -105,8 +128,14 @@ pub fn cut_back(outline: Polygon, flow: Flow, side: F64) -> Polygon {
     if not flow.is_astride(shape) { break }
     spot = flow.overhang(shape.polygon(), -side) else panic("an astride tile overhangs both sides")
     reading = flow.at(spot)
-    over = reading.outward() * -side
-    kept = kept.clipped(over, spot.dot(over) - reading.level.abs() + cut_overhang)
+
+    // The cut follows the outline as it runs at that spot, or at the tile's center.
+    choices = [reading, flow.at(shape.center())].map(guide => {
+      over = guide.outward() * -side
+      kept.clipped(over, spot.dot(over) - reading.level.abs() + cut_overhang)
+    })
+
+    kept = least_wasteful(choices, none)
   }
 
   kept

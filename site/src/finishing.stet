@@ -45,7 +45,7 @@ fn Job.fill_lane(edit self, lane: Int) {
   route = course.stations(@dolphin.flow, course.lane_level(lane))
   bare = route.filter(station => @trial.index_at(station.at) is none)
   for stretch in course.stretches(bare) {
-    for whole in cutter.keystones(stretch) { @lay(@fitted(whole)) }
+    for whole in cutter.keystones(stretch, @dolphin.flow) { @lay(@fitted(whole)) }
   }
 }
 

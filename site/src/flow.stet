@@ -45,21 +45,45 @@ fn skew(outline: Polygon, direction: Point) -> F64 {
   // In particular it's never NaN, which would pass for straight.
   claim result <= 45.0
 
+  best_edge(outline, direction).0
+}
+
+// That many degrees, and the way in which the edge runs.
+fn best_edge(outline: Polygon, direction: Point) -> (F64, Point) {
   edges = outline.edges()
   longest = edges.map(edge => edge.length()).max() else 0.0
-  var least = 45.0
+  var least = 45.0, run = direction
   for edge in edges {
     if edge.length() < main_edge_share * longest { continue }
     turn = (degrees_of(edge.direction()) - degrees_of(direction)).floor_mod(90.0)
     off = min(turn, 90.0 - turn)
-    if off < least { least = off }
+    if off < least { (least, run) = (off, edge.direction()) }
   }
 
-  least
+  (least, run)
 }
 
 pub fn Flow.skew_of(self, shape: Shape) -> F64 {
   skew(shape.polygon(), @at(shape.center()).direction)
+}
+
+// A tile's extent along the flow and across it.
+pub data Extent { length: F64, width: F64 }
+
+// This is to a tenth of a millimeter, so that rounding a turned tile's corners doesn't shrink it.
+pub fn Flow.extent_of(self, shape: Shape) -> Extent {
+  (outline, direction) = (shape.polygon(), @at(shape.center()).direction)
+  run = best_edge(outline, direction).1
+  along = if run.dot(direction).abs() >= run.cross(direction).abs() {
+    run
+  } else {
+    run.perpendicular()
+  }
+
+  Extent {
+    length: outline.span(along).round_to(1),
+    width: outline.span(along.perpendicular()).round_to(1),
+  }
 }
 
 pub fn Flow.is_crooked(self, shape: Shape) -> Bool {

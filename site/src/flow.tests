@@ -99,3 +99,15 @@ test "a tile near a dolphin's outline is astride just when a slow walk round its
   reach = reach_across(flow, tile)
   if not reach.is_near(3.0, 0.15) { expect flow.is_astride(tile) == (reach > 3.0) }
 }
+
+test "a tile is measured square to its own edge, with its length along the flow" {
+  (degrees, length, width) = each((0.0, 18.0, 7.0), (11.0, 18.0, 7.0), (82.0, 7.0, 18.0))
+  tile = shape_of(rectangle(point(500.0, 300.0), heading(degrees), 18.0, 7.0))
+  expect shore().extent_of(tile) == Extent { length, width }
+}
+
+test "a triangle that follows its long side is measured by that side" {
+  diamond = rectangle(point(500.0, 300.0), heading(45.0), 20.0, 20.0)
+  half = shape_of(diamond.clipped(heading(90.0), 300.0))
+  expect shore().extent_of(half) == Extent { length: 28.3, width: 14.1 }
+}

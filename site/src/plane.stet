@@ -65,10 +65,12 @@ pub fn Polygon.reach(self, along: Point) -> F64 {
   farthest
 }
 
+pub fn Polygon.span(self, along: Point) -> F64 { @reach(along) + @reach(-along) }
+
 // The width of the narrowest slot that a convex polygon would pass through.
 pub fn Polygon.thickness(self) -> F64 {
   edges = @edges().filter(edge => edge.length() > 0.0)
-  edges.map(edge => @reach(edge.normal()) + @reach(-edge.normal())).min() else 0.0
+  edges.map(edge => @span(edge.normal())).min() else 0.0
 }
 
 pub fn Polygon.contains(self, spot: Point) -> Bool {

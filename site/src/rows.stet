@@ -2,9 +2,9 @@
 import ./course { Station, pitch }
 import ./cutter { adds_sound_tiles, is_sound }
 import ./floor { Floor, Tile }
-import ./flow { Flow, side_of }
+import ./flow { Extent, Flow, side_of }
 import ./joints { tightly_joined_to }
-import ./piece { Piece, Stone }
+import ./piece { Piece, Stone, square_side }
 import ./plane { Segment, distance }
 
 pub const shortest_start = 3
@@ -16,7 +16,10 @@ const most_drift = 6.0
 // The cosine of 53 degrees. A tile that's farther round than that is beside another, and not ahead.
 const least_headway = 0.6
 
-// A row that's this close to the middle of a chalked lane goes on in that lane.
+// The page's tiles are no shorter or narrower than this.
+const least_extent = 8.0
+
+// A row that's this close to the middle of a chalked lane goes on in that lane, unless it's narrow.
 const lane_pull = 4.0
 
 // A place that would cost a tile more than this share of itself is left for the player's nippers.
@@ -80,22 +83,34 @@ fn belongs_in_row(tile: Tile, flow: Flow, level: F64) -> Bool {
 fn continuation(laid: Floor, flow: Flow, row: [Piece]) -> List<Piece> {
   claim every next in result { laid.has_room_for(next.shape) and is_sound(next.shape, flow) }
 
-  level = level_of(row, flow)
-  route = course.stations(flow, level)
+  extent = extent_of(row, flow)
+  level = level_of(row, flow, extent.width)
+  route = course.stations(flow, level).map(station => Station { ..station, width: extent.width })
   back = route.reversed().map(station => Station { ..station, direction: -station.direction })
   var trial = copy laid
-  extend(edit trial, flow, row, route, side_of(level))
-  extend(edit trial, flow, row.reversed(), back, side_of(level))
+  extend(edit trial, flow, row, route, extent.length, side_of(level))
+  extend(edit trial, flow, row.reversed(), back, extent.length, side_of(level))
   trial.tiles[laid.tiles.size..].map(tile => tile.piece)
 }
 
-fn level_of(row: [Piece], flow: Flow) -> F64 {
-  mean = row.sum(it => flow.at(it.shape.center()).level) / F64(row.size)
-  lane = course.lane_level(course.lane_at(mean))
-  if mean.is_near(lane, lane_pull) { lane } else { mean }
+fn extent_of(row: [Piece], flow: Flow) -> Extent {
+  extents = row.map(it => flow.extent_of(it.shape))
+  Extent {
+    length: median(extents.map(it => it.length)).clamp(least_extent, square_side),
+    width: median(extents.map(it => it.width)).clamp(least_extent, square_side),
+  }
 }
 
-fn extend(edit trial: Floor, flow: Flow, row: [Piece], route: [Station], side: F64) {
+// Of two middles, this is the lower.
+pub fn median(sizes: [F64]) -> F64 { sizes.sorted_by(size => size)[(sizes.size - 1) / 2] }
+
+fn level_of(row: [Piece], flow: Flow, width: F64) -> F64 {
+  mean = row.sum(it => flow.at(it.shape.center()).level) / F64(row.size)
+  lane = course.lane_level(course.lane_at(mean))
+  if not course.is_narrow(width) and mean.is_near(lane, lane_pull) { lane } else { mean }
+}
+
+fn extend(edit trial: Floor, flow: Flow, row: [Piece], route: [Station], length: F64, side: F64) {
   claim adds_sound_tiles(old trial, trial, flow)
 
   pattern = repeat_of(row.map(it => it.stone))
@@ -103,7 +118,7 @@ fn extend(edit trial: Floor, flow: Flow, row: [Piece], route: [Station], side: F
   for stretch in course.stretches(open_road(trial, route, row[row.size - 1])) {
     invariant adds_sound_tiles(old trial, trial, flow)
 
-    for whole in cutter.keystones(stretch) {
+    for whole in cutter.keystones(stretch, flow, tile_length: length) {
       outline = cutter.trimmed(whole, trial.outlines_near(whole.center(), pitch))
       if outline.area() < (1.0 - most_waste) * whole.area() { continue }
       one_sided = cutter.cut_back(outline, flow, side)

@@ -2,8 +2,10 @@ import random
 import ./dolphin { Dolphin, Posture }
 import ./judge { judge }
 import ./piece { Pose, square }
-import ./plane { Polygon, Segment, heading, point }
-import ./samples { brick_at, disk, floor_of, reach_across, shape_of, shore, square_at }
+import ./plane { Polygon, Segment, heading, point, rectangle }
+import ./samples {
+  basalt_at, brick_at, disk, edging, floor_of, is_on_back, reach_across, shape_of, shore, square_at,
+}
 
 fn pieces_for(laid: Floor, flow: Flow) -> List<Piece> {
   :ready(pieces) = outlook(laid, flow) else return []
@@ -210,4 +212,97 @@ test "a row whose tiles would spill over the outline is cut back, and has no hol
   )
   pieces = pieces_for(floor_of(start), shore())
   expect pieces.size == 45 and pieces.all(it => reach_across(shore(), it.shape) <= 3.0)
+}
+
+const leaping = Dolphin(:leaping).flow
+
+fn on_back(start: [Piece]) -> List<Piece> {
+  pieces_for(floor_of(start), leaping).filter(it => is_on_back(it.shape.center()))
+}
+
+fn is_sized(pieces: [Piece], flow: Flow, length: F64, width: F64) -> Bool {
+  extents = pieces.map(it => flow.extent_of(it.shape))
+  median(extents.map(it => it.length)).is_near(length, 1.5)
+    and median(extents.map(it => it.width)).is_near(width, 1.5)
+}
+
+test "half tiles that edge the back are continued in half tiles, and none is astride" {
+  start = edging.map(place => basalt_at(place, width: 10.0))
+  expect is_sized(on_back(start), leaping, 20.0, 10.0)
+  expect on_back(start).all(it => -7.0 <= leaping.at(it.shape.center()).level <= -5.0)
+
+  var laid = floor_of(start)
+  laid.lay_for_page(pieces_for(laid, leaping))
+  gaps = judge(laid, leaping).gaps
+  expect not (gaps.wide + gaps.left_by_page).any(gap => is_on_back(gap.at(0.5)))
+  expect laid.tiles.size > 120
+  expect laid.tiles.all(it => reach_across(leaping, it.piece.shape) <= 3.0)
+}
+
+test "quarters are continued in quarters, and aren't drawn to the middle of their lane" {
+  start = [(727.0, 126.0, 11.0), (738.0, 128.0, 14.0), (750.0, 131.0, 14.0)].map(
+    place => basalt_at(place, length: 10.0, width: 10.0)
+  )
+  expect is_sized(on_back(start), leaping, 10.0, 10.0)
+  expect on_back(start).all(it => 7.0 <= leaping.at(it.shape.center()).level <= 9.0)
+}
+
+test "a row of mixed lengths goes on in the middle one" {
+  (ends, middle) = each((20.0, 10.0), (10.0, 20.0))
+  start = [
+    basalt_at((724.0, 78.0, 11.0), length: ends),
+    basalt_at((741.0, 81.0, 11.0), length: middle),
+    basalt_at((758.0, 85.0, 14.0), length: ends),
+  ]
+
+  expect is_sized(on_back(start), leaping, ends, 20.0)
+}
+
+test "strips that are 5 mm wide are continued in 8" {
+  expect is_sized(on_back(edging.map(place => basalt_at(place, width: 5.0))), leaping, 20.0, 8.0)
+}
+
+// Tiles of these lengths and widths, 2 mm apart and centered at this height.
+fn line_of(sizes: [(F64, F64)], y: F64) -> Floor {
+  floor_of(List.filled_by(sizes.size, i => {
+    left = 500.0 + sizes[..i].sum(size => size.0 + 2.0)
+    brick_at(left + sizes[i].0 / 2.0, y, sizes[i].0, sizes[i].1)
+  }))
+}
+
+test "length and width each take the lower of two middles, from 8 to 20 mm" {
+  mixed = line_of([(20.0, 9.0), (12.0, 20.0), (9.0, 18.0), (18.0, 14.0)], 367.0)
+  expect is_sized(pieces_for(mixed, shore()), shore(), 12.0, 14.0)
+  (laid, continued) = each((4.0, 8.0), (26.0, 20.0))
+  pieces = pieces_for(line_of(List.filled(3, (laid, laid)), 367.0), shore())
+  expect is_sized(pieces, shore(), continued, continued)
+}
+
+test "a row is narrow, and keeps its level, if it's under 18 mm wide" {
+  (width, y) = each((17.9, 364.0), (18.0, 367.0))
+  pieces = pieces_for(line_of(List.filled(3, (20.0, width)), 364.0), shore())
+  expect not pieces.is_empty() and pieces.all(it => it.shape.center().y.is_near(y, 0.1))
+}
+
+test "a row of any size is continued in that size, with no wide gap" (length: u8, width: u8) {
+  size = (20.0 - F64(length % 25) / 2.0, 20.0 - F64(width % 25) / 2.0)
+  var laid = line_of([size, size, size], 367.0)
+  pieces = pieces_for(laid, shore())
+  laid.lay_for_page(pieces)
+  expect is_sized(pieces, shore(), size.0, size.1)
+  expect judge(laid, shore()).gaps.left_by_page.is_empty()
+}
+
+test "a thin outline takes the tight bends in shorter tiles, and goes right round each dolphin" {
+  dolphin = Dolphin(Posture.all[each(0..3)])
+  start = dolphin.first_places().map(place => {
+    reading = dolphin.flow.at(place.center())
+    center = place.center() + reading.outward() * 5.0
+    Piece { shape: shape_of(rectangle(center, reading.direction, 20.0, 10.0)), stone: :basalt }
+  })
+
+  row = (pieces_for(floor_of(start), dolphin.flow) + start).map(it => it.shape.polygon())
+  for station in course.stations(dolphin.flow, -6.0) {
+    expect row.any(tile => distance(tile.nearest(station.at).0, station.at) < 6.0)
+  }
 }

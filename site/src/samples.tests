@@ -2,7 +2,7 @@
 import ./floor { Floor, Maker, Tile }
 import ./flow { Flow }
 import ./piece { Piece, Stone }
-import ./plane { Polygon, heading, point, rectangle }
+import ./plane { Point, Polygon, heading, point, rectangle }
 import ./shape { Coordinate, Corner, Shape }
 
 // A disk of radius 100, centered on (500, 350).
@@ -44,6 +44,11 @@ pub fn reach_across(flow: Flow, tile: Shape) -> F64 {
   levels = spots.map(spot => flow.at(spot).level).sorted_by(level => level)
   min(-levels[0], levels[levels.size - 1])
 }
+
+// Three places for half tiles, which edge the leaping dolphin's back.
+pub const edging = [(724.0, 140.0, 11.0), (746.0, 144.0, 14.0), (767.0, 150.0, 17.0)]
+
+pub fn is_on_back(spot: Point) -> Bool { 640.0 <= spot.x <= 860.0 and spot.y < 230.0 }
 
 pub fn floor_of(pieces: [Piece], laid_by: Maker = :hand) -> Floor {
   var laid = Floor()
