@@ -42,13 +42,15 @@ pub fn stations(flow: Flow, level: F64) -> List<Station> {
       share = F64(step) / F64(steps)
       direction = entering.mix(leaving, share).normalize_or_zero()
       at = edge.at(share) - direction.perpendicular() * level
-      if floor.is_on_bed(at) and flow.at(at).level.is_near(level, level_slack) {
-        found.push(Station { at, direction })
-      }
+      if is_on_course(flow, at, level) { found.push(Station { at, direction }) }
     }
   }
 
   found
+}
+
+pub fn is_on_course(flow: Flow, spot: Point, level: F64) -> Bool {
+  floor.is_on_bed(spot) and flow.at(spot).level.is_near(level, level_slack)
 }
 
 fn Station.leads_to(self, next: Station) -> Bool {

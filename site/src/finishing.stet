@@ -5,6 +5,7 @@ import ./design
 import ./dolphin { Dolphin }
 import ./floor { Floor }
 import ./flow { side_of }
+import ./narrow_rows { Seat }
 import ./piece { Piece, Stone, square_side }
 import ./plane { Point, Polygon, Segment, distance, heading, point, rectangle }
 
@@ -14,7 +15,13 @@ const eye_radius = 11.0
 const smallest_hole = 1.7
 const soundings_per_pitch = 9
 
-type Job { start: ProofOnly<Floor>, trial: Floor, dolphin: Dolphin, spared: List<Segment> }
+type Job {
+  start: ProofOnly<Floor>,
+  trial: Floor,
+  dolphin: Dolphin,
+  spared: List<Segment>,
+  narrow: List<Seat>,
+}
   claim adds_sound_tiles(@start, @trial, @dolphin.flow)
 
 // The spared gaps stay open, so that finishing doesn't hide the player's own faults.
@@ -23,7 +30,8 @@ pub fn rest_of(laid: Floor, dolphin: Dolphin, spared: [Segment]) -> List<Piece> 
     laid.has_room_for(next.shape) and is_sound(next.shape, dolphin.flow)
   }
 
-  var job = Job { start: proof_only(laid), trial: laid, dolphin, spared }
+  narrow = narrow_rows.seats(laid, dolphin.flow)
+  var job = Job { start: proof_only(laid), trial: laid, dolphin, spared, narrow }
   job.set_eye()
   for lane in dolphin.lanes() { job.fill_lane(lane) }
   for top in 0..floor.height by pitch.to_int_clamped() {
@@ -42,10 +50,11 @@ fn Job.set_eye(edit self) {
 }
 
 fn Job.fill_lane(edit self, lane: Int) {
-  route = course.stations(@dolphin.flow, course.lane_level(lane))
-  bare = route.filter(station => @trial.index_at(station.at) is none)
-  for stretch in course.stretches(bare) {
-    for whole in cutter.keystones(stretch, @dolphin.flow) { @lay(@fitted(whole)) }
+  for route in narrow_rows.routes_along(lane, @narrow, @dolphin.flow) {
+    bare = route.filter(station => @trial.index_at(station.at) is none)
+    for stretch in course.stretches(bare) {
+      for whole in cutter.keystones(stretch, @dolphin.flow) { @lay(@fitted(whole)) }
+    }
   }
 }
 

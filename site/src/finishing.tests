@@ -1,6 +1,7 @@
 import ./dolphin { Posture }
 import ./judge { judge }
-import ./samples { floor_of, reach_across, square_at }
+import ./rows { median, outlook }
+import ./samples { basalt_at, edging, floor_of, is_on_back, reach_across, shape_of, square_at }
 
 fn has_tile_astride(laid: Floor, dolphin: Dolphin) -> Bool {
   laid.tiles.map(tile => tile.piece.shape).any(shape => {
@@ -53,4 +54,79 @@ test "the page colors the back, the flank, the belly, the outline and the halo a
   stones =
     [165.0, 235.0, 300.0, 337.0, 370.0, 403.0].map(y => design.stone_at(dolphin, point(580.0, y)))
   expect stones == [:lapis, :slate, :marble, :basalt, :sand, :foam]
+}
+
+const leaping = Dolphin(:leaping)
+
+fn continue_row(edit laid: Floor) {
+  :ready(pieces) = outlook(laid, leaping.flow) else panic("the row can't be continued")
+  laid.lay_for_page(pieces)
+}
+
+fn finish(edit laid: Floor) { laid.lay_for_page(rest_of(laid, leaping, [])) }
+
+// Basalt tiles 2.5 mm apart, which start above the nape at this distance from the outline.
+fn row_at(level: F64, length: F64, width: F64, count: Size = 3) -> List<Piece> {
+  var row = List<Piece>(), spot = leaping.nape
+  for _ in 0..count {
+    reading = leaping.flow.at(spot)
+    spot += reading.outward() * (level - reading.level)
+    outline = rectangle(spot, reading.direction, length, width)
+    row.push(Piece { shape: shape_of(outline), stone: :basalt })
+    spot += reading.direction * (length + 2.5)
+  }
+
+  row
+}
+
+// The tiles on the back whose centers are between two levels, from left to right.
+fn on_back(laid: Floor, low: F64, high: F64) -> List<Piece> {
+  pieces = laid.tiles.map(tile => tile.piece).filter(it => is_on_back(it.shape.center()))
+  pieces
+    .filter(it => low <= leaping.flow.at(it.shape.center()).level <= high)
+    .sorted_by(it => it.shape.center().x)
+}
+
+// No tile is a chip, and each is one step from the last.
+fn is_even_row(row: [Piece]) -> Bool {
+  steps =
+    List.filled_by(row.size - 1, i => distance(row[i].shape.center(), row[i + 1].shape.center()))
+  row.all(it => leaping.flow.extent_of(it.shape).length >= 15.0)
+    and median(row.map(it => leaping.flow.extent_of(it.shape).length)) >= 17.0
+    and steps.all(step => 17.0 < step < 26.0)
+}
+
+test "finishing lays one even row behind half tiles that edge the back" {
+  set_time_limit(120s)
+  var laid = floor_of(edging.map(place => basalt_at(place, width: 10.0)))
+  continue_row(edit laid)
+  finish(edit laid)
+  behind = on_back(laid, -22.0, -12.0)
+  expect behind.size >= 10 and is_even_row(behind)
+  expect laid.is_covered() and not has_tile_astride(laid, leaping)
+}
+
+test "finishing lays an even row wherever a narrow one leaves 8 mm of its lane" {
+  set_time_limit(120s)
+  (level, length, width, bare) = each(
+    (8.0, 10.0, 10.0, (13.0, 22.0)),
+    (-7.0, 20.0, 14.0, (-22.0, -14.0)),
+    (-34.0, 14.0, 8.0, (-30.0, -22.0)),
+    (44.0, 20.0, 10.0, (22.0, 39.0)),
+  )
+
+  var laid = floor_of(row_at(level, length, width))
+  continue_row(edit laid)
+  finish(edit laid)
+  row = on_back(laid, bare.0, bare.1)
+  expect row.size >= 9 and is_even_row(row)
+}
+
+test "strips that are laid by hand down the middle of a lane get an even row on each side" {
+  set_time_limit(120s)
+  var laid = floor_of(row_at(33.0, 20.0, 5.0, count: 5))
+  finish(edit laid)
+  for row in [on_back(laid, 22.0, 30.0), on_back(laid, 36.0, 44.0)] {
+    expect row.size == 5 and is_even_row(row)
+  }
 }

@@ -11,7 +11,7 @@ pub const shortest_start = 3
 
 // How much nearer to the outline, or farther from it, a tile may be than the one that the row is
 // traced from.
-const most_drift = 6.0
+pub const most_drift = 6.0
 
 // The cosine of 53 degrees. A tile that's farther round than that is beside another, and not ahead.
 const least_headway = 0.6
