@@ -1,4 +1,5 @@
 import ./dolphin { Posture }
+import ./floor { Tile }
 import ./judge { judge }
 import ./rows { median, outlook }
 import ./samples { basalt_at, edging, floor_of, is_on_back, reach_across, shape_of, square_at }
@@ -129,4 +130,17 @@ test "strips that are laid by hand down the middle of a lane get an even row on 
   for row in [on_back(laid, 22.0, 30.0), on_back(laid, 36.0, 44.0)] {
     expect row.size == 5 and is_even_row(row)
   }
+}
+
+test "a finished floor is covered, however many joints its fine rows have" {
+  set_time_limit(120s)
+  var laid = Floor()
+  for level in [-27.0, -5.0, 5.0, 27.0] {
+    for piece in row_at(level, 8.0, 8.0) { expect laid.lay(Tile { piece, laid_by: :hand }) }
+    continue_row(edit laid)
+  }
+
+  expect not laid.is_covered()
+  finish(edit laid)
+  expect laid.is_covered() and not has_tile_astride(laid, leaping)
 }

@@ -1,7 +1,7 @@
 // The bed of mortar, and the tiles that have been pressed into it.
 import json { Json }
 import ./piece { Piece }
-import ./plane { Point, Polygon, point }
+import ./plane { Point, Polygon, distance, point }
 import ./shape { Shape, are_apart, units_per_mm }
 
 pub const width = 1056
@@ -15,6 +15,11 @@ pub const walls = [
   (point(1.0, 0.0), size.x),
   (point(0.0, 1.0), size.y),
 ]
+
+// The bed is sampled at the middle of each cell. No spot in a tight joint is farther than
+// `joint_reach` from a tile.
+const cell_side = 11
+const joint_reach = 2.5
 
 pub type Maker = hand | page
 pub Maker is Json
@@ -107,9 +112,24 @@ pub spec fn adds_page_tiles(before: Floor, after: Floor) -> Bool {
     and every tile in after.tiles[count..] { tile.laid_by == :page }
 }
 
-// Joints take up about a fifth of a finished floor.
+// Whether all but a fiftieth of the bed is under a tile or in a joint. The area of the stone wouldn't
+// tell, since fine tiles have more joints.
 pub fn Floor.is_covered(self) -> Bool {
-  @tiles.sum(tile => tile.piece.shape.polygon().area()) >= 0.79 * size.x * size.y
+  (columns, rows, cell_units) = (width / cell_side, height / cell_side, cell_side * units_per_mm)
+  var is_bare = List.filled(columns * rows, true)
+  for tile in @tiles {
+    (outline, bounds) = (tile.piece.shape.polygon(), tile.piece.shape.bounds)
+    for row in bounds.top / cell_units..min(bounds.bottom / cell_units + 1, rows) {
+      for column in bounds.left / cell_units..min(bounds.right / cell_units + 1, columns) {
+        spot = (point(F64(column), F64(row)) + 0.5) * F64(cell_side)
+        if outline.contains(spot) or distance(outline.nearest(spot).0, spot) <= joint_reach {
+          is_bare[row * columns + column] = false
+        }
+      }
+    }
+  }
+
+  50 * is_bare.count(it => it) <= is_bare.size
 }
 
 pub fn Floor.index_at(self, spot: Point) -> Int? {
