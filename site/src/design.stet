@@ -8,13 +8,14 @@ import ./plane { Point, distance, grain_at }
 const wave: List<Stone> = [:foam, :turquoise, :teal, :teal, :turquoise]
 const halo_lanes = 2
 
-pub fn stone_at(dolphin: Dolphin, spot: Point) -> Stone {
+// The first lane inside is a dark outline, except behind a thinner one that the player has drawn.
+pub fn stone_at(dolphin: Dolphin, spot: Point, is_behind_edging: Bool = false) -> Stone {
   lane = course.lane_at(dolphin.flow.at(spot).level)
-  if lane < 0 { skin(dolphin, lane, spot) } else { sea(lane, spot) }
+  if lane == -1 and not is_behind_edging { return :basalt }
+  if lane < 0 { body(dolphin, spot) } else { sea(lane, spot) }
 }
 
-fn skin(dolphin: Dolphin, lane: Int, spot: Point) -> Stone {
-  if lane == -1 { return :basalt }
+fn body(dolphin: Dolphin, spot: Point) -> Stone {
   if dolphin.belly.contains(spot) or distance(spot, dolphin.eye) < 21.0 { return :marble }
   if dolphin.flank.contains(spot) { :slate } else { :lapis }
 }

@@ -104,6 +104,7 @@ fn Job.fitted(self, whole: Polygon, keep: Point? = none) -> Polygon {
 }
 
 fn Job.lay(edit self, outline: Polygon, stone: Stone? = none) {
-  color = stone else design.stone_at(@dolphin, outline.center())
+  is_behind_edging = narrow_rows.is_behind_edging(outline, @narrow, @dolphin.flow)
+  color = stone else design.stone_at(@dolphin, outline.center(), is_behind_edging: is_behind_edging)
   @trial.lay_for_page([cutter.sound_piece(outline, color, @dolphin.flow) else return])
 }

@@ -97,13 +97,20 @@ fn is_even_row(row: [Piece]) -> Bool {
     and steps.all(step => 17.0 < step < 26.0)
 }
 
-test "finishing lays one even row behind half tiles that edge the back" {
+test "finishing lays one even row behind half tiles that edge the back, in the body's colors" {
   set_time_limit(120s)
   var laid = floor_of(edging.map(place => basalt_at(place, width: 10.0)))
   continue_row(edit laid)
   finish(edit laid)
   behind = on_back(laid, -22.0, -12.0)
   expect behind.size >= 10 and is_even_row(behind)
+  expect behind.all(it => it.stone == :lapis)
+
+  // All the way round, the only basalt that's deeper than the edging is the eye's.
+  deep =
+    laid.tiles.map(it => it.piece).filter(it => leaping.flow.at(it.shape.center()).level < -12.0)
+  expect deep.count(it => it.stone == :basalt) == 1
+  expect laid.index_at(point(580.0, 331.0)).map(index => laid.tiles[index].piece.stone) == :marble
   expect laid.is_covered() and not has_tile_astride(laid, leaping)
 }
 
@@ -143,4 +150,12 @@ test "a finished floor is covered, however many joints its fine rows have" {
   expect not laid.is_covered()
   finish(edit laid)
   expect laid.is_covered() and not has_tile_astride(laid, leaping)
+}
+
+test "the outline is basalt where no narrow row edges it" {
+  set_time_limit(120s)
+  (level, count, thin) = each((-6.0, 3, 3), (-6.0, 2, 0), (6.0, 3, 0), (-16.0, 3, 0))
+  var laid = floor_of(row_at(level, 20.0, 10.0, count: count))
+  finish(edit laid)
+  expect on_back(laid, -22.0, 0.0).count(it => it.stone != :basalt) == thin
 }

@@ -4,7 +4,7 @@ import ./course { Station, is_narrow, joint, pitch }
 import ./floor { Floor }
 import ./flow { Extent, Flow }
 import ./joints { widest_joint }
-import ./plane { Point, distance }
+import ./plane { Point, Polygon, distance }
 import ./rows { median, most_drift, shortest_start }
 
 // From the tile at one end of the shortest row, this takes in the tile at the other.
@@ -44,6 +44,16 @@ fn is_in_narrow_row(seat: Seat, all: [Seat]) -> Bool {
 }
 
 fn is_in_line(one: Seat, other: Seat) -> Bool { one.level.is_near(other.level, most_drift) }
+
+// Whether a narrow row in the first lane inside comes between a tile and the outline.
+pub fn is_behind_edging(tile: Polygon, narrow: [Seat], flow: Flow) -> Bool {
+  center = tile.center()
+  narrow.any(seat => {
+    course.lane_at(seat.level) == -1
+      and distance(seat.center, center) < pitch
+      and tile.corners.all(corner => flow.at(corner).level < seat.level)
+  })
+}
 
 // The first route goes down the middle of the lane, but swerves and narrows to pass a narrow row. The
 // second is for the row's other side, wherever there's room on both.
