@@ -3,13 +3,12 @@ import ./course { pitch }
 import ./cutter { adds_sound_tiles, is_sound }
 import ./design
 import ./dolphin { Dolphin }
+import ./eye { Eye }
 import ./floor { Floor }
 import ./flow { side_of }
 import ./narrow_rows { Seat }
 import ./piece { Piece, Stone, square_side }
-import ./plane { Point, Polygon, Segment, distance, heading, point, rectangle }
-
-const eye_radius = 11.0
+import ./plane { Point, Polygon, Segment, distance, point, rectangle }
 
 // A hole gets a piece if some spot in it is this far from every tile.
 const smallest_hole = 1.7
@@ -44,9 +43,9 @@ pub fn rest_of(laid: Floor, dolphin: Dolphin, spared: [Segment]) -> List<Piece> 
 }
 
 fn Job.set_eye(edit self) {
-  (eye, along) = (@dolphin.eye, @dolphin.flow.at(@dolphin.eye).direction)
-  corners = List.filled_by(8, i => eye + along.rotate(heading(45.0 * F64(i) + 22.5)) * eye_radius)
-  @lay(@fitted(Polygon { corners }), stone: :basalt)
+  Eye { pupil, rim } = Eye(@dolphin)
+  @lay(@fitted(pupil), stone: :basalt)
+  for whole in rim { @lay(@fitted(whole), stone: :marble) }
 }
 
 fn Job.fill_lane(edit self, lane: Int) {

@@ -1,5 +1,6 @@
 import ./dolphin { Posture }
 import ./floor { Tile }
+import ./joints { joints_of }
 import ./judge { judge }
 import ./rows { median, outlook }
 import ./samples { basalt_at, edging, floor_of, is_on_back, reach_across, shape_of, square_at }
@@ -23,6 +24,24 @@ test "each dolphin's floor can be covered from nothing, with no tile crooked or 
   expect judge(laid, dolphin.flow).gaps.left_by_page.size < laid.tiles.size / 50
   expect laid.index_at(dolphin.eye).map(index => laid.tiles[index].piece.stone) == :basalt
   expect laid.is_covered() and not Floor.relaid(laid.tiles[100..]).is_covered()
+}
+
+test "each dolphin's eye has an unbroken rim of eight like pieces of marble" {
+  set_time_limit(120s)
+  dolphin = Dolphin(Posture.all[each(0..3)])
+  var laid = Floor()
+  laid.lay_for_page(rest_of(laid, dolphin, []))
+  pupil = laid.index_at(dolphin.eye) else panic("the eye is bare")
+  expect not joints_of(laid, pupil).any(joint => joint.is_wide())
+
+  // These are all the tiles that come within 20 mm of the eye's center.
+  rim = laid.tiles.map(tile => tile.piece).filter(it => {
+    it != laid.tiles[pupil].piece
+      and distance(it.shape.polygon().nearest(dolphin.eye).0, dolphin.eye) < 20.0
+  })
+
+  expect rim.size == 8 and rim.all(it => it.stone == :marble)
+  expect rim.all(it => it.shape.polygon().area().is_near(rim[0].shape.polygon().area(), 1.0))
 }
 
 test "finishing leaves the player's wide gap open" {

@@ -1,0 +1,41 @@
+// The dolphin's eye: an eight-sided pupil, in a rim of eight keystones.
+import ./dolphin { Dolphin }
+import ./plane { Point, Polygon, heading }
+import ./shape { Shape }
+
+const sides = 8
+const degrees_per_side = 45
+const pupil_radius = 11.0
+const rim_joint = 1.5
+
+// In a thinner rim, the keystones' ends wouldn't be main edges, and some would be crooked.
+const rim_radius = 23.0
+
+pub data Eye { pupil: Polygon, rim: List<Polygon> }
+
+// The flow swings about here, so the eye is turned until its worst tile is as straight as it can be.
+pub fn Eye.new(dolphin: Dolphin) -> Eye {
+  choices = List.filled_by(degrees_per_side, degrees => turned(dolphin.eye, degrees))
+  choices.min_by(eye => eye.worst_skew(dolphin)) else panic("there's always a turn to choose")
+}
+
+fn Eye.worst_skew(self, dolphin: Dolphin) -> F64 {
+  shapes = ([@pupil] + @rim).filter_map(outline => Shape.nearest(outline))
+  shapes.map(shape => dolphin.flow.skew_of(shape)).max() else panic("an eye has tiles")
+}
+
+fn turned(center: Point, degrees: Int) -> Eye {
+  spokes = List.filled_by(sides, i => heading(F64(degrees + degrees_per_side * i)))
+  Eye {
+    pupil: Polygon { corners: spokes.map(spoke => center + spoke * pupil_radius) },
+    rim: List.filled_by(sides, i => keystone(spokes[i], spokes[(i + 1) % sides]).moved(center)),
+  }
+}
+
+// The part of the rim between two spokes, about the origin.
+fn keystone(from: Point, to: Point) -> Polygon {
+  inner = pupil_radius + rim_joint
+  Polygon { corners: [from * inner, from * rim_radius, to * rim_radius, to * inner] }
+    .clipped(-from.perpendicular(), -rim_joint / 2.0)
+    .clipped(to.perpendicular(), -rim_joint / 2.0)
+}
