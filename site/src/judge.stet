@@ -9,11 +9,15 @@ import ./shape { Shape }
 // unless there's a tile between them.
 const same_gap = 11.5
 
+// In square millimeters.
+pub const largest_fine_tile = 300.0
+
 pub data Report {
   by_hand: Size,
   crooked: List<Shape>,
   astride: List<Shape>,
   faulty: Size,  // A tile that's both crooked and astride counts once here.
+  fine: Size,
   gaps: Gaps,
 } where max(crooked.size, astride.size) <= faulty <= min(by_hand, crooked.size + astride.size)
 
@@ -53,6 +57,8 @@ pub fn judge(laid: Floor, flow: Flow) -> Report {
       and (flow.is_crooked(tile.piece.shape) or flow.is_astride(tile.piece.shape))
   })
 
+  claim result.fine == laid.tiles.count(tile => is_fine(tile, flow))
+
   own = laid.tiles
     .filter(tile => tile.laid_by == :hand)
     .map(tile => finding(tile.piece.shape, flow))
@@ -61,6 +67,7 @@ pub fn judge(laid: Floor, flow: Flow) -> Report {
     crooked: own.filter(it => it.is_crooked).map(it => it.shape),
     astride: own.filter(it => it.is_astride).map(it => it.shape),
     faulty: own.count(it => it.is_crooked or it.is_astride),
+    fine: own.count(it => is_small(it.shape) and not it.is_crooked and not it.is_astride),
     gaps: survey(laid),
   }
 }
@@ -68,6 +75,17 @@ pub fn judge(laid: Floor, flow: Flow) -> Report {
 fn finding(shape: Shape, flow: Flow) -> Finding {
   Finding { shape, is_crooked: flow.is_crooked(shape), is_astride: flow.is_astride(shape) }
 }
+
+pub spec fn is_fine(tile: Tile, flow: Flow) -> Bool {
+  shape = tile.piece.shape
+  tile.laid_by == :hand
+    and is_small(shape)
+    and not flow.is_crooked(shape)
+    and not flow.is_astride(shape)
+}
+
+// This goes by the whole number that the tray shows, since turning a piece rounds its corners.
+fn is_small(shape: Shape) -> Bool { shape.polygon().area() < largest_fine_tile + 0.5 }
 
 pub proof fn the_page_changes_no_count(before: Floor, after: Floor, flow: Flow) {
   require adds_page_tiles(before, after)
@@ -77,6 +95,7 @@ pub proof fn the_page_changes_no_count(before: Floor, after: Floor, flow: Flow) 
       and now.crooked.size == was.crooked.size
       and now.astride.size == was.astride.size
       and now.faulty == was.faulty
+      and now.fine == was.fine
       and now.gaps.tight == was.gaps.tight
       and now.gaps.wide.size == was.gaps.wide.size
   }

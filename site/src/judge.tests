@@ -68,6 +68,20 @@ test "a tile that's both crooked and astride costs the Flow score once" {
   expect report.crooked.size == 1 and report.astride.size == 2 and report.flow_score() == 50
 }
 
+test "a fine tile is the player's, 300 mm² or less however it's turned, straight and not astride" {
+  degrees = F64(each(-11..12))
+  small = basalt_at((500.0, 300.0, degrees), width: 15.0)
+  expect judge(floor_of([small]), shore()).fine == 1
+  expect judge(floor_of([small], laid_by: :page), shore()).fine == 0
+  others = [
+    basalt_at((100.0, 300.0, degrees), width: 15.05),
+    basalt_at((200.0, 300.0, degrees + 45.0), width: 10.0),
+    basalt_at((300.0, 400.0, degrees), width: 10.0),
+  ]
+
+  expect judge(floor_of(others), shore()).fine == 0
+}
+
 test "the page's tiles earn no score" {
   report =
     judge(floor_of([square_at(100.0, 100.0), square_at(122.0, 100.0)], laid_by: :page), shore())

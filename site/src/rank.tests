@@ -1,9 +1,18 @@
 import ./judge { Gaps, judge }
+import ./piece { Piece }
 import ./plane { Segment, point }
-import ./samples { floor_of, shore, square_at }
+import ./samples { brick_at, floor_of, shore, square_at }
+
+// The first ten tiles of a row are halves, which are as many fine tiles as any rank takes.
+fn row_of(count: Size, left: F64, y: F64, spacing: F64) -> List<Piece> {
+  List.filled_by(
+    count,
+    i => brick_at(left + spacing * F64(i), y, 20.0, if i < 10 { 10.0 } else { 20.0 }),
+  )
+}
 
 fn rank_for(straight: Size, crooked: Size = 0, spacing: F64 = 22.0) -> Rank {
-  row = List.filled_by(straight, i => square_at(12.0 + spacing * F64(i), 100.0))
+  row = row_of(straight, 12.0, 100.0, spacing)
   strays = List.filled_by(crooked, i => square_at(100.0 + 60.0 * F64(i), 300.0, degrees: 30.0))
   rank_of(judge(floor_of(row + strays), shore()))
 }
@@ -23,6 +32,7 @@ fn rank_with(crooked: Size, wide: Size) -> Rank {
     crooked: List.filled(crooked, square_at(0.0, 0.0).shape),
     astride: [],
     faulty: crooked,
+    fine: min(10, 1000 - crooked),
     gaps: Gaps { tight: 1000 - wide, wide: List.filled(wide, gap), left_by_page: [] },
   })
 }
@@ -40,7 +50,7 @@ test rank_with {
 // The rank for straight tiles, of which some make a row with this many joints and the rest lie
 // apart.
 fn rank_by_joints(tiles: Size, tight: Size) -> Rank {
-  row = List.filled_by(tight + 1, i => square_at(50.0 + 22.0 * F64(i), 50.0))
+  row = row_of(tight + 1, 50.0, 50.0, 22.0)
   apart = List.filled_by(tiles - row.size, i => {
     square_at(50.0 + 50.0 * F64(i % 15), 100.0 + 50.0 * F64(i / 15))
   })
@@ -55,4 +65,24 @@ test rank_by_joints {
   45, 1  => :apprentice
   45, 29 => :journeyman
   45, 30 => :master
+}
+
+// Of 45 straight tiles, 31 make a row and the rest lie apart. The last one is at this height.
+fn standing_with(halves: Size, y: F64) -> (Int?, Int, Rank) {
+  row = List.filled_by(31, i => square_at(50.0 + 22.0 * F64(i), 50.0))
+  apart = List.filled_by(14, i => {
+    height = if i >= 14 - halves { 10.0 } else { 20.0 }
+    brick_at(50.0 + 50.0 * F64(i), if i == 13 { y } else { 150.0 }, 20.0, height)
+  })
+
+  report = judge(floor_of(row + apart), shore())
+  if report.gaps.tight != 30 or not report.gaps.wide.is_empty() { panic("the joints are wrong") }
+  (report.flow_score(), report.fine, rank_of(report))
+}
+
+test standing_with {
+  0, 150.0  => (100, 0, :journeyman)
+  9, 150.0  => (100, 9, :journeyman)
+  10, 150.0 => (100, 10, :master)
+  10, 400.0 => (97, 9, :journeyman)
 }
