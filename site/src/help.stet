@@ -1,7 +1,8 @@
 import widgets/dialog
 import widgets/shortcuts
-import ./flow { most_skew }
+import ./flow { most_overhang, most_skew }
 import ./joints { widest_joint }
+import ./judge { largest_fine_tile }
 import ./keys
 import ./rank { Rank }
 
@@ -23,7 +24,15 @@ pub view Help(on.close) {
         <p>
           <b>"Continue. "</b>
           "Three straight tiles close together in a lane start a row, which the page will carry on "
-          "in the same colors."
+          "in the same size and colors, with tiles of 8 to 20 mm. A row under 18 mm wide keeps its "
+          "distance from the outline. Finishing lays an even row beside it, in the body's colors "
+          "if it edges the dolphin."
+        </p>
+        <p>
+          <b>"Edge. "</b>
+          "A tile that reaches over {most_overhang.to_fixed(0)} mm to both sides of the outline is "
+          "astride, and gets a violet cross. It can't be part of a row, and the page lays none. A "
+          "held piece slides clear if 4 mm is enough."
         </p>
         <p>
           <b>"Mend. "</b>
@@ -34,16 +43,19 @@ pub view Help(on.close) {
         </p>
         <p>
           <b>"Score. "</b>
+          "Flow is the share of your tiles that are neither crooked nor astride. "
           "A joint is yours if you laid the later of its two tiles, or the tile that meets the frame. "
           "Only your joints count, so what the page lays neither costs nor earns you anything. "
-          "A Journeyman needs {Rank.journeyman.joints} tight joints, and a Master {Rank.master.joints}."
+          "A Journeyman needs {Rank.journeyman.joints} tight joints, and a Master {Rank.master.joints}. "
+          "A Master also needs {Rank.master.fine} fine tiles: laid by hand, "
+          "{largest_fine_tile.to_fixed(0)} mm² or less, and neither crooked nor astride."
         </p>
+      </div>
+      <div class="stack">
         <p>
           <b>"Look. "</b>
           "Pinch, or hold Ctrl and scroll, to zoom. Drag with two fingers, or with Shift, to move."
         </p>
-      </div>
-      <div class="stack">
         <p>
           <b>"Keys. "</b>
           "On the floor, the arrows move the piece, a tile at a time with Shift. Enter presses it in. "

@@ -41,6 +41,8 @@ test "the help gives the limits, and keys do nothing behind it" {
   tab.click("How to play")
   expect tab.has_text(css("dialog"), "over 12° off") and tab.has_text(css("dialog"), "over 5 mm")
   expect tab.has_text(css("dialog"), "A Journeyman needs 10 tight joints, and a Master 30.")
+  expect tab.has_text(css("dialog"), "over 3 mm to both sides of the outline is astride")
+  expect tab.has_text(css("dialog"), "needs 10 fine tiles: laid by hand, 300 mm² or less")
   tab.press("h")
   tab.click("Close")
   expect tray(tab).is_empty()
