@@ -13,7 +13,8 @@ const rim_radius = 23.0
 
 pub data Eye { pupil: Polygon, rim: List<Polygon> }
 
-// The flow swings about here, so the eye is turned until its worst tile is as straight as it can be.
+// The flow swings about here, so the eye is turned until its worst tile is as straight as it can
+// be.
 pub fn Eye.new(dolphin: Dolphin) -> Eye {
   choices = List.filled_by(degrees_per_side, degrees => turned(dolphin.eye, degrees))
   choices.min_by(eye => eye.worst_skew(dolphin)) else panic("there's always a turn to choose")

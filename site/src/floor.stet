@@ -112,8 +112,8 @@ pub spec fn adds_page_tiles(before: Floor, after: Floor) -> Bool {
     and every tile in after.tiles[count..] { tile.laid_by == :page }
 }
 
-// Whether all but a fiftieth of the bed is under a tile or in a joint. The area of the stone wouldn't
-// tell, since fine tiles have more joints.
+// Whether all but a fiftieth of the bed is under a tile or in a joint. The area of the stone
+// wouldn't tell, since fine tiles have more joints.
 pub fn Floor.is_covered(self) -> Bool {
   (columns, rows, cell_units) = (width / cell_side, height / cell_side, cell_side * units_per_mm)
   var is_bare = List.filled(columns * rows, true)

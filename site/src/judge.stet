@@ -21,8 +21,6 @@ pub data Report {
   gaps: Gaps,
 } where max(crooked.size, astride.size) <= faulty <= min(by_hand, crooked.size + astride.size)
 
-data Finding { shape: Shape, is_crooked: Bool, is_astride: Bool }
-
 // The player's joints, which are those whose later tile they laid.
 pub data Gaps {
   tight: Size,
@@ -47,7 +45,9 @@ pub fn judge(laid: Floor, flow: Flow) -> Report {
   claim result.crooked.size
     == laid.tiles.count(tile => tile.laid_by == :hand and flow.is_crooked(tile.piece.shape))
 
-  // The page's tiles in an old save may be astride, and they go unmarked.
+  // The page's tiles in an old save may be astride, and they go unmarked and uncounted.
+  claim result.astride.size
+    == laid.tiles.count(tile => tile.laid_by == :hand and flow.is_astride(tile.piece.shape))
   claim result.astride
     == laid.tiles
       .filter(tile => tile.laid_by == :hand and flow.is_astride(tile.piece.shape))
@@ -58,28 +58,34 @@ pub fn judge(laid: Floor, flow: Flow) -> Report {
   })
 
   claim result.fine == laid.tiles.count(tile => is_fine(tile, flow))
+  claim result.gaps.tight == own_joints(as_player_left(laid)).0
+  claim result.gaps.wide.size == own_joints(as_player_left(laid)).1.size
 
-  own = laid.tiles
-    .filter(tile => tile.laid_by == :hand)
-    .map(tile => finding(tile.piece.shape, flow))
-  Report {
-    by_hand: own.size,
-    crooked: own.filter(it => it.is_crooked).map(it => it.shape),
-    astride: own.filter(it => it.is_astride).map(it => it.shape),
-    faulty: own.count(it => it.is_crooked or it.is_astride),
-    fine: own.count(it => is_small(it.shape) and not it.is_crooked and not it.is_astride),
-    gaps: survey(laid),
+  var by_hand: Size = 0, faulty: Size = 0, fine: Size = 0
+  var crooked = List<Shape>(), astride = List<Shape>()
+  for at, tile in laid.tiles {
+    invariant fine == laid.tiles[..at].count(done => is_fine(done, flow))
+    invariant astride
+      == laid.tiles[..at]
+        .filter(done => done.laid_by == :hand and flow.is_astride(done.piece.shape))
+        .map(done => done.piece.shape)
+
+    if tile.laid_by != :hand { continue }
+    shape = tile.piece.shape
+    (is_crooked, is_astride) = (flow.is_crooked(shape), flow.is_astride(shape))
+    by_hand += 1
+    if is_crooked { crooked.push(shape) }
+    if is_astride { astride.push(shape) }
+    if is_crooked or is_astride { faulty += 1 } else if is_small(shape) { fine += 1 }
   }
-}
 
-fn finding(shape: Shape, flow: Flow) -> Finding {
-  Finding { shape, is_crooked: flow.is_crooked(shape), is_astride: flow.is_astride(shape) }
+  Report { by_hand, crooked, astride, faulty, fine, gaps: survey(laid) }
 }
 
 pub spec fn is_fine(tile: Tile, flow: Flow) -> Bool {
   shape = tile.piece.shape
   tile.laid_by == :hand
-    and is_small(shape)
+    and shape.polygon().area() < 300.5
     and not flow.is_crooked(shape)
     and not flow.is_astride(shape)
 }

@@ -55,8 +55,8 @@ pub fn is_behind_edging(tile: Polygon, narrow: [Seat], flow: Flow) -> Bool {
   })
 }
 
-// The first route goes down the middle of the lane, but swerves and narrows to pass a narrow row. The
-// second is for the row's other side, wherever there's room on both.
+// The first route goes down the middle of the lane, but swerves and narrows to pass a narrow row.
+// The second is for the row's other side, wherever there's room on both.
 pub fn routes_along(lane: Int, narrow: [Seat], flow: Flow) -> List<List<Station>> {
   middle = course.lane_level(lane)
   whole = Band { low: middle - pitch / 2.0, high: middle + pitch / 2.0 }
