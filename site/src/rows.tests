@@ -306,3 +306,18 @@ test "a thin outline takes the tight bends in shorter tiles, and goes right roun
     expect row.any(tile => distance(tile.nearest(station.at).0, station.at) < 6.0)
   }
 }
+
+// The page measures a rim to a tenth of a millimeter, so the slow walk may find that much more.
+test "a row that hugs any dolphin's outline goes round it, and has no tile astride" {
+  set_time_limit(120s)
+  dolphin = Dolphin(Posture.all[each(0..3)])
+  (level, width) = each((-7.6, 20.0), (7.6, 20.0), (-2.6, 10.0), (0.0, 5.0))
+  start = dolphin.first_places().map(place => {
+    reading = dolphin.flow.at(place.center())
+    center = place.center() + reading.outward() * (level - reading.level)
+    Piece { shape: shape_of(rectangle(center, reading.direction, 20.0, width)), stone: :basalt }
+  })
+
+  pieces = pieces_for(floor_of(start), dolphin.flow)
+  expect pieces.size > 100 and pieces.all(it => reach_across(dolphin.flow, it.shape) <= 3.1)
+}
