@@ -91,7 +91,19 @@ The page never lays a tile astride, but cuts it back. Any that it laid in an old
   as the smallest convex shape around them. A piece with no area, or a tile with no room, is left out.
 - **What if the page laid a tile between two wide spots of yours, after one and before the other?**
   It was there when you left the second, so they're two gaps. A tile that covers one doesn't part them.
-- **When is a floor finished?** When you say so. Laying all 1,900 or so tiles by hand is optional.
+- **When is a floor finished?** When you say so. Laying all 1,900 or so tiles by hand is optional. The
+  advice calls it covered once 98% of the bed is within 2.5 mm of a tile.
+- **How exact are the sizes?** Turning a piece rounds its corners. So lengths and widths go by tenths
+  of a millimeter, and a fine tile's area by the whole number that the tray shows.
+- **Which main edge best follows the flow?** The one that's nearest to running along it or square
+  across it, as for crookedness.
+- **How far is a tile cut back?** To 2 mm over the outline, so that it stays nearly as wide as the rest
+  of its row. On a tight bend, a narrow tile is laid as two short ones.
+- **How does finishing know a narrow row?** By how the tiles lie, whoever laid them: three or more
+  straight ones within 55 mm and at much the same level, whose median width is under 18 mm. To allow
+  for a row's wobble, it may lay an even row in as little as 6.5 mm.
+- **Which rows edge the dolphin?** Those whose centers are in the first lane inside. What's between
+  such a row and the outline is still basalt, and so is that lane behind a narrow row in the sea.
 
 ## The rules that it keeps
 
@@ -122,13 +134,29 @@ judge.stet and needle.stet).
 - Checked on every call: the page drops any tile of its own that would be crooked. It's proved that
   no tile of a continued row or a finished floor gets round that check.
 
+**The page never lays a tile astride the outline** (flow.stet, cutter.stet, rows.stet and
+finishing.stet).
+- Checked on every call: the page drops any tile of its own that's still astride after it's cut back.
+  It's proved that no tile of a continued row or a finished floor gets round that check.
+- Only tested: measuring a rim, which is good to 0.1 mm, and that cutting back leaves no hole.
+
+**A pressed tile is counted as astride just when the close view said so** (needle.stet, judge.stet
+and fitting.stet).
+- Proved: a press adds one to that count if the verdict for the close view was "astride", and none if
+  it wasn't. The judge lists the hand-laid tiles that are astride, and no others. The coach calls your
+  latest tile astride just when it is, and isn't crooked.
+- Proved: the outline moves a held piece only if it's astride, and only to where it isn't.
+- Only tested: that it does slide, how far and which way, and that the page shows the verdict for the
+  piece and the place that it would press.
+
 **Rows that the page continues never overlap or move a tile laid by hand** (shape.stet, floor.stet,
 work.stet and rows.stet).
 - Proved: no two tiles on a floor share a point, and each is inside the frame. Corners are whole
   numbers, so that's exact. When the page lays tiles, all that were there stay just as they were, and
   it leaves out only those of its pieces that have no room.
 - Only tested: that a piece which is clear of its neighbors is found to have room, recognizing a
-  well-started row, and that the page really does come up with a good row or a whole floor.
+  well-started row, and that the page really does come up with a good row or a whole floor. So are a
+  row's size and level, the even rows beside a narrow one, their colors, and the eye's rim.
 
 **Every piece is convex and clockwise,** which cuts and gaps rely on (shape.stet).
 - Checked whenever a shape is made, from a cut, a press or a save. It's proved that no shape gets
@@ -139,10 +167,12 @@ work.stet and rows.stet).
 - Proved: each follows from the judge's counts, and a score is 100% only if there's no fault.
 - Proved: no one is a Journeyman unless the judge counts 10 tight joints as theirs, or a Master
   unless it counts 30.
-- Proved: whatever tiles the page adds to a floor, both scores, the counts of your tight joints and
-  wide gaps, and the rank stay as they were.
-- Only tested: measuring the joints, counting the tight and the wide ones, and saying whose they are.
-  So is that your joints stay as they were once you lay more tiles elsewhere, and mending a gap.
+- Proved: no one is a Master unless the floor has 10 fine tiles that they laid by hand.
+- Proved: whatever tiles the page adds to a floor, both scores, the counts of your crooked, astride
+  and fine tiles, tight joints and wide gaps, and the rank stay as they were.
+- Only tested: measuring a tile's area and the joints, counting the tight and the wide ones, and
+  saying whose they are. So is that your joints stay as they were once you lay more tiles elsewhere,
+  and mending a gap.
 
 Undo, the warning of an unreadable save, the water, the controls and all that's drawn are only tested.
 
@@ -152,7 +182,7 @@ Undo, the warning of an unreadable save, the water, the controls and all that's 
 |-|-|
 | Stone and the floor | plane, shape, piece, floor, work, fitting, saved |
 | The figure and the judging | dolphin, flow, course, joints, judge, needle, rank |
-| The page's own tiles | cutter, rows, design, finishing |
+| The page's own tiles | cutter, rows, narrow_rows, eye, design, finishing |
 | Water | water, sunlight, pool |
 | State and input | session, hand, ending, camera, viewpoint, pointer, keys |
 | Painting | brush, bed_picture, overlay |
