@@ -13,6 +13,8 @@ whose pages are experimental, and it has only been tried in Chromium.
 - **Lay.** Press on the mortar, drag to turn the tile along the chalk lines, and let go.
 - **Nip.** Drag a line across the piece in the close view. To fill an awkward gap, click it first,
   and the piece waits there while you cut it to fit. Both parts go to the tray.
+- **Trim.** While the close view says "Astride the outline", Trim or the key T nips the held piece
+  along the outline. What lay across goes to the tray, and the rest is ready to press in.
 - **Continue.** Three straight tiles close together start a row. The page can carry on the row of
   your latest tile, both ways, in your size of tile and pattern of colors. It leaves the tight
   corners to you.
@@ -63,6 +65,15 @@ An Apprentice has laid 3 tiles by hand. A Journeyman has laid 15 and made 10 tig
 scores at 75% or more. A Master has laid 45 and made 30, at 95%, and has 10 *fine* tiles: laid by hand,
 300 mm² or less, and neither crooked nor astride. Anyone else is a Patron. A save holds no score or
 rank, so every floor is judged by these rules, however old it is.
+
+## Trimming
+
+A trim keeps the side of the outline where the piece's center is, or the dolphin's if the center is on
+the line. One is enough, wherever the piece lies, and one Undo takes it back. Where the outline runs
+nearly straight, the new edge is within 1 mm of it. The tiles around the piece play no part.
+
+The trimmed piece isn't astride, and lies within the space that it took up before. It stays in hand,
+just where it lay and turned as it was, until you move it. Trimming lays no tile and moves none.
 
 ## What the page lays
 
