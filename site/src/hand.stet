@@ -157,8 +157,9 @@ fn settled(loose: Piece, wanted: Pose) -> Pose? {
 }
 
 table why_not_nipped(refusal: NipRefusal) -> Str {
-  :missed   => "That line misses the piece. Drag right across it."
-  :too_thin => "A sliver that thin would crumble, so the piece is still whole."
+  :missed      => "That line misses the piece. Drag right across it."
+  :too_thin    => "A sliver that thin would crumble, so the piece is still whole."
+  :not_astride => "Only a piece that's astride the outline can be trimmed."
 }
 
 table why_not_pressed(refusal: PressRefusal) -> Str {

@@ -30,7 +30,7 @@ pub Stone is Json
 
 pub data Piece { shape: Shape, stone: Stone }
 
-pub type NipRefusal = missed | too_thin
+pub type NipRefusal = missed | too_thin | not_astride
 
 pub fn square(stone: Stone) -> Piece {
   claim result.stone == stone
@@ -43,17 +43,32 @@ pub fn square(stone: Stone) -> Piece {
 pub fn Piece.nipped(self, cut: Segment) -> (Piece, Piece) {
   claim if succeeds { result.0.stone == @stone and result.1.stone == @stone }
 
+  (one, other) = @sides_of(cut)
+  if one.thickness() < least_thickness or other.thickness() < least_thickness {
+    fail NipRefusal.too_thin
+  }
+
+  if one.area() >= other.area() { (@part(one), @part(other)) } else { (@part(other), @part(one)) }
+}
+
+// A nip that may leave a sliver. The part that the cut's normal points to comes second.
+pub fn Piece.parted(self, cut: Segment) -> (Piece, Piece) {
+  claim if succeeds { result.0.stone == @stone and result.1.stone == @stone }
+
+  (behind, ahead) = @sides_of(cut)
+  (@part(behind), @part(ahead))
+}
+
+fn Piece.sides_of(self, cut: Segment) -> (Polygon, Polygon) {
   (across, outline) = (cut.normal(), @shape.polygon())
   line = cut.from.dot(across)
   if not (-outline.reach(-across) < line < outline.reach(across)) { fail NipRefusal.missed }
 
-  one = outline.clipped(across, line, pull: corner_pull)
-  other = outline.clipped(-across, -line, pull: corner_pull)
-  if one.area() >= other.area() { (@part(one), @part(other)) } else { (@part(other), @part(one)) }
+  behind = outline.clipped(across, line, pull: corner_pull)
+  (behind, outline.clipped(-across, -line, pull: corner_pull))
 }
 
 fn Piece.part(self, outline: Polygon) -> Piece {
-  if outline.thickness() < least_thickness { fail NipRefusal.too_thin }
   Piece { shape: Shape.nearest(outline) else fail NipRefusal.too_thin, stone: @stone }
 }
 

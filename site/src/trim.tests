@@ -1,0 +1,177 @@
+import ./dolphin { Dolphin, Posture }
+import ./piece { square }
+import ./plane { point }
+import ./samples { corners_at, disk, is_on_back, reach_across, shore }
+import ./shape { Coordinate, Shape }
+
+fn held_at(x: F64, y: F64, degrees: F64) -> Pose { Pose { at: point(x, y), degrees } }
+
+fn cut_as(corners: [(Coordinate, Coordinate)]) -> Piece {
+  Piece { shape: Shape.around(corners_at(corners)) else panic("not a shape"), stone: :basalt }
+}
+
+fn triangle() -> Piece { cut_as([(0, 0), (2000, 0), (2000, 2000)]) }
+fn strip() -> Piece { cut_as([(0, 0), (2000, 2000), (1600, 2000), (0, 400)]) }
+fn splinter() -> Piece { cut_as([(0, 0), (2000, 0), (2000, 270)]) }
+
+fn area(part: Piece) -> F64 { part.shape.polygon().area() }
+
+fn lying(whole: Piece, pose: Pose, part: Piece) -> Shape {
+  (part.placed(whole.pose_of_part(pose, part)) else panic("not a shape")).shape
+}
+
+fn is_astride(whole: Piece, pose: Pose, flow: Flow) -> Bool {
+  whole.placed(pose) is some(held) and flow.is_astride(held.shape)
+}
+
+// Trims a piece, and expects all that has to hold wherever it lies.
+fn sound_trim(whole: Piece, pose: Pose, flow: Flow) -> Trimmed {
+  trim = trimmed(whole, pose, flow)
+  (before, after) = (whole.outline_at(pose), lying(whole, pose, trim.kept))
+  expect not flow.is_astride(after) and reach_across(flow, after) <= 3.1
+  expect (flow.at(after.center()).level > 0.0) == (flow.at(pose.at).level > 0.01)
+
+  parts = trim.offcuts + [trim.kept]
+  expect parts.size >= 2 and parts.sum(area).is_near(area(whole), 0.25 * F64(trim.offcuts.size))
+  for part in parts {
+    rim = lying(whole, pose, part).polygon()
+    expect part.stone == whole.stone
+    expect before.edges().all(it => rim.reach(it.normal()) < it.from.dot(it.normal()) + 0.025)
+    expect parts.count(other => other.shape.polygon().contains(part.shape.center())) == 1
+  }
+
+  trim
+}
+
+// How far the edge that a single nip made gets from the outline.
+fn new_edge_stray(whole: Piece, pose: Pose, flow: Flow, trim: Trimmed) -> F64 {
+  ends = trim.kept.shape.polygon().corners
+    .filter(it => { trim.offcuts[0].shape.polygon().corners.has(it) })
+
+  expect ends.size == 2
+  spots = List.filled_by(21, i => ends[0].mix(ends[1], F64(i) / 20.0) - whole.shape.center())
+  spots.map(spot => flow.at(pose.at + spot.rotate(heading(pose.degrees))).level.abs()).max()
+    else panic("there are spots")
+}
+
+test "a square is trimmed to the side that its center is on" {
+  (posture, pose, size, center) = each(
+    (Posture.leaping, held_at(724.0, 135.0, 12.0), 230.0, point(723.2, 139.2)),
+    (Posture.leaping, held_at(724.0, 132.0, 12.0), 228.0, point(724.8, 127.8)),
+    (Posture.diving, held_at(300.0, 188.0, 0.0), 242.0, point(300.0, 192.0)),
+    (Posture.leaping, held_at(724.0, 136.0, 45.0), 258.0, point(723.1, 139.3)),
+  )
+
+  flow = Dolphin(posture).flow
+  trim = sound_trim(square(:basalt), pose, flow)
+  tile = lying(square(:basalt), pose, trim.kept)
+  expect trim.offcuts.size == 1 and not flow.is_crooked(tile)
+  expect area(trim.kept).is_near(size, 20.0) and distance(tile.center(), center) <= 1.0
+}
+
+test "a center that's on the line keeps the dolphin's side" {
+  (y, is_inside) = each((400.0, true), (399.995, true), (399.98, false))
+  pose = held_at(500.0, y, each(0.0, 30.0, 180.0))
+  trim = sound_trim(square(:gold), pose, shore())
+  expect (lying(square(:gold), pose, trim.kept).center().y > 400.0) == is_inside
+  expect area(trim.kept).is_near(200.0, 3.0)
+}
+
+test "a piece that isn't astride can't be trimmed" {
+  y = each(100.0, 393.0, 407.0, 1e9)
+  expect trimmed(square(:gold), held_at(500.0, y, 0.0), shore()) fails NipRefusal.not_astride
+}
+
+test "all along the back, one nip leaves an edge within 1 mm of the outline" {
+  set_time_limit(120s)
+  (whole, flow) = (each(square(:basalt), triangle(), strip()), Dolphin(:leaping).flow)
+  var count = 0
+  for edge in flow.outline.edges().filter(it => is_on_back(it.from) and is_on_back(it.to)) {
+    for i in 0..12 {
+      at = edge.at(F64(i % 3) / 3.0) + edge.normal() * (1.5 * F64(i) - 8.0)
+      pose = Pose { at, degrees: F64(37 * count + 11 * i) }
+      if not is_astride(whole, pose, flow) { continue }
+      trim = sound_trim(whole, pose, flow)
+      expect trim.offcuts.size == 1 and new_edge_stray(whole, pose, flow, trim) <= 1.0
+      count += 1
+    }
+  }
+
+  expect count > 40
+}
+
+// How many square millimeters of a held square lie on the same side as its center.
+fn square_on_own_side(pose: Pose, flow: Flow) -> F64 {
+  cells = List.filled_by(400, i => point(F64(i % 20), F64(i / 20)) - 9.5)
+  is_inside = flow.at(pose.at).level < 0.01
+  spots = cells.map(cell => pose.at + cell.rotate(heading(pose.degrees)))
+  F64(spots.count(spot => flow.outline.contains(spot) == is_inside))
+}
+
+// The outline's corners are closest together on its tightest bends.
+test "all round every dolphin, a square takes one nip and leaves no sliver" {
+  set_time_limit(120s)
+  flow = Dolphin(each(Posture.all)).flow
+  for i, edge in flow.outline.edges() {
+    for level in [-6.0, 0.0, 4.0] {
+      pose = Pose { at: edge.from + edge.normal() * level, degrees: F64(29 * i) }
+      if not is_astride(square(:teal), pose, flow) { continue }
+      trim = sound_trim(square(:teal), pose, flow)
+      expect trim.offcuts.size == 1 and area(trim.kept) > 0.55 * square_on_own_side(pose, flow)
+      expect [trim.kept, trim.offcuts[0]].all(part => part.shape.polygon().thickness() >= 2.5)
+    }
+  }
+}
+
+test "one trim is enough for any piece, wherever it lies" (
+  posture: Posture,
+  cuts: List<(u8, i8)>,
+  along: u16,
+  level: i8,
+  degrees: i16,
+) {
+  set_time_limit(120s)
+  var whole = square(:coral)
+  for (turn, offset) in cuts {
+    from = whole.shape.center() + heading(F64(turn)).perpendicular() * F64(offset % 8)
+    whole = (whole.nipped(Segment { from, to: from + heading(F64(turn)) }) catch _ { continue }).0
+  }
+
+  flow = Dolphin(posture).flow
+  edge = flow.outline.edges()[Int(along) % flow.outline.corners.size]
+  at = edge.at(F64(along % 7) / 7.0) + edge.normal() * (F64(level) / 12.0)
+  pose = Pose { at, degrees: F64(degrees) }
+  if is_astride(whole, pose, flow) {
+    _ = sound_trim(whole, pose, flow)
+  } else {
+    expect trimmed(whole, pose, flow) fails NipRefusal.not_astride
+  }
+}
+
+test "a long piece with both ends over a tip takes two nips, and both ends are kept" {
+  (whole, pose) =
+    each((triangle(), held_at(50.6, 521.7, 216.0)), (strip(), held_at(641.8, 446.9, 351.0)))
+
+  trim = sound_trim(whole, pose, Dolphin(:leaping).flow)
+  expect trim.offcuts.size == 2 and area(trim.kept) > area(whole) / 3.0
+}
+
+// Only a save that's been tampered with has a piece like this.
+test "a slab that's wider than the figure is trimmed all round" {
+  slab = cut_as([(0, 0), (40_000, 0), (40_000, 3000), (0, 3000)])
+  trim = trimmed(slab, held_at(500.0, 350.0, 0.0), disk())
+  expect trim.offcuts.size == 2 and area(trim.kept).is_near(6000.0, 60.0)
+}
+
+// Cut on the line, this corner would be a chip 2.3 mm thick.
+test "a trim cuts a little deeper sooner than leave a sliver" {
+  pose = held_at(500.0, 410.08, 180.0)
+  trim = sound_trim(triangle(), pose, shore())
+  expect trim.offcuts[0].shape.polygon().thickness() >= 2.5
+  expect new_edge_stray(triangle(), pose, shore(), trim) <= 1.0
+}
+
+test "a piece too slender for any other nip is still trimmed, and its sliver is kept" {
+  trim = sound_trim(splinter(), held_at(500.0, 401.0, 90.0), shore())
+  expect trim.offcuts.size == 1 and trim.offcuts[0].shape.polygon().thickness() < 2.5
+}
