@@ -40,6 +40,8 @@ pub live needle = if @pose is some(pose) {
   none
 }
 
+pub live can_trim = @needle is some(needle) and needle.is_astride
+
 pub fn pick_up(chosen: Source) {
   @source = chosen
   @complaint = none
@@ -146,6 +148,24 @@ fn nip(cut: Segment) {
   kept = parts.first_where(index => would_fit(whole, lying, session.work.tray[index])) else parts[0]
   pick_up(:tray(kept))
   @resting = whole.pose_of_part(lying, @piece).at
+}
+
+// The piece that's left stays in hand, where it lay. One that's off the floor lies astride nothing.
+pub fn trim() {
+  whole = @piece
+  lying = @pose else {
+    @complaint = why_not_nipped(:not_astride)
+    return
+  }
+
+  is_kept = session.trim(@source, lying) catch refusal {
+    @complaint = why_not_nipped(refusal)
+    return
+  }
+
+  if not is_kept { return }
+  pick_up(:tray(session.work.tray.size - 1))
+  (@hover, @resting) = (none, whole.pose_of_part(lying, @piece).at)
 }
 
 fn would_fit(whole: Piece, lying: Pose, part: Piece) -> Bool {

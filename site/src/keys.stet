@@ -17,6 +17,7 @@ pub type Deed =
   | halve
   | diagonal
   | wedge
+  | trim
   | lift
   | continue_row
   | undo
@@ -29,6 +30,7 @@ pub const commands: List<Command<Deed>> = [
   Command { id: :halve, label: "Nip it in half", keys: "h" },
   Command { id: :diagonal, label: "Nip it diagonally", keys: "d" },
   Command { id: :wedge, label: "Nip it into wedges", keys: "w" },
+  Command { id: :trim, label: "Trim it to the outline", keys: "t" },
   Command { id: :lift, label: "Lift the tile under it", keys: "l" },
   Command { id: :let_go, label: "Take it off the floor", keys: "escape" },
   Command { id: :continue_row, label: "Continue the row", keys: "c" },
@@ -50,6 +52,7 @@ pub fn press_anywhere(event: KeyEvent) {
     :halve => hand.nip_quickly(:halve)
     :diagonal => hand.nip_quickly(:diagonal)
     :wedge => hand.nip_quickly(:wedge)
+    :trim => hand.trim()
     :lift => if hand.aim is some(aim) { hand.lift_at(aim.at) }
     :continue_row => hand.continue_row()
     :undo => hand.undo()

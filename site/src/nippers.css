@@ -14,6 +14,7 @@ canvas {
 }
 
 .cuts, .turn { display: flex; gap: 0.4rem; align-items: center; margin-top: 0.5rem }
+.cuts { flex-wrap: wrap; gap: 0.3rem }
 .cuts button { flex: auto; padding-inline: 0.3rem; white-space: nowrap }
 .turn input { flex: 1; min-width: 0 }
 .turn span { width: 2.8rem; text-align: end }

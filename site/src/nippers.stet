@@ -126,6 +126,7 @@ pub view Nippers() {
       for cut in QuickCut.all {
         <button class="small" on.click={hand.nip_quickly(cut)}>{cut.label}</button>
       }
+      <button class="small" disabled={not hand.can_trim} on.click={hand.trim()}>"Trim"</button>
       <button
         class="small"
         class.primary={hand.can_press}

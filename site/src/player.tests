@@ -1,6 +1,7 @@
 // What a player does and sees, in the floor's millimeters, for the page tests.
 import json
 import test_tabs { BrowserTab, TestColor, css, open_tab, wait }
+import ./dolphin { Posture }
 import ./saved { Saved }
 import ./work { Work }
 
@@ -47,9 +48,9 @@ pub fn open_floor() -> BrowserTab {
   tab
 }
 
-pub fn open_with(work: Work) -> BrowserTab {
+pub fn open_with(work: Work, posture: Posture = :leaping) -> BrowserTab {
   tab = open_floor()
-  tab.store(:local, "mosaic", json.encode(Saved(:leaping, work)))
+  tab.store(:local, "mosaic", json.encode(Saved(posture, work)))
   tab
 }
 

@@ -38,6 +38,13 @@ pub fn basalt_at(place: (F64, F64, F64), length: F64 = 20.0, width: F64 = 20.0) 
   Piece { shape: shape_of(outline), stone: :basalt }
 }
 
+// Half of a basalt square that was nipped diagonally, with its center at this spot.
+pub fn triangle_at(x: F64, y: F64, degrees: F64) -> Piece {
+  corners = [point(-40.0, -20.0), point(20.0, -20.0), point(20.0, 40.0)]
+  spots = corners.map(corner => point(x, y) + (corner / 3.0).rotate(heading(degrees)))
+  Piece { shape: shape_of(Polygon { corners: spots }), stone: :basalt }
+}
+
 // The lesser of how far a tile's rim reaches inside the outline and outside it, found the slow way.
 pub fn reach_across(flow: Flow, tile: Shape) -> F64 {
   spots = tile.polygon().edges().flat_map(edge => List.filled_by(100, i => edge.at(F64(i) / 100.0)))

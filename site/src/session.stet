@@ -39,6 +39,11 @@ task guard_unsaved_work {
 
 // These return false if the step has been dropped for a newer floor, from another tab.
 pub fn nip(source: Source, cut: Segment) -> Bool { change(it => it.nip(source, cut)) }
+
+pub fn trim(source: Source, pose: Pose) -> Bool {
+  change(it => it.trim(source, pose, @dolphin.flow))
+}
+
 pub fn press(source: Source, pose: Pose) -> Bool { change(it => it.press(source, pose)) }
 pub fn lift(index: Int) -> Bool { change(it => it.lift(index)) }
 pub fn lay_for_page(pieces: [Piece]) -> Bool { change(it => it.lay_for_page(pieces)) }

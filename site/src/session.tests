@@ -116,6 +116,14 @@ test "whatever is done in a tab that missed another's save, the newer floor is k
   expect tile_count(tab) == 1 and tray(tab).size == 2
 }
 
+test "a trim in a tab that missed another's save doesn't erase it" {
+  tab = open_floor()
+  point_at(tab, 580.0, 348.0)
+  newer = save_unheard(tab)
+  tab.press("t")
+  expect tab.stored(:local, "mosaic") == newer and tile_count(tab) == 1 and tray(tab).is_empty()
+}
+
 test "work that couldn't be saved is kept, and is saved with the next step that can be" {
   tab = open_floor()
   tab.click("Halve")

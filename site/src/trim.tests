@@ -1,7 +1,7 @@
 import ./dolphin { Dolphin, Posture }
 import ./piece { square }
 import ./plane { point }
-import ./samples { corners_at, disk, is_on_back, reach_across, shore }
+import ./samples { corners_at, disk, is_on_back, reach_across, shore, triangle_at }
 import ./shape { Coordinate, Shape }
 
 fn held_at(x: F64, y: F64, degrees: F64) -> Pose { Pose { at: point(x, y), degrees } }
@@ -10,7 +10,7 @@ fn cut_as(corners: [(Coordinate, Coordinate)]) -> Piece {
   Piece { shape: Shape.around(corners_at(corners)) else panic("not a shape"), stone: :basalt }
 }
 
-fn triangle() -> Piece { cut_as([(0, 0), (2000, 0), (2000, 2000)]) }
+fn triangle() -> Piece { triangle_at(0.0, 0.0, 0.0) }
 fn strip() -> Piece { cut_as([(0, 0), (2000, 2000), (1600, 2000), (0, 400)]) }
 fn splinter() -> Piece { cut_as([(0, 0), (2000, 0), (2000, 270)]) }
 

@@ -1,8 +1,10 @@
 // All the stone that has left the bowl: what's on the floor, and the loose pieces in the tray.
 import ./floor { Floor, Tile, adds_page_tiles }
+import ./flow { Flow }
 import ./piece { Piece, Pose, Stone, square }
 import ./plane { Segment }
 import ./shape
+import ./trim { trimmed }
 
 // The bowl never runs out of squares.
 pub type Source = bowl(Stone) | tray(Int)
@@ -57,6 +59,23 @@ pub fn Work.nip(edit self, source: Source, cut: Segment) {
   @use_up(source)
   @tray.push(larger)
   @tray.push(smaller)
+}
+
+// The offcuts go at the end of the tray, and then the trimmed piece.
+pub fn Work.trim(edit self, source: Source, pose: Pose, flow: Flow) {
+  require @has(source)
+
+  claim @floor == old @floor
+  claim if fails { @tray == old @tray }
+  claim if succeeds { trimmed((old self).piece(source), pose, flow) returns _ }
+  claim if trimmed((old self).piece(source), pose, flow) returns parts {
+    succeeds and @tray == without(old @tray, source) + parts.offcuts + [parts.kept]
+  }
+
+  parts = trimmed(@piece(source), pose, flow)
+  @use_up(source)
+  @tray.extend(parts.offcuts)
+  @tray.push(parts.kept)
 }
 
 pub fn Work.press(edit self, source: Source, pose: Pose) {

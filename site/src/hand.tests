@@ -1,0 +1,145 @@
+import json
+import test_tabs { BrowserTab, css }
+import ./dolphin { Dolphin, Posture }
+import ./judge { judge }
+import ./plane { distance }
+import ./player { click_at, open_floor, open_with, point_at, scores, tile_count, tray }
+import ./samples { basalt_at, floor_of, triangle_at }
+import ./saved { Saved }
+import ./work { Work }
+
+with test_tabs
+
+const refusal = "Only a piece that's astride the outline can be trimmed."
+
+fn lift(tab: BrowserTab, x: F64, y: F64) {
+  tab.click("Lift")
+  click_at(tab, x, y)
+}
+
+// A lifted square is held exactly where it lay, which a pointer couldn't manage.
+fn open_holding(x: F64, y: F64, turn: Int, posture: Posture = :leaping) -> BrowserTab {
+  tab = open_with(Work(floor: floor_of([basalt_at((x, y, 0.0))])), posture: posture)
+  lift(tab, x, y)
+  tab.type("Turn", "{turn}")
+  tab
+}
+
+fn saved_work(tab: BrowserTab) -> Work {
+  json.decode<Saved>(tab.stored(:local, "mosaic") else panic("nothing is saved")).restored()
+}
+
+fn centers(tab: BrowserTab) -> List<Point> {
+  saved_work(tab).floor.tiles.map(tile => tile.piece.shape.center())
+}
+
+fn area(part: Piece) -> F64 { part.shape.polygon().area() }
+fn held(tab: BrowserTab) -> Text { tab.name_of(css("#nippers")).replace("The held piece: ", "") }
+
+test "a trimmed square is straight and clear of the outline, and is pressed in as a fine tile" {
+  set_time_limit(120s)
+  (posture, (x, y, turn), was, size, center) = each(
+    (Posture.leaping, (724.0, 135.0, 12), "Straight", 230.0, point(723.2, 139.2)),
+    (Posture.leaping, (724.0, 132.0, 12), "Straight", 228.0, point(724.8, 127.8)),
+    (Posture.diving, (300.0, 188.0, 0), "Straight", 242.0, point(300.0, 192.0)),
+    (Posture.leaping, (724.0, 136.0, 45), "Crooked", 258.0, point(723.1, 139.3)),
+  )
+
+  tab = open_holding(x, y, turn, posture: posture)
+  expect tab.has_text(css(".skew"), was) and tab.is_visible("Astride the outline")
+  tab.click("Trim")
+  expect tab.has_text(css(".skew"), "Straight") and not tab.is_visible("Astride the outline")
+  expect tab.is_disabled("Trim") and tab.value("Turn") == "{turn}" and tile_count(tab) == 0
+  [offcut, kept] = saved_work(tab).tray else panic("a nip gives two pieces")
+  expect held(tab) == kept.description() and area(kept).is_near(size, 20.0)
+  expect (area(offcut) + area(kept)).is_near(400.0, 0.25)
+
+  tab.click("Press it in")
+  expect scores(tab)[0] == "Flow 100% 0 crooked" and distance(centers(tab)[0], center) <= 1.0
+  expect judge(saved_work(tab).floor, Dolphin(posture).flow).fine == 1
+  expect tray(tab) == [offcut.description()]
+}
+
+test "the button and T give the same piece" {
+  set_time_limit(120s)
+  tab = open_holding(724.0, 135.0, 12)
+  tab.click("Trim")
+  by_button = saved_work(tab)
+  expect held(tab).starts_with("Basalt, 4 corners")
+
+  again = open_holding(724.0, 135.0, 12)
+  again.press("t")
+  expect saved_work(again) == by_button and held(again) == by_button.tray[1].description()
+}
+
+test "an astride row is mended by lifting, trimming and pressing each tile" {
+  set_time_limit(120s)
+  places = [(725.0, 135.0, 11.0), (747.0, 140.0, 14.0), (769.0, 146.0, 17.0)]
+  tab = open_with(Work(floor: floor_of(places.map(place => basalt_at(place)))))
+  expect scores(tab)[0] == "Flow 0% 0 crooked 3 astride"
+  for (x, y, _) in places {
+    lift(tab, x, y)
+    for button in ["Trim", "Press it in"] { tab.click(button) }
+  }
+
+  for i, center in [point(724.2, 139.3), point(746.0, 144.2), point(767.8, 150.0)] {
+    expect distance(centers(tab)[i], center) <= 1.0
+  }
+
+  expect scores(tab) == ["Flow 100% 0 crooked", "Joints 100% 0 wide gaps", "By hand 3 of 3 laid"]
+  expect not tab.is_disabled("Continue the row") and tray(tab).size == 3
+}
+
+test "a piece that slides clear, or is far from the outline, isn't trimmed" {
+  set_time_limit(120s)
+  (x, y, turn) = each((724.0, 139.0, 12), (100.0, 100.0, 0))
+  tab = open_holding(x, y, turn)
+  tab.press("t")
+  expect tab.is_disabled("Trim") and tab.texts(css(".coach")) == [refusal]
+  expect tray(tab) == ["Basalt, 4 corners, 400 mm²"] and held(tab) == tray(tab)[0]
+
+  // The lift is still the only step.
+  tab.click("Undo")
+  expect tile_count(tab) == 1 and tab.is_disabled("Undo")
+}
+
+test "a piece that isn't over the floor isn't trimmed" {
+  tab = open_floor()
+  tab.press("t")
+  expect tab.is_disabled("Trim") and tab.texts(css(".coach")) == [refusal]
+  expect tray(tab).is_empty() and tab.is_disabled("Undo")
+}
+
+test "one Undo takes a trim back, Redo makes it again, and a reload keeps it" {
+  set_time_limit(120s)
+
+  // The second is the triangle that takes two nips, over the tip of a fluke.
+  (whole, nips) = each((basalt_at((724.0, 135.0, 12.0)), 1), (triangle_at(50.6, 521.7, 216.0), 2))
+
+  tab = open_with(Work(floor: floor_of([whole])))
+  lift(tab, whole.shape.center().x, whole.shape.center().y)
+  tab.click("Trim")
+  (trimmed, shown) = (saved_work(tab), tray(tab))
+  expect shown.size == nips + 1
+  tab.press("ctrl+z")
+  expect saved_work(tab) == Work(tray: [whole]) and tray(tab) == [whole.description()]
+  tab.click("Redo")
+  expect saved_work(tab) == trimmed and tray(tab) == shown
+  tab.reload()
+  expect tray(tab) == shown and tile_count(tab) == 0
+}
+
+test "the four cuts and the press all show their whole labels" {
+  set_time_limit(120s)
+  width = each(1280, 390)
+  tab = open_holding(724.0, 135.0, 12)
+  tab.resize(width, 800)
+  row = tab.bounding_box(css(".cuts"))
+  for label in ["Halve", "Diagonal", "Wedge", "Trim", "Press it in"] {
+    box = tab.bounding_box(label)
+    expect tab.is_visible(label) and not tab.overflows_horizontally(label)
+    expect row.x <= box.x and box.x + box.width <= row.x + row.width + 0.1
+  }
+
+  expect ["html", "aside", ".cuts"].all(it => not tab.overflows_horizontally(css(it)))
+}
