@@ -55,7 +55,7 @@ fn among_neighbors(laid: Floor, loose: Piece, wanted: Pose) -> Pose? {
 }
 
 // This is just when a press succeeds.
-fn fits(laid: Floor, loose: Piece, pose: Pose) -> Bool {
+pub fn fits(laid: Floor, loose: Piece, pose: Pose) -> Bool {
   loose.placed(pose) is some(lying) and laid.has_room_for(lying.shape)
 }
 

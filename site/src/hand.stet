@@ -18,13 +18,23 @@ pub var is_lifting = false
 var hover: Point? = none
 var resting: Point? = none
 
+// The piece that a trim left, and where. It doesn't slide while it's held just so, since a neighbor
+// could push it back over the outline.
+var trimmed: (Piece, Pose)? = none
+
 // Why the last thing that the player tried didn't work.
 pub var complaint: Text? = none
 
 pub live piece = session.work.piece(@source)
 
 pub live aim = (@hover else @resting).map(at => Pose { at, degrees: F64(@degrees) })
-live fit = if @aim is some(aim) { settled(@piece, aim) } else { none }
+pub live is_as_trimmed = @aim is some(aim) and @trimmed == (@piece, aim)
+
+live fit = match @aim {
+  none => none
+  some(aim) if @is_as_trimmed => if fitting.fits(session.laid, @piece, aim) { aim } else { none }
+  some(aim) => settled(@piece, aim)
+}
 
 // This is none while the piece isn't over the floor.
 pub live pose = @fit else @aim
@@ -84,7 +94,9 @@ pub fn lift_at(spot: Point) {
 }
 
 // Takes the piece away from the floor.
-pub fn withdraw() { (@hover, @resting, @complaint) = (none, none, none) }
+pub fn withdraw() {
+  (@hover, @resting, @trimmed, @complaint) = (none, none, none, none)
+}
 
 pub fn continue_row() {
   :ready(pieces) = session.outlook else return
@@ -165,7 +177,8 @@ pub fn trim() {
 
   if not is_kept { return }
   pick_up(:tray(session.work.tray.size - 1))
-  (@hover, @resting) = (none, whole.pose_of_part(lying, @piece).at)
+  place = whole.pose_of_part(lying, @piece)
+  (@hover, @resting, @trimmed) = (none, place.at, (@piece, place))
 }
 
 fn would_fit(whole: Piece, lying: Pose, part: Piece) -> Bool {

@@ -90,6 +90,76 @@ test "an astride row is mended by lifting, trimming and pressing each tile" {
   expect not tab.is_disabled("Continue the row") and tray(tab).size == 3
 }
 
+test "a piece that's trimmed under the pointer stays where it lay, however it's then pressed in" {
+  set_time_limit(120s)
+  way = each("click", "enter", "held down", "button", "button after hovering")
+  tab = open_floor()
+  tab.type("Turn", "12")
+  tab.focus(css(".stage"))
+
+  // This is near enough to the line that the slide wouldn't put a misplaced piece right.
+  point_at(tab, 724.0, 134.0)
+  if way == "held down" { tab.pointer_down() }
+  tab.press("t")
+  expect not tab.is_visible("Astride the outline") and tile_count(tab) == 0
+  match way {
+    "click" => click_at(tab, 724.0, 134.0)
+    "enter" => tab.press("enter")
+    "held down" => tab.pointer_up()
+    "button" => tab.click("Press it in")
+    else => {
+      point_at(tab, 900.0, 100.0)
+      tab.hover(css("#nippers"))
+      tab.click("Press it in")
+    }
+  }
+
+  expect distance(centers(tab)[0], point(723.0, 138.7)) < 0.5 and tray(tab).size == 1
+}
+
+test "a trimmed piece follows the pointer again once that moves" {
+  tab = open_floor()
+  point_at(tab, 724.0, 134.0)
+  tab.press("t")
+  click_at(tab, 100.0, 100.0)
+  expect distance(centers(tab)[0], point(100.0, 100.0)) <= 1.0 and tray(tab).size == 1
+}
+
+// A square at (580, 346) is astride the belly, and waits there if it has no room.
+fn open_trimmed_among(others: [Piece]) -> BrowserTab {
+  tab = open_with(Work(floor: floor_of(others)))
+  click_at(tab, 580.0, 346.0)
+  tab.click("Trim")
+  tab
+}
+
+test "the tiles around a piece neither change its trim nor push it off its place" {
+  set_time_limit(120s)
+  alone = open_floor()
+  point_at(alone, 580.0, 346.0)
+  alone.press("t")
+  alone.press_in(css(".stage"), "enter")
+  expected = saved_work(alone)
+
+  // The square has no room between these, and the first leaves its upper part only a thin joint.
+  others = [(580.0, 325.3, 0.0), (580.0, 364.0, 0.0)].map(it => basalt_at(it))
+  tab = open_trimmed_among(others)
+  expect saved_work(tab).floor == floor_of(others)
+  tab.click("Press it in")
+  expect saved_work(tab).tray == expected.tray
+  expect saved_work(tab).floor.tiles[2] == expected.floor.tiles[0]
+}
+
+test "a trimmed piece that still has no room stays where it lay, until it's moved" {
+  set_time_limit(120s)
+  others = [(580.0, 328.0, 0.0), (580.0, 366.0, 0.0)].map(it => basalt_at(it))
+  tab = open_trimmed_among(others)
+  expect tab.is_disabled("Press it in") and not tab.is_visible("Astride the outline")
+  expect saved_work(tab).floor == floor_of(others) and tray(tab).size == 2
+  tab.press_in(css(".stage"), "left")
+  expect not tab.is_disabled("Press it in")
+}
+
 test "a piece that slides clear, or is far from the outline, isn't trimmed" {
   set_time_limit(120s)
   (x, y, turn) = each((724.0, 139.0, 12), (100.0, 100.0, 0))
@@ -119,12 +189,12 @@ test "one Undo takes a trim back, Redo makes it again, and a reload keeps it" {
   tab = open_with(Work(floor: floor_of([whole])))
   lift(tab, whole.shape.center().x, whole.shape.center().y)
   tab.click("Trim")
-  (trimmed, shown) = (saved_work(tab), tray(tab))
+  (after, shown) = (saved_work(tab), tray(tab))
   expect shown.size == nips + 1
   tab.press("ctrl+z")
   expect saved_work(tab) == Work(tray: [whole]) and tray(tab) == [whole.description()]
   tab.click("Redo")
-  expect saved_work(tab) == trimmed and tray(tab) == shown
+  expect saved_work(tab) == after and tray(tab) == shown
   tab.reload()
   expect tray(tab) == shown and tile_count(tab) == 0
 }

@@ -14,6 +14,9 @@ type Gesture = idle | laying(pivot: Point) | lifting | panning
 var gesture = Gesture.idle
 var pointers = gestures.Pointers.new()
 
+// Where the pointer was last seen over the floor, in pixels.
+var last_seen: Point? = none
+
 pub fn down(event: PointerEvent) {
   @pointers.press(event)
   @gesture = if @pointers.count() > 1 or event.shift or event.button is not 0 | 2 {
@@ -24,13 +27,21 @@ pub fn down(event: PointerEvent) {
     :laying(point(event.x, event.y))
   }
 
-  hand.hover_at(if @gesture is :laying(_) { viewpoint.spot_under(event) } else { none })
+  if @gesture is :laying(_) { carry_piece(event) } else { hand.hover_at(none) }
+  @last_seen = point(event.x, event.y)
+}
+
+// A piece that's been trimmed under the pointer stays put until that moves, so a click lays it
+// there.
+fn carry_piece(event: PointerEvent) {
+  if hand.is_as_trimmed and @last_seen == point(event.x, event.y) { return }
+  hand.hover_at(viewpoint.spot_under(event))
 }
 
 pub fn move(event: PointerEvent) {
   motion = @pointers.move(event)
   match @gesture {
-    :idle => if not hand.is_lifting { hand.hover_at(viewpoint.spot_under(event)) }
+    :idle => if not hand.is_lifting { carry_piece(event) }
     :laying(pivot) => {
       lever = point(event.x, event.y) - pivot
       if lever.length() >= shortest_lever {
@@ -39,6 +50,8 @@ pub fn move(event: PointerEvent) {
     }
     :lifting | :panning => if motion is some(step) { viewpoint.follow(step) }
   }
+
+  @last_seen = point(event.x, event.y)
 }
 
 pub fn up(event: PointerEvent) {
@@ -63,6 +76,7 @@ pub fn abandon() {
 }
 
 pub fn leave() {
+  @last_seen = none
   if @gesture == :idle { hand.hover_at(none) }
 }
 
