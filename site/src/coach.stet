@@ -34,7 +34,7 @@ fn row_advice() -> Text {
       "Start in the three white frames. Press in one, drag the way the back runs, and let go."
     :crooked =>
       "That tile is crooked. Lift it, and turn it until an edge runs along the chalk lines."
-    :astride => "That tile is astride the outline. Lift it, and move it to one side or nip it."
+    :astride => "That tile is astride the outline. Lift it, and move it to one side or trim it."
     :short(tiles) => "Lay {rows.shortest_start - tiles} more close beside it in the same lane, and the page can continue the row."
     :ready(pieces) => "A well-started row. The page can add {pieces.size.with_noun("tile", "tiles")} to it, in your pattern of colors."
     :blocked if session.report.gaps.left_by_page.is_empty() =>

@@ -25,7 +25,7 @@ test "a row that's astride the outline can't be continued, and the coach says wh
   tab = open_with(Work(floor: floor_of(row)))
   expect tab.is_disabled("Continue the row")
   expect tab.texts(css(".coach"))
-    == ["That tile is astride the outline. Lift it, and move it to one side or nip it."]
+    == ["That tile is astride the outline. Lift it, and move it to one side or trim it."]
 }
 
 test "tiles in the suggested frames start a row, which grows by as many as the coach says" {

@@ -77,6 +77,7 @@ test "an astride row is mended by lifting, trimming and pressing each tile" {
   places = [(725.0, 135.0, 11.0), (747.0, 140.0, 14.0), (769.0, 146.0, 17.0)]
   tab = open_with(Work(floor: floor_of(places.map(place => basalt_at(place)))))
   expect scores(tab)[0] == "Flow 0% 0 crooked 3 astride"
+  expect tab.has_text(css(".coach"), "Lift it, and move it to one side or trim it.")
   for (x, y, _) in places {
     lift(tab, x, y)
     for button in ["Trim", "Press it in"] { tab.click(button) }

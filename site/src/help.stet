@@ -32,7 +32,8 @@ pub view Help(on.close) {
           <b>"Edge. "</b>
           "A tile that reaches over {most_overhang.to_fixed(0)} mm to both sides of the outline is "
           "astride, and gets a violet cross. It can't be part of a row, and the page lays none. A "
-          "held piece slides clear if 4 mm is enough."
+          "held piece slides clear if 4 mm is enough. If it doesn't, Trim nips it back to the side "
+          "that its center is on."
         </p>
         <p>
           <b>"Mend. "</b>

@@ -43,6 +43,8 @@ test "the help gives the limits, and keys do nothing behind it" {
   expect tab.has_text(css("dialog"), "A Journeyman needs 10 tight joints, and a Master 30.")
   expect tab.has_text(css("dialog"), "over 3 mm to both sides of the outline is astride")
   expect tab.has_text(css("dialog"), "needs 10 fine tiles: laid by hand, 300 mm² or less")
+  expect tab.has_text(css("dialog"), "Trim nips it back to the side that its center is on.")
+  expect tab.has_text(css("dialog"), "Trim it to the outline")
   tab.press("h")
   tab.click("Close")
   expect tray(tab).is_empty()
