@@ -26,6 +26,16 @@ pub data Trimmed { kept: Piece, offcuts: List<Piece> }
 
 // This is one nip wherever one will do. A long piece with both ends over a fin's tip takes more.
 pub fn trimmed(whole: Piece, pose: Pose, flow: Flow) -> Trimmed {
+  claim if succeeds {
+    whole.placed(pose) is some(held) and flow.is_astride(held.shape)
+  }
+
+  claim if succeeds { is_well_trimmed(whole, pose, result.kept, flow) }
+  claim if succeeds { result.kept.stone == whole.stone }
+  claim if succeeds {
+    every offcut in result.offcuts { offcut.stone == whole.stone }
+  }
+
   before = whole.placed(pose) else fail NipRefusal.not_astride
   if not flow.is_astride(before.shape) { fail NipRefusal.not_astride }
 
@@ -40,6 +50,14 @@ pub fn trimmed(whole: Piece, pose: Pose, flow: Flow) -> Trimmed {
 
   if not lies_within(job.rim(kept), before.shape.polygon()) { panic("a trim only takes stone off") }
   Trimmed { kept, offcuts }
+}
+
+// The kept part isn't astride where it lies, and is within the space that the whole took up.
+pub spec fn is_well_trimmed(whole: Piece, pose: Pose, kept: Piece, flow: Flow) -> Bool {
+  whole.placed(pose) is some(before)
+    and kept.placed(whole.pose_of_part(pose, kept)) is some(after)
+    and not flow.is_astride(after.shape)
+    and lies_within(after.shape.polygon(), before.shape.polygon())
 }
 
 // The space is convex, so a rim is in it if its corners are.

@@ -4,7 +4,7 @@ import ./flow { Flow }
 import ./piece { Piece, Pose, Stone, square }
 import ./plane { Segment }
 import ./shape
-import ./trim { trimmed }
+import ./trim { is_well_trimmed, trimmed }
 
 // The bowl never runs out of squares.
 pub type Source = bowl(Stone) | tray(Int)
@@ -70,6 +70,10 @@ pub fn Work.trim(edit self, source: Source, pose: Pose, flow: Flow) {
   claim if succeeds { trimmed((old self).piece(source), pose, flow) returns _ }
   claim if trimmed((old self).piece(source), pose, flow) returns parts {
     succeeds and @tray == without(old @tray, source) + parts.offcuts + [parts.kept]
+  }
+
+  claim if succeeds {
+    @tray.last() is some(kept) and is_well_trimmed((old self).piece(source), pose, kept, flow)
   }
 
   parts = trimmed(@piece(source), pose, flow)
