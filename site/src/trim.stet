@@ -11,7 +11,7 @@ const rounding = 0.05
 
 // How far a cut may leave stone over the outline. Where that's straight, the second follows it. The
 // first can make an offcut thick enough, and the rest save stone on a tight bend.
-const overhangs = [-0.7, -0.1, 1.0, 2.0, 2.7]
+const overhangs = [-0.7, -0.1, 0.5, 1.2, 2.0, 2.7]
 const degrees_between_cuts = 2
 const mm_between_spots = 0.2
 
@@ -140,7 +140,7 @@ fn Job.is_finished_by(self, nip: Nip, before: Polygon) -> Bool {
 fn Job.stray(self, nip: Nip) -> F64 {
   edges = @rim(nip.kept).edges()
   new_edge = edges.max_by(edge => edge.normal().dot(nip.cut.over)) else panic("a shape has edges")
-  [0.0, 0.25, 0.5, 0.75, 1.0].map(share => @depth(new_edge.at(share)).abs()).max() else 0.0
+  spots_along(new_edge).map(spot => @depth(spot).abs()).max() else panic("an edge has a length")
 }
 
 fn is_sliver(part: Piece) -> Bool { part.shape.polygon().thickness() < least_thickness }

@@ -100,12 +100,21 @@ test "all along the back, one nip leaves an edge within 1 mm of the outline" {
   expect count > 40
 }
 
-// How many square millimeters of a held square lie on the same side as its center.
-fn square_on_own_side(pose: Pose, flow: Flow) -> F64 {
-  cells = List.filled_by(400, i => point(F64(i % 20), F64(i / 20)) - 9.5)
-  is_inside = flow.at(pose.at).level < 0.01
-  spots = cells.map(cell => pose.at + cell.rotate(heading(pose.degrees)))
-  F64(spots.count(spot => flow.outline.contains(spot) == is_inside))
+test "the new edge is within 1 mm where the outline bends a little, too" {
+  (posture, pose) = each(
+    (Posture.diving, held_at(601.88, 531.81, 275.0)),
+    (Posture.rising, held_at(728.63, 470.55, 177.0)),
+  )
+
+  flow = Dolphin(posture).flow
+  expect new_edge_stray(square(:gold), pose, flow, sound_trim(square(:gold), pose, flow)) <= 1.0
+}
+
+// How many square millimeters of a held piece lie on the same side as its center.
+fn on_own_side(whole: Piece, pose: Pose, flow: Flow) -> F64 {
+  (rim, is_inside) = (whole.outline_at(pose), flow.at(pose.at).level < 0.01)
+  spots = List.filled_by(900, i => pose.at + point(F64(i % 30), F64(i / 30)) - 14.5)
+  F64(spots.count(spot => rim.contains(spot) and flow.outline.contains(spot) == is_inside))
 }
 
 // The outline's corners are closest together on its tightest bends.
@@ -117,7 +126,8 @@ test "all round every dolphin, a square takes one nip and leaves no sliver" {
       pose = Pose { at: edge.from + edge.normal() * level, degrees: F64(29 * i) }
       if not is_astride(square(:teal), pose, flow) { continue }
       trim = sound_trim(square(:teal), pose, flow)
-      expect trim.offcuts.size == 1 and area(trim.kept) > 0.55 * square_on_own_side(pose, flow)
+      expect trim.offcuts.size == 1
+        and area(trim.kept) > 0.55 * on_own_side(square(:teal), pose, flow)
       expect [trim.kept, trim.offcuts[0]].all(part => part.shape.polygon().thickness() >= 2.5)
     }
   }
@@ -148,12 +158,13 @@ test "one trim is enough for any piece, wherever it lies" (
   }
 }
 
-test "a long piece with both ends over a tip takes two nips, and both ends are kept" {
+test "a long piece with both ends over a tip takes two nips, each with its offcut" {
   (whole, pose) =
     each((triangle(), held_at(50.6, 521.7, 216.0)), (strip(), held_at(641.8, 446.9, 351.0)))
 
-  trim = sound_trim(whole, pose, Dolphin(:leaping).flow)
-  expect trim.offcuts.size == 2 and area(trim.kept) > area(whole) / 3.0
+  flow = Dolphin(:leaping).flow
+  trim = sound_trim(whole, pose, flow)
+  expect trim.offcuts.size == 2 and area(trim.kept) > 0.7 * on_own_side(whole, pose, flow)
 }
 
 // Only a save that's been tampered with has a piece like this.
