@@ -95,6 +95,15 @@ The page never lays a tile astride, but cuts it back. Any that it laid in an old
   neither takes from your tray nor fills it with a thousand offcuts.
 - **Is every cut a nip?** One that misses, or would leave a sliver under 2.5 mm, is refused, and the
   piece stays whole. One that meets an edge within 0.1 mm of a corner goes through that corner.
+- **Is a trim a nip?** Yes, so what it cuts away goes to the tray. It's one straight nip wherever one
+  will do, which on a tight bend may take some of the kept side too, or leave under 3 mm across. A
+  long piece with both ends over a fin's tip takes a second nip in the same step, with its own offcut.
+- **What if a trim would leave a sliver?** It cuts a little deeper if that helps. Otherwise it's made
+  anyway, since one Trim has to be enough, and the sliver is kept like any other piece.
+- **What if a trimmed piece still has no room?** It stays where it lay, and can't be pressed in until
+  you move it or nip it. Sliding off a neighbor could put it astride again.
+- **What moves a trimmed piece?** The arrows, a turn, or moving the pointer over the floor. A click
+  with the pointer still presses it in where it lies, and it goes back there if the pointer leaves.
 - **What's a well-started row?** Three straight tiles of yours, none astride, each with a tight joint
   to the next and no wide one, whose centers' distances from the outline are within 6 mm of the
   latest one's.
@@ -105,7 +114,8 @@ The page never lays a tile astride, but cuts it back. Any that it laid in an old
 - **When is a floor finished?** When you say so. Laying all 1,900 or so tiles by hand is optional. The
   advice calls it covered once 98% of the bed is within 2.5 mm of a tile.
 - **How exact are the sizes?** Turning a piece rounds its corners. So lengths and widths go by tenths
-  of a millimeter, and a fine tile's area by the whole number that the tray shows.
+  of a millimeter, and a fine tile's area by the whole number that the tray shows. A center within
+  0.01 mm of the outline is on it, and a trimmed piece keeps within its old space to 0.05 mm.
 - **Which main edge best follows the flow?** The one that's nearest to running along it or square
   across it, as for crookedness.
 - **How far is a tile cut back?** To 2 mm over the outline, so that it stays nearly as wide as the rest
@@ -118,20 +128,22 @@ The page never lays a tile astride, but cuts it back. Any that it laid in an old
 
 ## The rules that it keeps
 
-**Every nip turns one piece into exactly two, and both stay available** (piece.stet, work.stet and
-saved.stet).
+**Every nip turns one piece into exactly two, and both stay available** (piece.stet, work.stet,
+trim.stet and saved.stet).
 - Proved: a nip takes away only the piece that was cut, and puts two of the same stone in the tray.
   A refused nip or press changes nothing. A lifted tile goes to the tray, and the page's rows leave
   the tray alone.
+- Proved: a trim takes away only the piece that was cut, and puts the trimmed piece and its offcuts,
+  all of the same stone, in the tray. A refused trim changes nothing.
 - Proved: a press succeeds just when the piece has room. The one new tile has the held piece's stone,
   and the shape that turning and moving it gives. No other piece leaves the tray.
 - Proved: a held piece slides only to where it has room, and is never found to have none if it fits
   where it's held.
 - Proved: restoring a save gives back the same floor and tray, however full they are.
-- Only tested: that the two parts are the two sides of the cut and make up the piece, which cuts are
-  refused, and that turning and moving a piece keeps its shape. So is the rest of "available": that
-  the tray shows every piece, that a save gets into the browser's storage and back, and that one tab
-  doesn't save over another's work.
+- Only tested: that the two parts are the two sides of the cut and make up the piece, that a trim's
+  parts do too, which cuts are refused, and that turning and moving a piece keeps its shape. So is the
+  rest of "available": that the tray shows every piece, that a save gets into the browser's storage
+  and back, and that one tab doesn't save over another's work.
 
 **A tile is called crooked only by comparison with the flow at its own position** (flow.stet,
 judge.stet and needle.stet).
@@ -159,6 +171,15 @@ and fitting.stet).
 - Proved: the outline moves a held piece only if it's astride, and only to where it isn't.
 - Only tested: that it does slide, how far and which way, and that the page shows the verdict for the
   piece and the place that it would press.
+
+**A trimmed piece isn't astride and lies within its old space, and trimming lays no tile and moves
+none** (trim.stet and work.stet).
+- Proved: a trim leaves the floor just as it was, and only a piece that's astride is trimmed. The part
+  that's kept isn't astride where it lay in the whole.
+- Checked on every call: that part is within the space that the whole took up. It's proved that no
+  trim gets round that check.
+- Only tested: that every astride piece can be trimmed, which side is kept and how much of it, how
+  close the new edge is to the outline, and that the page holds the part just where it lay.
 
 **Rows that the page continues never overlap or move a tile laid by hand** (shape.stet, floor.stet,
 work.stet and rows.stet).
@@ -191,7 +212,7 @@ Undo, the warning of an unreadable save, the water, the controls and all that's 
 
 | For | Files |
 |-|-|
-| Stone and the floor | plane, shape, piece, floor, work, fitting, saved |
+| Stone and the floor | plane, shape, piece, floor, work, fitting, trim, saved |
 | The figure and the judging | dolphin, flow, course, joints, judge, needle, rank |
 | The page's own tiles | cutter, rows, narrow_rows, eye, design, finishing |
 | Water | water, sunlight, pool |
