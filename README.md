@@ -128,58 +128,65 @@ The page never lays a tile astride, but cuts it back. Any that it laid in an old
 
 ## The rules that it keeps
 
+*Proved* holds for every input. *Checked on every call* means that the page tests its own answer
+before it uses it, and it's proved that nothing gets round that check.
+
+The measuring behind "crooked", "astride" and "fine" is only tested, and all the proofs take it on
+trust. That's finding the flow at a spot, a piece's center, area, main edges and angle, and how far
+its rim reaches over the outline, which is good to 0.1 mm. It's also only tested that turning and
+moving a piece keeps its shape.
+
 **Every nip turns one piece into exactly two, and both stay available** (piece.stet, work.stet,
 trim.stet and saved.stet).
 - Proved: a nip takes away only the piece that was cut, and puts two of the same stone in the tray.
   A refused nip or press changes nothing. A lifted tile goes to the tray, and the page's rows leave
   the tray alone.
 - Proved: a trim takes away only the piece that was cut, and puts the trimmed piece and its offcuts,
-  all of the same stone, in the tray. A refused trim changes nothing.
+  all of the same stone, in the tray. A refused trim changes nothing. (Over a fin's tip, there can be
+  two or three offcuts, one for each nip.)
 - Proved: a press succeeds just when the piece has room. The one new tile has the held piece's stone,
   and the shape that turning and moving it gives. No other piece leaves the tray.
 - Proved: a held piece slides only to where it has room, and is never found to have none if it fits
   where it's held.
 - Proved: restoring a save gives back the same floor and tray, however full they are.
-- Only tested: that the two parts are the two sides of the cut and make up the piece, that a trim's
-  parts do too, which cuts are refused, and that turning and moving a piece keeps its shape. So is the
-  rest of "available": that the tray shows every piece, that a save gets into the browser's storage
-  and back, and that one tab doesn't save over another's work.
+- Only tested: that the parts of a nip or a trim are the sides of its cuts and make up the whole
+  piece, and which cuts are refused.
+- Only tested: that the tray shows every piece, that a save gets into the browser's storage and back,
+  and that one tab doesn't save over another's work.
 
 **A tile is called crooked only by comparison with the flow at its own position** (flow.stet,
 judge.stet and needle.stet).
 - Proved: two flows that agree at a tile's center give it the same verdict. The judge lists every
   hand-laid tile that's crooked and nothing else, and counts each once.
-- Proved: a press adds one to that count if the verdict for the close view and the needle was
-  "crooked", and none if it was "straight". Its degrees are over 12 just when it's "crooked". The
-  coach's verdict on your latest tile is the judge's too.
-- Only tested: finding the center, the flow, the main edges and the angle, and that the page shows
-  these verdicts for the piece and the place that it would press.
-- Checked on every call: the page drops any tile of its own that would be crooked. It's proved that
-  no tile of a continued row or a finished floor gets round that check.
+- Proved: a press adds one to that count if the close view's verdict was "crooked", and none if it
+  was "straight". The angle beside that verdict is over 12° just when it's "crooked". The advice goes
+  by the same verdict on your latest tile as the judge does.
+- Checked on every call: in continuing a row or finishing, the page drops any tile of its own that
+  would be crooked.
 
 **The page never lays a tile astride the outline** (flow.stet, cutter.stet, rows.stet and
 finishing.stet).
-- Checked on every call: the page drops any tile of its own that's still astride after it's cut back.
-  It's proved that no tile of a continued row or a finished floor gets round that check.
-- Only tested: measuring a rim, which is good to 0.1 mm, and that cutting back leaves no hole.
+- Checked on every call: in continuing a row or finishing, the page drops any tile of its own that's
+  still astride after it's cut back.
+- Only tested: that cutting back leaves no hole.
 
 **A pressed tile is counted as astride just when the close view said so** (needle.stet, judge.stet
 and fitting.stet).
-- Proved: a press adds one to that count if the verdict for the close view was "astride", and none if
-  it wasn't. The judge lists the hand-laid tiles that are astride, and no others. The coach calls your
-  latest tile astride just when it is, and isn't crooked.
-- Proved: the outline moves a held piece only if it's astride, and only to where it isn't.
-- Only tested: that it does slide, how far and which way, and that the page shows the verdict for the
-  piece and the place that it would press.
+- Proved: a press adds one to that count if the close view's verdict was "astride", and none if it
+  wasn't. The judge lists the hand-laid tiles that are astride, and no others. The advice goes by the
+  same verdict on your latest tile, but "crooked" comes first if it's both.
+- Proved: the outline makes a held piece slide only if it's astride, and only to where it isn't.
+- Only tested: that it does slide, how far and which way.
 
 **A trimmed piece isn't astride and lies within its old space, and trimming lays no tile and moves
 none** (trim.stet and work.stet).
-- Proved: a trim leaves the floor just as it was, and only a piece that's astride is trimmed. The part
-  that's kept isn't astride where it lay in the whole.
-- Checked on every call: that part is within the space that the whole took up. It's proved that no
-  trim gets round that check.
-- Only tested: that every astride piece can be trimmed, which side is kept and how much of it, how
-  close the new edge is to the outline, and that the page holds the part just where it lay.
+- Proved: a trim leaves the floor just as it was, and only a piece that's astride is trimmed.
+- Checked on every call: the part that's kept isn't astride where it lay, and is within the space
+  that the whole took up. If it's still astride, it's nipped again.
+- Only tested: that every astride piece can be trimmed, which side is kept, how close the new edge is
+  to the outline, and that the part stays just where it lay.
+- Known bug: over a fin's tip, a trim can cut off most of the side that it should keep, and
+  leave you a splinter. REVIEWS.md has the case.
 
 **Rows that the page continues never overlap or move a tile laid by hand** (shape.stet, floor.stet,
 work.stet and rows.stet).
@@ -191,22 +198,23 @@ work.stet and rows.stet).
   row's size and level, the even rows beside a narrow one, their colors, and the eye's rim.
 
 **Every piece is convex and clockwise,** which cuts and gaps rely on (shape.stet).
-- Checked whenever a shape is made, from a cut, a press or a save. It's proved that no shape gets
-  round the check, and that corners which are already right are kept as they are.
+- Checked on every call: each shape that comes from a cut, a press or a save.
+- Proved: corners that are already right are kept as they are.
 - Only tested: putting right the corners that aren't.
 
 **The scores and the ranks are as given above** (judge.stet and rank.stet).
-- Proved: each follows from the judge's counts, and a score is 100% only if there's no fault.
+- Proved: each follows from the judge's counts, and a score is 100% only if it counts no fault.
 - Proved: no one is a Journeyman unless the judge counts 10 tight joints as theirs, or a Master
   unless it counts 30.
 - Proved: no one is a Master unless the floor has 10 fine tiles that they laid by hand.
 - Proved: whatever tiles the page adds to a floor, both scores, the counts of your crooked, astride
   and fine tiles, tight joints and wide gaps, and the rank stay as they were.
-- Only tested: measuring a tile's area and the joints, counting the tight and the wide ones, and
-  saying whose they are. So is that your joints stay as they were once you lay more tiles elsewhere,
-  and mending a gap.
+- Only tested: measuring the joints, counting the tight and the wide ones, saying whose they are,
+  and mending a gap. So is that your joints stay as they were once you lay more tiles elsewhere.
 
-Undo, the warning of an unreadable save, the water, the controls and all that's drawn are only tested.
+Undo, the warning of an unreadable save, the water, the controls and all that's shown are only tested.
+That includes the advice's words, and that the close view judges the very piece and place that a press
+would lay.
 
 ## The code, in site/src
 
