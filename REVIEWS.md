@@ -47,3 +47,66 @@ One bug was found. Places are as in TICKET.md: a center in millimeters, and a cl
   T can't trim it. After a right click or the Lift button, it stays and can be trimmed.
 - **At 390 by 800, the cuts and "Press it in" are below the first screen,** at 830 to 866 pixels.
   Their labels are whole and nothing scrolls sideways, which may be all that the ticket's case 7 asks.
+
+## 2027-01-08, at 3d4f963
+
+A second review, which left Trim alone. It found three bugs, and saw each in Chromium. None loses work.
+
+### What was tried
+
+- **In Chromium:** windows from 320 to 2,560 pixels wide; keys with Caps Lock, from the slider and
+  behind dialogs; drags that end outside a canvas; full storage; an unreadable save followed by new
+  floors; flooding again and again; saving the picture; and finishing round three narrow rows.
+- **The rules alone,** from a scratch program: about 20,000 well-started rows, many of them thin and
+  wobbly; 300 finishes round scattered tiles; and 116,000 presses, each also lifted and pressed again.
+  Finishing covered none of 415 amber rings, and no press cleared a gap from over 12 mm away.
+
+### Bug: continue a row in the third lane, and the finished dolphin has no eye
+
+- **Input.** On a bare diving floor, lay lapis squares at (702, 356, 20°), (724, 363, 19°) and
+  (746, 371, 18°), which is the third lane inside the back. Continue the row, and finish.
+- **Right answer.** An eye with a rim of marble, as README.md promises. The ticket at d39f0cd asked for
+  "a neat rim of marble in every posture", in place of "a ragged star of chips". The player has laid
+  nothing within 100 mm of it.
+- **What it did.** The page's row runs over the eye at (849, 431), and finishing leaves five uneven
+  chips of marble there, with no pupil. It gives no warning, though the row's preview shows its path.
+- **Also seen** on the other two dolphins, where a row in that lane cuts into the pupil and breaks the
+  rim. A row in the fourth lane takes the pupil of both the leaping and the diving one.
+
+### Bug: a well-started row of thin pieces "can go no farther", on bare mortar
+
+- **Input.** On a bare leaping floor, take a square and press Halve three times, for a piece of 10 by
+  5 mm. Lay three such at (585, 292, -177°), (573, 295, 167°) and (561, 299, -172°).
+- **Right answer.** The page offers to continue it both ways. It's well started by README.md's rule:
+  both scores are 100%, the levels are within 6 mm, and nothing is in its way. With the last piece at
+  (561, 298), the page offers 112 tiles.
+- **What it did.** "Continue the row" is disabled, and the advice says "That row can go no farther.
+  Start another in any lane."
+- **More often it stops at one end only.** Nip 5 mm off the right of three squares, and lay the strips
+  at (872, 71, 115°), (890, 83, 120°) and (909, 96, 131°). The page adds 11 tiles on the right and none
+  on the left. Of wobbly rows, that befell about 1 in 90 made of 5 mm strips, and 1 in 23 of 3 mm ones.
+  It befell no row of squares, halves, quarters, triangles or wedges.
+
+### Bug: on a phone that's held sideways, the floor hides the start of the advice
+
+- **Input.** Open the page at 844 by 390 pixels, and scroll down to the advice.
+- **Right answer.** All of it can be read, as it can at 800 or 1,000 pixels wide. It's the only place
+  where a refusal is explained.
+- **What it did.** The advice is squeezed into a column 121 pixels wide, and its top goes under the
+  floor. "Start in the three white frames" shows as "white frames", and no scrolling brings back the
+  rest. At 820 by 1,180, a tablet's size, the advice runs off the bottom of the screen instead.
+
+### For the owner to decide
+
+- **A lifted tile doesn't always go back where it lay.** On the leaping floor, click squares in at
+  (413, 60, -24°) and (420, 73, -21°). The second slides to (426, 77), and Flow is 100%. Right-click it
+  and choose "Press it in". It slides another 1.2 mm and is crooked, as the close view warns. Among
+  crowded tiles, about 1 in 10 moved like that, and 1 in 70 gained a fault or a wide gap.
+- **A 10 mm gap goes unmarked if its tiles are over half a side out of step.** Upright squares at
+  (100, 100) and (130, 111) face each other for 9 mm, and Joints says "–" with 0 wide gaps. README.md
+  warns only of "a small hole at a corner".
+- **A double click on a dolphin in "New floor" also lays a tile,** under where the button was.
+- **Finishing isn't always the end.** Finish a bare rising floor, drain it and flood it again, and the
+  page adds 2 tiles without asking. It added up to 5 on 190 of the 300 floors.
+- **Undo goes back 100 steps,** which neither README.md nor the help says.
+- **At 320 pixels wide, the toolbar is cut off at both ends,** and the page scrolls sideways.
