@@ -11,7 +11,15 @@ const rim_joint = 1.5
 // In a thinner rim, the keystones' ends wouldn't be main edges, and some would be crooked.
 const rim_radius = 23.0
 
-pub data Eye { pupil: Polygon, rim: List<Polygon> }
+// The eye's place takes in some mortar, so that a tile beside it never costs the rim a cut.
+const place_radius = rim_radius + 1.0
+
+pub data Eye { pupil: Polygon, rim: List<Polygon>, place: Polygon }
+
+// The part of the floor that a continued row leaves bare.
+pub fn place_of_eye(dolphin: Dolphin) -> Shape {
+  Shape.nearest(Eye(dolphin).place) else panic("an eye is a shape")
+}
 
 // The flow swings about here, so the eye is turned until its worst tile is as straight as it can
 // be.
@@ -30,6 +38,7 @@ fn turned(center: Point, degrees: Int) -> Eye {
   Eye {
     pupil: Polygon { corners: spokes.map(spoke => center + spoke * pupil_radius) },
     rim: List.filled_by(sides, i => keystone(spokes[i], spokes[(i + 1) % sides]).moved(center)),
+    place: Polygon { corners: spokes.map(spoke => center + spoke * place_radius) },
   }
 }
 

@@ -19,7 +19,7 @@ pub fn finished(take laid: Floor, dolphin: Dolphin) -> Floor {
 }
 
 fn continued(take laid: Floor, dolphin: Dolphin) -> Floor {
-  :ready(pieces) = outlook(laid, dolphin.flow) else panic("the row can't be continued")
+  :ready(pieces) = outlook(laid, dolphin) else panic("the row can't be continued")
   laid.lay_for_page(pieces)
   laid
 }

@@ -3,7 +3,7 @@ import ./floor { Tile }
 import ./joints { joints_of }
 import ./judge { judge }
 import ./rows { median, outlook }
-import ./samples { basalt_at, edging, floor_of, is_on_back, reach_across, shape_of, square_at }
+import ./samples { basalt_at, edging, floor_of, is_on_back, reach_across, row_from_nape, square_at }
 
 fn has_tile_astride(laid: Floor, dolphin: Dolphin) -> Bool {
   laid.tiles.map(tile => tile.piece.shape).any(shape => {
@@ -79,24 +79,14 @@ test "the page colors the back, the flank, the belly, the outline and the halo a
 const leaping = Dolphin(:leaping)
 
 fn continue_row(edit laid: Floor) {
-  :ready(pieces) = outlook(laid, leaping.flow) else panic("the row can't be continued")
+  :ready(pieces) = outlook(laid, leaping) else panic("the row can't be continued")
   laid.lay_for_page(pieces)
 }
 
 fn finish(edit laid: Floor) { laid.lay_for_page(rest_of(laid, leaping, [])) }
 
-// Basalt tiles 2.5 mm apart, which start above the nape at this distance from the outline.
 fn row_at(level: F64, length: F64, width: F64, count: Size = 3) -> List<Piece> {
-  var row = List<Piece>(), spot = leaping.nape
-  for _ in 0..count {
-    reading = leaping.flow.at(spot)
-    spot += reading.outward() * (level - reading.level)
-    outline = rectangle(spot, reading.direction, length, width)
-    row.push(Piece { shape: shape_of(outline), stone: :basalt })
-    spot += reading.direction * (length + 2.5)
-  }
-
-  row
+  row_from_nape(leaping, level, length, width, count: count)
 }
 
 // The tiles on the back whose centers are between two levels, from left to right.
@@ -177,4 +167,26 @@ test "the outline is basalt where no narrow row edges it" {
   var laid = floor_of(row_at(level, 20.0, 10.0, count: count))
   finish(edit laid)
   expect on_back(laid, -22.0, 0.0).count(it => it.stone != :basalt) == thin
+}
+
+// This is the first thing that finishing does, and the rest is slow.
+fn eye_set_in(laid: Floor, dolphin: Dolphin) -> List<Tile> {
+  var job = Job { start: proof_only(laid), trial: laid, dolphin, spared: [], narrow: [] }
+  job.set_eye()
+  job.trial.tiles[laid.tiles.size..]
+}
+
+test "a row of any size, at any depth in the head, leaves room for the whole eye" (
+  posture: Posture,
+  depth: u8,
+  length: u8,
+  width: u8,
+) {
+  set_time_limit(120s)
+  dolphin = Dolphin(posture)
+  level = dolphin.flow.at(dolphin.eye).level + 35.0 - F64(depth) / 4.0
+  var laid = floor_of(row_from_nape(dolphin, level, F64(20 - length % 15), F64(20 - width % 15)))
+  :ready(pieces) = outlook(laid, dolphin) else return
+  laid.lay_for_page(pieces)
+  expect eye_set_in(laid, dolphin) == eye_set_in(Floor(), dolphin)
 }

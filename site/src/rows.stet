@@ -1,11 +1,14 @@
 // Recognizes a well-started row, and works out how it would go on.
 import ./course { Station, pitch }
 import ./cutter { adds_sound_tiles, is_sound }
+import ./dolphin { Dolphin }
+import ./eye { place_of_eye }
 import ./floor { Floor, Tile }
 import ./flow { Extent, Flow, side_of }
 import ./joints { tightly_joined_to }
 import ./piece { Piece, Stone, square_side }
 import ./plane { Segment, distance }
+import ./shape { are_apart }
 
 pub const shortest_start = 3
 
@@ -28,19 +31,27 @@ const most_waste = 0.3
 // What the row of the last hand-laid tile is ready for.
 pub type Outlook = unstarted | crooked | astride | short(tiles: Size) | blocked | ready(List<Piece>)
 
-pub fn outlook(laid: Floor, flow: Flow) -> Outlook {
+pub fn outlook(laid: Floor, dolphin: Dolphin) -> Outlook {
   // The coach calls the latest tile crooked, or else astride, just when the judge does.
   claim (result is :crooked)
     == (laid.tiles.last_where(tile => tile.laid_by == :hand) is some(latest)
-      and flow.is_crooked(latest.piece.shape))
+      and dolphin.flow.is_crooked(latest.piece.shape))
   claim (result is :astride)
     == (laid.tiles.last_where(tile => tile.laid_by == :hand) is some(latest)
-      and flow.is_astride(latest.piece.shape)
-      and not flow.is_crooked(latest.piece.shape))
+      and dolphin.flow.is_astride(latest.piece.shape)
+      and not dolphin.flow.is_crooked(latest.piece.shape))
   claim if result is :ready(offered) {
-    every next in offered { laid.has_room_for(next.shape) and is_sound(next.shape, flow) }
+    every next in offered {
+      laid.has_room_for(next.shape) and is_sound(next.shape, dolphin.flow)
+    }
   }
 
+  // No row that the page continues takes any of the eye's place.
+  claim if result is :ready(offered) {
+    every next in offered { are_apart(next.shape, place_of_eye(dolphin)) }
+  }
+
+  flow = dolphin.flow
   last = laid.tiles.find_last_where(tile => tile.laid_by == :hand) else return :unstarted
   if flow.is_crooked(laid.tiles[last].piece.shape) { return :crooked }
   if flow.is_astride(laid.tiles[last].piece.shape) { return :astride }

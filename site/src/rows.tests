@@ -1,14 +1,17 @@
 import random
-import ./dolphin { Dolphin, Posture }
+import ./dolphin { Posture }
 import ./judge { judge }
 import ./piece { Pose, square }
 import ./plane { Polygon, Segment, heading, point, rectangle }
 import ./samples {
-  basalt_at, brick_at, disk, edging, floor_of, is_on_back, reach_across, shape_of, shore, square_at,
+  basalt_at, brick_at, disk, edging, eyeless, floor_of, is_on_back, reach_across, shape_of, shore,
+  square_at,
 }
 
+fn outlook_on(laid: Floor, flow: Flow) -> Outlook { outlook(laid, eyeless(flow)) }
+
 fn pieces_for(laid: Floor, flow: Flow) -> List<Piece> {
-  :ready(pieces) = outlook(laid, flow) else return []
+  :ready(pieces) = outlook_on(laid, flow) else return []
   pieces
 }
 
@@ -22,22 +25,22 @@ fn arc() -> List<Piece> {
 
 test "a row needs three straight, close, level tiles that were laid by hand" {
   (first, second) = (square_at(100.0, 367.0), square_at(123.0, 367.0))
-  expect outlook(Floor(), shore()) == :unstarted
-  expect outlook(floor_of([first, second]), shore()) == :short(2)
-  expect outlook(floor_of([first, second, square_at(146.0, 367.0)]), shore()) is :ready(_)
-  expect outlook(floor_of([first, square_at(146.0, 367.0), second]), shore()) is :ready(_)
+  expect outlook_on(Floor(), shore()) == :unstarted
+  expect outlook_on(floor_of([first, second]), shore()) == :short(2)
+  expect outlook_on(floor_of([first, second, square_at(146.0, 367.0)]), shore()) is :ready(_)
+  expect outlook_on(floor_of([first, square_at(146.0, 367.0), second]), shore()) is :ready(_)
 
   for stray in [square_at(149.0, 367.0), square_at(146.0, 360.0), square_at(123.0, 345.0)] {
-    expect outlook(floor_of([first, second, stray]), shore()) == :short(1)
+    expect outlook_on(floor_of([first, second, stray]), shore()) == :short(1)
   }
 
   askew = square_at(147.0, 367.0, degrees: 15.0)
-  expect outlook(floor_of([first, second, askew]), shore()) == :crooked
-  expect outlook(floor_of([askew, first, second]), shore()) == :short(2)
+  expect outlook_on(floor_of([first, second, askew]), shore()) == :crooked
+  expect outlook_on(floor_of([askew, first, second]), shore()) == :short(2)
 
   var mixed = floor_of([first, second])
   mixed.lay_for_page([square_at(146.0, 367.0)])
-  expect outlook(mixed, shore()) == :short(2)
+  expect outlook_on(mixed, shore()) == :short(2)
 }
 
 test "a row's tiles may be up to 6 mm out of level" {
@@ -46,7 +49,7 @@ test "a row's tiles may be up to 6 mm out of level" {
   for (drift, is_row) in [(5.9, true), (6.1, false)] {
     // The last tile is narrow, so that it faces its neighbor squarely either way.
     laid = floor_of(pair + [brick_at(146.0, 367.0 + way * drift, 20.0, 8.0)])
-    expect (outlook(laid, shore()) is :ready(_)) == is_row
+    expect (outlook_on(laid, shore()) is :ready(_)) == is_row
   }
 }
 
@@ -86,7 +89,7 @@ test "a row goes right round a disk with no wide gap, and then has nowhere to go
   // The outside of the row is 898 mm round, which is 41 tiles and their joints.
   expect laid.tiles.size == 41
   expect judge(laid, disk()).gaps.wide.is_empty()
-  expect outlook(laid, disk()) == :blocked
+  expect outlook_on(laid, disk()) == :blocked
 }
 
 test "a row stops at a tile that's in its way" {
@@ -135,14 +138,14 @@ test "a gap that a continued row leaves beside the player's tiles is ringed, and
 
 test "a strip between two squares is part of their row" {
   strip = brick_at(122.0, 367.0, 20.0, 8.0)
-  expect outlook(floor_of([square_at(100.0, 367.0), strip, square_at(144.0, 367.0)]), shore())
+  expect outlook_on(floor_of([square_at(100.0, 367.0), strip, square_at(144.0, 367.0)]), shore())
     is :ready(_)
 }
 
 test "a tile that faces another with two edges doesn't count it twice" {
   corners = [point(495.0, 364.0), point(505.0, 364.0), point(500.0, 368.0)]
   chip = Piece { shape: shape_of(Polygon { corners }), stone: :gold }
-  expect outlook(floor_of([brick_at(500.0, 370.3, 20.0, 2.6), chip]), shore()) is :short(_)
+  expect outlook_on(floor_of([brick_at(500.0, 370.3, 20.0, 2.6), chip]), shore()) is :short(_)
 }
 
 // Three parts of squares, each 1.5 mm beyond the last, and up to 4 mm out of level.
@@ -170,7 +173,7 @@ test "any three pieces in line that the judge finds straight and tight are conti
     expect centers.any(x => x < 22.0) and centers.any(x => x > 1034.0)
   }
 
-  expect outlook(Floor.relaid(laid.tiles[..2]), shore()) is :short(_) | :crooked
+  expect outlook_on(Floor.relaid(laid.tiles[..2]), shore()) is :short(_) | :crooked
 }
 
 // How many tiles are added to a row that has to pass a line of others, which stick into its lane.
@@ -197,12 +200,12 @@ test "a row has no hole where it has three quarters of its lane, however its nei
 
 test "a tile that's astride is no part of a row" {
   (first, second) = (square_at(100.0, 392.0), square_at(123.0, 392.0))
-  expect outlook(floor_of([first, second, square_at(146.0, 392.9)]), shore()) is :ready(_)
+  expect outlook_on(floor_of([first, second, square_at(146.0, 392.9)]), shore()) is :ready(_)
 
   astride = square_at(146.0, 393.1)
-  expect outlook(floor_of([first, second, astride]), shore()) == :astride
-  expect outlook(floor_of([astride, first, second]), shore()) == :short(2)
-  expect outlook(floor_of([square_at(146.0, 400.0, degrees: 30.0)]), shore()) == :crooked
+  expect outlook_on(floor_of([first, second, astride]), shore()) == :astride
+  expect outlook_on(floor_of([astride, first, second]), shore()) == :short(2)
+  expect outlook_on(floor_of([square_at(146.0, 400.0, degrees: 30.0)]), shore()) == :crooked
 }
 
 test "a row whose tiles would spill over the outline is cut back, and has no hole" {

@@ -1,4 +1,5 @@
 // Simple figures and tiles for the other tests, whose answers can be worked out by hand.
+import ./dolphin { Dolphin }
 import ./floor { Floor, Maker, Tile }
 import ./flow { Flow }
 import ./piece { Piece, Stone }
@@ -17,6 +18,9 @@ pub fn shore() -> Flow {
     outline: rectangle(point(500.0, 2400.0), heading(0.0), 8000.0, 4000.0).rounded().rounded(),
   }
 }
+
+// A figure with this flow, whose eye is off the floor.
+pub fn eyeless(flow: Flow) -> Dolphin { Dolphin { ..Dolphin(:leaping), flow, eye: point(-500.0, -500.0) } }
 
 pub fn corners_at(spots: [(Coordinate, Coordinate)]) -> List<Corner> {
   spots.map(((x, y)) => Corner { x, y })
@@ -64,4 +68,18 @@ pub fn floor_of(pieces: [Piece], laid_by: Maker = :hand) -> Floor {
   }
 
   laid
+}
+
+// Basalt tiles 2.5 mm apart, which start above the nape at this distance from the outline.
+pub fn row_from_nape(dolphin: Dolphin, level: F64, length: F64, width: F64, count: Size = 3) -> List<Piece> {
+  var row = List<Piece>(), spot = dolphin.nape
+  for _ in 0..count {
+    reading = dolphin.flow.at(spot)
+    spot += reading.outward() * (level - reading.level)
+    outline = rectangle(spot, reading.direction, length, width)
+    row.push(Piece { shape: shape_of(outline), stone: :basalt })
+    spot += reading.direction * (length + 2.5)
+  }
+
+  row
 }

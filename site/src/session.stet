@@ -29,7 +29,7 @@ pub live can_redo = @history.can_redo()
 pub live dolphin = Dolphin(@posture)
 pub live laid = @work.floor
 pub live report = judge(@laid, @dolphin.flow)
-pub live outlook = rows.outlook(@laid, @dolphin.flow)
+pub live outlook = rows.outlook(@laid, @dolphin)
 
 task guard_unsaved_work {
   run while @slot.has_failed
