@@ -87,6 +87,9 @@ drawn to the middle of its lane, if that's within 4 mm. Where a narrow row leave
 lane bare, finishing lays an even row there. Behind a narrow row that edges the dolphin, it uses the
 body's colors. It gives the eye a rim of marble.
 
+A continued row leaves the eye's place bare, pupil and rim, and goes on beyond it, even if you've
+laid tiles there. Any that are there already stay.
+
 The page never lays a tile astride, but cuts it back. Any that it laid in an old save stay, unmarked.
 
 ## Where the brief was open
@@ -196,6 +199,11 @@ work.stet and rows.stet).
 - Only tested: that a piece which is clear of its neighbors is found to have room, recognizing a
   well-started row, and that the page really does come up with a good row or a whole floor. So are a
   row's size and level, the even rows beside a narrow one, their colors, and the eye's rim.
+
+**No row that the page continues takes any of the eye's place** (eye.stet and rows.stet).
+- Checked on every call: the page drops any tile of a row that would touch that place.
+- Only tested: where the place is, that the row goes on beyond it, and that finishing then sets the
+  same nine tiles as on a bare floor.
 
 **Every piece is convex and clockwise,** which cuts and gaps rely on (shape.stet).
 - Checked on every call: each shape that comes from a cut, a press or a save.

@@ -1,4 +1,5 @@
-import test_tabs { css, wait }
+import test_tabs { BrowserTab, css, wait }
+import ./piece { Piece }
 import ./player {
   click_at, color_at, has_tile_at, open_floor, open_with, scores, start_row, tile_count,
 }
@@ -6,6 +7,12 @@ import ./samples { basalt_at, edging, floor_of }
 import ./work { Work }
 
 with test_tabs
+
+fn promised_tiles(tab: BrowserTab) -> Int {
+  words = tab.texts(css(".coach"))[0].split(' ').list().filter_map(word => word.to_int())
+  [promised] = words else panic("the coach gave no number")
+  promised
+}
 
 test "the coach counts down to a row, and points out a crooked tile" {
   tab = open_floor()
@@ -33,8 +40,7 @@ test "tiles in the suggested frames start a row, which grows by as many as the c
   expect color_at(tab, "#overlay", 746.0, 150.0).a > 0
   start_row(tab, stones: ["Coral", "Coral", "Coral"])
   own = color_at(tab, "#tiles", 746.0, 150.0)
-  words = tab.texts(css(".coach"))[0].split(' ').list().filter_map(word => word.to_int())
-  [promised] = words else panic("the coach gave no number")
+  promised = promised_tiles(tab)
 
   tab.double_click("Continue the row")
   wait(4s)
@@ -58,4 +64,23 @@ test "a narrow row is previewed as narrow as it's then laid" {
   wait(4s)
   expect [575.0, 580.0].any(x => has_tile_at(tab, x, 342.0))
   expect not [333.0, 351.0].any(y => has_tile_at(tab, 580.0, y))
+}
+
+test "a row that passes the eye is previewed as it's then laid, with the eye's place bare" {
+  set_time_limit(120s)
+  row = [(702.0, 356.0, 20.0), (724.0, 363.0, 19.0), (746.0, 371.0, 18.0)].map(place => Piece {
+    ..basalt_at(place),
+    stone: :lapis,
+  })
+
+  tab = open_with(Work(floor: floor_of(row)), posture: :diving)
+  wait(200ms)
+  promised = promised_tiles(tab)
+  spots = List.filled_by(25, i => (835.0 + 7.0 * F64(i % 5), 417.0 + 7.0 * F64(i / 5)))
+  expect spots.all(((x, y)) => color_at(tab, "#overlay", x, y).a == 0)
+  expect color_at(tab, "#overlay", 770.0, 379.0).a > 0
+  tab.click("Continue the row")
+  wait(4s)
+  expect promised >= 40 and tile_count(tab) == promised + 3
+  expect has_tile_at(tab, 770.0, 379.0) and not spots.any(((x, y)) => has_tile_at(tab, x, y))
 }

@@ -4,16 +4,16 @@ import ./floor { Floor }
 import ./piece { Piece, Stone }
 import ./plane { distance }
 import ./rows { outlook }
-import ./samples { basalt_at, floor_of }
+import ./samples { basalt_at, floor_of, row_from_nape, square_at }
 
 // The tiles that come within 20 mm of the eye's center.
-pub fn eye_of(laid: Floor, dolphin: Dolphin) -> List<Piece> {
+fn eye_of(laid: Floor, dolphin: Dolphin) -> List<Piece> {
   laid.tiles.map(tile => tile.piece).filter(it => {
     distance(it.shape.polygon().nearest(dolphin.eye).0, dolphin.eye) < 20.0
   })
 }
 
-pub fn finished(take laid: Floor, dolphin: Dolphin) -> Floor {
+fn finished(take laid: Floor, dolphin: Dolphin) -> Floor {
   laid.lay_for_page(rest_of(laid, dolphin, []))
   laid
 }
@@ -38,4 +38,17 @@ test "after a row is continued past the eye, finishing sets it as on a bare floo
   eye = eye_of(finished(row, dolphin), dolphin)
   expect eye.map(it => it.stone) == [Stone.basalt] + List.filled(8, Stone.marble)
   expect eye == eye_of(finished(Floor(), dolphin), dolphin)
+}
+
+test "a row goes on beyond the eye, even if the player has laid a tile there" {
+  dolphin = Dolphin(:leaping)
+  level = dolphin.flow.at(dolphin.eye).level
+  own = if each(false, true) { [square_at(dolphin.eye.x, dolphin.eye.y)] } else { List<Piece>() }
+
+  // The row can't come round from its other end, since a tile behind it is in the way.
+  [behind, _, a, b, c] =
+    row_from_nape(dolphin, level + 5.0, 20.0, 20.0, count: 5) else panic("not five")
+  row = continued(floor_of(own + [behind, a, b, c]), dolphin)
+  expect eye_of(row, dolphin) == own
+  expect row.tiles.count(it => it.piece.shape.center().y > dolphin.eye.y + 10.0) >= 3
 }

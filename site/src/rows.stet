@@ -8,7 +8,7 @@ import ./flow { Extent, Flow, side_of }
 import ./joints { tightly_joined_to }
 import ./piece { Piece, Stone, square_side }
 import ./plane { Segment, distance }
-import ./shape { are_apart }
+import ./shape { Shape, are_apart }
 
 pub const shortest_start = 3
 
@@ -59,7 +59,8 @@ pub fn outlook(laid: Floor, dolphin: Dolphin) -> Outlook {
   indexes = followers(laid, flow, last, -1.0).reversed() + [last] + followers(laid, flow, last, 1.0)
   if indexes.size < shortest_start { return :short(indexes.size) }
 
-  pieces = continuation(laid, flow, indexes.map(index => laid.tiles[index].piece))
+  row = indexes.map(index => laid.tiles[index].piece)
+  pieces = continuation(laid, flow, place_of_eye(dolphin), row)
   if pieces.is_empty() { :blocked } else { :ready(pieces) }
 }
 
@@ -91,16 +92,17 @@ fn belongs_in_row(tile: Tile, flow: Flow, level: F64) -> Bool {
 }
 
 // The row is in clockwise order, and goes on from both of its ends.
-fn continuation(laid: Floor, flow: Flow, row: [Piece]) -> List<Piece> {
+fn continuation(laid: Floor, flow: Flow, eye: Shape, row: [Piece]) -> List<Piece> {
   claim every next in result { laid.has_room_for(next.shape) and is_sound(next.shape, flow) }
+  claim every next in result { are_apart(next.shape, eye) }
 
   extent = extent_of(row, flow)
   level = level_of(row, flow, extent.width)
   route = course.stations(flow, level).map(station => Station { ..station, width: extent.width })
   back = route.reversed().map(station => Station { ..station, direction: -station.direction })
   var trial = copy laid
-  extend(edit trial, flow, row, route, extent.length, side_of(level))
-  extend(edit trial, flow, row.reversed(), back, extent.length, side_of(level))
+  extend(edit trial, flow, eye, row, route, extent.length, side_of(level))
+  extend(edit trial, flow, eye, row.reversed(), back, extent.length, side_of(level))
   trial.tiles[laid.tiles.size..].map(tile => tile.piece)
 }
 
@@ -121,27 +123,43 @@ fn level_of(row: [Piece], flow: Flow, width: F64) -> F64 {
   if not course.is_narrow(width) and mean.is_near(lane, lane_pull) { lane } else { mean }
 }
 
-fn extend(edit trial: Floor, flow: Flow, row: [Piece], route: [Station], length: F64, side: F64) {
+fn extend(
+  edit trial: Floor,
+  flow: Flow,
+  eye: Shape,
+  row: [Piece],
+  route: [Station],
+  length: F64,
+  side: F64,
+) {
   claim adds_sound_tiles(old trial, trial, flow)
+  claim every added in old trial.tiles.size..trial.tiles.size {
+    are_apart(trial.tiles[added].piece.shape, eye)
+  }
 
   pattern = repeat_of(row.map(it => it.stone))
   var count = row.size
-  for stretch in course.stretches(open_road(trial, route, row[row.size - 1])) {
+  for stretch in course.stretches(open_road(trial, eye, route, row[row.size - 1])) {
     invariant adds_sound_tiles(old trial, trial, flow)
+    invariant every added in old trial.tiles.size..trial.tiles.size {
+      are_apart(trial.tiles[added].piece.shape, eye)
+    }
 
     for whole in cutter.keystones(stretch, flow, tile_length: length) {
-      outline = cutter.trimmed(whole, trial.outlines_near(whole.center(), pitch))
+      outline = cutter.trimmed(whole, trial.outlines_near(whole.center(), pitch) + [eye.polygon()])
       if outline.area() < (1.0 - most_waste) * whole.area() { continue }
       one_sided = cutter.cut_back(outline, flow, side)
       next = cutter.sound_piece(one_sided, pattern[count % pattern.size], flow) else continue
+      if not are_apart(next.shape, eye) { continue }
       trial.lay_for_page([next])
       count += 1
     }
   }
 }
 
-// The stations after a tile, up to the next tile that's in the way or a break in the course.
-fn open_road(laid: Floor, route: [Station], end: Piece) -> List<Station> {
+// The stations after a tile, up to the next tile that's in the way or a break in the course. The
+// row skips the eye's place, so a tile there isn't in its way.
+fn open_road(laid: Floor, eye: Shape, route: [Station], end: Piece) -> List<Station> {
   (outline, center) = (end.shape.polygon(), end.shape.center())
   start =
     List.filled_by(route.size, i => i).min_by(i => distance(route[i].at, center)) else return []
@@ -151,7 +169,7 @@ fn open_road(laid: Floor, route: [Station], end: Piece) -> List<Station> {
     if distance(last, station.at) > pitch { break }
     last = station.at
     if road.is_empty() and outline.contains(station.at) { continue }
-    if laid.index_at(station.at) is not none { break }
+    if laid.index_at(station.at) is not none and not eye.polygon().contains(station.at) { break }
     road.push(station)
   }
 
