@@ -324,3 +324,43 @@ test "a row that hugs any dolphin's outline goes round it, and has no tile astri
   pieces = pieces_for(floor_of(start), dolphin.flow)
   expect pieces.size > 100 and pieces.all(it => reach_across(dolphin.flow, it.shape) <= 3.1)
 }
+
+fn row_of(part: Piece, places: [(F64, F64, F64)]) -> List<Piece> {
+  places.map(
+    ((x, y, degrees)) => part.placed(Pose { at: point(x, y), degrees }) else panic("not a shape")
+  )
+}
+
+// How many of these lie on along the flow from a row's end, or against it, one close after another.
+fn count_beyond(end: Piece, way: F64, pieces: [Piece], flow: Flow) -> Int {
+  var last = end.shape.center(), count = 0
+  while count < pieces.size {
+    ahead = pieces.map(it => it.shape.center()).filter(center => {
+      distance(center, last) < 1.2 * pitch
+        and (center - last).dot(flow.at(last).direction) * way > 0.0
+    })
+
+    last = ahead.min_by(center => distance(center, last)) else break
+    count += 1
+  }
+
+  count
+}
+
+test "a wobbly row of eighths goes on from both ends" {
+  var eighth = square(:basalt)
+  for _ in 0..3 { eighth = eighth.nipped(eighth.line_of(:halve)).0 }
+  row = row_of(eighth, [(585.0, 292.0, -177.0), (573.0, 295.0, 167.0), (561.0, 299.0, -172.0)])
+  pieces = pieces_for(floor_of(row), leaping)
+  expect pieces.size >= 90
+  expect count_beyond(row[0], -1.0, pieces, leaping) >= 5
+  expect count_beyond(row[2], 1.0, pieces, leaping) >= 5
+}
+
+test "a wobbly row of strips goes on from both ends" {
+  strip = square(:basalt).nipped(Segment { from: point(5.0, -1.0), to: point(5.0, 1.0) }).1
+  row = row_of(strip, [(872.0, 71.0, 115.0), (890.0, 83.0, 120.0), (909.0, 96.0, 131.0)])
+  pieces = pieces_for(floor_of(row), leaping)
+  expect count_beyond(row[0], -1.0, pieces, leaping) >= 5
+  expect count_beyond(row[2], 1.0, pieces, leaping) >= 5
+}
