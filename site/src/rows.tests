@@ -364,3 +364,41 @@ test "a wobbly row of strips goes on from both ends" {
   expect count_beyond(row[0], -1.0, pieces, leaping) >= 5
   expect count_beyond(row[2], 1.0, pieces, leaping) >= 5
 }
+
+// Three bricks of any size, most often a thin one, each up to 3 mm out of level and 11.5° off the
+// flow. Each is slid along until it's clear of the others, so a thin one may lie partly beside
+// them.
+fn wobbly_start(seed: u16) -> Floor {
+  var rng = random.new(seed), laid = Floor(), x = 500.0
+  for _ in 0..3 {
+    (any_side, thin_side) = (2.5 + 17.5 * rng.float(), 2.5 + 17.5 * rng.float().pow(4.0))
+    (y, degrees) = (364.0 + 6.0 * rng.float(), 23.0 * rng.float() - 11.5)
+    turn = if rng.below(4) == 0 { degrees + 90.0 } else { degrees }
+    while not laid.has_room_for(
+      basalt_at((x, y, turn), length: any_side + 2.0, width: thin_side + 2.0).shape
+    ) {
+      x += 0.5
+    }
+
+    _ = laid.lay(Tile {
+      piece: basalt_at((x, y, turn), length: any_side, width: thin_side),
+      laid_by: :hand,
+    })
+  }
+
+  laid
+}
+
+test "any well-started row goes on from hard by both its ends, right to the frame" (seed: u16) {
+  laid = wobbly_start(seed)
+  if outlook_on(laid, shore()) is :short(_) { return }
+  added = pieces_for(laid, shore()).map(it => it.shape.bounds)
+  expect added.any(it => it.left < 500) and added.any(it => it.right > 105_100)
+
+  // Seen from the side, no more than 5 mm of the whole row is bare at a stretch.
+  var reached: Int = 0
+  for bounds in (added + laid.tiles.map(it => it.piece.shape.bounds)).sorted_by(it => it.left) {
+    expect bounds.left - reached <= 500
+    reached = max(reached, bounds.right)
+  }
+}
