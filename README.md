@@ -87,6 +87,9 @@ drawn to the middle of its lane, if that's within 4 mm. Where a narrow row leave
 lane bare, finishing lays an even row there. Behind a narrow row that edges the dolphin, it uses the
 body's colors. It gives the eye a rim of marble.
 
+A well-started row goes on from each end that has room, however thin or wobbly its pieces are. It
+stops at a tile in its way, at the frame, or where the dolphin gets too slender for a row that deep.
+
 A continued row leaves the eye's place bare, pupil and rim, and goes on beyond it, even if you've
 laid tiles there. Any that are there already stay.
 
@@ -198,7 +201,8 @@ work.stet and rows.stet).
   it leaves out only those of its pieces that have no room.
 - Only tested: that a piece which is clear of its neighbors is found to have room, recognizing a
   well-started row, and that the page really does come up with a good row or a whole floor. So are a
-  row's size and level, the even rows beside a narrow one, their colors, and the eye's rim.
+  row's size and level, its going on from both ends, the even rows beside a narrow one, their colors,
+  and the eye's rim.
 
 **No row that the page continues takes any of the eye's place** (eye.stet and rows.stet).
 - Checked on every call: the page drops any tile of a row that would touch that place.

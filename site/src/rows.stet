@@ -7,7 +7,7 @@ import ./floor { Floor, Tile }
 import ./flow { Extent, Flow, side_of }
 import ./joints { tightly_joined_to }
 import ./piece { Piece, Stone, square_side }
-import ./plane { Segment, distance }
+import ./plane { Polygon, Segment, distance }
 import ./shape { Shape, are_apart }
 
 pub const shortest_start = 3
@@ -27,6 +27,9 @@ const lane_pull = 4.0
 
 // A place that would cost a tile more than this share of itself is left for the player's nippers.
 const most_waste = 0.3
+
+// So the first tile's place starts no more than this share of its length before the row's end.
+const most_overlap = 0.2
 
 // What the row of the last hand-laid tile is ready for.
 pub type Outlook = unstarted | crooked | astride | short(tiles: Size) | blocked | ready(List<Piece>)
@@ -139,7 +142,7 @@ fn extend(
 
   pattern = repeat_of(row.map(it => it.stone))
   var count = row.size
-  for stretch in course.stretches(open_road(trial, eye, route, row[row.size - 1])) {
+  for stretch in course.stretches(open_road(trial, eye, route, row, length)) {
     invariant adds_sound_tiles(old trial, trial, flow)
     invariant every added in old trial.tiles.size..trial.tiles.size {
       are_apart(trial.tiles[added].piece.shape, eye)
@@ -157,20 +160,41 @@ fn extend(
   }
 }
 
-// The stations after a tile, up to the next tile that's in the way or a break in the course. The
-// row skips the eye's place, so a tile there isn't in its way.
-fn open_road(laid: Floor, eye: Shape, route: [Station], end: Piece) -> List<Station> {
-  (outline, center) = (end.shape.polygon(), end.shape.center())
-  start =
-    List.filled_by(route.size, i => i).min_by(i => distance(route[i].at, center)) else return []
-  var road = List<Station>(), last = center
+// The stations after a row, up to the next tile that's in the way or a break in the course. The
+// course may pass beside a thin piece or cut across it, so nothing is in the way until it's past
+// the row's end. Nor is a tile in the eye's place, which the row skips.
+fn open_road(
+  laid: Floor,
+  eye: Shape,
+  route: [Station],
+  row: [Piece],
+  length: F64,
+) -> List<Station> {
+  center = row[row.size - 1].shape.center()
+
+  // Along the dolphin's spine, the course comes back the other way close by.
+  onward = center - row[row.size - 2].shape.center()
+  starts = List.filled_by(route.size, i => i).filter(i => route[i].direction.dot(onward) > 0.0)
+  start = starts.min_by(i => distance(route[i].at, center)) else return []
+
+  // A long piece can reach on past a small one that follows it.
+  last_pieces = row.filter(it => distance(it.shape.center(), center) < square_side)
+  end = Polygon { corners: last_pieces.flat_map(it => it.shape.polygon().corners) }
+
+  var road = List<Station>(), last = center, is_past = false
   for step in 0..route.size {
     station = route[(start + step) % route.size]
     if distance(last, station.at) > pitch { break }
     last = station.at
-    if road.is_empty() and outline.contains(station.at) { continue }
-    if laid.index_at(station.at) is not none and not eye.polygon().contains(station.at) { break }
-    road.push(station)
+    overlap = end.reach(station.direction) - station.at.dot(station.direction)
+    is_past = is_past or overlap < 0.0
+    is_taken = laid.index_at(station.at) is not none and not eye.polygon().contains(station.at)
+    if is_past and is_taken { break }
+    if not is_past and (is_taken or overlap > most_overlap * length) {
+      road.clear()
+    } else {
+      road.push(station)
+    }
   }
 
   road

@@ -365,6 +365,17 @@ test "a wobbly row of strips goes on from both ends" {
   expect count_beyond(row[2], 1.0, pieces, leaping) >= 5
 }
 
+test "a row of strips down the middle of the tail goes on from both ends" {
+  row = [(244.53, 433.25, -54.3), (253.97, 413.82, -64.7), (264.15, 394.88, -63.3)].map(
+    place => basalt_at(place, width: 5.0)
+  )
+
+  pieces = pieces_for(floor_of(row), leaping)
+  for spot in [point(236.0, 453.0), point(276.0, 376.0)] {
+    expect pieces.any(it => distance(it.shape.center(), spot) < 10.0)
+  }
+}
+
 // Three bricks of any size, most often a thin one, each up to 3 mm out of level and 11.5° off the
 // flow. Each is slid along until it's clear of the others, so a thin one may lie partly beside
 // them.
