@@ -214,3 +214,45 @@ test "the four cuts and the press all show their whole labels" {
 
   expect ["html", "aside", ".cuts"].all(it => not tab.overflows_horizontally(css(it)))
 }
+
+type Lifting = right_click | button | key
+
+// The pointer is left on the floor, at that spot.
+fn lift_by(tab: BrowserTab, way: Lifting, x: F64, y: F64) {
+  if way == :button { return lift(tab, x, y) }
+  point_at(tab, x, y)
+  if way == :key { tab.press_in(css(".stage"), "l") } else { tab.right_click(css(".stage")) }
+}
+
+// The second of these squares slides off the first, and would slide farther if it were held there.
+fn open_crowded_pair() -> BrowserTab {
+  tab = open_floor()
+  for (x, y, turn) in [(413.0, 60.0, -24), (420.0, 73.0, -21)] {
+    tab.type("Turn", "{turn}")
+    click_at(tab, x, y)
+  }
+
+  tab
+}
+
+test "a tile that slid into place is lifted and pressed back with the very corners that it had" {
+  set_time_limit(120s)
+  tab = open_crowded_pair()
+  before = saved_work(tab)
+  expect distance(centers(tab)[1], point(426.2, 77.5)) < 0.5
+  lift_by(tab, each(Lifting.all), 428.0, 79.0)
+  expect tile_count(tab) == 1
+  tab.hover(css("#nippers"))
+  tab.click("Press it in")
+  expect saved_work(tab) == before and scores(tab)[0] == "Flow 100% 0 crooked"
+}
+
+test "a tile that's lifted with L doesn't jump to the pointer, and can be trimmed where it lay" {
+  tab = open_with(Work(floor: floor_of([basalt_at((724.0, 135.0, 12.0))])))
+  lift_by(tab, :key, 728.0, 130.0)
+  expect tile_count(tab) == 0 and tab.is_visible("Astride the outline")
+  for key in ["t", "enter"] { tab.press(key) }
+  tile = saved_work(tab).floor.tiles[0].piece
+  expect area(tile).is_near(229.0, 20.0)
+  expect distance(tile.shape.center(), point(723.2, 139.2)) <= 1.0
+}
