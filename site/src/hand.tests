@@ -1,10 +1,11 @@
 import json
 import test_tabs { BrowserTab, css }
 import ./dolphin { Dolphin, Posture }
+import ./floor { Maker }
 import ./judge { judge }
 import ./plane { distance }
 import ./player { click_at, open_floor, open_with, point_at, scores, tile_count, tray }
-import ./samples { basalt_at, floor_of, triangle_at }
+import ./samples { basalt_at, floor_of, shape_of, triangle_at }
 import ./saved { Saved }
 import ./work { Work }
 
@@ -255,4 +256,40 @@ test "a tile that's lifted with L doesn't jump to the pointer, and can be trimme
   tile = saved_work(tab).floor.tiles[0].piece
   expect area(tile).is_near(229.0, 20.0)
   expect distance(tile.shape.center(), point(723.2, 139.2)) <= 1.0
+}
+
+// A tile beside each thing that makes a held piece slide: a neighbor, the outline and the frame.
+type Crowding = neighbor | outline | frame
+type Pressing = button | enter | click
+
+test "any tile that's lifted and pressed straight back lies exactly where it did" (
+  crowding: Crowding,
+  lifting: Lifting,
+  pressing: Pressing,
+  laid_by: Maker,
+  degrees: i16,
+  length: u8,
+  gap: u8,
+) {
+  set_time_limit(240s)
+  shape = basalt_at((0.0, 0.0, F64(degrees)), length: F64(20 - length % 12)).shape.polygon()
+  (right, room) = (shape.reach(point(1.0, 0.0)), 0.05 + F64(gap) / 150.0)
+  at = match crowding {
+    :neighbor => point(290.0 - right - room, 100.0)
+    :outline => point(580.0, 351.5 + room - shape.reach(point(0.0, 1.0)))
+    :frame => point(1056.0 - right - room, 100.0)
+  }
+
+  tile = Piece { shape: shape_of(shape.moved(at)), stone: :teal }
+  neighbor = basalt_at((300.0, 100.0, 0.0))
+  tab = open_with(Work(floor: floor_of([neighbor, tile], laid_by: laid_by)))
+  lift_by(tab, lifting, at.x + 2.0, at.y - 2.0)
+  expect tile_count(tab) == 1
+  match pressing {
+    :button => tab.click("Press it in")
+    :enter => tab.press("enter")
+    :click => click_at(tab, at.x + 2.0, at.y - 2.0)
+  }
+
+  expect saved_work(tab).floor.tiles.map(it => it.piece) == [neighbor, tile]
 }
