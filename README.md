@@ -75,6 +75,11 @@ nearly straight, the new edge is within 1 mm of it. The tiles around the piece p
 The trimmed piece isn't astride, and lies within the space that it took up before. It stays in hand,
 just where it lay and turned as it was, until you move it. Trimming lays no tile and moves none.
 
+## Lifting
+
+However you lift a tile, it stays in hand exactly where it lay, and doesn't slide, until you move, turn
+or nip it. From then on it behaves as any held piece does.
+
 ## What the page lays
 
 A tile's *length* is its extent along the flow and its *width* its extent across it, both measured
@@ -108,8 +113,9 @@ The page never lays a tile astride, but cuts it back. Any that it laid in an old
   anyway, since one Trim has to be enough, and the sliver is kept like any other piece.
 - **What if a trimmed piece still has no room?** It stays where it lay, and can't be pressed in until
   you move it or nip it. Sliding off a neighbor could put it astride again.
-- **What moves a trimmed piece?** The arrows, a turn, or moving the pointer over the floor. A click
-  with the pointer still presses it in where it lies, and it goes back there if the pointer leaves.
+- **What moves a lifted or trimmed piece?** The arrows, a turn, or moving the pointer over the floor.
+  A click with the pointer still presses it in where it lies, and it goes back there if the pointer
+  leaves. After the arrows or a turn it can slide, even if you move or turn it back.
 - **What's a well-started row?** Three straight tiles of yours, none astride, each with a tight joint
   to the next and no wide one, whose centers' distances from the outline are within 6 mm of the
   latest one's.
@@ -193,6 +199,9 @@ none** (trim.stet and work.stet).
   to the outline, and that the part stays just where it lay.
 - Known bug: over a fin's tip, a trim can cut off most of the side that it should keep, and
   leave you a splinter. REVIEWS.md has the case.
+
+**A tile that you lift and press straight back lies exactly where it did** (hand.stet).
+- Only tested: for tiles of any shape, and on the page for each way to lift and to press.
 
 **Rows that the page continues never overlap or move a tile laid by hand** (shape.stet, floor.stet,
 work.stet and rows.stet).

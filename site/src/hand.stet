@@ -18,9 +18,9 @@ pub var is_lifting = false
 var hover: Point? = none
 var resting: Point? = none
 
-// The piece that a trim left, and where. It doesn't slide while it's held just so, since a neighbor
-// could push it back over the outline.
-var trimmed: (Piece, Pose)? = none
+// The piece that was lifted or trimmed, and where it lay. It doesn't slide while it's held just so,
+// since that could spoil a tile that lay well, or push a trimmed piece back over the outline.
+var unmoved: (Piece, Pose)? = none
 
 // Why the last thing that the player tried didn't work.
 pub var complaint: Text? = none
@@ -28,11 +28,11 @@ pub var complaint: Text? = none
 pub live piece = session.work.piece(@source)
 
 pub live aim = (@hover else @resting).map(at => Pose { at, degrees: F64(@degrees) })
-pub live is_as_trimmed = @aim is some(aim) and @trimmed == (@piece, aim)
+pub live is_unmoved = @aim is some(aim) and @unmoved == (@piece, aim)
 
 live fit = match @aim {
   none => none
-  some(aim) if @is_as_trimmed => if fitting.fits(session.laid, @piece, aim) { aim } else { none }
+  some(aim) if @is_unmoved => if fitting.fits(session.laid, @piece, aim) { aim } else { none }
   some(aim) => settled(@piece, aim)
 }
 
@@ -90,12 +90,18 @@ pub fn lift_at(spot: Point) {
 
   if not session.lift(index) { return }
   pick_up(:tray(session.work.tray.size - 1))
-  (@resting, @degrees) = (@piece.shape.center(), 0)
+  @degrees = 0
+  leave_lying_at(@piece.shape.center())
+}
+
+fn leave_lying_at(at: Point) {
+  (@hover, @resting) = (none, at)
+  @unmoved = (@piece, Pose { at, degrees: F64(@degrees) })
 }
 
 // Takes the piece away from the floor.
 pub fn withdraw() {
-  (@hover, @resting, @trimmed, @complaint) = (none, none, none, none)
+  (@hover, @resting, @unmoved, @complaint) = (none, none, none, none)
 }
 
 pub fn continue_row() {
@@ -117,11 +123,15 @@ pub fn starting_spot() -> Point {
 
 pub fn nudge(by: Point) {
   from = @aim?.at else starting_spot()
-  (@hover, @complaint, @is_lifting) = (none, none, false)
+  (@hover, @unmoved, @complaint, @is_lifting) = (none, none, none, false)
   @resting = (from + by).max(point(0.0, 0.0)).min(floor.size)
 }
 
-pub fn turn_to(angle: Int) { @degrees = (angle + 180).floor_mod(360) - 180 }
+pub fn turn_to(angle: Int) {
+  turned = (angle + 180).floor_mod(360) - 180
+  if turned != @degrees { (@degrees, @unmoved) = (turned, none) }
+}
+
 pub fn turn_by(angle: Int) { turn_to(@degrees + angle) }
 
 pub fn press() {
@@ -177,8 +187,7 @@ pub fn trim() {
 
   if not is_kept { return }
   pick_up(:tray(session.work.tray.size - 1))
-  place = whole.pose_of_part(lying, @piece)
-  (@hover, @resting, @trimmed) = (none, place.at, (@piece, place))
+  leave_lying_at(whole.pose_of_part(lying, @piece).at)
 }
 
 fn would_fit(whole: Piece, lying: Pose, part: Piece) -> Bool {

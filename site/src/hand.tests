@@ -262,18 +262,13 @@ test "a tile that's lifted with L doesn't jump to the pointer, and can be trimme
 type Crowding = neighbor | outline | frame
 type Pressing = button | enter | click
 
-test "any tile that's lifted and pressed straight back lies exactly where it did" (
-  crowding: Crowding,
-  lifting: Lifting,
-  pressing: Pressing,
-  laid_by: Maker,
-  degrees: i16,
-  length: u8,
-  gap: u8,
-) {
+// Page tests are slow, so it's work.tests that draws the tile's shape, place and turn.
+test "any tile that's lifted and pressed straight back lies exactly where it did" {
   set_time_limit(240s)
-  shape = basalt_at((0.0, 0.0, F64(degrees)), length: F64(20 - length % 12)).shape.polygon()
-  (right, room) = (shape.reach(point(1.0, 0.0)), 0.05 + F64(gap) / 150.0)
+  (crowding, lifting, pressing) = (each(Crowding.all), each(Lifting.all), each(Pressing.all))
+  laid_by = if Int(lifting) == Int(pressing) { Maker.page } else { Maker.hand }
+  shape = basalt_at((0.0, 0.0, 7.0 + 20.0 * F64(Int(lifting))), length: 14.0).shape.polygon()
+  (right, room) = (shape.reach(point(1.0, 0.0)), 0.05 + 0.4 * F64(Int(pressing)))
   at = match crowding {
     :neighbor => point(290.0 - right - room, 100.0)
     :outline => point(580.0, 351.5 + room - shape.reach(point(0.0, 1.0)))
@@ -292,4 +287,23 @@ test "any tile that's lifted and pressed straight back lies exactly where it did
   }
 
   expect saved_work(tab).floor.tiles.map(it => it.piece) == [neighbor, tile]
+}
+
+test "a lifted tile slides like any held piece once it's been moved or turned, even back again" {
+  set_time_limit(120s)
+  tab = open_with(Work(floor: floor_of([100.0, 120.5].map(x => basalt_at((x, 100.0, 0.0))))))
+  lift_by(tab, :key, 123.0, 102.0)
+  for key in each(["left", "right", "enter"], ["q", "e", "enter"]) { tab.press(key) }
+  expect distance(centers(tab)[1], point(122.0, 100.0)) < 0.01
+}
+
+test "a lifted tile follows the pointer once that moves, and goes back if it leaves the floor" {
+  set_time_limit(120s)
+  (way, is_leaving) = (each(Lifting.all), each(false, true))
+  tab = open_with(Work(floor: floor_of([100.0, 120.5].map(x => basalt_at((x, 100.0, 0.0))))))
+  lift_by(tab, way, 123.0, 102.0)
+  point_at(tab, 300.0, 100.0)
+  if is_leaving { tab.hover(css("#nippers")) }
+  tab.press("enter")
+  expect distance(centers(tab)[1], point(if is_leaving { 120.5 } else { 300.0 }, 100.0)) < 1.0
 }

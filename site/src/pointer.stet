@@ -31,10 +31,10 @@ pub fn down(event: PointerEvent) {
   @last_seen = point(event.x, event.y)
 }
 
-// A piece that's been trimmed under the pointer stays put until that moves, so a click lays it
-// there.
+// A piece that's been lifted or trimmed under the pointer stays put until that moves, so a click
+// lays it there.
 fn carry_piece(event: PointerEvent) {
-  if hand.is_as_trimmed and @last_seen == point(event.x, event.y) { return }
+  if hand.is_unmoved and @last_seen == point(event.x, event.y) { return }
   hand.hover_at(viewpoint.spot_under(event))
 }
 

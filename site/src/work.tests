@@ -1,7 +1,7 @@
 import ./piece { NipRefusal }
 import ./plane { point }
-import ./samples { corners_at, square_at }
-import ./shape { Shape }
+import ./samples { corners_at, floor_of, square_at }
+import ./shape { Corner, Shape }
 
 const down_the_middle = Segment { from: point(0.0, -1.0), to: point(0.0, 1.0) }
 const across_the_top = Segment { from: point(-1.0, -5.0), to: point(1.0, -5.0) }
@@ -58,4 +58,21 @@ test "the page lays just those of its pieces that have room" {
   free = square_at(72.0, 50.0)
   work.lay_for_page([square_at(60.0, 50.0), free, square_at(80.0, 50.0), square_at(5.0, 50.0)])
   expect work.floor.tiles[1..] == [Tile { piece: free, laid_by: :page }]
+}
+
+test "a lifted tile that's pressed in at its own center, unturned, has the corners that it had" (
+  corners: List<(i16, i16)>,
+  x: u16,
+  y: u16,
+) {
+  spots = corners.map(((right, down)) => {
+    (2000 + Int(x) + Int(right % 1400), 2000 + Int(y) + Int(down % 1400))
+  })
+
+  shape = Shape.around(spots.map(((right, down)) => Corner { x: right, y: down })) else return
+  before = Work(floor: floor_of([Piece { shape, stone: :gold }]))
+  var work = copy before
+  work.lift(0)
+  work.press(:tray(0), Pose { at: shape.center(), degrees: 0.0 })
+  expect work == before
 }
