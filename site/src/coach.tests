@@ -1,4 +1,4 @@
-import test_tabs { BrowserTab, css, wait }
+import test_tabs { BrowserTab, css, open_blank_tab, wait }
 import ./piece { Piece }
 import ./player {
   click_at, color_at, has_tile_at, open_floor, open_with, scores, start_row, tile_count,
@@ -83,4 +83,39 @@ test "a row that passes the eye is previewed as it's then laid, with the eye's p
   wait(4s)
   expect promised >= 40 and tile_count(tab) == promised + 3
   expect has_tile_at(tab, 770.0, 379.0) and not spots.any(((x, y)) => has_tile_at(tab, x, y))
+}
+
+const unread_warning = "Your saved floor couldn't be read, so this is a new one."
+
+// The longest advice is a refusal that follows this page's warning.
+fn open_unreadable(has_touch: Bool) -> BrowserTab {
+  tab = open_blank_tab()
+  if has_touch { tab.add_touch_screen() }
+  tab.store(:local, "mosaic", "not a floor")
+  tab.visit("/")
+  wait(100ms)
+  tab
+}
+
+// Whether the advice is clear of the floor and the buttons, and within the page that scrolls.
+fn can_read_advice(tab: BrowserTab) -> Bool {
+  (advice, page) = (tab.bounding_box(css(".coach")), tab.bounding_box(css(".workshop")))
+  not tab.bounding_boxes(css(".basin, aside, button")).any(other => other.overlaps(advice))
+    and not tab.overflows_horizontally(css(".coach"))
+    and page.x <= advice.x
+    and advice.x + advice.width <= page.x + page.width
+    and advice.y + advice.height <= page.y + page.height
+}
+
+test "a long refusal can be read on a tablet and on a sideways phone, and doesn't move the floor" {
+  set_time_limit(120s)
+  (width, height) = each((844, 390), (820, 1180))
+  tab = open_unreadable(each(false, true))
+  tab.resize(width, height)
+  before = tab.bounding_box(css(".stage"))
+  tab.press("t")
+  expect tab.texts(css(".coach"))
+    == ["{unread_warning} Only a piece that's astride the outline can be trimmed."]
+  expect can_read_advice(tab) and tab.bounding_box(css(".stage")) == before
+  expect not tab.overflows_horizontally(css("html"))
 }
