@@ -1,4 +1,4 @@
-import test_tabs { BrowserTab, css, open_blank_tab, wait }
+import test_tabs { BoundingBox, BrowserTab, css, open_blank_tab, wait }
 import ./piece { Piece }
 import ./player {
   click_at, color_at, has_tile_at, open_floor, open_with, scores, start_row, tile_count,
@@ -118,4 +118,32 @@ test "a long refusal can be read on a tablet and on a sideways phone, and doesn'
     == ["{unread_warning} Only a piece that's astride the outline can be trimmed."]
   expect can_read_advice(tab) and tab.bounding_box(css(".stage")) == before
   expect not tab.overflows_horizontally(css("html"))
+}
+
+// Expects that the advice can be read in every window, and gives the floor's place in each. The
+// widths are a pixel over round numbers, since a layout is tightest where it begins.
+fn floors_over_readable_advice(tab: BrowserTab) -> List<BoundingBox> {
+  var floors = List<BoundingBox>()
+  for step in 0..36 {
+    (width, height) = (if step == 0 { 320 } else { 321 + 32 * step }, [390, 1180, 700][step % 3])
+    tab.resize(width, height)
+    expect (width, height, can_read_advice(tab)) == (width, height, true)
+    (floor, page) = (tab.bounding_box(css(".basin")), tab.bounding_box(css(".workshop")))
+    floors.push(BoundingBox { ..floor, y: floor.y - page.y })
+  }
+
+  floors
+}
+
+test "the longest advice and the shortest can be read in any window, under the same floor" {
+  set_time_limit(240s)
+  tab = open_unreadable(each(false, true))
+  floors = floors_over_readable_advice(tab)
+  for key in List.filled(9, "right") + ["enter"] { tab.press_in(css("#nippers"), key) }
+  expect tab.has_text(css(".coach"), "{unread_warning} A sliver that thin would crumble")
+  expect floors_over_readable_advice(tab) == floors
+
+  for button in ["Halve", "Lift"] { tab.click(button) }
+  expect tab.texts(css(".coach")) == ["Choose a tile to lift, or drag to move the view."]
+  expect floors_over_readable_advice(tab) == floors
 }
