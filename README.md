@@ -22,6 +22,9 @@ whose pages are experimental, and it has only been tried in Chromium.
 
 The question mark lists the keys, and how to lift and zoom. The keyboard can aim a cut too.
 
+The advice under the floor can be read whole in any window from 320 pixels wide, if need be by
+scrolling down. A change of advice never moves the floor.
+
 The floor is kept in your browser. If it couldn't be saved, the browser asks before you leave. A tab
 that has missed another's save drops its own next step, and shows the newer floor. A browser that's
 killed may lose the last minute of work.
@@ -234,7 +237,7 @@ work.stet and rows.stet).
   and mending a gap. So is that your joints stay as they were once you lay more tiles elsewhere.
 
 Undo, the warning of an unreadable save, the water, the controls and all that's shown are only tested.
-That includes the advice's words, and that the close view judges the very piece and place that a press
+That includes the advice's words and layout, and that the close view judges the very piece and place that a press
 would lay.
 
 ## The code, in site/src

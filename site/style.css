@@ -30,7 +30,7 @@ h1 { margin: 0; font-size: 1.7rem; font-weight: 500; color: #f3e7cd; white-space
 .tools { display: flex; gap: 0.1rem; margin: 0; padding: 0; border: 0 }
 
 main { display: flex; flex-direction: column; gap: 0.5rem }
-main > footer { display: flex; gap: 0.5rem; align-items: center; height: 3.2rem }
+main > footer { display: flex; gap: 0.5rem; align-items: center; min-height: 3.2rem }
 
 .coach { flex: 1; margin: 0; line-height: 1.3 }
 
@@ -54,11 +54,20 @@ aside h2 small { margin-inline-start: 0.3rem; letter-spacing: 0; font: 0.8rem va
 
 dialog.help { width: min(52rem, 100vw - 2rem); max-width: none }
 
+/* Two lines beside the buttons no longer hold the longest advice, so it goes above them. It always
+   has room for the longest, so that a change of advice never moves the floor. */
+@media (max-width: 78rem) {
+  main > footer { flex-wrap: wrap; justify-content: center }
+  .coach { flex-basis: 100%; min-height: 3lh; align-content: center; text-align: center }
+}
+
 @media (max-width: 50rem) {
   .workshop { grid-template: none / minmax(0, 1fr); height: auto; padding-inline: 0.6rem }
   .workshop > header { justify-content: center; gap: 0.2rem 1rem }
   .basin { flex: none; aspect-ratio: 4 / 3; max-height: 80dvh }
-  main > footer { flex-wrap: wrap; justify-content: center; height: auto }
-  .coach { flex-basis: 100%; min-height: 2.6em; text-align: center }
   aside { display: grid; grid-template-columns: repeat(auto-fit, minmax(17rem, 1fr)); overflow: visible }
+}
+
+@media (max-width: 24rem) {
+  .coach { min-height: 4lh }
 }
