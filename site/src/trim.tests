@@ -186,3 +186,23 @@ test "a piece too slender for any other nip is still trimmed, and its sliver is 
   trim = sound_trim(splinter(), held_at(500.0, 401.0, 90.0), shore())
   expect trim.offcuts.size == 1 and trim.offcuts[0].shape.polygon().thickness() < 2.5
 }
+
+// How many square millimeters of a tile lie on one side of the outline, by counting spots.
+fn area_on_side(tile: Polygon, flow: Flow, is_inside: Bool) -> F64 {
+  spots =
+    List.filled_by(160 * 160, i => tile.center() + (point(F64(i % 160), F64(i / 160)) - 79.5) / 4.0)
+  F64(spots.count(spot => tile.contains(spot) and flow.outline.contains(spot) == is_inside)) / 16.0
+}
+
+fn diagonal_half() -> Piece { square(:basalt).nipped(square(:basalt).line_of(:diagonal)).0 }
+
+test "over a fin's tip, a trim keeps most of the stone on the center's side" {
+  (posture, whole, pose, least) = each(
+    (Posture.diving, diagonal_half(), held_at(96.0, 359.0, 175.0), 70.0),
+    (Posture.rising, square(:basalt), held_at(700.0, 480.0, 173.0), 228.0),
+  )
+
+  flow = Dolphin(posture).flow
+  kept = lying(whole, pose, sound_trim(whole, pose, flow).kept)
+  expect area_on_side(kept.polygon(), flow, true) >= least
+}
