@@ -1,3 +1,4 @@
+import random
 import ./dolphin { Dolphin, Posture }
 import ./piece { square }
 import ./plane { point }
@@ -187,11 +188,15 @@ test "a piece too slender for any other nip is still trimmed, and its sliver is 
   expect trim.offcuts.size == 1 and trim.offcuts[0].shape.polygon().thickness() < 2.5
 }
 
-// How many square millimeters of a tile lie on one side of the outline, by counting spots.
+// Each of these spots stands for a sixteenth of a square millimeter of the tile.
+fn spots_in(tile: Polygon) -> List<Point> {
+  center = tile.center()
+  grid = List.filled_by(160 * 160, i => center + (point(F64(i % 160), F64(i / 160)) - 79.5) / 4.0)
+  grid.filter(spot => tile.contains(spot))
+}
+
 fn area_on_side(tile: Polygon, flow: Flow, is_inside: Bool) -> F64 {
-  spots =
-    List.filled_by(160 * 160, i => tile.center() + (point(F64(i % 160), F64(i / 160)) - 79.5) / 4.0)
-  F64(spots.count(spot => tile.contains(spot) and flow.outline.contains(spot) == is_inside)) / 16.0
+  F64(spots_in(tile).count(spot => flow.outline.contains(spot) == is_inside)) / 16.0
 }
 
 fn diagonal_half() -> Piece { square(:basalt).nipped(square(:basalt).line_of(:diagonal)).0 }
@@ -205,4 +210,65 @@ test "over a fin's tip, a trim keeps most of the stone on the center's side" {
   flow = Dolphin(posture).flow
   kept = lying(whole, pose, sound_trim(whole, pose, flow).kept)
   expect area_on_side(kept.polygon(), flow, true) >= least
+}
+
+// The slow way: from each direction, a part grows until it's over 3 mm deep on both sides.
+fn most_kept_by_any_nip(tile: Polygon, flow: Flow, is_inside: Bool) -> F64 {
+  rim = tile.edges().flat_map(edge => List.filled_by(100, i => edge.at(F64(i) / 100.0)))
+  inner = spots_in(tile)
+  levels = (inner + rim).map(spot => (spot, flow.at(spot).level))
+  deep = [-1.0, 1.0].map(side => Polygon {
+    corners: levels.filter(it => side * it.1 > 3.0).map(it => it.0),
+  })
+
+  own = inner.filter(spot => flow.outline.contains(spot) == is_inside)
+  var most = 0
+  for degrees in 0..360 by 3 {
+    over = heading(F64(degrees))
+    limit = max(-deep[0].reach(-over), -deep[1].reach(-over))
+    most = max(most, own.count(spot => spot.dot(over) < limit))
+  }
+
+  F64(most) / 16.0
+}
+
+fn expect_thrifty_trim(whole: Piece, pose: Pose, flow: Flow) {
+  is_inside = flow.at(pose.at).level < 0.01
+  kept = lying(whole, pose, sound_trim(whole, pose, flow).kept).polygon()
+  best = most_kept_by_any_nip(whole.outline_at(pose), flow, is_inside)
+  expect area_on_side(kept, flow, is_inside) >= 2.0 / 3.0 * best
+}
+
+// Fins' tips and the notches beside them are where the outline turns by over 40° in two edges.
+fn tight_edges(flow: Flow) -> List<Segment> {
+  edges = flow.outline.edges()
+  tight = List.filled_by(edges.size, i => i).filter(i => {
+    edges[(i + edges.size - 1) % edges.size].direction()
+        .dot(edges[(i + 1) % edges.size].direction())
+      < 0.77
+  })
+
+  tight.map(i => edges[i])
+}
+
+test "on any tight bend, a trim keeps two thirds as much of its own side as the best nip" (
+  seed: u16,
+) {
+  set_time_limit(120s)
+  var rng = random.new(seed), whole = square(:coral)
+  for _ in 0..rng.below(3) {
+    from = whole.shape.center()
+    whole = (whole.nipped(Segment { from, to: from + heading(360.0 * rng.float()) }) catch _ {
+      continue
+    }).0
+  }
+
+  flow = Dolphin(Posture.all[rng.below(3)]).flow
+  edges = tight_edges(flow)
+  edge = edges[rng.below(edges.size)]
+  for _ in 0..6 {
+    at = edge.at(rng.float()) + edge.normal() * (12.0 * rng.float() - 6.0)
+    pose = Pose { at, degrees: 360.0 * rng.float() }
+    if is_astride(whole, pose, flow) { expect_thrifty_trim(whole, pose, flow) }
+  }
 }
