@@ -75,6 +75,9 @@ A trim keeps the side of the outline where the piece's center is, or the dolphin
 the line. One is enough, wherever the piece lies, and one Undo takes it back. Where the outline runs
 nearly straight, the new edge is within 1 mm of it. The tiles around the piece play no part.
 
+Of the stone on the center's side, a trim keeps at least two thirds as much as the best single nip that
+leaves a piece not astride.
+
 The trimmed piece isn't astride, and lies within the space that it took up before. It stays in hand,
 just where it lay and turned as it was, until you move it. Trimming lays no tile and moves none.
 
@@ -111,7 +114,10 @@ The page never lays a tile astride, but cuts it back. Any that it laid in an old
   piece stays whole. One that meets an edge within 0.1 mm of a corner goes through that corner.
 - **Is a trim a nip?** Yes, so what it cuts away goes to the tray. It's one straight nip wherever one
   will do, which on a tight bend may take some of the kept side too, or leave under 3 mm across. A
-  long piece with both ends over a fin's tip takes a second nip in the same step, with its own offcut.
+  long piece with both ends over a fin's tip takes more nips in the same step, each with its offcut.
+- **What if following the outline would keep too little?** If it keeps under 70% of what the best nip
+  would, which leaves a margin over two thirds, Trim chooses among the cuts that keep that much. On a
+  gentle curve that only befalls a few small chips, which are then cut less deep.
 - **What if a trim would leave a sliver?** It cuts a little deeper if that helps. Otherwise it's made
   anyway, since one Trim has to be enough, and the sliver is kept like any other piece.
 - **What if a trimmed piece still has no room?** It stays where it lay, and can't be pressed in until
@@ -199,9 +205,8 @@ none** (trim.stet and work.stet).
 - Checked on every call: the part that's kept isn't astride where it lay, and is within the space
   that the whole took up. If it's still astride, it's nipped again.
 - Only tested: that every astride piece can be trimmed, which side is kept, how close the new edge is
-  to the outline, and that the part stays just where it lay.
-- Known bug: over a fin's tip, a trim can cut off most of the side that it should keep, and
-  leave you a splinter. REVIEWS.md has the case.
+  to the outline, that it keeps two thirds of what the best nip would, and that the part stays just
+  where it lay.
 
 **A tile that you lift and press straight back lies exactly where it did** (hand.stet).
 - Only tested: for tiles of any shape, and on the page for each way to lift and to press.

@@ -201,6 +201,26 @@ test "one Undo takes a trim back, Redo makes it again, and a reload keeps it" {
   expect tray(tab) == shown and tile_count(tab) == 0
 }
 
+test "over a fin's tip, Trim leaves most of the piece in hand, and one Undo takes it back" {
+  set_time_limit(120s)
+  (posture, (x, y, turn), cuts, least) = each(
+    (Posture.diving, (96.0, 359.0, 175), 1, 70.0),
+    (Posture.rising, (700.0, 480.0, 173), 0, 228.0),
+  )
+
+  tab = open_with(Work(), posture: posture)
+  for _ in 0..cuts { tab.click("Diagonal") }
+  before = tray(tab)
+  tab.type("Turn", "{turn}")
+  point_at(tab, x, y)
+  tab.press_in(css(".stage"), "t")
+  kept = saved_work(tab).tray.last() else panic("nothing was trimmed")
+  expect held(tab) == kept.description() and area(kept) >= least
+  expect not tab.is_visible("Astride the outline")
+  tab.click("Undo")
+  expect tray(tab) == before
+}
+
 test "the four cuts and the press all show their whole labels" {
   set_time_limit(120s)
   width = each(1280, 390)

@@ -239,6 +239,19 @@ fn expect_thrifty_trim(whole: Piece, pose: Pose, flow: Flow) {
   expect area_on_side(kept, flow, is_inside) >= 2.0 / 3.0 * best
 }
 
+test "where the best nip leaves a part that's mostly across, further nips keep the center's side" {
+  (whole, pose) = (cut_as([(0, -1000), (1000, -1000), (0, 1000)]), held_at(558.79, 564.66, 315.6))
+  expect_thrifty_trim(whole, pose, Dolphin(:diving).flow)
+}
+
+// Cut deep enough to leave no sliver, this chip would lose over a third of its own side.
+test "on a gentle curve, a chip keeps its two thirds, with its new edge still within 1 mm" {
+  (whole, pose) = (cut_as([(82, 1000), (-575, 1000), (-26, 424)]), held_at(253.87, 440.58, 252.7))
+  flow = Dolphin(:rising).flow
+  expect_thrifty_trim(whole, pose, flow)
+  expect new_edge_stray(whole, pose, flow, trimmed(whole, pose, flow)) <= 1.0
+}
+
 // Fins' tips and the notches beside them are where the outline turns by over 40° in two edges.
 fn tight_edges(flow: Flow) -> List<Segment> {
   edges = flow.outline.edges()
