@@ -1,7 +1,8 @@
-import test_tabs { BoundingBox, BrowserTab, css, open_blank_tab, wait }
+import test_tabs { BoundingBox, BrowserTab, css, wait }
 import ./piece { Piece }
 import ./player {
-  click_at, color_at, has_tile_at, open_floor, open_with, scores, start_row, tile_count,
+  click_at, color_at, has_tile_at, open_floor, open_unreadable, open_with, scores, start_row,
+  tile_count, unread_warning,
 }
 import ./samples { basalt_at, edging, floor_of }
 import ./work { Work }
@@ -85,18 +86,6 @@ test "a row that passes the eye is previewed as it's then laid, with the eye's p
   expect has_tile_at(tab, 770.0, 379.0) and not spots.any(((x, y)) => has_tile_at(tab, x, y))
 }
 
-const unread_warning = "Your saved floor couldn't be read, so this is a new one."
-
-// The longest advice is a refusal that follows this page's warning.
-fn open_unreadable(has_touch: Bool) -> BrowserTab {
-  tab = open_blank_tab()
-  if has_touch { tab.add_touch_screen() }
-  tab.store(:local, "mosaic", "not a floor")
-  tab.visit("/")
-  wait(100ms)
-  tab
-}
-
 // Whether the advice is clear of the floor and the buttons, and within the page that scrolls.
 fn can_read_advice(tab: BrowserTab) -> Bool {
   (advice, page) = (tab.bounding_box(css(".coach")), tab.bounding_box(css(".workshop")))
@@ -110,7 +99,7 @@ fn can_read_advice(tab: BrowserTab) -> Bool {
 test "a long refusal can be read on a tablet and on a sideways phone, and doesn't move the floor" {
   set_time_limit(120s)
   (width, height) = each((844, 390), (820, 1180))
-  tab = open_unreadable(each(false, true))
+  tab = open_unreadable(has_touch: each(false, true))
   tab.resize(width, height)
   before = tab.bounding_box(css(".stage"))
   tab.press("t")
@@ -137,7 +126,7 @@ fn floors_over_readable_advice(tab: BrowserTab) -> List<BoundingBox> {
 
 test "the longest advice and the shortest can be read in any window, under the same floor" {
   set_time_limit(240s)
-  tab = open_unreadable(each(false, true))
+  tab = open_unreadable(has_touch: each(false, true))
   floors = floors_over_readable_advice(tab)
   for key in List.filled(9, "right") + ["enter"] { tab.press_in(css("#nippers"), key) }
   expect tab.has_text(css(".coach"), "{unread_warning} A sliver that thin would crumble")

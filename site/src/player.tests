@@ -1,6 +1,6 @@
 // What a player does and sees, in the floor's millimeters, for the page tests.
 import json
-import test_tabs { BrowserTab, TestColor, css, open_tab, wait }
+import test_tabs { BrowserTab, TestColor, css, open_blank_tab, open_tab, wait }
 import ./dolphin { Posture }
 import ./saved { Saved }
 import ./work { Work }
@@ -51,6 +51,17 @@ pub fn open_floor() -> BrowserTab {
 pub fn open_with(work: Work, posture: Posture = :leaping) -> BrowserTab {
   tab = open_floor()
   tab.store(:local, "mosaic", json.encode(Saved(posture, work)))
+  tab
+}
+
+pub const unread_warning = "Your saved floor couldn't be read, so this is a new one."
+
+pub fn open_unreadable(has_touch: Bool = false) -> BrowserTab {
+  tab = open_blank_tab()
+  if has_touch { tab.add_touch_screen() }
+  tab.store(:local, "mosaic", "not a floor")
+  tab.visit("/")
+  wait(100ms)
   tab
 }
 

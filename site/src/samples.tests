@@ -20,7 +20,9 @@ pub fn shore() -> Flow {
 }
 
 // A figure with this flow, whose eye is off the floor.
-pub fn eyeless(flow: Flow) -> Dolphin { Dolphin { ..Dolphin(:leaping), flow, eye: point(-500.0, -500.0) } }
+pub fn eyeless(flow: Flow) -> Dolphin {
+  Dolphin { ..Dolphin(:leaping), flow, eye: point(-500.0, -500.0) }
+}
 
 pub fn corners_at(spots: [(Coordinate, Coordinate)]) -> List<Corner> {
   spots.map(((x, y)) => Corner { x, y })
@@ -71,7 +73,13 @@ pub fn floor_of(pieces: [Piece], laid_by: Maker = :hand) -> Floor {
 }
 
 // Basalt tiles 2.5 mm apart, which start above the nape at this distance from the outline.
-pub fn row_from_nape(dolphin: Dolphin, level: F64, length: F64, width: F64, count: Size = 3) -> List<Piece> {
+pub fn row_from_nape(
+  dolphin: Dolphin,
+  level: F64,
+  length: F64,
+  width: F64,
+  count: Size = 3,
+) -> List<Piece> {
   var row = List<Piece>(), spot = dolphin.nape
   for _ in 0..count {
     reading = dolphin.flow.at(spot)

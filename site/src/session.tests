@@ -1,7 +1,8 @@
 import json
 import test_tabs { BrowserTab, css, wait }
 import ./player {
-  click_at, color_at, flood, has_tile_at, open_floor, point_at, scores, start_row, tile_count, tray,
+  click_at, color_at, flood, has_tile_at, open_floor, open_unreadable, point_at, scores, start_row,
+  tile_count, tray, unread_warning,
 }
 import ./samples { floor_of, square_at }
 
@@ -153,16 +154,6 @@ test "the browser asks before a tab is left, just when its work couldn't be save
   tab.click("Halve")
   tab.reload()
   expect tab.browser_messages() == if is_full { ["Leave site?"] } else { [] }
-}
-
-const unread_warning = "Your saved floor couldn't be read, so this is a new one."
-
-fn open_unreadable() -> BrowserTab {
-  tab = open_floor()
-  tab.store(:local, "mosaic", "not a floor", is_heard: false)
-  tab.reload()
-  wait(100ms)
-  tab
 }
 
 fn is_warned(tab: BrowserTab) -> Bool { tab.has_text(css(".coach"), unread_warning) }
