@@ -75,16 +75,16 @@ A trim keeps the side of the outline where the piece's center is, or the dolphin
 the line. One is enough, wherever the piece lies, and one Undo takes it back. Where the outline runs
 nearly straight, the new edge is within 1 mm of it. The tiles around the piece play no part.
 
-Of the stone on the center's side, a trim keeps at least two thirds as much as the best single nip that
-leaves a piece not astride.
+Of the stone on the center's side, a trim keeps at least two thirds as much as the best single nip
+that leaves a piece not astride.
 
 The trimmed piece isn't astride, and lies within the space that it took up before. It stays in hand,
 just where it lay and turned as it was, until you move it. Trimming lays no tile and moves none.
 
 ## Lifting
 
-However you lift a tile, it stays in hand exactly where it lay, and doesn't slide, until you move, turn
-or nip it. From then on it behaves as any held piece does.
+However you lift a tile, it stays in hand exactly where it lay, and doesn't slide, until you move,
+turn or nip it. From then on it behaves as any held piece does.
 
 ## What the page lays
 
@@ -102,7 +102,7 @@ A well-started row goes on from each end that has room, however thin or wobbly i
 stops at a tile in its way, at the frame, or where the dolphin gets too slender for a row that deep.
 
 A continued row leaves the eye's place bare, pupil and rim, and goes on beyond it, even if you've
-laid tiles there. Any that are there already stay.
+laid tiles there. Tiles that an old save has there stay.
 
 The page never lays a tile astride, but cuts it back. Any that it laid in an old save stay, unmarked.
 
@@ -242,8 +242,8 @@ work.stet and rows.stet).
   and mending a gap. So is that your joints stay as they were once you lay more tiles elsewhere.
 
 Undo, the warning of an unreadable save, the water, the controls and all that's shown are only tested.
-That includes the advice's words and layout, and that the close view judges the very piece and place that a press
-would lay.
+That includes the advice's words and layout, and that the close view judges the very piece and place
+that a press would lay.
 
 ## The code, in site/src
 
