@@ -110,8 +110,9 @@ The page never lays a tile astride, but cuts it back. Any that it laid in an old
 
 - **Does the page nip?** Here it doesn't. Its tiles come ready shaped from its own stock, so it
   neither takes from your tray nor fills it with a thousand offcuts.
-- **Is every cut a nip?** One that misses, or would leave a sliver under 2.5 mm, is refused, and the
-  piece stays whole. One that meets an edge within 0.1 mm of a corner goes through that corner.
+- **Is every cut a nip?** A cut of your own that misses, or would leave a sliver under 2.5 mm, is
+  refused, and the piece stays whole. Trim may leave a sliver. A cut that meets an edge within 0.1 mm
+  of a corner goes through that corner.
 - **Is a trim a nip?** Yes, so what it cuts away goes to the tray. It's one straight nip wherever one
   will do, which on a tight bend may take some of the kept side too, or leave under 3 mm across. A
   long piece with both ends over a fin's tip takes more nips in the same step, each with its offcut.
@@ -146,6 +147,15 @@ The page never lays a tile astride, but cuts it back. Any that it laid in an old
   for a row's wobble, it may lay an even row in as little as 6.5 mm.
 - **Which rows edge the dolphin?** Those whose centers are in the first lane inside. What's between
   such a row and the outline is still basalt, and so is that lane behind a narrow row in the sea.
+
+## Limits
+
+- Undo goes back 100 steps.
+- A trim can take three nips, and can leave a speck that the tray lists as 0 mm².
+- A continued row can cover a wide gap of yours, which still counts.
+- A gap between two tiles that are over half a side out of step isn't judged.
+- Finishing a floor again can add a few tiles, without asking.
+- On a touch screen 320 pixels wide, the toolbar is cut off.
 
 ## The rules that it keeps
 
