@@ -1,4 +1,5 @@
 import test_tabs { BoundingBox, BrowserTab, css, wait }
+import ./floor { Tile }
 import ./piece { Piece }
 import ./player {
   click_at, color_at, has_tile_at, open_floor, open_unreadable, open_with, scores, start_row,
@@ -34,6 +35,25 @@ test "a row that's astride the outline can't be continued, and the coach says wh
   expect tab.is_disabled("Continue the row")
   expect tab.texts(css(".coach"))
     == ["That tile is astride the outline. Lift it, and move it to one side or trim it."]
+}
+
+test "a row that's hemmed in can go no farther, and the coach mentions any white ring" {
+  (strays, advice) = each(
+    (0, "That row can go no farther. Start another in any lane."),
+    (
+      2,
+      "That row can go no farther. Start another, or click a white ring and nip a piece to fit it.",
+    ),
+  )
+
+  places = [(536.0, 290.0, 0.0), (624.0, 290.0, 0.0), (100.0, 100.0, 0.0), (130.0, 100.0, 0.0)]
+  var laid = floor_of(places[..2 + strays].map(it => basalt_at(it)), laid_by: :page)
+  for x in [558.0, 580.0, 602.0] {
+    expect laid.lay(Tile { piece: basalt_at((x, 290.0, 0.0)), laid_by: :hand })
+  }
+
+  tab = open_with(Work(floor: laid))
+  expect tab.texts(css(".coach")) == [advice] and tab.is_disabled("Continue the row")
 }
 
 test "tiles in the suggested frames start a row, which grows by as many as the coach says" {

@@ -1,7 +1,9 @@
 import json
 import test_tabs { BrowserTab, TestColor, becomes_true, css, wait }
-import ./player { click_at, flood, open_floor, open_with, scores, start_row, tile_count, tray }
-import ./samples { floor_of, square_at }
+import ./player {
+  click_at, flood, open_floor, open_with, saved_work, scores, start_row, tile_count, tray,
+}
+import ./samples { basalt_at, floor_of, square_at }
 import ./saved { Saved, SavedTile }
 import ./work { Work }
 
@@ -120,4 +122,26 @@ test "the keyboard alone can ripple the water" {
   for key in ["shift+tab", "enter"] { tab.press(key) }
   wait(500ms)
   expect water_colors(tab) != before
+}
+
+test "finishing a second time can add a few tiles, and then the page doesn't ask" {
+  set_time_limit(120s)
+  tab = open_with(Work(), posture: :rising)
+  flood(tab)
+  expect tile_count(tab) == 1888 and tab.texts(css(".verdict h2")) == ["Patron"]
+  expect tab.texts(css(".coach")) == ["Touch the water to ripple it."]
+  for button in ["Drain and keep working", "Finish and flood"] { tab.click(button) }
+  expect not tab.is_visible(css("dialog"))
+  wait(2s)
+  expect tile_count(tab) == 1890 and tab.is_visible(css("#pool"))
+}
+
+test "a tile of the page's that an old save has on the eye outlasts a reload and a finish" {
+  set_time_limit(120s)
+  on_eye = floor_of([basalt_at((849.0, 431.0, 0.0))], laid_by: :page)
+  tab = open_with(Work(floor: on_eye), posture: :diving)
+  expect tab.texts(css(".coach")) == ["Lay three tiles along a lane to start a row."]
+  tab.reload()
+  flood(tab)
+  expect tab.is_visible(css("#pool")) and saved_work(tab).floor.tiles[..1] == on_eye.tiles
 }

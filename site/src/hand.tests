@@ -1,12 +1,10 @@
-import json
 import test_tabs { BrowserTab, css }
 import ./dolphin { Dolphin, Posture }
 import ./floor { Maker }
 import ./judge { judge }
 import ./plane { distance }
-import ./player { click_at, open_floor, open_with, point_at, scores, tile_count, tray }
+import ./player { click_at, open_floor, open_with, point_at, saved_work, scores, tile_count, tray }
 import ./samples { basalt_at, floor_of, shape_of, triangle_at }
-import ./saved { Saved }
 import ./work { Work }
 
 with test_tabs
@@ -24,10 +22,6 @@ fn open_holding(x: F64, y: F64, turn: Int, posture: Posture = :leaping) -> Brows
   lift(tab, x, y)
   tab.type("Turn", "{turn}")
   tab
-}
-
-fn saved_work(tab: BrowserTab) -> Work {
-  json.decode<Saved>(tab.stored(:local, "mosaic") else panic("nothing is saved")).restored()
 }
 
 fn centers(tab: BrowserTab) -> List<Point> {
@@ -201,6 +195,12 @@ test "one Undo takes a trim back, Redo makes it again, and a reload keeps it" {
   expect tray(tab) == shown and tile_count(tab) == 0
 }
 
+fn trim_at(tab: BrowserTab, x: F64, y: F64, turn: Int) {
+  tab.type("Turn", "{turn}")
+  point_at(tab, x, y)
+  tab.press_in(css(".stage"), "t")
+}
+
 test "over a fin's tip, Trim leaves most of the piece in hand, and one Undo takes it back" {
   set_time_limit(120s)
   (posture, (x, y, turn), cuts, least) = each(
@@ -211,14 +211,31 @@ test "over a fin's tip, Trim leaves most of the piece in hand, and one Undo take
   tab = open_with(Work(), posture: posture)
   for _ in 0..cuts { tab.click("Diagonal") }
   before = tray(tab)
-  tab.type("Turn", "{turn}")
-  point_at(tab, x, y)
-  tab.press_in(css(".stage"), "t")
+  trim_at(tab, x, y, turn)
   kept = saved_work(tab).tray.last() else panic("nothing was trimmed")
   expect held(tab) == kept.description() and area(kept) >= least
   expect not tab.is_visible("Astride the outline")
   tab.click("Undo")
   expect tray(tab) == before
+}
+
+test "a trim can take three nips, and one Undo takes them all back" {
+  tab = open_floor()
+  tab.click("Wedge")
+  halves = tray(tab)
+  tab.click(css(`.tray button[aria-pressed="false"]`))
+  trim_at(tab, 639.0, 447.0, -73)
+  expect tray(tab).map(name => name.cut_last(',').1 else "")
+    == [" 52 mm²", " 59 mm²", " 5 mm²", " 84 mm²", " 200 mm²"]
+  tab.click("Undo")
+  expect tray(tab) == halves and halves == List.filled(2, "Basalt, 4 corners, 200 mm²")
+}
+
+test "a trim can leave a speck in the tray" {
+  tab = open_with(Work(), posture: :diving)
+  for _ in 0..3 { tab.click("Diagonal") }
+  trim_at(tab, 59.0, 130.0, 74)
+  expect tray(tab)[..2] == ["Basalt, 4 corners, 50 mm²", "Basalt, 3 corners, 0 mm²"]
 }
 
 test "the four cuts and the press all show their whole labels" {

@@ -54,6 +54,10 @@ pub fn open_with(work: Work, posture: Posture = :leaping) -> BrowserTab {
   tab
 }
 
+pub fn saved_work(tab: BrowserTab) -> Work {
+  json.decode<Saved>(tab.stored(:local, "mosaic") else panic("nothing is saved")).restored()
+}
+
 pub const unread_warning = "Your saved floor couldn't be read, so this is a new one."
 
 pub fn open_unreadable(has_touch: Bool = false) -> BrowserTab {

@@ -1,5 +1,7 @@
 import test_tabs { css, wait }
-import ./player { click_at, color_at, open_floor, open_with, point_at, scores }
+import ./dolphin { Dolphin }
+import ./judge { judge }
+import ./player { click_at, color_at, open_floor, open_with, point_at, saved_work, scores }
 import ./samples { basalt_at, brick_at, floor_of, square_at }
 import ./work { Work }
 
@@ -122,4 +124,21 @@ test "the needle is green along a straight piece, and red along a crooked one" {
   patch = List.filled_by(20, i => color_at(tab, "#overlay", 600.0 + F64(i % 5), 307.5 + F64(i / 5)))
   greenness = patch.sum(color => color.g - color.r)
   expect if is_straight { greenness > 0 } else { greenness < 0 }
+}
+
+test "a wide gap that a continued row covers still costs the Joints score" {
+  places = [(102.0, 57.0, -47.0), (113.7, 42.2, -84.0), (114.2, 25.8, -81.0)]
+  tab = open_with(Work(floor: floor_of(places.map(it => basalt_at(it, length: 14.0, width: 14.0)))))
+  expect scores(tab)[1..] == ["Joints 66% 1 wide gap", "By hand 3 of 3 laid"]
+  tab.click("Continue the row")
+  expect scores(tab)[1..] == ["Joints 66% 1 wide gap", "By hand 3 of 14 laid"]
+
+  laid = saved_work(tab).floor
+  expect laid.index_at(judge(laid, Dolphin(:leaping).flow).gaps.wide[0].at(0.5)) is not none
+}
+
+test "a gap isn't judged if its tiles are over half a side out of step" {
+  (y, score) = each((109.0, "Joints 0% 1 wide gap"), (111.0, "Joints – 0 wide gaps"))
+  tab = open_with(Work(floor: floor_of([square_at(100.0, 100.0), square_at(130.0, y)])))
+  expect scores(tab)[1] == score
 }

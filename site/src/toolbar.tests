@@ -1,4 +1,4 @@
-import test_tabs { css, wait }
+import test_tabs { css, role, wait }
 import ./player {
   click_at, has_tile_at, open_floor, pixel_of, point_at, start_row, tile_count, tray,
 }
@@ -87,4 +87,20 @@ test "a pinch zooms, and lays nothing" {
   tab.finger_up(finger: 2)
   wait(50ms)
   expect tile_count(tab) == 1 and has_tile_at(tab, 528.0, 377.0)
+}
+
+test "Undo goes back 100 steps and no farther, and Redo brings them all back" {
+  set_time_limit(240s)
+  tab = open_floor()
+  for _ in 0..101 {
+    tab.click(role(:button, "Basalt"))
+    tab.press("h")
+  }
+
+  expect tab.is_visible("202 loose pieces")
+  for _ in 0..99 { tab.press("ctrl+z") }
+  tab.click("Undo")
+  expect tab.is_disabled("Undo") and tray(tab) == List.filled(2, "Basalt, 4 corners, 200 mm²")
+  for _ in 0..100 { tab.press("ctrl+shift+z") }
+  expect tab.is_disabled("Redo") and tray(tab) == List.filled(202, "Basalt, 4 corners, 200 mm²")
 }
