@@ -88,7 +88,7 @@ fn keystone(start: Station, end: Station, pitch: F64) -> Polygon {
 
 // Cuts an outline clear of the frame and the obstacles, with a cut for each or one for them all.
 // If there's a spot to keep, it's only cut off when every cut would lose it.
-pub fn trimmed(outline: Polygon, obstacles: [Polygon], keep: Point? = none) -> Polygon {
+pub fn cut_clear(outline: Polygon, obstacles: [Polygon], keep: Point? = none) -> Polygon {
   var on_bed = outline
   for (outward, limit) in floor.walls { on_bed = on_bed.clipped(outward, limit - joint / 2.0) }
 

@@ -98,7 +98,7 @@ fn Job.obstacles_near(self, spot: Point, reach: F64) -> List<Polygon> {
 // Cuts a tile clear of its neighbors, and back to its own side of the dolphin's outline.
 fn Job.fitted(self, whole: Polygon, keep: Point? = none) -> Polygon {
   spot = keep else whole.center()
-  clear = cutter.trimmed(whole, @obstacles_near(spot, pitch), keep: keep)
+  clear = cutter.cut_clear(whole, @obstacles_near(spot, pitch), keep: keep)
   cutter.cut_back(clear, @dolphin.flow, side_of(@dolphin.flow.at(spot).level))
 }
 

@@ -5,6 +5,7 @@ import ./needle { Needle }
 import ./piece { NipRefusal, Piece, Pose, QuickCut }
 import ./plane { Point, Segment, point }
 import ./session
+import ./trim { TrimRefusal }
 import ./work { PressRefusal, Source }
 
 pub var source = Source.bowl(:basalt)
@@ -176,12 +177,16 @@ fn nip(cut: Segment) {
 pub fn trim() {
   whole = @piece
   lying = @pose else {
-    @complaint = why_not_nipped(:not_astride)
+    @complaint = why_not_trimmed(:not_astride)
     return
   }
 
   is_kept = session.trim(@source, lying) catch refusal {
-    @complaint = why_not_nipped(refusal)
+    @complaint = match refusal {
+      TrimRefusal(reason) => why_not_trimmed(reason)
+      NipRefusal(reason) => why_not_nipped(reason)
+    }
+
     return
   }
 
@@ -199,8 +204,11 @@ fn settled(loose: Piece, wanted: Pose) -> Pose? {
 }
 
 table why_not_nipped(refusal: NipRefusal) -> Str {
-  :missed      => "That line misses the piece. Drag right across it."
-  :too_thin    => "A sliver that thin would crumble, so the piece is still whole."
+  :missed   => "That line misses the piece. Drag right across it."
+  :too_thin => "A sliver that thin would crumble, so the piece is still whole."
+}
+
+table why_not_trimmed(refusal: TrimRefusal) -> Str {
   :not_astride => "Only a piece that's astride the outline can be trimmed."
 }
 

@@ -30,7 +30,7 @@ pub Stone is Json
 
 pub data Piece { shape: Shape, stone: Stone }
 
-pub type NipRefusal = missed | too_thin | not_astride
+pub type NipRefusal = missed | too_thin
 
 pub fn square(stone: Stone) -> Piece {
   claim result.stone == stone

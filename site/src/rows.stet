@@ -149,7 +149,8 @@ fn extend(
     }
 
     for whole in cutter.keystones(stretch, flow, tile_length: length) {
-      outline = cutter.trimmed(whole, trial.outlines_near(whole.center(), pitch) + [eye.polygon()])
+      outline =
+        cutter.cut_clear(whole, trial.outlines_near(whole.center(), pitch) + [eye.polygon()])
       if outline.area() < (1.0 - most_waste) * whole.area() { continue }
       one_sided = cutter.cut_back(outline, flow, side)
       next = cutter.sound_piece(one_sided, pattern[count % pattern.size], flow) else continue

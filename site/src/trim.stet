@@ -4,6 +4,9 @@ import ./piece { NipRefusal, Piece, Pose, least_thickness }
 import ./plane { Point, Polygon, Segment, distance, heading }
 import ./shape { Shape }
 
+// A trim is also refused if one of its nips is.
+pub type TrimRefusal = not_astride
+
 // A center that's this close to the outline is on it, since corners are no more exact.
 const on_the_line = 0.01
 
@@ -45,8 +48,8 @@ pub fn trimmed(whole: Piece, pose: Pose, flow: Flow) -> Trimmed {
     every offcut in result.offcuts { offcut.stone == whole.stone }
   }
 
-  before = whole.placed(pose) else fail NipRefusal.not_astride
-  if not flow.is_astride(before.shape) { fail NipRefusal.not_astride }
+  before = whole.placed(pose) else fail TrimRefusal.not_astride
+  if not flow.is_astride(before.shape) { fail TrimRefusal.not_astride }
 
   side = side_of(flow.at(pose.at).level - on_the_line)
   job = Job { whole, pose, flow, side }

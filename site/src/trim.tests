@@ -80,7 +80,7 @@ test "a center that's on the line keeps the dolphin's side" {
 
 test "a piece that isn't astride can't be trimmed" {
   y = each(100.0, 393.0, 407.0, 1e9)
-  expect trimmed(square(:gold), held_at(500.0, y, 0.0), shore()) fails NipRefusal.not_astride
+  expect trimmed(square(:gold), held_at(500.0, y, 0.0), shore()) fails TrimRefusal.not_astride
 }
 
 test "all along the back, one nip leaves an edge within 1 mm of the outline" {
@@ -155,7 +155,7 @@ test "one trim is enough for any piece, wherever it lies" (
   if is_astride(whole, pose, flow) {
     _ = sound_trim(whole, pose, flow)
   } else {
-    expect trimmed(whole, pose, flow) fails NipRefusal.not_astride
+    expect trimmed(whole, pose, flow) fails TrimRefusal.not_astride
   }
 }
 
