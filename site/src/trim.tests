@@ -1,7 +1,7 @@
 import random
 import ./dolphin { Dolphin, Posture }
 import ./piece { square }
-import ./plane { point }
+import ./plane { Point, Segment, heading, point }
 import ./samples { corners_at, disk, is_on_back, reach_across, shore, triangle_at }
 import ./shape { Coordinate, Shape }
 
