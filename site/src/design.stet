@@ -1,8 +1,9 @@
 // The colors that the page uses for whatever the player has left bare.
 import ./course
 import ./dolphin { Dolphin }
+import ./eye { is_within_rim }
 import ./piece { Stone }
-import ./plane { Point, distance, grain_at }
+import ./plane { Point, grain_at }
 
 // Beyond a pale halo, the sea spreads from the dolphin in waves of these lanes.
 const wave: List<Stone> = [:foam, :turquoise, :teal, :teal, :turquoise]
@@ -16,7 +17,7 @@ pub fn stone_at(dolphin: Dolphin, spot: Point, is_behind_edging: Bool = false) -
 }
 
 fn body(dolphin: Dolphin, spot: Point) -> Stone {
-  if dolphin.belly.contains(spot) or distance(spot, dolphin.eye) < 21.0 { return :marble }
+  if dolphin.belly.contains(spot) or is_within_rim(dolphin, spot) { return :marble }
   if dolphin.flank.contains(spot) { :slate } else { :lapis }
 }
 

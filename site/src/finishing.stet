@@ -43,7 +43,7 @@ pub fn rest_of(laid: Floor, dolphin: Dolphin, spared: [Segment]) -> List<Piece> 
 }
 
 fn Job.set_eye(edit self) {
-  Eye { pupil, rim, .. } = Eye(@dolphin)
+  Eye { pupil, rim } = Eye(@dolphin)
   @lay(@fitted(pupil), stone: :basalt)
   for whole in rim { @lay(@fitted(whole), stone: :marble) }
 }
