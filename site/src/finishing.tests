@@ -1,8 +1,9 @@
 import ./dolphin { Posture }
 import ./floor { Tile }
+import ./flow { Extent }
 import ./joints { joints_of }
 import ./judge { judge }
-import ./rows { median, outlook }
+import ./rows { outlook }
 import ./samples { basalt_at, edging, floor_of, is_on_back, reach_across, row_from_nape, square_at }
 
 fn has_tile_astride(laid: Floor, dolphin: Dolphin) -> Bool {
@@ -102,7 +103,7 @@ fn is_even_row(row: [Piece]) -> Bool {
   steps =
     List.filled_by(row.size - 1, i => distance(row[i].shape.center(), row[i + 1].shape.center()))
   row.all(it => leaping.flow.extent_of(it.shape).length >= 15.0)
-    and median(row.map(it => leaping.flow.extent_of(it.shape).length)) >= 17.0
+    and Extent.median(row.map(it => leaping.flow.extent_of(it.shape))).length >= 17.0
     and steps.all(step => 17.0 < step < 26.0)
 }
 

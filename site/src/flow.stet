@@ -70,6 +70,16 @@ pub fn Flow.skew_of(self, shape: Shape) -> F64 {
 // A tile's extent along the flow and across it.
 pub data Extent { length: F64, width: F64 }
 
+// The middle length and the middle width, which needn't be of the same tile.
+pub fn Extent.median(extents: [Extent]) -> Extent {
+  Extent {
+    length: lower_middle(extents.map(it => it.length)),
+    width: lower_middle(extents.map(it => it.width)),
+  }
+}
+
+fn lower_middle(sizes: [F64]) -> F64 { sizes.sorted_by(size => size)[(sizes.size - 1) / 2] }
+
 // This is to a tenth of a millimeter, so that rounding a turned tile's corners doesn't shrink it.
 pub fn Flow.extent_of(self, shape: Shape) -> Extent {
   (outline, direction) = (shape.polygon(), @at(shape.center()).direction)

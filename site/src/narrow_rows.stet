@@ -5,7 +5,7 @@ import ./floor { Floor }
 import ./flow { Extent, Flow }
 import ./joints { widest_joint }
 import ./plane { Point, Polygon, distance }
-import ./rows { median, most_drift, shortest_start }
+import ./rows { most_drift, shortest_start }
 
 // From the tile at one end of the shortest row, this takes in the tile at the other.
 const row_reach = 2.5 * pitch
@@ -40,7 +40,7 @@ pub fn seats(laid: Floor, flow: Flow) -> List<Seat> {
 
 fn is_in_narrow_row(seat: Seat, all: [Seat]) -> Bool {
   row = all.filter(it => is_in_line(it, seat) and distance(it.center, seat.center) < row_reach)
-  row.size >= shortest_start and is_narrow(median(row.map(it => it.extent.width)))
+  row.size >= shortest_start and is_narrow(Extent.median(row.map(it => it.extent)).width)
 }
 
 fn is_in_line(one: Seat, other: Seat) -> Bool { one.level.is_near(other.level, most_drift) }

@@ -110,15 +110,12 @@ fn continuation(laid: Floor, flow: Flow, eye: Shape, row: [Piece]) -> List<Piece
 }
 
 fn extent_of(row: [Piece], flow: Flow) -> Extent {
-  extents = row.map(it => flow.extent_of(it.shape))
+  Extent { length, width } = Extent.median(row.map(it => flow.extent_of(it.shape)))
   Extent {
-    length: median(extents.map(it => it.length)).clamp(least_extent, square_side),
-    width: median(extents.map(it => it.width)).clamp(least_extent, square_side),
+    length: length.clamp(least_extent, square_side),
+    width: width.clamp(least_extent, square_side),
   }
 }
-
-// Of two middles, this is the lower.
-pub fn median(sizes: [F64]) -> F64 { sizes.sorted_by(size => size)[(sizes.size - 1) / 2] }
 
 fn level_of(row: [Piece], flow: Flow, width: F64) -> F64 {
   mean = row.sum(it => flow.at(it.shape.center()).level) / F64(row.size)

@@ -224,9 +224,8 @@ fn on_back(start: [Piece]) -> List<Piece> {
 }
 
 fn is_sized(pieces: [Piece], flow: Flow, length: F64, width: F64) -> Bool {
-  extents = pieces.map(it => flow.extent_of(it.shape))
-  median(extents.map(it => it.length)).is_near(length, 1.5)
-    and median(extents.map(it => it.width)).is_near(width, 1.5)
+  middle = Extent.median(pieces.map(it => flow.extent_of(it.shape)))
+  middle.length.is_near(length, 1.5) and middle.width.is_near(width, 1.5)
 }
 
 test "half tiles that edge the back are continued in half tiles, and none is astride" {
