@@ -133,9 +133,7 @@ pub fn Floor.is_covered(self) -> Bool {
 }
 
 pub fn Floor.index_at(self, spot: Point) -> Int? {
-  @tiles.find_where(tile => {
-    tile.piece.shape.may_be_near(spot, 0.0) and tile.piece.shape.polygon().contains(spot)
-  })
+  @tiles.find_where(tile => tile.piece.shape.contains(spot))
 }
 
 // Every tile that comes within `reach` of the spot, and perhaps a few more.

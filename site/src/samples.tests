@@ -4,6 +4,7 @@ import ./floor { Floor, Maker, Tile }
 import ./flow { Flow }
 import ./piece { Piece, Stone }
 import ./plane { Point, Polygon, heading, point, rectangle }
+import ./rows { Outlook, outlook }
 import ./shape { Coordinate, Corner, Shape }
 
 // A disk of radius 100, centered on (500, 350).
@@ -90,4 +91,11 @@ pub fn row_from_nape(
   }
 
   row
+}
+
+pub fn outlook_on(laid: Floor, flow: Flow) -> Outlook { outlook(laid, eyeless(flow)) }
+
+pub fn pieces_for(laid: Floor, flow: Flow) -> List<Piece> {
+  :ready(pieces) = outlook_on(laid, flow) else return []
+  pieces
 }

@@ -153,6 +153,10 @@ pub fn Shape.may_be_near(self, spot: Point, reach: F64) -> Bool {
     and to_mm(@bounds.top) - reach <= spot.y <= to_mm(@bounds.bottom) + reach
 }
 
+pub fn Shape.contains(self, spot: Point) -> Bool {
+  @may_be_near(spot, 0.0) and @polygon().contains(spot)
+}
+
 // A direction in which to compare two shapes.
 data Axis { x: Step, y: Step }
 
