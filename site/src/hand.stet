@@ -6,7 +6,7 @@ import ./piece { NipRefusal, Piece, Pose, QuickCut }
 import ./plane { Point, Segment, point }
 import ./session
 import ./trim { TrimRefusal }
-import ./work { PressRefusal, Source }
+import ./work { Parts, PressRefusal, Source }
 
 pub var source = Source.bowl(:basalt)
 pub var degrees = 0
@@ -89,8 +89,7 @@ pub fn lift_at(spot: Point) {
     return
   }
 
-  if not session.lift(index) { return }
-  pick_up(:tray(session.work.tray.size - 1))
+  pick_up(session.lift(index) else return)
   @degrees = 0
   leave_lying_at(@piece.shape.center())
 }
@@ -159,17 +158,15 @@ pub fn nip_as_seen(cut: Segment) {
 // The larger part stays in hand, unless only the smaller one fits where the piece was lying.
 fn nip(cut: Segment) {
   (whole, place) = (@piece, @pose)
-  is_kept = session.nip(@source, cut) catch refusal {
+  outcome = session.nip(@source, cut) catch refusal {
     @complaint = why_not_nipped(refusal)
     return
   }
 
-  if not is_kept { return }
-  parts = [session.work.tray.size - 2, session.work.tray.size - 1]
-  pick_up(:tray(parts[0]))
+  Parts { larger, smaller } = outcome else return
+  pick_up(larger)
   lying = place else return
-  kept = parts.first_where(index => would_fit(whole, lying, session.work.tray[index])) else parts[0]
-  pick_up(:tray(kept))
+  if not would_fit(whole, lying, larger) and would_fit(whole, lying, smaller) { pick_up(smaller) }
   @resting = whole.pose_of_part(lying, @piece).at
 }
 
@@ -181,7 +178,7 @@ pub fn trim() {
     return
   }
 
-  is_kept = session.trim(@source, lying) catch refusal {
+  outcome = session.trim(@source, lying) catch refusal {
     @complaint = match refusal {
       TrimRefusal(reason) => why_not_trimmed(reason)
       NipRefusal(reason) => why_not_nipped(reason)
@@ -190,13 +187,13 @@ pub fn trim() {
     return
   }
 
-  if not is_kept { return }
-  pick_up(:tray(session.work.tray.size - 1))
+  pick_up(outcome else return)
   leave_lying_at(whole.pose_of_part(lying, @piece).at)
 }
 
-fn would_fit(whole: Piece, lying: Pose, part: Piece) -> Bool {
-  settled(part, whole.pose_of_part(lying, part)) is not none
+fn would_fit(whole: Piece, lying: Pose, part: Source) -> Bool {
+  loose = session.work.piece(part)
+  settled(loose, whole.pose_of_part(lying, loose)) is not none
 }
 
 fn settled(loose: Piece, wanted: Pose) -> Pose? {

@@ -11,7 +11,7 @@ import ./piece { Piece, Pose }
 import ./plane { Segment }
 import ./rows
 import ./saved { Saved }
-import ./work { Source, Work }
+import ./work { Parts, Source, Work }
 
 live slot = storage.slot("mosaic", Saved {}, on.outside_change: load())
 
@@ -37,20 +37,25 @@ task guard_unsaved_work {
   await router.ask_before_leaving("Your floor couldn't be saved. Leave it anyway?")
 }
 
-// These return false if the step has been dropped for a newer floor, from another tab.
-pub fn nip(source: Source, cut: Segment) -> Bool { change(it => it.nip(source, cut)) }
+// These return none, or false, if the step has been dropped for a newer floor from another tab.
+pub fn nip(source: Source, cut: Segment) -> Parts? { change(it => it.nip(source, cut)) }
 
-pub fn trim(source: Source, pose: Pose) -> Bool {
+pub fn trim(source: Source, pose: Pose) -> Source? {
   change(it => it.trim(source, pose, @dolphin.flow))
 }
 
-pub fn press(source: Source, pose: Pose) -> Bool { change(it => it.press(source, pose)) }
-pub fn lift(index: Int) -> Bool { change(it => it.lift(index)) }
-pub fn lay_for_page(pieces: [Piece]) -> Bool { change(it => it.lay_for_page(pieces)) }
+pub fn lift(index: Int) -> Source? { change(it => it.lift(index)) }
 
-fn change<E>(step: fn(edit Work) fails E) -> Bool fails E {
-  @history.change(edit @work, step)
-  save()
+pub fn press(source: Source, pose: Pose) -> Bool {
+  change(it => it.press(source, pose)) is not none
+}
+
+pub fn lay_for_page(pieces: [Piece]) -> Bool { change(it => it.lay_for_page(pieces)) is not none }
+
+fn change<T, E>(step: fn(edit Work) -> T fails E) -> T? fails E {
+  var outcome: T? = none
+  @history.change(edit @work, it => { outcome = step(edit it) })
+  if save() { outcome } else { none }
 }
 
 pub fn step_back() {

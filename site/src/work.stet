@@ -36,6 +36,10 @@ pub fn Work.piece(self, source: Source) -> Piece {
   }
 }
 
+spec fn Work.holds(self, source: Source, loose: Piece) -> Bool {
+  source is :tray(index) and @tray.get(index) == loose
+}
+
 spec fn without(tray: [Piece], source: Source) -> [Piece] {
   match source {
     :tray(index) if 0 <= index < tray.size => tray[..index] + tray[index + 1..]
@@ -43,8 +47,11 @@ spec fn without(tray: [Piece], source: Source) -> [Piece] {
   }
 }
 
+// Where the two parts of a nip now are.
+pub data Parts { larger: Source, smaller: Source }
+
 // The two parts go at the end of the tray, the larger first.
-pub fn Work.nip(edit self, source: Source, cut: Segment) {
+pub fn Work.nip(edit self, source: Source, cut: Segment) -> ignorable Parts {
   require @has(source)
 
   claim @floor == old @floor
@@ -55,14 +62,17 @@ pub fn Work.nip(edit self, source: Source, cut: Segment) {
     succeeds and @tray == without(old @tray, source) + [larger, smaller]
   }
 
+  claim if succeeds and (old self).piece(source).nipped(cut) returns (larger, smaller) {
+    @holds(result.larger, larger) and @holds(result.smaller, smaller)
+  }
+
   (larger, smaller) = @piece(source).nipped(cut)
   @use_up(source)
-  @tray.push(larger)
-  @tray.push(smaller)
+  Parts { larger: @put_in_tray(larger), smaller: @put_in_tray(smaller) }
 }
 
-// The offcuts go at the end of the tray, and then the trimmed piece.
-pub fn Work.trim(edit self, source: Source, pose: Pose, flow: Flow) {
+// The offcuts go at the end of the tray, and then the trimmed piece. This returns where that is.
+pub fn Work.trim(edit self, source: Source, pose: Pose, flow: Flow) -> ignorable Source {
   require @has(source)
 
   claim @floor == old @floor
@@ -76,10 +86,12 @@ pub fn Work.trim(edit self, source: Source, pose: Pose, flow: Flow) {
     @tray.last() is some(kept) and is_well_trimmed((old self).piece(source), pose, kept, flow)
   }
 
+  claim if succeeds { @tray.last() is some(kept) and @holds(result, kept) }
+
   parts = trimmed(@piece(source), pose, flow)
   @use_up(source)
   @tray.extend(parts.offcuts)
-  @tray.push(parts.kept)
+  @put_in_tray(parts.kept)
 }
 
 pub fn Work.press(edit self, source: Source, pose: Pose) {
@@ -99,13 +111,16 @@ pub fn Work.press(edit self, source: Source, pose: Pose) {
   @use_up(source)
 }
 
-pub fn Work.lift(edit self, index: Int) {
+// This returns where the piece now is.
+pub fn Work.lift(edit self, index: Int) -> ignorable Source {
   require 0 <= index < @floor.tiles.size
 
   claim @tray == old @tray + [old @floor.tiles[index].piece]
   claim @floor.tiles == old @floor.tiles[..index] + old @floor.tiles[index + 1..]
+  claim @holds(result, old @floor.tiles[index].piece)
 
-  @tray.push(@floor.lift(index).piece)
+  lifted = @floor.lift(index)
+  @put_in_tray(lifted.piece)
 }
 
 // The page's tiles come ready shaped from a stock of its own, so the tray isn't touched.
@@ -126,6 +141,11 @@ pub fn Work.lay_for_page(edit self, pieces: [Piece]) {
   }
 
   @floor.lay_for_page(pieces)
+}
+
+fn Work.put_in_tray(edit self, take loose: Piece) -> Source {
+  @tray.push(loose)
+  :tray(@tray.size - 1)
 }
 
 fn Work.use_up(edit self, source: Source) {
