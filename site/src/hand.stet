@@ -1,6 +1,7 @@
 // The piece that the player is holding, and what they can do with it.
 import ./fitting
 import ./floor
+import ./grip { Grip }
 import ./needle { Needle }
 import ./piece { NipRefusal, Piece, Pose, QuickCut }
 import ./plane { Point, Segment, point }
@@ -9,27 +10,22 @@ import ./trim { TrimRefusal }
 import ./work { Parts, PressRefusal, Source }
 
 pub var source = Source.bowl(:basalt)
-pub var degrees = 0
+var grip = Grip()
 
 // Whether the next click on the floor takes a tile up.
 pub var is_lifting = false
-
-// The piece follows the pointer over the floor. When that leaves, the piece goes back to where it
-// was last set down, if anywhere, so that it can be nipped to fit there.
-var hover: Point? = none
-var resting: Point? = none
-
-// The piece that was lifted or trimmed, and where it lay. It doesn't slide while it's held just so,
-// since that could spoil a tile that lay well, or push a trimmed piece back over the outline.
-var unmoved: (Piece, Pose)? = none
 
 // Why the last thing that the player tried didn't work.
 pub var complaint: Text? = none
 
 pub live piece = session.work.piece(@source)
 
-pub live aim = (@hover else @resting).map(at => Pose { at, degrees: F64(@degrees) })
-pub live is_unmoved = @aim is some(aim) and @unmoved == (@piece, aim)
+pub live degrees = @grip.degrees
+pub live aim = @grip.aim()
+
+// A lifted or trimmed piece doesn't slide while it's held just as it lay, since that could spoil a
+// tile that lay well, or push a trimmed piece back over the outline.
+live is_unmoved = @grip.is_at_origin(@piece)
 
 live fit = match @aim {
   none => none
@@ -40,7 +36,7 @@ live fit = match @aim {
 // This is none while the piece isn't over the floor.
 pub live pose = @fit else @aim
 pub live has_room = @fit is not none
-pub live can_press = @hover is none and @has_room
+pub live can_press = not @grip.is_carried() and @has_room
 
 // How the piece lies under the nippers, whether or not it's over the floor.
 pub live bench_pose = @pose else Pose { at: point(0.0, 0.0), degrees: F64(@degrees) }
@@ -90,18 +86,14 @@ pub fn lift_at(spot: Point) {
   }
 
   pick_up(session.lift(index) else return)
-  @degrees = 0
-  leave_lying_at(@piece.shape.center())
-}
-
-fn leave_lying_at(at: Point) {
-  (@hover, @resting) = (none, at)
-  @unmoved = (@piece, Pose { at, degrees: F64(@degrees) })
+  @grip.turn_to(0)
+  @grip.leave_lying(@piece, @piece.shape.center())
 }
 
 // Takes the piece away from the floor.
 pub fn withdraw() {
-  (@hover, @resting, @unmoved, @complaint) = (none, none, none, none)
+  @grip.withdraw()
+  @complaint = none
 }
 
 pub fn continue_row() {
@@ -110,7 +102,13 @@ pub fn continue_row() {
   _ = session.lay_for_page(pieces)
 }
 
-pub fn hover_at(spot: Point?) { @hover = spot }
+// A piece that's been lifted or trimmed under the pointer stays put until that moves, so a click
+// lays it there.
+pub fn follow_pointer(spot: Point, has_moved: Bool) {
+  if has_moved or not @is_unmoved { @grip.carry_to(spot) }
+}
+
+pub fn stop_following() { @grip.stop_carrying() }
 
 // A piece that isn't over the floor starts from the player's last tile, or the first white frame.
 pub fn starting_spot() -> Point {
@@ -123,22 +121,18 @@ pub fn starting_spot() -> Point {
 
 pub fn nudge(by: Point) {
   from = @aim?.at else starting_spot()
-  (@hover, @unmoved, @complaint, @is_lifting) = (none, none, none, false)
-  @resting = (from + by).max(point(0.0, 0.0)).min(floor.size)
+  @grip.nudge_to((from + by).max(point(0.0, 0.0)).min(floor.size))
+  (@complaint, @is_lifting) = (none, false)
 }
 
-pub fn turn_to(angle: Int) {
-  turned = (angle + 180).floor_mod(360) - 180
-  if turned != @degrees { (@degrees, @unmoved) = (turned, none) }
-}
-
+pub fn turn_to(angle: Int) { @grip.turn_to(angle) }
 pub fn turn_by(angle: Int) { turn_to(@degrees + angle) }
 
 pub fn press() {
   place = @pose else return
   stone = @piece.stone
   _ = session.press(@source, place) catch refusal {
-    @resting = place.at
+    @grip.rest_at(place.at)
     @complaint = why_not_pressed(refusal)
     return
   }
@@ -167,7 +161,7 @@ fn nip(cut: Segment) {
   pick_up(larger)
   lying = place else return
   if not would_fit(whole, lying, larger) and would_fit(whole, lying, smaller) { pick_up(smaller) }
-  @resting = whole.pose_of_part(lying, @piece).at
+  @grip.rest_at(whole.pose_of_part(lying, @piece).at)
 }
 
 // The piece that's left stays in hand, where it lay. One that's off the floor lies astride nothing.
@@ -188,7 +182,7 @@ pub fn trim() {
   }
 
   pick_up(outcome else return)
-  leave_lying_at(whole.pose_of_part(lying, @piece).at)
+  @grip.leave_lying(@piece, whole.pose_of_part(lying, @piece).at)
 }
 
 fn would_fit(whole: Piece, lying: Pose, part: Source) -> Bool {

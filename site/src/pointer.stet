@@ -17,6 +17,14 @@ var pointers = gestures.Pointers.new()
 // Where the pointer was last seen over the floor, in pixels.
 var last_seen: Point? = none
 
+// Returns false if the pointer is just where it was last seen.
+fn track(event: PointerEvent) -> Bool {
+  pixel = point(event.x, event.y)
+  has_moved = @last_seen != pixel
+  @last_seen = pixel
+  has_moved
+}
+
 pub fn down(event: PointerEvent) {
   @pointers.press(event)
   @gesture = if @pointers.count() > 1 or event.shift or event.button is not 0 | 2 {
@@ -27,21 +35,18 @@ pub fn down(event: PointerEvent) {
     :laying(point(event.x, event.y))
   }
 
-  if @gesture is :laying(_) { carry_piece(event) } else { hand.hover_at(none) }
-  @last_seen = point(event.x, event.y)
-}
-
-// A piece that's been lifted or trimmed under the pointer stays put until that moves, so a click
-// lays it there.
-fn carry_piece(event: PointerEvent) {
-  if hand.is_unmoved and @last_seen == point(event.x, event.y) { return }
-  hand.hover_at(viewpoint.spot_under(event))
+  has_moved = track(event)
+  if @gesture is :laying(_) {
+    hand.follow_pointer(viewpoint.spot_under(event), has_moved)
+  } else {
+    hand.stop_following()
+  }
 }
 
 pub fn move(event: PointerEvent) {
-  motion = @pointers.move(event)
+  (motion, has_moved) = (@pointers.move(event), track(event))
   match @gesture {
-    :idle => if not hand.is_lifting { carry_piece(event) }
+    :idle => if not hand.is_lifting { hand.follow_pointer(viewpoint.spot_under(event), has_moved) }
     :laying(pivot) => {
       lever = point(event.x, event.y) - pivot
       if lever.length() >= shortest_lever {
@@ -50,8 +55,6 @@ pub fn move(event: PointerEvent) {
     }
     :lifting | :panning => if motion is some(step) { viewpoint.follow(step) }
   }
-
-  @last_seen = point(event.x, event.y)
 }
 
 pub fn up(event: PointerEvent) {
@@ -72,12 +75,12 @@ pub fn cancel(event: PointerEvent) {
 
 pub fn abandon() {
   @gesture = :idle
-  hand.hover_at(none)
+  hand.stop_following()
 }
 
 pub fn leave() {
   @last_seen = none
-  if @gesture == :idle { hand.hover_at(none) }
+  if @gesture == :idle { hand.stop_following() }
 }
 
 pub fn wheel(event: PointerEvent) {
