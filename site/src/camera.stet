@@ -15,7 +15,6 @@ pub fn Lens.centered(on: Point, window: Point, scale: F64) -> Lens {
 }
 
 pub fn Lens.point_under(self, pixel: Point) -> Point { (pixel - @origin) / @scale }
-pub fn Lens.pixel_of(self, spot: Point) -> Point { @origin + spot * @scale }
 
 // A zoom of 1 shows the whole floor.
 pub data Camera {

@@ -132,6 +132,9 @@ pub fn Floor.is_covered(self) -> Bool {
   50 * is_bare.count(it => it) <= is_bare.size
 }
 
+// The place among the tiles of the one that the player laid last.
+pub fn Floor.last_by_hand(self) -> Int? { @tiles.find_last_where(tile => tile.laid_by == :hand) }
+
 pub fn Floor.index_at(self, spot: Point) -> Int? {
   @tiles.find_where(tile => tile.piece.shape.contains(spot))
 }

@@ -112,11 +112,8 @@ pub fn stop_following() { @grip.stop_carrying() }
 
 // A piece that isn't over the floor starts from the player's last tile, or the first white frame.
 pub fn starting_spot() -> Point {
-  if session.laid.tiles.last_where(tile => tile.laid_by == :hand) is some(last) {
-    return last.piece.shape.center()
-  }
-
-  session.dolphin.first_places()[0].center()
+  last = session.laid.last_by_hand() else return session.dolphin.first_places()[0].center()
+  session.laid.tiles[last].piece.shape.center()
 }
 
 pub fn nudge(by: Point) {

@@ -122,7 +122,7 @@ fn survey(laid: Floor) -> Gaps {
 
 // What the page has laid since the player's last tile bears on none of their joints.
 fn as_player_left(laid: Floor) -> [Tile] {
-  last = laid.tiles.find_last_where(tile => tile.laid_by == :hand) else -1
+  last = laid.last_by_hand() else -1
   laid.tiles[..last + 1]
 }
 

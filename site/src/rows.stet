@@ -43,7 +43,7 @@ pub fn outlook(laid: Floor, dolphin: Dolphin) -> Outlook {
   }
 
   flow = dolphin.flow
-  last = laid.tiles.find_last_where(tile => tile.laid_by == :hand) else return :unstarted
+  last = laid.last_by_hand() else return :unstarted
   if flow.is_crooked(laid.tiles[last].piece.shape) { return :crooked }
   if flow.is_astride(laid.tiles[last].piece.shape) { return :astride }
 

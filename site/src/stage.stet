@@ -48,7 +48,7 @@ pub view Stage() {
     await next_draw()
     pen = viewpoint.fresh_pen(document.element("canvas#tiles")) else return
     total = session.laid.tiles.size
-    last_by_hand = session.laid.tiles.find_last_where(tile => tile.laid_by == :hand) else -1
+    last_by_hand = session.laid.last_by_hand() else -1
     @shown = @shown.clamp(last_by_hand + 1, total)
     brush.paint_tiles(pen, session.laid.tiles[..@shown])
 
