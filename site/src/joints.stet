@@ -1,5 +1,6 @@
-// Measures the gaps between tiles, by looking straight out from each edge.
-import ./floor { Floor, Maker, Tile }
+// Measures the gaps between tiles, by looking straight out from each edge. Whose they are is
+// for ownership.stet to say.
+import ./floor { Floor, Tile }
 import ./piece { least_thickness, square_side }
 import ./plane { Point, Polygon, Segment }
 import ./shape { Bounds }
@@ -21,7 +22,7 @@ pub fn Joint.is_wide(self) -> Bool { is_too_wide(@span.length()) }
 // Shapes are only good to a hundredth of a millimeter, so any less than that is rounding.
 fn is_too_wide(gap: F64) -> Bool { gap > widest_joint + 0.005 }
 
-data Neighbor { index: Int, outline: Polygon }
+pub data Neighbor { index: Int, outline: Polygon }
 
 // An edge that has room for a whole square beside it faces bare floor, and not a gap.
 pub fn joints_of(laid: Floor, index: Int) -> List<Joint> {
@@ -39,77 +40,10 @@ pub fn tightly_joined_to(laid: Floor, index: Int) -> List<Int> {
   })
 }
 
-// A tile's turn is its place among the floor's tiles, and a joint is made on its later tile's turn.
-fn turn_of(index: Int, across: Side) -> Int {
-  if across is :tile(other) { max(index, other) } else { index }
-}
+// No tile that misses these bounds can have a joint with this one.
+pub fn reach_of(tile: Tile) -> Bounds { tile.piece.shape.bounds.grown(square_side) }
 
-// What's judged as of a turn is judged without the tiles that the page laid after it. The player's
-// later tiles do count, so that they can mend a gap.
-fn counts_as_of(tiles: [Tile], index: Int, turn: Int) -> Bool {
-  index <= turn or tiles[index].laid_by == :hand
-}
-
-// A joint as it's seen from one side, and the turn as of which it's judged.
-pub data Sighting { joint: Joint, turn: Int }
-
-// The player's joints that are seen from a tile, whoever laid it.
-pub fn joints_by_hand(tiles: [Tile], index: Int) -> List<Sighting> {
-  neighbors = neighbors_of(tiles, index)
-  jointed_edges(tiles[index]).flat_map(edge => by_hand_along(edge, neighbors, tiles, index))
-}
-
-// A tile's wide joints as the floor lies now, on those edges where the player has left none.
-pub fn gaps_left_by_page(tiles: [Tile], index: Int) -> List<Sighting> {
-  neighbors = neighbors_of(tiles, index)
-  jointed_edges(tiles[index]).filter_map(edge => {
-    joint = try joint_along(edge, neighbors)
-    if not joint.is_wide() { return none }
-    if by_hand_along(edge, neighbors, tiles, index).any(own => own.joint.is_wide()) { return none }
-    some(Sighting { joint, turn: tiles.size - 1 })
-  })
-}
-
-// An edge can have several, if the player came back to it after the page had laid more.
-fn by_hand_along(
-  edge: Segment,
-  neighbors: [Neighbor],
-  tiles: [Tile],
-  index: Int,
-) -> List<Sighting> {
-  var own = List<Sighting>(), measured: Joint? = none, is_stale = true
-  for turn in [index] + neighbors.map(it => it.index).filter(other => other > index) {
-    if tiles[turn].laid_by == :page {
-      is_stale = true
-      continue
-    }
-
-    // The player's tiles count on every turn, so only one of the page's can change the measure.
-    if is_stale {
-      measured = joint_along(edge, neighbors.filter(it => counts_as_of(tiles, it.index, turn)))
-      is_stale = false
-    }
-
-    joint = measured else continue
-    if turn_of(index, joint.across) == turn { own.push(Sighting { joint, turn }) }
-  }
-
-  own
-}
-
-// The tiles that this maker laid, and their neighbors.
-pub fn tiles_around(tiles: [Tile], maker: Maker) -> List<Int> {
-  reaches =
-    tiles.filter_map(tile => if tile.laid_by == maker { some(reach_of(tile)) } else { none })
-  List.filled_by(tiles.size, index => index).filter(index => {
-    tile = tiles[index]
-    tile.laid_by == maker or reaches.any(reach => not reach.misses(tile.piece.shape.bounds))
-  })
-}
-
-fn reach_of(tile: Tile) -> Bounds { tile.piece.shape.bounds.grown(square_side) }
-
-fn neighbors_of(tiles: [Tile], index: Int) -> List<Neighbor> {
+pub fn neighbors_of(tiles: [Tile], index: Int) -> List<Neighbor> {
   reach = reach_of(tiles[index])
   var neighbors = List<Neighbor>()
   for other, tile in tiles {
@@ -121,14 +55,14 @@ fn neighbors_of(tiles: [Tile], index: Int) -> List<Neighbor> {
   neighbors
 }
 
-fn jointed_edges(tile: Tile) -> List<Segment> {
+pub fn jointed_edges(tile: Tile) -> List<Segment> {
   outline = tile.piece.shape.polygon()
   shortest = min(shortest_edge, end_share * outline.thickness())
   outline.edges().filter(edge => edge.length() >= shortest)
 }
 
 // This takes the median of three soundings, since one may pass a neighbor's corner.
-fn joint_along(edge: Segment, neighbors: [Neighbor]) -> Joint? {
+pub fn joint_along(edge: Segment, neighbors: [Neighbor]) -> Joint? {
   outward = edge.normal()
   soundings = [0.25, 0.5, 0.75].filter_map(share => sounding(edge.at(share), outward, neighbors))
   soundings.sorted_by(joint => joint.span.length()).get(1)
@@ -170,22 +104,12 @@ fn first_met(from: Point, outward: Point, neighbors: [Neighbor]) -> Joint? {
   Joint { across: try nearest, span: Segment { from, to: from + outward * width } }
 }
 
-// Whether, as of that turn, a tile lies between the path's ends and covers neither.
-pub fn crosses_tile(tiles: [Tile], path: Segment, turn: Int) -> Bool {
+// Whether a tile lies between the path's ends, and covers neither.
+pub fn lies_between(tile: Tile, path: Segment) -> Bool {
   length = path.length()
-  for index, tile in tiles {
-    if not counts_as_of(tiles, index, turn) or not tile.piece.shape.may_be_near(path.from, length) {
-      continue
-    }
-
-    outline = tile.piece.shape.polygon()
-    if distance_to(outline, path.from, path.direction()) < length
-        and not outline.contains(path.to) {
-      return true
-    }
-  }
-
-  false
+  if not tile.piece.shape.may_be_near(path.from, length) { return false }
+  outline = tile.piece.shape.polygon()
+  distance_to(outline, path.from, path.direction()) < length and not outline.contains(path.to)
 }
 
 // How far a ray goes before it enters a polygon, which is infinitely far if it misses.

@@ -1,13 +1,8 @@
 // Judges a floor on the flow of its rows and the width of its gaps.
 import ./floor { Floor, Tile, adds_page_tiles }
 import ./flow { Flow }
-import ./joints { Side, Sighting, crosses_tile, gaps_left_by_page, joints_by_hand, tiles_around }
-import ./plane { Segment }
+import ./ownership { Gaps, as_player_left, own_joints, survey }
 import ./shape { Shape }
-
-// A gap is seen from the tiles on each side of it. Sightings as close as this are of the same one,
-// unless there's a tile between them.
-const same_gap = 11.5
 
 // In square millimeters.
 pub const largest_fine_tile = 300.0
@@ -20,13 +15,6 @@ pub data Report {
   fine: Size,
   gaps: Gaps,
 } where max(crooked.size, astride.size) <= faulty <= min(by_hand, crooked.size + astride.size)
-
-// The player's joints, which are those whose later tile they laid.
-pub data Gaps {
-  tight: Size,
-  wide: List<Segment>,
-  left_by_page: List<Segment>,  // These are wide too. They're marked, but cost nothing.
-}
 
 pub fn judge(laid: Floor, flow: Flow) -> Report {
   claim result.by_hand == laid.tiles.count(tile => tile.laid_by == :hand)
@@ -58,8 +46,8 @@ pub fn judge(laid: Floor, flow: Flow) -> Report {
   })
 
   claim result.fine == laid.tiles.count(tile => is_fine(tile, flow))
-  claim result.gaps.tight == own_joints(as_player_left(laid)).0
-  claim result.gaps.wide.size == own_joints(as_player_left(laid)).1.size
+  claim result.gaps.tight == own_joints(as_player_left(laid)).tight
+  claim result.gaps.wide.size == own_joints(as_player_left(laid)).wide.size
 
   var by_hand: Size = 0, faulty: Size = 0, fine: Size = 0
   var crooked = List<Shape>(), astride = List<Shape>()
@@ -108,58 +96,6 @@ pub proof fn the_page_changes_no_count(before: Floor, after: Floor, flow: Flow) 
 
   prove after.tiles == before.tiles + after.tiles[before.tiles.size..]
   prove as_player_left(after) == as_player_left(before)
-}
-
-fn survey(laid: Floor) -> Gaps {
-  (tight, wide) = own_joints(as_player_left(laid))
-  others = tiles_around(laid.tiles, :page).flat_map(index => gaps_left_by_page(laid.tiles, index))
-  Gaps {
-    tight,
-    wide: wide.map(gap => gap.joint.span),
-    left_by_page: distinct(wide + others, laid.tiles)[wide.size..].map(gap => gap.joint.span),
-  }
-}
-
-// What the page has laid since the player's last tile bears on none of their joints.
-fn as_player_left(laid: Floor) -> [Tile] {
-  last = laid.last_by_hand() else -1
-  laid.tiles[..last + 1]
-}
-
-// How many of the player's joints are tight, and a sighting of each of their wide gaps.
-fn own_joints(tiles: [Tile]) -> (Size, List<Sighting>) {
-  var tight = Set<(Int, Side)>(), wide = List<Sighting>()
-  for index in tiles_around(tiles, :hand) {
-    for seen in joints_by_hand(tiles, index) {
-      if seen.joint.is_wide() {
-        wide.push(seen)
-      } else {
-        tight.add(pair_of(index, seen.joint.across))
-      }
-    }
-  }
-
-  (tight.size, distinct(wide, tiles))
-}
-
-// This is the same from both sides of a joint.
-fn pair_of(index: Int, across: Side) -> (Int, Side) {
-  if across is :tile(other) and other > index { (other, :tile(index)) } else { (index, across) }
-}
-
-fn distinct(sightings: [Sighting], tiles: [Tile]) -> List<Sighting> {
-  var gaps = List<Sighting>()
-  for seen in sightings {
-    if not gaps.any(gap => are_same_gap(gap, seen, tiles)) { gaps.push(seen) }
-  }
-
-  gaps
-}
-
-// A tile of the page's parts two spots only if it was there when the later of them was left.
-fn are_same_gap(one: Sighting, other: Sighting, tiles: [Tile]) -> Bool {
-  between = Segment { from: one.joint.span.at(0.5), to: other.joint.span.at(0.5) }
-  between.length() <= same_gap and not crosses_tile(tiles, between, max(one.turn, other.turn))
 }
 
 // A score rounds down, and there's none while there's nothing to judge.

@@ -1,4 +1,5 @@
-import ./judge { Gaps, judge }
+import ./judge { judge }
+import ./ownership { Gaps }
 import ./piece { Piece }
 import ./plane { Segment, point }
 import ./samples { brick_at, floor_of, shore, square_at }

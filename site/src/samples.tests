@@ -2,6 +2,7 @@
 import ./dolphin { Dolphin }
 import ./floor { Floor, Maker, Tile }
 import ./flow { Flow }
+import ./judge { Report }
 import ./piece { Piece, Stone }
 import ./plane { Point, Polygon, heading, point, rectangle }
 import ./rows { Outlook, outlook }
@@ -98,4 +99,8 @@ pub fn outlook_on(laid: Floor, flow: Flow) -> Outlook { outlook(laid, eyeless(fl
 pub fn pieces_for(laid: Floor, flow: Flow) -> List<Piece> {
   :ready(pieces) = outlook_on(laid, flow) else return []
   pieces
+}
+
+pub fn gap_widths(report: Report) -> List<F64> {
+  report.gaps.wide.map(gap => gap.length().round_to(2))
 }
