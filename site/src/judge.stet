@@ -18,28 +18,11 @@ pub data Report {
 
 pub fn judge(laid: Floor, flow: Flow) -> Report {
   claim result.by_hand == laid.tiles.count(tile => tile.laid_by == :hand)
-  claim every shape in result.crooked { flow.is_crooked(shape) }
-  claim every tile in laid.tiles {
-    if tile.laid_by == :hand and flow.is_crooked(tile.piece.shape) {
-      result.crooked.has(tile.piece.shape)
-    }
-  }
 
-  // The player is charged only for tiles that they laid, and once for each.
-  claim every shape in result.crooked {
-    any tile in laid.tiles { tile.laid_by == :hand and tile.piece.shape == shape }
-  }
-
-  claim result.crooked.size
-    == laid.tiles.count(tile => tile.laid_by == :hand and flow.is_crooked(tile.piece.shape))
-
-  // The page's tiles in an old save may be astride, and they go unmarked and uncounted.
-  claim result.astride.size
-    == laid.tiles.count(tile => tile.laid_by == :hand and flow.is_astride(tile.piece.shape))
-  claim result.astride
-    == laid.tiles
-      .filter(tile => tile.laid_by == :hand and flow.is_astride(tile.piece.shape))
-      .map(tile => tile.piece.shape)
+  // The player is charged for just the tiles that they laid, and once for each. The page's tiles in
+  // an old save may be astride, and they go unmarked and uncounted.
+  claim result.crooked == crooked_by_hand(laid.tiles, flow)
+  claim result.astride == astride_by_hand(laid.tiles, flow)
   claim result.faulty == laid.tiles.count(tile => {
     tile.laid_by == :hand
       and (flow.is_crooked(tile.piece.shape) or flow.is_astride(tile.piece.shape))
@@ -53,10 +36,8 @@ pub fn judge(laid: Floor, flow: Flow) -> Report {
   var crooked = List<Shape>(), astride = List<Shape>()
   for at, tile in laid.tiles {
     invariant fine == laid.tiles[..at].count(done => is_fine(done, flow))
-    invariant astride
-      == laid.tiles[..at]
-        .filter(done => done.laid_by == :hand and flow.is_astride(done.piece.shape))
-        .map(done => done.piece.shape)
+    invariant crooked == crooked_by_hand(laid.tiles[..at], flow)
+    invariant astride == astride_by_hand(laid.tiles[..at], flow)
 
     if tile.laid_by != :hand { continue }
     shape = tile.piece.shape
@@ -68,6 +49,18 @@ pub fn judge(laid: Floor, flow: Flow) -> Report {
   }
 
   Report { by_hand, crooked, astride, faulty, fine, gaps: survey(laid) }
+}
+
+spec fn crooked_by_hand(tiles: [Tile], flow: Flow) -> [Shape] {
+  tiles
+    .filter(tile => tile.laid_by == :hand and flow.is_crooked(tile.piece.shape))
+    .map(tile => tile.piece.shape)
+}
+
+spec fn astride_by_hand(tiles: [Tile], flow: Flow) -> [Shape] {
+  tiles
+    .filter(tile => tile.laid_by == :hand and flow.is_astride(tile.piece.shape))
+    .map(tile => tile.piece.shape)
 }
 
 pub spec fn is_fine(tile: Tile, flow: Flow) -> Bool {
@@ -94,7 +87,11 @@ pub proof fn the_page_changes_no_count(before: Floor, after: Floor, flow: Flow) 
       and now.gaps.wide.size == was.gaps.wide.size
   }
 
-  prove after.tiles == before.tiles + after.tiles[before.tiles.size..]
+  spec added = after.tiles[before.tiles.size..]
+  prove after.tiles == before.tiles + added
+  prove crooked_by_hand(added, flow).is_empty() and astride_by_hand(added, flow).is_empty()
+  prove crooked_by_hand(after.tiles, flow) == crooked_by_hand(before.tiles, flow)
+  prove astride_by_hand(after.tiles, flow) == astride_by_hand(before.tiles, flow)
   prove as_player_left(after) == as_player_left(before)
 }
 
