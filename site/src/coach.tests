@@ -1,11 +1,10 @@
 import test_tabs { BoundingBox, BrowserTab, css, wait }
 import ./floor { Tile }
-import ./piece { Piece }
 import ./player {
   click_at, color_at, has_tile_at, open_floor, open_unreadable, open_with, scores, start_row,
   tile_count, unread_warning,
 }
-import ./samples { basalt_at, edging, floor_of }
+import ./samples { edging, floor_of, tile_at, tiles_at }
 import ./work { Work }
 
 with test_tabs
@@ -30,7 +29,7 @@ test "the coach counts down to a row, and points out a crooked tile" {
 }
 
 test "a row that's astride the outline can't be continued, and the coach says why" {
-  row = [(725.0, 133.0, 11.0), (747.0, 137.0, 14.0), (769.0, 143.0, 17.0)].map(it => basalt_at(it))
+  row = tiles_at([(725.0, 133.0, 11.0), (747.0, 137.0, 14.0), (769.0, 143.0, 17.0)])
   tab = open_with(Work(floor: floor_of(row)))
   expect tab.is_disabled("Continue the row")
   expect tab.texts(css(".coach"))
@@ -47,9 +46,9 @@ test "a row that's hemmed in can go no farther, and the coach mentions any white
   )
 
   places = [(536.0, 290.0, 0.0), (624.0, 290.0, 0.0), (100.0, 100.0, 0.0), (130.0, 100.0, 0.0)]
-  var laid = floor_of(places[..2 + strays].map(it => basalt_at(it)), laid_by: :page)
+  var laid = floor_of(tiles_at(places[..2 + strays]), laid_by: :page)
   for x in [558.0, 580.0, 602.0] {
-    expect laid.lay(Tile { piece: basalt_at((x, 290.0, 0.0)), laid_by: :hand })
+    expect laid.lay(Tile { piece: tile_at(x, 290.0), laid_by: :hand })
   }
 
   tab = open_with(Work(floor: laid))
@@ -75,7 +74,7 @@ test "tiles in the suggested frames start a row, which grows by as many as the c
 }
 
 test "a narrow row is previewed as narrow as it's then laid" {
-  tab = open_with(Work(floor: floor_of(edging.map(place => basalt_at(place, width: 10.0)))))
+  tab = open_with(Work(floor: floor_of(tiles_at(edging, width: 10.0))))
   wait(200ms)
 
   // The belly's outline is at y = 348 here.
@@ -89,11 +88,7 @@ test "a narrow row is previewed as narrow as it's then laid" {
 
 test "a row that passes the eye is previewed as it's then laid, with the eye's place bare" {
   set_time_limit(120s)
-  row = [(702.0, 356.0, 20.0), (724.0, 363.0, 19.0), (746.0, 371.0, 18.0)].map(place => Piece {
-    ..basalt_at(place),
-    stone: :lapis,
-  })
-
+  row = tiles_at([(702.0, 356.0, 20.0), (724.0, 363.0, 19.0), (746.0, 371.0, 18.0)], stone: :lapis)
   tab = open_with(Work(floor: floor_of(row)), posture: :diving)
   wait(200ms)
   promised = promised_tiles(tab)

@@ -5,28 +5,28 @@ import ./judge { judge }
 import ./piece { Pose, square }
 import ./plane { Segment, distance, heading, point, rectangle }
 import ./samples {
-  basalt_at, brick_at, disk, edging, floor_of, is_on_back, outlook_on, pieces_for, reach_across,
-  shape_of, shore, square_at,
+  disk, edging, floor_of, is_on_back, outlook_on, piece_of, pieces_for, reach_across, shore,
+  tile_at, tiles_at,
 }
 
 // Three squares in the second lane outside the disk.
 fn arc() -> List<Piece> {
   [0.0, 9.8, 19.6].map(degrees => {
     at = point(500.0, 350.0) + heading(degrees) * 133.0
-    square_at(at.x, at.y, degrees: degrees)
+    tile_at(at.x, at.y, degrees: degrees)
   })
 }
 
 test "a row within 4 mm of its lane goes on in the lane, and any other at its own level" {
   (start, rest) = each((363.1, 367.0), (362.9, 362.9), (370.9, 367.0), (371.1, 371.1))
-  pieces = pieces_for(floor_of([495.0, 517.0, 539.0].map(x => square_at(x, start))), shore())
+  pieces = pieces_for(floor_of([495.0, 517.0, 539.0].map(x => tile_at(x, start))), shore())
   expect not pieces.is_empty() and pieces.all(it => it.shape.center().y.is_near(rest, 0.1))
 }
 
 test "a row is trimmed to pass a neighbor, unless that would waste over three tenths of a tile" {
   (intrusion, is_laid) = each((4.0, true), (6.0, false))
-  wall = brick_at(300.0, 347.0 + intrusion, 100.0, 20.0)
-  laid = floor_of([wall] + [11.0, 33.0, 55.0].map(x => square_at(x, 367.0)))
+  wall = tile_at(300.0, 347.0 + intrusion, length: 100.0)
+  laid = floor_of([wall] + [11.0, 33.0, 55.0].map(x => tile_at(x, 367.0)))
   pieces = pieces_for(laid, shore())
   beside = pieces.filter(it => it.shape.center().x.is_near(300.0, 25.0))
   expect beside.is_empty() != is_laid and pieces.any(it => it.shape.center().x > 1000.0)
@@ -36,7 +36,7 @@ test "a row is trimmed to pass a neighbor, unless that would waste over three te
 }
 
 test "a row runs both ways to the frame, in its lane, and keeps its pattern" {
-  start = [square_at(495.0, 365.0), square_at(517.0, 365.0, stone: :teal), square_at(539.0, 365.0)]
+  start = [tile_at(495.0, 365.0), tile_at(517.0, 365.0, stone: :teal), tile_at(539.0, 365.0)]
   pieces = pieces_for(floor_of(start), shore())
   expect pieces.all(it => it.shape.center().y.is_near(367.0, 0.1))
 
@@ -57,7 +57,7 @@ test "a row goes right round a disk with no wide gap, and then has nowhere to go
 }
 
 test "a row stops at a tile that's in its way" {
-  laid = floor_of([300.0, 11.0, 33.0, 55.0].map(x => square_at(x, 367.0)))
+  laid = floor_of([300.0, 11.0, 33.0, 55.0].map(x => tile_at(x, 367.0)))
   pieces = pieces_for(laid, shore())
   expect pieces.size == 10 and pieces.all(it => it.shape.center().x < 290.0)
 }
@@ -66,7 +66,7 @@ test "a row keeps off the tiles that are strewn along it" (strays: List<(u8, i8,
   var laid = Floor()
   for (round, out, turn) in strays {
     at = point(500.0, 350.0) + heading(50.0 + F64(round)) * (133.0 + F64(out % 30))
-    _ = laid.lay(Tile { piece: square_at(at.x, at.y, degrees: F64(turn)), laid_by: :hand })
+    _ = laid.lay(Tile { piece: tile_at(at.x, at.y, degrees: F64(turn)), laid_by: :hand })
   }
 
   for start in arc() { expect laid.lay(Tile { piece: start, laid_by: :hand }) }
@@ -77,7 +77,7 @@ test "a row keeps off the tiles that are strewn along it" (strays: List<(u8, i8,
 
 test "each dolphin's first three places start a row that goes right round it" {
   dolphin = Dolphin(Posture.all[each(0..3)])
-  start = dolphin.first_places().map(place => Piece { shape: shape_of(place), stone: :basalt })
+  start = dolphin.first_places().map(place => piece_of(place))
   pieces = pieces_for(floor_of(start), dolphin.flow)
   expect pieces.all(it => dolphin.flow.outline.contains(it.shape.center()))
   for corner in dolphin.flow.outline.corners {
@@ -87,14 +87,14 @@ test "each dolphin's first three places start a row that goes right round it" {
 
 test "a pattern that's left halfway is taken up where it stopped" {
   pattern: List<Stone> = [:gold, :teal, :coral]
-  start = List.filled_by(4, i => square_at(77.0 + 22.0 * F64(i), 367.0, stone: pattern[i % 3]))
+  start = List.filled_by(4, i => tile_at(77.0 + 22.0 * F64(i), 367.0, stone: pattern[i % 3]))
   row = (pieces_for(floor_of(start), shore()) + start).sorted_by(it => it.shape.center().x)
   expect row.map(it => it.stone) == List.filled_by(48, i => pattern[i % 3])
 }
 
 test "a gap that a continued row leaves beside the player's tiles is ringed, and costs nothing" {
-  earlier = [100.0, 122.0, 144.0].map(x => square_at(x, 339.0))
-  var laid = floor_of(earlier + [495.0, 517.0, 539.0].map(x => square_at(x, 367.0)))
+  earlier = [100.0, 122.0, 144.0].map(x => tile_at(x, 339.0))
+  var laid = floor_of(earlier + [495.0, 517.0, 539.0].map(x => tile_at(x, 367.0)))
   laid.lay_for_page(pieces_for(laid, shore()))
   report = judge(laid, shore())
   expect report.joint_score() == 100 and report.gaps.left_by_page.size >= 3
@@ -103,10 +103,10 @@ test "a gap that a continued row leaves beside the player's tiles is ringed, and
 // How many tiles are added to a row that has to pass a line of others, which stick into its lane.
 fn count_past(length: F64, shift: F64, intrusion: F64) -> Int {
   line = List.filled_by(30, i => {
-    brick_at(200.0 + shift + (length + 2.0) * F64(i), 347.0 + intrusion, length, 20.0)
+    tile_at(200.0 + shift + (length + 2.0) * F64(i), 347.0 + intrusion, length: length)
   })
 
-  pieces_for(floor_of(line + [11.0, 33.0, 55.0].map(x => square_at(x, 367.0))), shore()).size
+  pieces_for(floor_of(line + [11.0, 33.0, 55.0].map(x => tile_at(x, 367.0))), shore()).size
 }
 
 test "a row is trimmed to pass a line of squares that are half a tile out of step with it" {
@@ -125,7 +125,7 @@ test "a row has no hole where it has three quarters of its lane, however its nei
 test "a row whose tiles would spill over the outline is cut back, and has no hole" {
   way = each(-1.0, 1.0)
   start = [(495.0, 7.5, 20.0), (539.0, 7.5, 20.0), (517.0, 2.0, 8.0)].map(
-    ((x, off, width)) => brick_at(x, 400.0 + way * off, 20.0, width)
+    ((x, off, width)) => tile_at(x, 400.0 + way * off, width: width)
   )
   pieces = pieces_for(floor_of(start), shore())
   expect pieces.size == 45 and pieces.all(it => reach_across(shore(), it.shape) <= 3.0)
@@ -143,7 +143,7 @@ fn is_sized(pieces: [Piece], flow: Flow, length: F64, width: F64) -> Bool {
 }
 
 test "half tiles that edge the back are continued in half tiles, and none is astride" {
-  start = edging.map(place => basalt_at(place, width: 10.0))
+  start = tiles_at(edging, width: 10.0)
   expect is_sized(on_back(start), leaping, 20.0, 10.0)
   expect on_back(start).all(it => -7.0 <= leaping.at(it.shape.center()).level <= -5.0)
 
@@ -156,8 +156,10 @@ test "half tiles that edge the back are continued in half tiles, and none is ast
 }
 
 test "quarters are continued in quarters, and aren't drawn to the middle of their lane" {
-  start = [(727.0, 126.0, 11.0), (738.0, 128.0, 14.0), (750.0, 131.0, 14.0)].map(
-    place => basalt_at(place, length: 10.0, width: 10.0)
+  start = tiles_at(
+    [(727.0, 126.0, 11.0), (738.0, 128.0, 14.0), (750.0, 131.0, 14.0)],
+    length: 10.0,
+    width: 10.0,
   )
   expect is_sized(on_back(start), leaping, 10.0, 10.0)
   expect on_back(start).all(it => 7.0 <= leaping.at(it.shape.center()).level <= 9.0)
@@ -166,23 +168,23 @@ test "quarters are continued in quarters, and aren't drawn to the middle of thei
 test "a row of mixed lengths goes on in the middle one" {
   (ends, middle) = each((20.0, 10.0), (10.0, 20.0))
   start = [
-    basalt_at((724.0, 78.0, 11.0), length: ends),
-    basalt_at((741.0, 81.0, 11.0), length: middle),
-    basalt_at((758.0, 85.0, 14.0), length: ends),
+    tile_at(724.0, 78.0, degrees: 11.0, length: ends),
+    tile_at(741.0, 81.0, degrees: 11.0, length: middle),
+    tile_at(758.0, 85.0, degrees: 14.0, length: ends),
   ]
 
   expect is_sized(on_back(start), leaping, ends, 20.0)
 }
 
 test "strips that are 5 mm wide are continued in 8" {
-  expect is_sized(on_back(edging.map(place => basalt_at(place, width: 5.0))), leaping, 20.0, 8.0)
+  expect is_sized(on_back(tiles_at(edging, width: 5.0)), leaping, 20.0, 8.0)
 }
 
 // Tiles of these lengths and widths, 2 mm apart and centered at this height.
 fn line_of(sizes: [(F64, F64)], y: F64) -> Floor {
   floor_of(List.filled_by(sizes.size, i => {
     left = 500.0 + sizes[..i].sum(size => size.0 + 2.0)
-    brick_at(left + sizes[i].0 / 2.0, y, sizes[i].0, sizes[i].1)
+    tile_at(left + sizes[i].0 / 2.0, y, length: sizes[i].0, width: sizes[i].1)
   }))
 }
 
@@ -214,7 +216,7 @@ test "a thin outline takes the tight bends in shorter tiles, and goes right roun
   start = dolphin.first_places().map(place => {
     reading = dolphin.flow.at(place.center())
     center = place.center() + reading.outward() * 5.0
-    Piece { shape: shape_of(rectangle(center, reading.direction, 20.0, 10.0)), stone: :basalt }
+    piece_of(rectangle(center, reading.direction, 20.0, 10.0))
   })
 
   row = (pieces_for(floor_of(start), dolphin.flow) + start).map(it => it.shape.polygon())
@@ -231,7 +233,7 @@ test "a row that hugs any dolphin's outline goes round it, and has no tile astri
   start = dolphin.first_places().map(place => {
     reading = dolphin.flow.at(place.center())
     center = place.center() + reading.outward() * (level - reading.level)
-    Piece { shape: shape_of(rectangle(center, reading.direction, 20.0, width)), stone: :basalt }
+    piece_of(rectangle(center, reading.direction, 20.0, width))
   })
 
   pieces = pieces_for(floor_of(start), dolphin.flow)
@@ -279,8 +281,9 @@ test "a wobbly row of strips goes on from both ends" {
 }
 
 test "a row of strips down the middle of the tail goes on from both ends" {
-  row = [(244.53, 433.25, -54.3), (253.97, 413.82, -64.7), (264.15, 394.88, -63.3)].map(
-    place => basalt_at(place, width: 5.0)
+  row = tiles_at(
+    [(244.53, 433.25, -54.3), (253.97, 413.82, -64.7), (264.15, 394.88, -63.3)],
+    width: 5.0,
   )
 
   pieces = pieces_for(floor_of(row), leaping)
@@ -299,13 +302,13 @@ fn wobbly_start(seed: u16) -> Floor {
     (y, degrees) = (364.0 + 6.0 * rng.float(), 23.0 * rng.float() - 11.5)
     turn = if rng.below(4) == 0 { degrees + 90.0 } else { degrees }
     while not laid.has_room_for(
-      basalt_at((x, y, turn), length: any_side + 2.0, width: thin_side + 2.0).shape
+      tile_at(x, y, degrees: turn, length: any_side + 2.0, width: thin_side + 2.0).shape
     ) {
       x += 0.5
     }
 
     _ = laid.lay(Tile {
-      piece: basalt_at((x, y, turn), length: any_side, width: thin_side),
+      piece: tile_at(x, y, degrees: turn, length: any_side, width: thin_side),
       laid_by: :hand,
     })
   }

@@ -3,7 +3,7 @@ import test_tabs { BrowserTab, TestColor, becomes_true, css, wait }
 import ./player {
   click_at, flood, open_floor, open_with, saved_work, scores, start_row, tile_count, tray,
 }
-import ./samples { basalt_at, floor_of, square_at }
+import ./samples { floor_of, tile_at }
 import ./saved { Saved, SavedTile }
 import ./work { Work }
 
@@ -65,7 +65,7 @@ test "a continued row, a finished floor and a reload leave the player's stone ex
 
 test "the Joints score is the same before finishing, after it, and after a reload" {
   set_time_limit(120s)
-  tab = open_with(Work(floor: floor_of([100.0, 122.0, 152.0].map(x => square_at(x, 100.0)))))
+  tab = open_with(Work(floor: floor_of([100.0, 122.0, 152.0].map(x => tile_at(x, 100.0)))))
   expect scores(tab)[1] == "Joints 50% 1 wide gap"
   flood(tab)
   expect scores(tab)[1] == "Joints 50% 1 wide gap" and tab.is_visible("You made 1 tight joint.")
@@ -138,7 +138,7 @@ test "finishing a second time can add a few tiles, and then the page doesn't ask
 
 test "a tile of the page's that an old save has on the eye outlasts a reload and a finish" {
   set_time_limit(120s)
-  on_eye = floor_of([basalt_at((849.0, 431.0, 0.0))], laid_by: :page)
+  on_eye = floor_of([tile_at(849.0, 431.0)], laid_by: :page)
   tab = open_with(Work(floor: on_eye), posture: :diving)
   expect tab.texts(css(".coach")) == ["Lay three tiles along a lane to start a row."]
   tab.reload()

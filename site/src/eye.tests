@@ -4,7 +4,7 @@ import ./floor { Floor }
 import ./piece { Piece, Stone }
 import ./plane { distance }
 import ./rows { outlook }
-import ./samples { basalt_at, floor_of, row_from_nape, square_at }
+import ./samples { floor_of, row_from_nape, tile_at, tiles_at }
 
 // The tiles that come within 20 mm of the eye's center.
 fn eye_of(laid: Floor, dolphin: Dolphin) -> List<Piece> {
@@ -34,7 +34,7 @@ test "after a row is continued past the eye, finishing sets it as on a bare floo
   )
 
   dolphin = Dolphin(posture)
-  row = continued(floor_of(places.map(place => basalt_at(place))), dolphin)
+  row = continued(floor_of(tiles_at(places)), dolphin)
   eye = eye_of(finished(row, dolphin), dolphin)
   expect eye.map(it => it.stone) == [Stone.basalt] + List.filled(8, Stone.marble)
   expect eye == eye_of(finished(Floor(), dolphin), dolphin)
@@ -43,7 +43,7 @@ test "after a row is continued past the eye, finishing sets it as on a bare floo
 test "a row goes on beyond the eye, even if the player has laid a tile there" {
   dolphin = Dolphin(:leaping)
   level = dolphin.flow.at(dolphin.eye).level
-  own = if each(false, true) { [square_at(dolphin.eye.x, dolphin.eye.y)] } else { List<Piece>() }
+  own = if each(false, true) { [tile_at(dolphin.eye.x, dolphin.eye.y)] } else { List<Piece>() }
 
   // The row can't come round from its other end, since a tile behind it is in the way.
   [behind, _, a, b, c] =

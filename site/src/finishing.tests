@@ -4,7 +4,7 @@ import ./flow { Extent }
 import ./joints { joints_of }
 import ./judge { judge }
 import ./rows { outlook }
-import ./samples { basalt_at, edging, floor_of, is_on_back, reach_across, row_from_nape, square_at }
+import ./samples { edging, floor_of, is_on_back, reach_across, row_from_nape, tile_at, tiles_at }
 
 fn has_tile_astride(laid: Floor, dolphin: Dolphin) -> Bool {
   laid.tiles.map(tile => tile.piece.shape).any(shape => {
@@ -48,7 +48,7 @@ test "each dolphin's eye has an unbroken rim of eight like pieces of marble" {
 test "finishing leaves the player's wide gap open" {
   set_time_limit(120s)
   dolphin = Dolphin(:leaping)
-  var laid = floor_of([square_at(580.0, 290.0), square_at(612.0, 290.0)])
+  var laid = floor_of([tile_at(580.0, 290.0), tile_at(612.0, 290.0)])
   laid.lay_for_page(rest_of(laid, dolphin, judge(laid, dolphin.flow).gaps.wide))
   expect laid.index_at(point(596.0, 290.0)) is none
   expect judge(laid, dolphin.flow).gaps.wide.size == 1
@@ -62,7 +62,7 @@ test "finishing hides no wide gap between turned squares" {
   )
 
   dolphin = Dolphin(:leaping)
-  var laid = floor_of(places.map(((x, y, degrees)) => square_at(x, y, degrees: degrees)))
+  var laid = floor_of(tiles_at(places))
   before = judge(laid, dolphin.flow)
   laid.lay_for_page(rest_of(laid, dolphin, before.gaps.wide))
   after = judge(laid, dolphin.flow)
@@ -109,7 +109,7 @@ fn is_even_row(row: [Piece]) -> Bool {
 
 test "finishing lays one even row behind half tiles that edge the back, in the body's colors" {
   set_time_limit(120s)
-  var laid = floor_of(edging.map(place => basalt_at(place, width: 10.0)))
+  var laid = floor_of(tiles_at(edging, width: 10.0))
   continue_row(edit laid)
   finish(edit laid)
   behind = on_back(laid, -22.0, -12.0)

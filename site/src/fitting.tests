@@ -1,6 +1,6 @@
 import ./dolphin { Dolphin }
 import ./piece { square }
-import ./samples { floor_of, shore, square_at }
+import ./samples { floor_of, shore, tile_at }
 
 fn lands_at(laid: Floor, x: F64, y: F64) -> Point? {
   pose = try settled(laid, shore(), square(:teal), Pose { at: point(x, y), degrees: 0.0 })
@@ -8,11 +8,11 @@ fn lands_at(laid: Floor, x: F64, y: F64) -> Point? {
 }
 
 test "a piece that has room stays where it's put" {
-  expect lands_at(floor_of([square_at(100.0, 100.0)]), 124.0, 103.0) == point(124.0, 103.0)
+  expect lands_at(floor_of([tile_at(100.0, 100.0)]), 124.0, 103.0) == point(124.0, 103.0)
 }
 
 test "a piece slides off a neighbor or the frame, but not far" {
-  laid = floor_of([square_at(100.0, 100.0)])
+  laid = floor_of([tile_at(100.0, 100.0)])
   expect lands_at(laid, 115.0, 103.0) == point(122.0, 103.0)
   expect lands_at(laid, 112.3, 103.0) == point(120.2, 103.0)
   expect lands_at(laid, 112.1, 103.0) is none
@@ -22,12 +22,12 @@ test "a piece slides off a neighbor or the frame, but not far" {
 }
 
 test "a piece squeezes into a slot that's too tight for proper joints" {
-  laid = floor_of([square_at(100.0, 100.0), square_at(141.0, 100.0)])
+  laid = floor_of([tile_at(100.0, 100.0), tile_at(141.0, 100.0)])
   expect lands_at(laid, 123.0, 100.0) == point(120.8, 100.0)
 }
 
 test "a piece that only just fits its slot has room there" {
-  laid = floor_of([square_at(100.0, 100.0), square_at(140.16, 100.0)])
+  laid = floor_of([tile_at(100.0, 100.0), tile_at(140.16, 100.0)])
   expect lands_at(laid, 120.08, 100.0) == point(120.08, 100.0)
 }
 
@@ -39,11 +39,11 @@ test "a piece slides 4 mm off the outline, to its own side, if that's enough" {
 }
 
 test "a piece stays astride if there's no room to slide to" {
-  expect lands_at(floor_of([square_at(500.0, 372.0)]), 500.0, 395.0) == point(500.0, 395.0)
+  expect lands_at(floor_of([tile_at(500.0, 372.0)]), 500.0, 395.0) == point(500.0, 395.0)
 }
 
 test "a piece that a neighbor pushes astride slides from where it's pushed to" {
-  laid = floor_of([square_at(480.0, 395.0)])
+  laid = floor_of([tile_at(480.0, 395.0)])
   expect lands_at(laid, 497.0, 395.0) == point(502.0, 391.0)
 }
 

@@ -1,6 +1,6 @@
 import ./dolphin { Dolphin, Posture }
 import ./plane { heading, point, rectangle }
-import ./samples { brick_at, disk, reach_across, shape_of, shore, square_at }
+import ./samples { disk, reach_across, shape_of, shore, tile_at }
 
 test "the flow circles a disk, inside it and out" (degrees: u16) {
   radius = each(60.0, 100.0, 250.0)
@@ -11,15 +11,15 @@ test "the flow circles a disk, inside it and out" (degrees: u16) {
 }
 
 test "the same square is straight in one place and crooked in another" {
-  expect not disk().is_crooked(square_at(500.0, 200.0).shape)
-  expect disk().is_crooked(square_at(600.0, 250.0).shape)
-  expect not disk().is_crooked(square_at(600.0, 250.0, degrees: 45.0).shape)
+  expect not disk().is_crooked(tile_at(500.0, 200.0).shape)
+  expect disk().is_crooked(tile_at(600.0, 250.0).shape)
+  expect not disk().is_crooked(tile_at(600.0, 250.0, degrees: 45.0).shape)
 }
 
 test "a square may be up to twelve degrees off, on any of its sides" {
   quarter = each(0..4)
   for (off, is_crooked) in [(11.5, false), (-11.5, false), (12.5, true), (-12.5, true)] {
-    tile = square_at(500.0, 300.0, degrees: 90.0 * F64(quarter) + off)
+    tile = tile_at(500.0, 300.0, degrees: 90.0 * F64(quarter) + off)
     expect shore().is_crooked(tile.shape) == is_crooked
   }
 }
@@ -72,16 +72,16 @@ test "round each dolphin, the flow is square to the way to the nearest of its ou
 test "a tile is astride if it reaches over 3 mm to both sides of the outline" {
   way = each(-1.0, 1.0)
   for (off, is_astride) in [(0.0, true), (6.9, true), (7.1, false), (11.0, false), (50.0, false)] {
-    tile = square_at(500.0, 400.0 + way * off).shape
+    tile = tile_at(500.0, 400.0 + way * off).shape
     expect shore().is_astride(tile) == is_astride and not shore().is_crooked(tile)
   }
 
-  expect not shore().is_astride(brick_at(500.0, 400.0 + way * 0.1, 20.0, 6.0).shape)
-  expect shore().is_astride(brick_at(500.0, 400.0, 20.0, 6.2).shape)
+  expect not shore().is_astride(tile_at(500.0, 400.0 + way * 0.1, width: 6.0).shape)
+  expect shore().is_astride(tile_at(500.0, 400.0, width: 6.2).shape)
 }
 
 test "the flipper's tip puts a square astride, though none of its corners is inside" {
-  (flow, tile) = (dolphins[0], square_at(636.0, 448.0, degrees: 45.0).shape)
+  (flow, tile) = (dolphins[0], tile_at(636.0, 448.0, degrees: 45.0).shape)
   expect tile.polygon().corners.all(corner => flow.at(corner).level > -1.0)
   expect flow.is_astride(tile) and not flow.is_crooked(tile)
 }

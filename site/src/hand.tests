@@ -4,7 +4,7 @@ import ./floor { Maker }
 import ./judge { judge }
 import ./plane { distance }
 import ./player { click_at, open_floor, open_with, point_at, saved_work, scores, tile_count, tray }
-import ./samples { basalt_at, floor_of, shape_of, triangle_at }
+import ./samples { floor_of, piece_of, tile_at, tiles_at, triangle_at }
 import ./work { Work }
 
 with test_tabs
@@ -18,7 +18,7 @@ fn lift(tab: BrowserTab, x: F64, y: F64) {
 
 // A lifted square is held exactly where it lay, which a pointer couldn't manage.
 fn open_holding(x: F64, y: F64, turn: Int, posture: Posture = :leaping) -> BrowserTab {
-  tab = open_with(Work(floor: floor_of([basalt_at((x, y, 0.0))])), posture: posture)
+  tab = open_with(Work(floor: floor_of([tile_at(x, y)])), posture: posture)
   lift(tab, x, y)
   tab.type("Turn", "{turn}")
   tab
@@ -70,7 +70,7 @@ test "the button and T give the same piece" {
 test "an astride row is mended by lifting, trimming and pressing each tile" {
   set_time_limit(120s)
   places = [(725.0, 135.0, 11.0), (747.0, 140.0, 14.0), (769.0, 146.0, 17.0)]
-  tab = open_with(Work(floor: floor_of(places.map(place => basalt_at(place)))))
+  tab = open_with(Work(floor: floor_of(tiles_at(places))))
   expect scores(tab)[0] == "Flow 0% 0 crooked 3 astride"
   expect tab.has_text(css(".coach"), "Lift it, and move it to one side or trim it.")
   for (x, y, _) in places {
@@ -138,7 +138,7 @@ test "the tiles around a piece neither change its trim nor push it off its place
   expected = saved_work(alone)
 
   // The square has no room between these, and the first leaves its upper part only a thin joint.
-  others = [(580.0, 325.3, 0.0), (580.0, 364.0, 0.0)].map(it => basalt_at(it))
+  others = tiles_at([(580.0, 325.3, 0.0), (580.0, 364.0, 0.0)])
   tab = open_trimmed_among(others)
   expect saved_work(tab).floor == floor_of(others)
   tab.click("Press it in")
@@ -148,7 +148,7 @@ test "the tiles around a piece neither change its trim nor push it off its place
 
 test "a trimmed piece that still has no room stays where it lay, until it's moved" {
   set_time_limit(120s)
-  others = [(580.0, 328.0, 0.0), (580.0, 366.0, 0.0)].map(it => basalt_at(it))
+  others = tiles_at([(580.0, 328.0, 0.0), (580.0, 366.0, 0.0)])
   tab = open_trimmed_among(others)
   expect tab.is_disabled("Press it in") and not tab.is_visible("Astride the outline")
   expect saved_work(tab).floor == floor_of(others) and tray(tab).size == 2
@@ -180,7 +180,8 @@ test "one Undo takes a trim back, Redo makes it again, and a reload keeps it" {
   set_time_limit(120s)
 
   // The second is the triangle that takes two nips, over the tip of a fluke.
-  (whole, nips) = each((basalt_at((724.0, 135.0, 12.0)), 1), (triangle_at(50.6, 521.7, 216.0), 2))
+  (whole, nips) =
+    each((tile_at(724.0, 135.0, degrees: 12.0), 1), (triangle_at(50.6, 521.7, 216.0), 2))
 
   tab = open_with(Work(floor: floor_of([whole])))
   lift(tab, whole.shape.center().x, whole.shape.center().y)
@@ -286,7 +287,7 @@ test "a tile that slid into place is lifted and pressed back with the very corne
 }
 
 test "a tile that's lifted with L doesn't jump to the pointer, and can be trimmed where it lay" {
-  tab = open_with(Work(floor: floor_of([basalt_at((724.0, 135.0, 12.0))])))
+  tab = open_with(Work(floor: floor_of([tile_at(724.0, 135.0, degrees: 12.0)])))
   lift_by(tab, :key, 728.0, 130.0)
   expect tile_count(tab) == 0 and tab.is_visible("Astride the outline")
   for key in ["t", "enter"] { tab.press(key) }
@@ -304,7 +305,7 @@ test "any tile that's lifted and pressed straight back lies exactly where it did
   set_time_limit(240s)
   (crowding, lifting, pressing) = (each(Crowding.all), each(Lifting.all), each(Pressing.all))
   laid_by = if Int(lifting) == Int(pressing) { Maker.page } else { Maker.hand }
-  shape = basalt_at((0.0, 0.0, 7.0 + 20.0 * F64(Int(lifting))), length: 14.0).shape.polygon()
+  shape = tile_at(0.0, 0.0, degrees: 7.0 + 20.0 * F64(Int(lifting)), length: 14.0).shape.polygon()
   (right, room) = (shape.reach(point(1.0, 0.0)), 0.05 + 0.4 * F64(Int(pressing)))
   at = match crowding {
     :neighbor => point(290.0 - right - room, 100.0)
@@ -312,8 +313,8 @@ test "any tile that's lifted and pressed straight back lies exactly where it did
     :frame => point(1056.0 - right - room, 100.0)
   }
 
-  tile = Piece { shape: shape_of(shape.moved(at)), stone: :teal }
-  neighbor = basalt_at((300.0, 100.0, 0.0))
+  tile = piece_of(shape.moved(at), stone: :teal)
+  neighbor = tile_at(300.0, 100.0)
   tab = open_with(Work(floor: floor_of([neighbor, tile], laid_by: laid_by)))
   lift_by(tab, lifting, at.x + 2.0, at.y - 2.0)
   expect tile_count(tab) == 1
@@ -328,7 +329,7 @@ test "any tile that's lifted and pressed straight back lies exactly where it did
 
 test "a lifted tile slides like any held piece once it's been moved or turned, even back again" {
   set_time_limit(120s)
-  tab = open_with(Work(floor: floor_of([100.0, 120.5].map(x => basalt_at((x, 100.0, 0.0))))))
+  tab = open_with(Work(floor: floor_of([100.0, 120.5].map(x => tile_at(x, 100.0)))))
   lift_by(tab, :key, 123.0, 102.0)
   for key in each(["left", "right", "enter"], ["q", "e", "enter"]) { tab.press(key) }
   expect distance(centers(tab)[1], point(122.0, 100.0)) < 0.01
@@ -337,7 +338,7 @@ test "a lifted tile slides like any held piece once it's been moved or turned, e
 test "a lifted tile follows the pointer once that moves, and goes back if it leaves the floor" {
   set_time_limit(120s)
   (way, is_leaving) = (each(Lifting.all), each(false, true))
-  tab = open_with(Work(floor: floor_of([100.0, 120.5].map(x => basalt_at((x, 100.0, 0.0))))))
+  tab = open_with(Work(floor: floor_of([100.0, 120.5].map(x => tile_at(x, 100.0)))))
   lift_by(tab, way, 123.0, 102.0)
   point_at(tab, 300.0, 100.0)
   if is_leaving { tab.hover(css("#nippers")) }

@@ -1,6 +1,6 @@
 import test_tabs { css }
 import ./player { open_floor, open_with, point_at, scores, tile_count, tray }
-import ./samples { brick_at }
+import ./samples { tile_at }
 import ./work { Work }
 
 with test_tabs
@@ -58,7 +58,7 @@ test "Redo's key leaves a nipped piece in the hand if there's nothing to redo" {
 
 test "a key does nothing while its button is disabled" {
   (button, key) = each(("Undo", "ctrl+z"), ("Redo", "ctrl+shift+z"), ("Continue the row", "c"))
-  tab = open_with(Work(tray: [brick_at(0.0, 0.0, 10.0, 20.0)]))
+  tab = open_with(Work(tray: [tile_at(0.0, 0.0, length: 10.0, stone: :gold)]))
   tab.click(css(".tray button"))
   tab.press_in(css(".stage"), "up")
   before = tab.screen()

@@ -1,4 +1,4 @@
-import ./samples { corners_at, square_at }
+import ./samples { corners_at, piece_around, tile_at }
 
 fn cut(x1: F64, y1: F64, x2: F64, y2: F64) -> Segment {
   Segment { from: point(x1, y1), to: point(x2, y2) }
@@ -17,7 +17,7 @@ test "a nip from corner to corner gives two triangles" {
 
 test "a square that was lifted at any angle still gives two triangles" {
   for degrees in 0..90 {
-    lifted = square_at(100.123, 100.456, degrees: F64(degrees))
+    lifted = tile_at(100.123, 100.456, degrees: F64(degrees))
     (one, other) = lifted.nipped(lifted.line_of(:diagonal))
     expect one.shape.corners.size == 3 and other.shape.corners.size == 3
   }
@@ -26,7 +26,7 @@ test "a square that was lifted at any angle still gives two triangles" {
 test "a cut that all but meets a corner leaves that corner on both parts" {
   corners =
     corners_at([(630, -1000), (1000, -1000), (1000, -729), (875, -367), (-141, -242), (-424, -678)])
-  whole = Piece { shape: Shape.around(corners) else panic("not a shape"), stone: :gold }
+  whole = piece_around(corners)
   from = whole.shape.center() + heading(137.0).perpendicular()
   (one, other) = whole.nipped(Segment { from, to: from + heading(137.0) })
   expect one.shape.corners.has(corners[0]) and other.shape.corners.has(corners[0])
@@ -55,7 +55,7 @@ test "a chip off a corner is measured from the cut to its tip" {
 // The strip along this triangle's base would have 36 of its 50 mm².
 test "the larger part mustn't be a sliver either" {
   corners = corners_at([(0, 0), (2000, 0), (1000, 500)])
-  whole = Piece { shape: Shape.around(corners) else panic("not a shape"), stone: :gold }
+  whole = piece_around(corners)
   expect whole.nipped(cut(0.0, 2.5, 1.0, 2.5)) succeeds
   expect whole.nipped(cut(0.0, 2.4, 1.0, 2.4)) fails NipRefusal.too_thin
 }

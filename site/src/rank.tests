@@ -2,19 +2,19 @@ import ./judge { judge }
 import ./ownership { Gaps }
 import ./piece { Piece }
 import ./plane { Segment, point }
-import ./samples { brick_at, floor_of, shore, square_at }
+import ./samples { floor_of, shore, tile_at }
 
 // The first ten tiles of a row are halves, which are as many fine tiles as any rank takes.
 fn row_of(count: Size, left: F64, y: F64, spacing: F64) -> List<Piece> {
   List.filled_by(
     count,
-    i => brick_at(left + spacing * F64(i), y, 20.0, if i < 10 { 10.0 } else { 20.0 }),
+    i => tile_at(left + spacing * F64(i), y, width: if i < 10 { 10.0 } else { 20.0 }),
   )
 }
 
 fn rank_for(straight: Size, crooked: Size = 0, spacing: F64 = 22.0) -> Rank {
   row = row_of(straight, 12.0, 100.0, spacing)
-  strays = List.filled_by(crooked, i => square_at(100.0 + 60.0 * F64(i), 300.0, degrees: 30.0))
+  strays = List.filled_by(crooked, i => tile_at(100.0 + 60.0 * F64(i), 300.0, degrees: 30.0))
   rank_of(judge(floor_of(row + strays), shore()))
 }
 
@@ -30,7 +30,7 @@ fn rank_with(crooked: Size, wide: Size) -> Rank {
   gap = Segment { from: point(0.0, 0.0), to: point(8.0, 0.0) }
   rank_of(Report {
     by_hand: 1000,
-    crooked: List.filled(crooked, square_at(0.0, 0.0).shape),
+    crooked: List.filled(crooked, tile_at(0.0, 0.0).shape),
     astride: [],
     faulty: crooked,
     fine: min(10, 1000 - crooked),
@@ -53,7 +53,7 @@ test rank_with {
 fn rank_by_joints(tiles: Size, tight: Size) -> Rank {
   row = row_of(tight + 1, 50.0, 50.0, 22.0)
   apart = List.filled_by(tiles - row.size, i => {
-    square_at(50.0 + 50.0 * F64(i % 15), 100.0 + 50.0 * F64(i / 15))
+    tile_at(50.0 + 50.0 * F64(i % 15), 100.0 + 50.0 * F64(i / 15))
   })
 
   rank_of(judge(floor_of(row + apart), shore()))
@@ -70,10 +70,10 @@ test rank_by_joints {
 
 // Of 45 straight tiles, 31 make a row and the rest lie apart. The last one is at this height.
 fn standing_with(halves: Size, y: F64) -> (Int?, Int, Rank) {
-  row = List.filled_by(31, i => square_at(50.0 + 22.0 * F64(i), 50.0))
+  row = List.filled_by(31, i => tile_at(50.0 + 22.0 * F64(i), 50.0))
   apart = List.filled_by(14, i => {
     height = if i >= 14 - halves { 10.0 } else { 20.0 }
-    brick_at(50.0 + 50.0 * F64(i), if i == 13 { y } else { 150.0 }, 20.0, height)
+    tile_at(50.0 + 50.0 * F64(i), if i == 13 { y } else { 150.0 }, width: height)
   })
 
   report = judge(floor_of(row + apart), shore())

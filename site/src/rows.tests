@@ -2,48 +2,48 @@ import random
 import ./judge { judge }
 import ./piece { Pose, square }
 import ./plane { Polygon, heading, point }
-import ./samples { brick_at, floor_of, outlook_on, pieces_for, shape_of, shore, square_at }
+import ./samples { floor_of, outlook_on, piece_of, pieces_for, shore, tile_at }
 
 test "a row needs three straight, close, level tiles that were laid by hand" {
-  (first, second) = (square_at(100.0, 367.0), square_at(123.0, 367.0))
+  (first, second) = (tile_at(100.0, 367.0), tile_at(123.0, 367.0))
   expect outlook_on(Floor(), shore()) == :unstarted
   expect outlook_on(floor_of([first, second]), shore()) == :short(2)
-  expect outlook_on(floor_of([first, second, square_at(146.0, 367.0)]), shore()) is :ready(_)
-  expect outlook_on(floor_of([first, square_at(146.0, 367.0), second]), shore()) is :ready(_)
+  expect outlook_on(floor_of([first, second, tile_at(146.0, 367.0)]), shore()) is :ready(_)
+  expect outlook_on(floor_of([first, tile_at(146.0, 367.0), second]), shore()) is :ready(_)
 
-  for stray in [square_at(149.0, 367.0), square_at(146.0, 360.0), square_at(123.0, 345.0)] {
+  for stray in [tile_at(149.0, 367.0), tile_at(146.0, 360.0), tile_at(123.0, 345.0)] {
     expect outlook_on(floor_of([first, second, stray]), shore()) == :short(1)
   }
 
-  askew = square_at(147.0, 367.0, degrees: 15.0)
+  askew = tile_at(147.0, 367.0, degrees: 15.0)
   expect outlook_on(floor_of([first, second, askew]), shore()) == :crooked
   expect outlook_on(floor_of([askew, first, second]), shore()) == :short(2)
 
   var mixed = floor_of([first, second])
-  mixed.lay_for_page([square_at(146.0, 367.0)])
+  mixed.lay_for_page([tile_at(146.0, 367.0)])
   expect outlook_on(mixed, shore()) == :short(2)
 }
 
 test "a row's tiles may be up to 6 mm out of level" {
   way = each(-1.0, 1.0)
-  pair = [square_at(100.0, 367.0), square_at(123.0, 367.0)]
+  pair = [tile_at(100.0, 367.0), tile_at(123.0, 367.0)]
   for (drift, is_row) in [(5.9, true), (6.1, false)] {
     // The last tile is narrow, so that it faces its neighbor squarely either way.
-    laid = floor_of(pair + [brick_at(146.0, 367.0 + way * drift, 20.0, 8.0)])
+    laid = floor_of(pair + [tile_at(146.0, 367.0 + way * drift, width: 8.0)])
     expect (outlook_on(laid, shore()) is :ready(_)) == is_row
   }
 }
 
 test "a strip between two squares is part of their row" {
-  strip = brick_at(122.0, 367.0, 20.0, 8.0)
-  expect outlook_on(floor_of([square_at(100.0, 367.0), strip, square_at(144.0, 367.0)]), shore())
+  strip = tile_at(122.0, 367.0, width: 8.0)
+  expect outlook_on(floor_of([tile_at(100.0, 367.0), strip, tile_at(144.0, 367.0)]), shore())
     is :ready(_)
 }
 
 test "a tile that faces another with two edges doesn't count it twice" {
   corners = [point(495.0, 364.0), point(505.0, 364.0), point(500.0, 368.0)]
-  chip = Piece { shape: shape_of(Polygon { corners }), stone: :gold }
-  expect outlook_on(floor_of([brick_at(500.0, 370.3, 20.0, 2.6), chip]), shore()) is :short(_)
+  chip = piece_of(Polygon { corners })
+  expect outlook_on(floor_of([tile_at(500.0, 370.3, width: 2.6), chip]), shore()) is :short(_)
 }
 
 // Three parts of squares, each 1.5 mm beyond the last, and up to 4 mm out of level.
@@ -57,7 +57,7 @@ fn nipped_start(seed: u16) -> Floor {
     level = part.outline_at(Pose { at: point(0.0, 365.0 + 4.0 * rng.float()), degrees: 0.0 })
     outline = level.moved(point(left + level.reach(point(-1.0, 0.0)), 0.0))
     left = outline.reach(point(1.0, 0.0)) + 1.5
-    row.push(Piece { shape: shape_of(outline), stone: :gold })
+    row.push(piece_of(outline))
   }
 
   floor_of(row)
@@ -75,11 +75,11 @@ test "any three pieces in line that the judge finds straight and tight are conti
 }
 
 test "a tile that's astride is no part of a row" {
-  (first, second) = (square_at(100.0, 392.0), square_at(123.0, 392.0))
-  expect outlook_on(floor_of([first, second, square_at(146.0, 392.9)]), shore()) is :ready(_)
+  (first, second) = (tile_at(100.0, 392.0), tile_at(123.0, 392.0))
+  expect outlook_on(floor_of([first, second, tile_at(146.0, 392.9)]), shore()) is :ready(_)
 
-  astride = square_at(146.0, 393.1)
+  astride = tile_at(146.0, 393.1)
   expect outlook_on(floor_of([first, second, astride]), shore()) == :astride
   expect outlook_on(floor_of([astride, first, second]), shore()) == :short(2)
-  expect outlook_on(floor_of([square_at(146.0, 400.0, degrees: 30.0)]), shore()) == :crooked
+  expect outlook_on(floor_of([tile_at(146.0, 400.0, degrees: 30.0)]), shore()) == :crooked
 }

@@ -32,25 +32,44 @@ pub fn corners_at(spots: [(Coordinate, Coordinate)]) -> List<Corner> {
 
 pub fn shape_of(outline: Polygon) -> Shape { Shape.nearest(outline) else panic("not a shape") }
 
-pub fn square_at(x: F64, y: F64, degrees: F64 = 0.0, stone: Stone = :gold) -> Piece {
-  Piece { shape: shape_of(rectangle(point(x, y), heading(degrees), 20.0, 20.0)), stone }
+pub fn piece_of(outline: Polygon, stone: Stone = :basalt) -> Piece {
+  Piece { shape: shape_of(outline), stone }
 }
 
-pub fn brick_at(x: F64, y: F64, width: F64, height: F64, stone: Stone = :gold) -> Piece {
-  Piece { shape: shape_of(rectangle(point(x, y), heading(0.0), width, height)), stone }
+// The corners are in hundredths of a millimeter.
+pub fn piece_around(corners: [Corner], stone: Stone = :basalt) -> Piece {
+  Piece { shape: Shape.around(corners) else panic("not a shape"), stone }
 }
 
-// A tile as the tickets give one: its center, its clockwise turn, and its length and width.
-pub fn basalt_at(place: (F64, F64, F64), length: F64 = 20.0, width: F64 = 20.0) -> Piece {
-  outline = rectangle(point(place.0, place.1), heading(place.2), length, width)
-  Piece { shape: shape_of(outline), stone: :basalt }
+// A rectangle with this center and this clockwise turn. Upright, its length runs left to right.
+pub fn tile_at(
+  x: F64,
+  y: F64,
+  degrees: F64 = 0.0,
+  length: F64 = 20.0,
+  width: F64 = 20.0,
+  stone: Stone = :basalt,
+) -> Piece {
+  piece_of(rectangle(point(x, y), heading(degrees), length, width), stone: stone)
+}
+
+// Each place is a center and a turn, as the tickets give them.
+pub fn tiles_at(
+  places: [(F64, F64, F64)],
+  length: F64 = 20.0,
+  width: F64 = 20.0,
+  stone: Stone = :basalt,
+) -> List<Piece> {
+  places.map(((x, y, degrees)) => {
+    tile_at(x, y, degrees: degrees, length: length, width: width, stone: stone)
+  })
 }
 
 // Half of a basalt square that was nipped diagonally, with its center at this spot.
 pub fn triangle_at(x: F64, y: F64, degrees: F64) -> Piece {
   corners = [point(-40.0, -20.0), point(20.0, -20.0), point(20.0, 40.0)]
   spots = corners.map(corner => point(x, y) + (corner / 3.0).rotate(heading(degrees)))
-  Piece { shape: shape_of(Polygon { corners: spots }), stone: :basalt }
+  piece_of(Polygon { corners: spots })
 }
 
 // The lesser of how far a tile's rim reaches inside the outline and outside it, found the slow way.
@@ -87,7 +106,7 @@ pub fn row_from_nape(
     reading = dolphin.flow.at(spot)
     spot += reading.outward() * (level - reading.level)
     outline = rectangle(spot, reading.direction, length, width)
-    row.push(Piece { shape: shape_of(outline), stone: :basalt })
+    row.push(piece_of(outline))
     spot += reading.direction * (length + 2.5)
   }
 

@@ -2,7 +2,7 @@ import test_tabs { css, wait }
 import ./dolphin { Dolphin }
 import ./judge { judge }
 import ./player { click_at, color_at, open_floor, open_with, point_at, saved_work, scores }
-import ./samples { basalt_at, brick_at, floor_of, square_at }
+import ./samples { floor_of, tile_at, tiles_at }
 import ./work { Work }
 
 with test_tabs
@@ -28,9 +28,9 @@ test "a crooked tile and a wide gap are each counted, and marked where they are"
 }
 
 test "the player's astride tiles are crossed and counted, and those of the page's aren't" {
-  row = [(725.0, 133.0, 11.0), (747.0, 137.0, 14.0), (769.0, 143.0, 17.0)].map(it => basalt_at(it))
+  row = tiles_at([(725.0, 133.0, 11.0), (747.0, 137.0, 14.0), (769.0, 143.0, 17.0)])
   var laid = floor_of(row)
-  laid.lay_for_page([square_at(580.0, 348.0)])
+  laid.lay_for_page([tile_at(580.0, 348.0)])
   tab = open_with(Work(floor: laid))
   wait(200ms)
   expect scores(tab)
@@ -43,7 +43,7 @@ test "the player's astride tiles are crossed and counted, and those of the page'
 }
 
 test "the count of astride tiles doesn't move the floor when it appears" {
-  tab = open_with(Work(floor: floor_of([square_at(580.0, 290.0)])))
+  tab = open_with(Work(floor: floor_of([tile_at(580.0, 290.0)])))
   tab.resize(each(360, 900, 1000, 1280), 800)
   before = tab.bounding_box(css(".stage"))
   click_at(tab, 580.0, 348.0)
@@ -51,8 +51,8 @@ test "the count of astride tiles doesn't move the floor when it appears" {
 }
 
 test "a wide gap is still ringed in amber once the page has covered it" {
-  var laid = floor_of([580.0, 612.0].map(x => square_at(x, 290.0)))
-  laid.lay_for_page([brick_at(596.0, 290.0, 8.0, 20.0)])
+  var laid = floor_of([580.0, 612.0].map(x => tile_at(x, 290.0)))
+  laid.lay_for_page([tile_at(596.0, 290.0, length: 8.0)])
   tab = open_with(Work(floor: laid))
   wait(200ms)
   ring = color_at(tab, "#overlay", 602.0, 290.0)
@@ -60,7 +60,7 @@ test "a wide gap is still ringed in amber once the page has covered it" {
 }
 
 test "a tile of the page's that's lifted and pressed again earns its joints" {
-  row = [558.0, 580.0, 602.0].map(x => square_at(x, 290.0))
+  row = [558.0, 580.0, 602.0].map(x => tile_at(x, 290.0))
   tab = open_with(Work(floor: floor_of(row, laid_by: :page)))
   expect scores(tab)[1..] == ["Joints – 0 wide gaps", "By hand 0 of 3 laid"]
   tab.click("Lift")
@@ -90,7 +90,7 @@ test "the close view says of a borderline piece what the judge will say" {
   )
 
   // A lifted square is held exactly where it lay, which a pointer couldn't manage.
-  tab = open_with(Work(floor: floor_of([square_at(x, y)])))
+  tab = open_with(Work(floor: floor_of([tile_at(x, y)])))
   tab.click("Lift")
   click_at(tab, x, y)
   tab.type("Turn", degrees)
@@ -103,7 +103,7 @@ test "the close view says that a piece is astride just when it's then counted so
   (y, is_astride, score) =
     each((139.0, false, "Flow 100% 0 crooked"), (135.0, true, "Flow 0% 0 crooked 1 astride"))
 
-  tab = open_with(Work(floor: floor_of([square_at(724.0, y)])))
+  tab = open_with(Work(floor: floor_of([tile_at(724.0, y)])))
   tab.click("Lift")
   click_at(tab, 724.0, y)
   tab.type("Turn", "12")
@@ -128,7 +128,7 @@ test "the needle is green along a straight piece, and red along a crooked one" {
 
 test "a wide gap that a continued row covers still costs the Joints score" {
   places = [(102.0, 57.0, -47.0), (113.7, 42.2, -84.0), (114.2, 25.8, -81.0)]
-  tab = open_with(Work(floor: floor_of(places.map(it => basalt_at(it, length: 14.0, width: 14.0)))))
+  tab = open_with(Work(floor: floor_of(tiles_at(places, length: 14.0, width: 14.0))))
   expect scores(tab)[1..] == ["Joints 66% 1 wide gap", "By hand 3 of 3 laid"]
   tab.click("Continue the row")
   expect scores(tab)[1..] == ["Joints 66% 1 wide gap", "By hand 3 of 14 laid"]
@@ -139,6 +139,6 @@ test "a wide gap that a continued row covers still costs the Joints score" {
 
 test "a gap isn't judged if its tiles are over half a side out of step" {
   (y, score) = each((109.0, "Joints 0% 1 wide gap"), (111.0, "Joints – 0 wide gaps"))
-  tab = open_with(Work(floor: floor_of([square_at(100.0, 100.0), square_at(130.0, y)])))
+  tab = open_with(Work(floor: floor_of([tile_at(100.0, 100.0), tile_at(130.0, y)])))
   expect scores(tab)[1] == score
 }

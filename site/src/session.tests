@@ -4,7 +4,7 @@ import ./player {
   click_at, color_at, flood, has_tile_at, open_floor, open_unreadable, point_at, scores, start_row,
   tile_count, tray, unread_warning,
 }
-import ./samples { floor_of, square_at }
+import ./samples { floor_of, tile_at }
 
 with test_tabs
 
@@ -84,7 +84,7 @@ test "a new floor has the chosen dolphin and nothing on it, unless the player th
 
 // Another tab saves a floor with one tile, while this one is frozen.
 fn save_unheard(tab: BrowserTab) -> Text {
-  text = json.encode(Saved(:leaping, Work(floor: floor_of([square_at(100.0, 100.0)]))))
+  text = json.encode(Saved(:leaping, Work(floor: floor_of([tile_at(100.0, 100.0)]))))
   tab.store(:local, "mosaic", text, is_heard: false)
   text
 }

@@ -1,20 +1,16 @@
 import ./plane { heading, rectangle }
-import ./samples { corners_at }
-
-fn square(x: F64, y: F64, degrees: F64) -> Shape {
-  Shape.nearest(rectangle(point(x, y), heading(degrees), 20.0, 20.0)) else panic("out of range")
-}
+import ./samples { corners_at, tile_at }
 
 test "squares that touch aren't apart, and a hair's width is enough" {
-  expect not are_apart(square(0.0, 0.0, 0.0), square(20.0, 0.0, 0.0))
-  expect are_apart(square(0.0, 0.0, 0.0), square(20.01, 0.0, 0.0))
-  expect not are_apart(square(0.0, 0.0, 0.0), square(0.0, 0.0, 45.0))
+  expect not are_apart(tile_at(0.0, 0.0).shape, tile_at(20.0, 0.0).shape)
+  expect are_apart(tile_at(0.0, 0.0).shape, tile_at(20.01, 0.0).shape)
+  expect not are_apart(tile_at(0.0, 0.0).shape, tile_at(0.0, 0.0, degrees: 45.0).shape)
 }
 
 test "a diamond can sit off a square's corner, inside its bounds" {
-  expect are_apart(square(0.0, 0.0, 0.0), square(17.2, 17.2, 45.0))
-  expect are_apart(square(17.2, 17.2, 45.0), square(0.0, 0.0, 0.0))
-  expect not are_apart(square(0.0, 0.0, 0.0), square(17.0, 17.0, 45.0))
+  expect are_apart(tile_at(0.0, 0.0).shape, tile_at(17.2, 17.2, degrees: 45.0).shape)
+  expect are_apart(tile_at(17.2, 17.2, degrees: 45.0).shape, tile_at(0.0, 0.0).shape)
+  expect not are_apart(tile_at(0.0, 0.0).shape, tile_at(17.0, 17.0, degrees: 45.0).shape)
 }
 
 test "a speck, or a polygon that's nowhere, has no shape" {

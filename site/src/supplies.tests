@@ -1,7 +1,7 @@
 import test_tabs { BrowserTab, becomes_true, css }
 import ./piece { Stone }
 import ./player { click_at, open_floor, open_with, tile_count, tray }
-import ./samples { brick_at }
+import ./samples { tile_at }
 import ./work { Work }
 
 with test_tabs
@@ -36,8 +36,9 @@ test "every part of many nips is in the tray after a reload, and can be picked u
 
 test "the oldest of a thousand pieces can be scrolled to and laid, and the rest are kept" {
   set_time_limit(120s)
-  oldest = brick_at(0.0, 0.0, 7.0, 20.0, stone: :coral)
-  tab = open_with(Work(tray: [oldest] + List.filled(999, brick_at(0.0, 0.0, 10.0, 10.0))))
+  oldest = tile_at(0.0, 0.0, length: 7.0, stone: :coral)
+  quarter = tile_at(0.0, 0.0, length: 10.0, width: 10.0, stone: :gold)
+  tab = open_with(Work(tray: [oldest] + List.filled(999, quarter)))
   tab.scroll_by(css(".tray"), 0.0, 100_000.0)
   expect becomes_true(2s, () => is_in_sight(tab, ".tray button:last-of-type"))
   tab.click(css(".tray button:last-of-type"))

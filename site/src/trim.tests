@@ -2,18 +2,18 @@ import random
 import ./dolphin { Dolphin, Posture }
 import ./piece { square }
 import ./plane { Point, Segment, heading, point }
-import ./samples { corners_at, disk, is_on_back, reach_across, shore, triangle_at }
-import ./shape { Coordinate, Shape }
+import ./samples { corners_at, disk, is_on_back, piece_around, reach_across, shore, triangle_at }
+import ./shape { Shape }
 
 fn held_at(x: F64, y: F64, degrees: F64) -> Pose { Pose { at: point(x, y), degrees } }
 
-fn cut_as(corners: [(Coordinate, Coordinate)]) -> Piece {
-  Piece { shape: Shape.around(corners_at(corners)) else panic("not a shape"), stone: :basalt }
+fn triangle() -> Piece { triangle_at(0.0, 0.0, 0.0) }
+
+fn strip() -> Piece {
+  piece_around(corners_at([(0, 0), (2000, 2000), (1600, 2000), (0, 400)]))
 }
 
-fn triangle() -> Piece { triangle_at(0.0, 0.0, 0.0) }
-fn strip() -> Piece { cut_as([(0, 0), (2000, 2000), (1600, 2000), (0, 400)]) }
-fn splinter() -> Piece { cut_as([(0, 0), (2000, 0), (2000, 270)]) }
+fn splinter() -> Piece { piece_around(corners_at([(0, 0), (2000, 0), (2000, 270)])) }
 
 fn area(part: Piece) -> F64 { part.shape.polygon().area() }
 
@@ -170,7 +170,7 @@ test "a long piece with both ends over a tip takes two nips, each with its offcu
 
 // Only a save that's been tampered with has a piece like this.
 test "a slab that's wider than the figure is trimmed all round" {
-  slab = cut_as([(0, 0), (40_000, 0), (40_000, 3000), (0, 3000)])
+  slab = piece_around(corners_at([(0, 0), (40_000, 0), (40_000, 3000), (0, 3000)]))
   trim = trimmed(slab, held_at(500.0, 350.0, 0.0), disk())
   expect trim.offcuts.size == 2 and area(trim.kept).is_near(6000.0, 60.0)
 }
@@ -240,13 +240,15 @@ fn expect_thrifty_trim(whole: Piece, pose: Pose, flow: Flow) {
 }
 
 test "where the best nip leaves a part that's mostly across, further nips keep the center's side" {
-  (whole, pose) = (cut_as([(0, -1000), (1000, -1000), (0, 1000)]), held_at(558.79, 564.66, 315.6))
+  whole = piece_around(corners_at([(0, -1000), (1000, -1000), (0, 1000)]))
+  pose = held_at(558.79, 564.66, 315.6)
   expect_thrifty_trim(whole, pose, Dolphin(:diving).flow)
 }
 
 // Cut deep enough to leave no sliver, this chip would lose over a third of its own side.
 test "on a gentle curve, a chip keeps its two thirds, with its new edge still within 1 mm" {
-  (whole, pose) = (cut_as([(82, 1000), (-575, 1000), (-26, 424)]), held_at(253.87, 440.58, 252.7))
+  whole = piece_around(corners_at([(82, 1000), (-575, 1000), (-26, 424)]))
+  pose = held_at(253.87, 440.58, 252.7)
   flow = Dolphin(:rising).flow
   expect_thrifty_trim(whole, pose, flow)
   expect new_edge_stray(whole, pose, flow, trimmed(whole, pose, flow)) <= 1.0

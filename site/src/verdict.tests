@@ -2,7 +2,7 @@ import test_tabs { css }
 import ./dolphin { Dolphin }
 import ./plane { degrees_of, point }
 import ./player { flood, open_with, scores }
-import ./samples { basalt_at, edging, floor_of, reach_across, square_at }
+import ./samples { edging, floor_of, reach_across, tile_at, tiles_at }
 import ./work { Work }
 
 with test_tabs
@@ -12,7 +12,7 @@ test "45 scattered tiles make an Apprentice, and the list says what the other ra
   flow = Dolphin(:leaping).flow
   scattered = List.filled_by(45, i => {
     at = point(60.0 + 60.0 * F64(i % 15), 60.0 + 60.0 * F64(i / 15))
-    square_at(at.x, at.y, degrees: degrees_of(flow.at(at).direction))
+    tile_at(at.x, at.y, degrees: degrees_of(flow.at(at).direction))
   })
 
   tab = open_with(Work(floor: floor_of(scattered)))
@@ -30,8 +30,8 @@ test "45 scattered tiles make an Apprentice, and the list says what the other ra
 
 test "the list counts the player's fine tiles, and none of the page's" {
   set_time_limit(120s)
-  halves = edging.map(place => basalt_at(place, width: 10.0))
-  tab = open_with(Work(floor: floor_of([square_at(580.0, 290.0)] + halves)))
+  halves = tiles_at(edging, width: 10.0)
+  tab = open_with(Work(floor: floor_of([tile_at(580.0, 290.0)] + halves)))
   tab.click("Continue the row")
   flood(tab)
   expect tab.is_visible("You laid 3 fine tiles.")

@@ -1,6 +1,6 @@
 import ./piece { NipRefusal }
 import ./plane { point }
-import ./samples { corners_at, floor_of, square_at }
+import ./samples { corners_at, floor_of, piece_around, tile_at }
 import ./shape { Corner, Shape }
 
 const down_the_middle = Segment { from: point(0.0, -1.0), to: point(0.0, 1.0) }
@@ -28,7 +28,7 @@ test "both parts of a nip can be nipped again, or laid" {
 // The triangle's center is its origin, and it has no symmetry to hide a wrong turn or a mirroring.
 test "a pressed tile is the held piece, turned and moved" (stone: Stone, x: u8, y: u8, turn: i16) {
   corners = corners_at([(-600, -300), (1200, -300), (-600, 600)])
-  held = Piece { shape: Shape.around(corners) else panic("not a shape"), stone }
+  held = piece_around(corners, stone: stone)
   var work = Work(tray: [square(:gold), held, square(:teal)])
   pose = Pose { at: point(20.0 + 3.917 * F64(x), 20.0 + 2.583 * F64(y)), degrees: F64(turn) }
   work.press(:tray(1), pose)
@@ -55,8 +55,8 @@ test "a refused nip or press says why" {
 test "the page lays just those of its pieces that have room" {
   var work = Work()
   work.press(:bowl(:gold), upright(50.0, 50.0))
-  free = square_at(72.0, 50.0)
-  work.lay_for_page([square_at(60.0, 50.0), free, square_at(80.0, 50.0), square_at(5.0, 50.0)])
+  free = tile_at(72.0, 50.0)
+  work.lay_for_page([tile_at(60.0, 50.0), free, tile_at(80.0, 50.0), tile_at(5.0, 50.0)])
   expect work.floor.tiles[1..] == [Tile { piece: free, laid_by: :page }]
 }
 
