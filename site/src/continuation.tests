@@ -5,8 +5,8 @@ import ./judge { judge }
 import ./piece { Pose, square }
 import ./plane { Segment, distance, heading, point, rectangle }
 import ./samples {
-  disk, edging, floor_of, is_on_back, outlook_on, piece_of, pieces_for, reach_across, shore,
-  tile_at, tiles_at,
+  disk, edging, floor_of, is_on_back, leaping, outlook_on, piece_of, pieces_for, placed_at,
+  reach_across, shore, tile_at, tiles_at,
 }
 
 // Three squares in the second lane outside the disk.
@@ -131,10 +131,8 @@ test "a row whose tiles would spill over the outline is cut back, and has no hol
   expect pieces.size == 45 and pieces.all(it => reach_across(shore(), it.shape) <= 3.0)
 }
 
-const leaping = Dolphin(:leaping).flow
-
-fn on_back(start: [Piece]) -> List<Piece> {
-  pieces_for(floor_of(start), leaping).filter(it => is_on_back(it.shape.center()))
+fn added_to_back(start: [Piece]) -> List<Piece> {
+  pieces_for(floor_of(start), leaping.flow).filter(it => is_on_back(it.shape.center()))
 }
 
 fn is_sized(pieces: [Piece], flow: Flow, length: F64, width: F64) -> Bool {
@@ -144,15 +142,15 @@ fn is_sized(pieces: [Piece], flow: Flow, length: F64, width: F64) -> Bool {
 
 test "half tiles that edge the back are continued in half tiles, and none is astride" {
   start = tiles_at(edging, width: 10.0)
-  expect is_sized(on_back(start), leaping, 20.0, 10.0)
-  expect on_back(start).all(it => -7.0 <= leaping.at(it.shape.center()).level <= -5.0)
+  expect is_sized(added_to_back(start), leaping.flow, 20.0, 10.0)
+  expect added_to_back(start).all(it => -7.0 <= leaping.flow.at(it.shape.center()).level <= -5.0)
 
   var laid = floor_of(start)
-  laid.lay_for_page(pieces_for(laid, leaping))
-  gaps = judge(laid, leaping).gaps
+  laid.lay_for_page(pieces_for(laid, leaping.flow))
+  gaps = judge(laid, leaping.flow).gaps
   expect not (gaps.wide + gaps.left_by_page).any(gap => is_on_back(gap.at(0.5)))
   expect laid.tiles.size > 120
-  expect laid.tiles.all(it => reach_across(leaping, it.piece.shape) <= 3.0)
+  expect laid.tiles.all(it => reach_across(leaping.flow, it.piece.shape) <= 3.0)
 }
 
 test "quarters are continued in quarters, and aren't drawn to the middle of their lane" {
@@ -161,8 +159,8 @@ test "quarters are continued in quarters, and aren't drawn to the middle of thei
     length: 10.0,
     width: 10.0,
   )
-  expect is_sized(on_back(start), leaping, 10.0, 10.0)
-  expect on_back(start).all(it => 7.0 <= leaping.at(it.shape.center()).level <= 9.0)
+  expect is_sized(added_to_back(start), leaping.flow, 10.0, 10.0)
+  expect added_to_back(start).all(it => 7.0 <= leaping.flow.at(it.shape.center()).level <= 9.0)
 }
 
 test "a row of mixed lengths goes on in the middle one" {
@@ -173,11 +171,11 @@ test "a row of mixed lengths goes on in the middle one" {
     tile_at(758.0, 85.0, degrees: 14.0, length: ends),
   ]
 
-  expect is_sized(on_back(start), leaping, ends, 20.0)
+  expect is_sized(added_to_back(start), leaping.flow, ends, 20.0)
 }
 
 test "strips that are 5 mm wide are continued in 8" {
-  expect is_sized(on_back(tiles_at(edging, width: 5.0)), leaping, 20.0, 8.0)
+  expect is_sized(added_to_back(tiles_at(edging, width: 5.0)), leaping.flow, 20.0, 8.0)
 }
 
 // Tiles of these lengths and widths, 2 mm apart and centered at this height.
@@ -240,12 +238,6 @@ test "a row that hugs any dolphin's outline goes round it, and has no tile astri
   expect pieces.size > 100 and pieces.all(it => reach_across(dolphin.flow, it.shape) <= 3.1)
 }
 
-fn row_of(part: Piece, places: [(F64, F64, F64)]) -> List<Piece> {
-  places.map(
-    ((x, y, degrees)) => part.placed(Pose { at: point(x, y), degrees }) else panic("not a shape")
-  )
-}
-
 // How many of these lie on along the flow from a row's end, or against it, one close after another.
 fn count_beyond(end: Piece, way: F64, pieces: [Piece], flow: Flow) -> Int {
   var last = end.shape.center(), count = 0
@@ -265,19 +257,21 @@ fn count_beyond(end: Piece, way: F64, pieces: [Piece], flow: Flow) -> Int {
 test "a wobbly row of eighths goes on from both ends" {
   var eighth = square(:basalt)
   for _ in 0..3 { eighth = eighth.nipped(eighth.line_of(:halve)).0 }
-  row = row_of(eighth, [(585.0, 292.0, -177.0), (573.0, 295.0, 167.0), (561.0, 299.0, -172.0)])
-  pieces = pieces_for(floor_of(row), leaping)
+  places = [(585.0, 292.0, -177.0), (573.0, 295.0, 167.0), (561.0, 299.0, -172.0)]
+  row = places.map(place => placed_at(eighth, place))
+  pieces = pieces_for(floor_of(row), leaping.flow)
   expect pieces.size >= 90
-  expect count_beyond(row[0], -1.0, pieces, leaping) >= 5
-  expect count_beyond(row[2], 1.0, pieces, leaping) >= 5
+  expect count_beyond(row[0], -1.0, pieces, leaping.flow) >= 5
+  expect count_beyond(row[2], 1.0, pieces, leaping.flow) >= 5
 }
 
 test "a wobbly row of strips goes on from both ends" {
   strip = square(:basalt).nipped(Segment { from: point(5.0, -1.0), to: point(5.0, 1.0) }).1
-  row = row_of(strip, [(872.0, 71.0, 115.0), (890.0, 83.0, 120.0), (909.0, 96.0, 131.0)])
-  pieces = pieces_for(floor_of(row), leaping)
-  expect count_beyond(row[0], -1.0, pieces, leaping) >= 5
-  expect count_beyond(row[2], 1.0, pieces, leaping) >= 5
+  places = [(872.0, 71.0, 115.0), (890.0, 83.0, 120.0), (909.0, 96.0, 131.0)]
+  row = places.map(place => placed_at(strip, place))
+  pieces = pieces_for(floor_of(row), leaping.flow)
+  expect count_beyond(row[0], -1.0, pieces, leaping.flow) >= 5
+  expect count_beyond(row[2], 1.0, pieces, leaping.flow) >= 5
 }
 
 test "a row of strips down the middle of the tail goes on from both ends" {
@@ -286,7 +280,7 @@ test "a row of strips down the middle of the tail goes on from both ends" {
     width: 5.0,
   )
 
-  pieces = pieces_for(floor_of(row), leaping)
+  pieces = pieces_for(floor_of(row), leaping.flow)
   for spot in [point(236.0, 453.0), point(276.0, 376.0)] {
     expect pieces.any(it => distance(it.shape.center(), spot) < 10.0)
   }

@@ -1,10 +1,8 @@
-import json
 import test_tabs { BrowserTab, TestColor, becomes_true, css, wait }
 import ./player {
   click_at, flood, open_floor, open_with, saved_work, scores, start_row, tile_count, tray,
 }
 import ./samples { floor_of, tile_at }
-import ./saved { Saved, SavedTile }
 import ./work { Work }
 
 with test_tabs
@@ -17,10 +15,6 @@ fn pool_color(tab: BrowserTab, x: F64, y: F64) -> TestColor {
 
 fn water_colors(tab: BrowserTab) -> List<TestColor> {
   List.filled_by(6, i => pool_color(tab, 528.0 + 25.0 * F64(i), 352.0))
-}
-
-fn saved_tiles(tab: BrowserTab) -> List<SavedTile> {
-  json.decode<Saved>(tab.stored(:local, "mosaic") else panic("nothing is saved")).tiles
 }
 
 test "the page asks before it lays the rest, and lays nothing if that's declined" {
@@ -53,10 +47,10 @@ test "a continued row, a finished floor and a reload leave the player's stone ex
   tab = open_floor()
   start_row(tab, stones: ["Coral", "Gold", "Coral"])
   tab.click("Wedge")
-  (own, loose) = (saved_tiles(tab), tray(tab))
+  (own, loose) = (saved_work(tab).floor.tiles, tray(tab))
   tab.click("Continue the row")
   flood(tab)
-  expect saved_tiles(tab)[..3] == own
+  expect saved_work(tab).floor.tiles[..3] == own
 
   finished = scores(tab)
   tab.reload()

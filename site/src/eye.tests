@@ -1,27 +1,14 @@
 import ./dolphin { Posture }
-import ./finishing { rest_of }
 import ./floor { Floor }
 import ./piece { Piece, Stone }
 import ./plane { distance }
-import ./rows { outlook }
-import ./samples { floor_of, row_from_nape, tile_at, tiles_at }
+import ./samples { continued, finished, floor_of, row_from_nape, tile_at, tiles_at }
 
 // The tiles that come within 20 mm of the eye's center.
 fn eye_of(laid: Floor, dolphin: Dolphin) -> List<Piece> {
   laid.tiles.map(tile => tile.piece).filter(it => {
     distance(it.shape.polygon().nearest(dolphin.eye).0, dolphin.eye) < 20.0
   })
-}
-
-fn finished(take laid: Floor, dolphin: Dolphin) -> Floor {
-  laid.lay_for_page(rest_of(laid, dolphin, []))
-  laid
-}
-
-fn continued(take laid: Floor, dolphin: Dolphin) -> Floor {
-  :ready(pieces) = outlook(laid, dolphin) else panic("the row can't be continued")
-  laid.lay_for_page(pieces)
-  laid
 }
 
 test "after a row is continued past the eye, finishing sets it as on a bare floor" {

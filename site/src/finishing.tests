@@ -4,7 +4,10 @@ import ./flow { Extent }
 import ./joints { joints_of }
 import ./judge { judge }
 import ./rows { outlook }
-import ./samples { edging, floor_of, is_on_back, reach_across, row_from_nape, tile_at, tiles_at }
+import ./samples {
+  continued, edging, finished, floor_of, is_on_back, leaping, reach_across, row_from_nape, tile_at,
+  tiles_at,
+}
 
 fn has_tile_astride(laid: Floor, dolphin: Dolphin) -> Bool {
   laid.tiles.map(tile => tile.piece.shape).any(shape => {
@@ -15,8 +18,7 @@ fn has_tile_astride(laid: Floor, dolphin: Dolphin) -> Bool {
 test "each dolphin's floor can be covered from nothing, with no tile crooked or astride" {
   set_time_limit(120s)
   dolphin = Dolphin(Posture.all[each(0..3)])
-  var laid = Floor()
-  laid.lay_for_page(rest_of(laid, dolphin, []))
+  laid = finished(Floor(), dolphin)
 
   // Perfect squares with 2 mm joints would cover 82.6% of the bed.
   expect laid.tiles.sum(tile => tile.piece.shape.polygon().area()) > 0.8 * 1056.0 * 704.0
@@ -30,8 +32,7 @@ test "each dolphin's floor can be covered from nothing, with no tile crooked or 
 test "each dolphin's eye has an unbroken rim of eight like pieces of marble" {
   set_time_limit(120s)
   dolphin = Dolphin(Posture.all[each(0..3)])
-  var laid = Floor()
-  laid.lay_for_page(rest_of(laid, dolphin, []))
+  laid = finished(Floor(), dolphin)
   pupil = laid.index_at(dolphin.eye) else panic("the eye is bare")
   expect not joints_of(laid, pupil).any(joint => joint.is_wide())
 
@@ -77,21 +78,12 @@ test "the page colors the back, the flank, the belly, the outline and the halo a
   expect stones == [:lapis, :slate, :marble, :basalt, :sand, :foam]
 }
 
-const leaping = Dolphin(:leaping)
-
-fn continue_row(edit laid: Floor) {
-  :ready(pieces) = outlook(laid, leaping) else panic("the row can't be continued")
-  laid.lay_for_page(pieces)
-}
-
-fn finish(edit laid: Floor) { laid.lay_for_page(rest_of(laid, leaping, [])) }
-
 fn row_at(level: F64, length: F64, width: F64, count: Size = 3) -> List<Piece> {
   row_from_nape(leaping, level, length, width, count: count)
 }
 
 // The tiles on the back whose centers are between two levels, from left to right.
-fn on_back(laid: Floor, low: F64, high: F64) -> List<Piece> {
+fn back_between(laid: Floor, low: F64, high: F64) -> List<Piece> {
   pieces = laid.tiles.map(tile => tile.piece).filter(it => is_on_back(it.shape.center()))
   pieces
     .filter(it => low <= leaping.flow.at(it.shape.center()).level <= high)
@@ -109,10 +101,8 @@ fn is_even_row(row: [Piece]) -> Bool {
 
 test "finishing lays one even row behind half tiles that edge the back, in the body's colors" {
   set_time_limit(120s)
-  var laid = floor_of(tiles_at(edging, width: 10.0))
-  continue_row(edit laid)
-  finish(edit laid)
-  behind = on_back(laid, -22.0, -12.0)
+  laid = finished(continued(floor_of(tiles_at(edging, width: 10.0)), leaping), leaping)
+  behind = back_between(laid, -22.0, -12.0)
   expect behind.size >= 10 and is_even_row(behind)
   expect behind.all(it => it.stone == :lapis)
 
@@ -133,18 +123,15 @@ test "finishing lays an even row wherever a narrow one leaves 8 mm of its lane" 
     (44.0, 20.0, 10.0, (22.0, 39.0)),
   )
 
-  var laid = floor_of(row_at(level, length, width))
-  continue_row(edit laid)
-  finish(edit laid)
-  row = on_back(laid, bare.0, bare.1)
+  laid = finished(continued(floor_of(row_at(level, length, width)), leaping), leaping)
+  row = back_between(laid, bare.0, bare.1)
   expect row.size >= 9 and is_even_row(row)
 }
 
 test "strips that are laid by hand down the middle of a lane get an even row on each side" {
   set_time_limit(120s)
-  var laid = floor_of(row_at(33.0, 20.0, 5.0, count: 5))
-  finish(edit laid)
-  for row in [on_back(laid, 22.0, 30.0), on_back(laid, 36.0, 44.0)] {
+  laid = finished(floor_of(row_at(33.0, 20.0, 5.0, count: 5)), leaping)
+  for row in [back_between(laid, 22.0, 30.0), back_between(laid, 36.0, 44.0)] {
     expect row.size == 5 and is_even_row(row)
   }
 }
@@ -154,20 +141,19 @@ test "a finished floor is covered, however many joints its fine rows have" {
   var laid = Floor()
   for level in [-27.0, -5.0, 5.0, 27.0] {
     for piece in row_at(level, 8.0, 8.0) { expect laid.lay(Tile { piece, laid_by: :hand }) }
-    continue_row(edit laid)
+    laid = continued(laid, leaping)
   }
 
   expect not laid.is_covered()
-  finish(edit laid)
+  laid = finished(laid, leaping)
   expect laid.is_covered() and not has_tile_astride(laid, leaping)
 }
 
 test "the outline is basalt where no narrow row edges it" {
   set_time_limit(120s)
   (level, count, thin) = each((-6.0, 3, 3), (-6.0, 2, 0), (6.0, 3, 0), (-16.0, 3, 0))
-  var laid = floor_of(row_at(level, 20.0, 10.0, count: count))
-  finish(edit laid)
-  expect on_back(laid, -22.0, 0.0).count(it => it.stone != :basalt) == thin
+  laid = finished(floor_of(row_at(level, 20.0, 10.0, count: count)), leaping)
+  expect back_between(laid, -22.0, 0.0).count(it => it.stone != :basalt) == thin
 }
 
 // This is the first thing that finishing does, and the rest is slow.

@@ -3,33 +3,20 @@ import ./dolphin { Dolphin, Posture }
 import ./floor { Maker }
 import ./judge { judge }
 import ./plane { distance }
-import ./player { click_at, open_floor, open_with, point_at, saved_work, scores, tile_count, tray }
-import ./samples { floor_of, piece_of, tile_at, tiles_at, triangle_at }
+import ./player {
+  click_at, held, lift_tile, open_floor, open_holding, open_with, point_at, saved_work, scores,
+  tile_count, tray,
+}
+import ./samples { area, floor_of, piece_of, placed_at, tile_at, tiles_at, triangle }
 import ./work { Work }
 
 with test_tabs
 
 const refusal = "Only a piece that's astride the outline can be trimmed."
 
-fn lift(tab: BrowserTab, x: F64, y: F64) {
-  tab.click("Lift")
-  click_at(tab, x, y)
-}
-
-// A lifted square is held exactly where it lay, which a pointer couldn't manage.
-fn open_holding(x: F64, y: F64, turn: Int, posture: Posture = :leaping) -> BrowserTab {
-  tab = open_with(Work(floor: floor_of([tile_at(x, y)])), posture: posture)
-  lift(tab, x, y)
-  tab.type("Turn", "{turn}")
-  tab
-}
-
 fn centers(tab: BrowserTab) -> List<Point> {
   saved_work(tab).floor.tiles.map(tile => tile.piece.shape.center())
 }
-
-fn area(part: Piece) -> F64 { part.shape.polygon().area() }
-fn held(tab: BrowserTab) -> Text { tab.name_of(css("#nippers")).replace("The held piece: ", "") }
 
 test "a trimmed square is straight and clear of the outline, and is pressed in as a fine tile" {
   set_time_limit(120s)
@@ -74,7 +61,7 @@ test "an astride row is mended by lifting, trimming and pressing each tile" {
   expect scores(tab)[0] == "Flow 0% 0 crooked 3 astride"
   expect tab.has_text(css(".coach"), "Lift it, and move it to one side or trim it.")
   for (x, y, _) in places {
-    lift(tab, x, y)
+    lift_tile(tab, x, y)
     for button in ["Trim", "Press it in"] { tab.click(button) }
   }
 
@@ -180,11 +167,13 @@ test "one Undo takes a trim back, Redo makes it again, and a reload keeps it" {
   set_time_limit(120s)
 
   // The second is the triangle that takes two nips, over the tip of a fluke.
-  (whole, nips) =
-    each((tile_at(724.0, 135.0, degrees: 12.0), 1), (triangle_at(50.6, 521.7, 216.0), 2))
+  (whole, nips) = each(
+    (tile_at(724.0, 135.0, degrees: 12.0), 1),
+    (placed_at(triangle(), (50.6, 521.7, 216.0)), 2),
+  )
 
   tab = open_with(Work(floor: floor_of([whole])))
-  lift(tab, whole.shape.center().x, whole.shape.center().y)
+  lift_tile(tab, whole.shape.center().x, whole.shape.center().y)
   tab.click("Trim")
   (after, shown) = (saved_work(tab), tray(tab))
   expect shown.size == nips + 1
@@ -258,7 +247,7 @@ type Lifting = right_click | button | key
 
 // The pointer is left on the floor, at that spot.
 fn lift_by(tab: BrowserTab, way: Lifting, x: F64, y: F64) {
-  if way == :button { return lift(tab, x, y) }
+  if way == :button { return lift_tile(tab, x, y) }
   point_at(tab, x, y)
   if way == :key { tab.press_in(css(".stage"), "l") } else { tab.right_click(css(".stage")) }
 }

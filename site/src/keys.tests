@@ -1,5 +1,5 @@
 import test_tabs { css }
-import ./player { open_floor, open_with, point_at, scores, tile_count, tray }
+import ./player { held, open_floor, open_with, point_at, scores, tile_count, tray }
 import ./samples { tile_at }
 import ./work { Work }
 
@@ -53,7 +53,7 @@ test "the help gives the limits, and keys do nothing behind it" {
 test "Redo's key leaves a nipped piece in the hand if there's nothing to redo" {
   tab = open_floor()
   for key in ["h", "ctrl+shift+z"] { tab.press(key) }
-  expect tab.name_of(css("#nippers")) == "The held piece: Basalt, 4 corners, 200 mm²"
+  expect held(tab) == "Basalt, 4 corners, 200 mm²"
 }
 
 test "a key does nothing while its button is disabled" {

@@ -1,5 +1,5 @@
 import test_tabs { BrowserTab, css, wait }
-import ./player { click_at, has_tile_at, open_floor, tile_count, tray }
+import ./player { click_at, has_tile_at, lift_tile, open_floor, tile_count, tray }
 
 with test_tabs
 
@@ -64,8 +64,7 @@ test "a square that's too wide for a slot waits there, and is nipped to fit" {
 test "the part that's kept stays where it lay" {
   tab = open_floor()
   click_at(tab, 300.0, 100.0)
-  tab.click("Lift")
-  click_at(tab, 300.0, 100.0)
+  lift_tile(tab, 300.0, 100.0)
   drag_cut(tab, 1.0, -15.0, 1.0, 15.0)
   tab.click("Press it in")
   wait(50ms)

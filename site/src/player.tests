@@ -2,6 +2,7 @@
 import json
 import test_tabs { BrowserTab, TestColor, css, open_blank_tab, open_tab, wait }
 import ./dolphin { Posture }
+import ./samples { floor_of, tile_at }
 import ./saved { Saved }
 import ./work { Work }
 
@@ -54,8 +55,25 @@ pub fn open_with(work: Work, posture: Posture = :leaping) -> BrowserTab {
   tab
 }
 
+pub fn lift_tile(tab: BrowserTab, x: F64, y: F64) {
+  tab.click("Lift")
+  click_at(tab, x, y)
+}
+
+// A lifted square is held exactly where it lay, which a pointer couldn't manage.
+pub fn open_holding(x: F64, y: F64, turn: Int, posture: Posture = :leaping) -> BrowserTab {
+  tab = open_with(Work(floor: floor_of([tile_at(x, y)])), posture: posture)
+  lift_tile(tab, x, y)
+  tab.type("Turn", "{turn}")
+  tab
+}
+
+// Restoring would mend a faulty save, so this also expects that there was nothing to mend.
 pub fn saved_work(tab: BrowserTab) -> Work {
-  json.decode<Saved>(tab.stored(:local, "mosaic") else panic("nothing is saved")).restored()
+  stored = json.decode<Saved>(tab.stored(:local, "mosaic") else panic("nothing is saved"))
+  work = stored.restored()
+  expect Saved(stored.posture, work) == stored
+  work
 }
 
 pub const unread_warning = "Your saved floor couldn't be read, so this is a new one."
@@ -72,6 +90,10 @@ pub fn open_unreadable(has_touch: Bool = false) -> BrowserTab {
 pub fn tray(tab: BrowserTab) -> List<Text> {
   count = tab.count(css(".tray button"))
   List.filled_by(count, i => tab.name_of(css(".tray button:nth-of-type({i + 1})")))
+}
+
+pub fn held(tab: BrowserTab) -> Text {
+  tab.name_of(css("#nippers")).replace("The held piece: ", "")
 }
 
 pub fn scores(tab: BrowserTab) -> List<Text> { tab.texts(css(".score")) }

@@ -5,7 +5,7 @@ import ./plane { Segment, point }
 import ./samples { floor_of, shore, tile_at }
 
 // The first ten tiles of a row are halves, which are as many fine tiles as any rank takes.
-fn row_of(count: Size, left: F64, y: F64, spacing: F64) -> List<Piece> {
+fn straight_row(count: Size, left: F64, y: F64, spacing: F64) -> List<Piece> {
   List.filled_by(
     count,
     i => tile_at(left + spacing * F64(i), y, width: if i < 10 { 10.0 } else { 20.0 }),
@@ -13,7 +13,7 @@ fn row_of(count: Size, left: F64, y: F64, spacing: F64) -> List<Piece> {
 }
 
 fn rank_for(straight: Size, crooked: Size = 0, spacing: F64 = 22.0) -> Rank {
-  row = row_of(straight, 12.0, 100.0, spacing)
+  row = straight_row(straight, 12.0, 100.0, spacing)
   strays = List.filled_by(crooked, i => tile_at(100.0 + 60.0 * F64(i), 300.0, degrees: 30.0))
   rank_of(judge(floor_of(row + strays), shore()))
 }
@@ -51,7 +51,7 @@ test rank_with {
 // The rank for straight tiles, of which some make a row with this many joints and the rest lie
 // apart.
 fn rank_by_joints(tiles: Size, tight: Size) -> Rank {
-  row = row_of(tight + 1, 50.0, 50.0, 22.0)
+  row = straight_row(tight + 1, 50.0, 50.0, 22.0)
   apart = List.filled_by(tiles - row.size, i => {
     tile_at(50.0 + 50.0 * F64(i % 15), 100.0 + 50.0 * F64(i / 15))
   })

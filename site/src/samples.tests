@@ -1,9 +1,10 @@
 // Simple figures and tiles for the other tests, whose answers can be worked out by hand.
 import ./dolphin { Dolphin }
+import ./finishing { rest_of }
 import ./floor { Floor, Maker, Tile }
 import ./flow { Flow }
 import ./judge { Report }
-import ./piece { Piece, Stone }
+import ./piece { Piece, Pose, Stone, square }
 import ./plane { Point, Polygon, heading, point, rectangle }
 import ./rows { Outlook, outlook }
 import ./shape { Coordinate, Corner, Shape }
@@ -20,6 +21,8 @@ pub fn shore() -> Flow {
     outline: rectangle(point(500.0, 2400.0), heading(0.0), 8000.0, 4000.0).rounded().rounded(),
   }
 }
+
+pub const leaping = Dolphin(:leaping)
 
 // A figure with this flow, whose eye is off the floor.
 pub fn eyeless(flow: Flow) -> Dolphin {
@@ -65,12 +68,14 @@ pub fn tiles_at(
   })
 }
 
-// Half of a basalt square that was nipped diagonally, with its center at this spot.
-pub fn triangle_at(x: F64, y: F64, degrees: F64) -> Piece {
-  corners = [point(-40.0, -20.0), point(20.0, -20.0), point(20.0, 40.0)]
-  spots = corners.map(corner => point(x, y) + (corner / 3.0).rotate(heading(degrees)))
-  piece_of(Polygon { corners: spots })
+// The half of a square that's in hand after Diagonal.
+pub fn triangle() -> Piece { square(:basalt).nipped(square(:basalt).line_of(:diagonal)).0 }
+
+pub fn placed_at(part: Piece, place: (F64, F64, F64)) -> Piece {
+  part.placed(Pose { at: point(place.0, place.1), degrees: place.2 }) else panic("not a shape")
 }
+
+pub fn area(part: Piece) -> F64 { part.shape.polygon().area() }
 
 // The lesser of how far a tile's rim reaches inside the outline and outside it, found the slow way.
 pub fn reach_across(flow: Flow, tile: Shape) -> F64 {
@@ -122,4 +127,15 @@ pub fn pieces_for(laid: Floor, flow: Flow) -> List<Piece> {
 
 pub fn gap_widths(report: Report) -> List<F64> {
   report.gaps.wide.map(gap => gap.length().round_to(2))
+}
+
+pub fn finished(take laid: Floor, dolphin: Dolphin) -> Floor {
+  laid.lay_for_page(rest_of(laid, dolphin, []))
+  laid
+}
+
+pub fn continued(take laid: Floor, dolphin: Dolphin) -> Floor {
+  :ready(pieces) = outlook(laid, dolphin) else panic("the row can't be continued")
+  laid.lay_for_page(pieces)
+  laid
 }

@@ -1,7 +1,9 @@
 import test_tabs { css, wait }
 import ./dolphin { Dolphin }
 import ./judge { judge }
-import ./player { click_at, color_at, open_floor, open_with, point_at, saved_work, scores }
+import ./player {
+  click_at, color_at, lift_tile, open_floor, open_holding, open_with, point_at, saved_work, scores,
+}
 import ./samples { floor_of, tile_at, tiles_at }
 import ./work { Work }
 
@@ -63,8 +65,7 @@ test "a tile of the page's that's lifted and pressed again earns its joints" {
   row = [558.0, 580.0, 602.0].map(x => tile_at(x, 290.0))
   tab = open_with(Work(floor: floor_of(row, laid_by: :page)))
   expect scores(tab)[1..] == ["Joints – 0 wide gaps", "By hand 0 of 3 laid"]
-  tab.click("Lift")
-  click_at(tab, 580.0, 290.0)
+  lift_tile(tab, 580.0, 290.0)
   tab.click("Press it in")
   expect scores(tab)[1..] == ["Joints 100% 0 wide gaps", "By hand 1 of 3 laid"]
 }
@@ -84,16 +85,12 @@ test "the close view says how far the held piece is off the flow" {
 
 // At these spots, rounding the square's corners takes it across the limit of 12 degrees.
 test "the close view says of a borderline piece what the judge will say" {
-  (x, y, degrees, reading, score) = each(
-    (1007.0, 475.0, "1", "Crooked: 13° off the flow", "Flow 0% 1 crooked"),
-    (20.0, 440.0, "-28", "Straight: 12° off the flow", "Flow 100% 0 crooked"),
+  (x, y, turn, reading, score) = each(
+    (1007.0, 475.0, 1, "Crooked: 13° off the flow", "Flow 0% 1 crooked"),
+    (20.0, 440.0, -28, "Straight: 12° off the flow", "Flow 100% 0 crooked"),
   )
 
-  // A lifted square is held exactly where it lay, which a pointer couldn't manage.
-  tab = open_with(Work(floor: floor_of([tile_at(x, y)])))
-  tab.click("Lift")
-  click_at(tab, x, y)
-  tab.type("Turn", degrees)
+  tab = open_holding(x, y, turn)
   expect tab.texts(css(".skew")) == [reading]
   tab.click("Press it in")
   expect scores(tab)[0] == score
@@ -103,10 +100,7 @@ test "the close view says that a piece is astride just when it's then counted so
   (y, is_astride, score) =
     each((139.0, false, "Flow 100% 0 crooked"), (135.0, true, "Flow 0% 0 crooked 1 astride"))
 
-  tab = open_with(Work(floor: floor_of([tile_at(724.0, y)])))
-  tab.click("Lift")
-  click_at(tab, 724.0, y)
-  tab.type("Turn", "12")
+  tab = open_holding(724.0, y, 12)
   expect tab.has_text(css(".skew"), "Straight")
     and tab.is_visible("Astride the outline") == is_astride
   tab.click("Press it in")

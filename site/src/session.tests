@@ -1,8 +1,8 @@
 import json
 import test_tabs { BrowserTab, css, wait }
 import ./player {
-  click_at, color_at, flood, has_tile_at, open_floor, open_unreadable, point_at, scores, start_row,
-  tile_count, tray, unread_warning,
+  click_at, color_at, flood, has_tile_at, lift_tile, open_floor, open_unreadable, point_at, scores,
+  start_row, tile_count, tray, unread_warning,
 }
 import ./samples { floor_of, tile_at }
 
@@ -27,8 +27,7 @@ test "a lift is saved, and so is redoing it" {
   is_redone = each(false, true)
   tab = open_floor()
   click_at(tab, 100.0, 100.0)
-  tab.click("Lift")
-  click_at(tab, 100.0, 100.0)
+  lift_tile(tab, 100.0, 100.0)
   if is_redone {
     for tool in ["Undo", "Redo"] { tab.click(tool) }
   }

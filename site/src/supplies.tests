@@ -1,12 +1,10 @@
 import test_tabs { BrowserTab, becomes_true, css }
 import ./piece { Stone }
-import ./player { click_at, open_floor, open_with, tile_count, tray }
+import ./player { click_at, held, open_floor, open_with, tile_count, tray }
 import ./samples { tile_at }
 import ./work { Work }
 
 with test_tabs
-
-fn held(tab: BrowserTab) -> Text { tab.name_of(css("#nippers")).replace("The held piece: ", "") }
 
 fn is_in_sight(tab: BrowserTab, button: Str) -> Bool {
   (inner, outer) = (tab.bounding_box(css(button)), tab.bounding_box(css(".tray")))

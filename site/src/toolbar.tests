@@ -1,6 +1,6 @@
 import test_tabs { css, role, wait }
 import ./player {
-  click_at, has_tile_at, open_floor, pixel_of, point_at, start_row, tile_count, tray,
+  click_at, has_tile_at, held, open_floor, pixel_of, point_at, start_row, tile_count, tray,
 }
 
 with test_tabs
@@ -26,7 +26,7 @@ test "undoing a nip takes its part out of the hand" {
   tab.click("Halve")
   tab.click("Undo")
   expect tray(tab).is_empty() and tab.is_disabled("Undo")
-  expect tab.name_of(css("#nippers")) == "The held piece: Basalt, 4 corners, 400 mm²"
+  expect held(tab) == "Basalt, 4 corners, 400 mm²"
   tab.click("Redo")
   expect tray(tab).size == 2
 }

@@ -2,20 +2,16 @@ import random
 import ./dolphin { Dolphin, Posture }
 import ./piece { square }
 import ./plane { Point, Segment, heading, point }
-import ./samples { corners_at, disk, is_on_back, piece_around, reach_across, shore, triangle_at }
+import ./samples { area, corners_at, disk, is_on_back, piece_around, reach_across, shore, triangle }
 import ./shape { Shape }
 
 fn held_at(x: F64, y: F64, degrees: F64) -> Pose { Pose { at: point(x, y), degrees } }
-
-fn triangle() -> Piece { triangle_at(0.0, 0.0, 0.0) }
 
 fn strip() -> Piece {
   piece_around(corners_at([(0, 0), (2000, 2000), (1600, 2000), (0, 400)]))
 }
 
 fn splinter() -> Piece { piece_around(corners_at([(0, 0), (2000, 0), (2000, 270)])) }
-
-fn area(part: Piece) -> F64 { part.shape.polygon().area() }
 
 fn lying(whole: Piece, pose: Pose, part: Piece) -> Shape {
   (part.placed(whole.pose_of_part(pose, part)) else panic("not a shape")).shape
@@ -111,12 +107,24 @@ test "the new edge is within 1 mm where the outline bends a little, too" {
   expect new_edge_stray(square(:gold), pose, flow, sound_trim(square(:gold), pose, flow)) <= 1.0
 }
 
-// How many square millimeters of a held piece lie on the same side as its center.
-fn on_own_side(whole: Piece, pose: Pose, flow: Flow) -> F64 {
-  (rim, is_inside) = (whole.outline_at(pose), flow.at(pose.at).level < 0.01)
-  spots = List.filled_by(900, i => pose.at + point(F64(i % 30), F64(i / 30)) - 14.5)
-  F64(spots.count(spot => rim.contains(spot) and flow.outline.contains(spot) == is_inside))
+// The spots of a grid that fall in the tile.
+fn spots_in(tile: Polygon, per_mm: Int) -> List<Point> {
+  (center, side) = (tile.center(), 40 * per_mm)
+  grid = List.filled_by(side * side, i => {
+    center + (point(F64(i % side), F64(i / side)) - F64(side - 1) / 2.0) / F64(per_mm)
+  })
+
+  grid.filter(spot => tile.contains(spot))
 }
+
+// How many square millimeters of a tile lie on the same side as the center of the held piece.
+fn on_own_side(tile: Polygon, pose: Pose, flow: Flow, per_mm: Int = 4) -> F64 {
+  is_inside = keeps_inside(pose, flow)
+  count = spots_in(tile, per_mm).count(spot => flow.outline.contains(spot) == is_inside)
+  F64(count) / F64(per_mm * per_mm)
+}
+
+fn keeps_inside(pose: Pose, flow: Flow) -> Bool { flow.at(pose.at).level < 0.01 }
 
 // The outline's corners are closest together on its tightest bends.
 test "all round every dolphin, a square takes one nip and leaves no sliver" {
@@ -127,8 +135,8 @@ test "all round every dolphin, a square takes one nip and leaves no sliver" {
       pose = Pose { at: edge.from + edge.normal() * level, degrees: F64(29 * i) }
       if not is_astride(square(:teal), pose, flow) { continue }
       trim = sound_trim(square(:teal), pose, flow)
-      expect trim.offcuts.size == 1
-        and area(trim.kept) > 0.55 * on_own_side(square(:teal), pose, flow)
+      own = on_own_side(square(:teal).outline_at(pose), pose, flow, per_mm: 1)
+      expect trim.offcuts.size == 1 and area(trim.kept) > 0.55 * own
       expect [trim.kept, trim.offcuts[0]].all(part => part.shape.polygon().thickness() >= 2.5)
     }
   }
@@ -165,7 +173,8 @@ test "a long piece with both ends over a tip takes two nips, each with its offcu
 
   flow = Dolphin(:leaping).flow
   trim = sound_trim(whole, pose, flow)
-  expect trim.offcuts.size == 2 and area(trim.kept) > 0.7 * on_own_side(whole, pose, flow)
+  expect trim.offcuts.size == 2
+    and area(trim.kept) > 0.7 * on_own_side(whole.outline_at(pose), pose, flow)
 }
 
 // Only a save that's been tampered with has a piece like this.
@@ -188,34 +197,21 @@ test "a piece too slender for any other nip is still trimmed, and its sliver is 
   expect trim.offcuts.size == 1 and trim.offcuts[0].shape.polygon().thickness() < 2.5
 }
 
-// Each of these spots stands for a sixteenth of a square millimeter of the tile.
-fn spots_in(tile: Polygon) -> List<Point> {
-  center = tile.center()
-  grid = List.filled_by(160 * 160, i => center + (point(F64(i % 160), F64(i / 160)) - 79.5) / 4.0)
-  grid.filter(spot => tile.contains(spot))
-}
-
-fn area_on_side(tile: Polygon, flow: Flow, is_inside: Bool) -> F64 {
-  F64(spots_in(tile).count(spot => flow.outline.contains(spot) == is_inside)) / 16.0
-}
-
-fn diagonal_half() -> Piece { square(:basalt).nipped(square(:basalt).line_of(:diagonal)).0 }
-
 test "over a fin's tip, a trim keeps most of the stone on the center's side" {
   (posture, whole, pose, least) = each(
-    (Posture.diving, diagonal_half(), held_at(96.0, 359.0, 175.0), 70.0),
+    (Posture.diving, triangle(), held_at(96.0, 359.0, 175.0), 70.0),
     (Posture.rising, square(:basalt), held_at(700.0, 480.0, 173.0), 228.0),
   )
 
   flow = Dolphin(posture).flow
   kept = lying(whole, pose, sound_trim(whole, pose, flow).kept)
-  expect area_on_side(kept.polygon(), flow, true) >= least
+  expect keeps_inside(pose, flow) and on_own_side(kept.polygon(), pose, flow) >= least
 }
 
 // The slow way: from each direction, a part grows until it's over 3 mm deep on both sides.
 fn most_kept_by_any_nip(tile: Polygon, flow: Flow, is_inside: Bool) -> F64 {
   rim = tile.edges().flat_map(edge => List.filled_by(100, i => edge.at(F64(i) / 100.0)))
-  inner = spots_in(tile)
+  inner = spots_in(tile, 4)
   levels = (inner + rim).map(spot => (spot, flow.at(spot).level))
   deep = [-1.0, 1.0].map(side => Polygon {
     corners: levels.filter(it => side * it.1 > 3.0).map(it => it.0),
@@ -233,10 +229,9 @@ fn most_kept_by_any_nip(tile: Polygon, flow: Flow, is_inside: Bool) -> F64 {
 }
 
 fn expect_thrifty_trim(whole: Piece, pose: Pose, flow: Flow) {
-  is_inside = flow.at(pose.at).level < 0.01
   kept = lying(whole, pose, sound_trim(whole, pose, flow).kept).polygon()
-  best = most_kept_by_any_nip(whole.outline_at(pose), flow, is_inside)
-  expect area_on_side(kept, flow, is_inside) >= 2.0 / 3.0 * best
+  best = most_kept_by_any_nip(whole.outline_at(pose), flow, keeps_inside(pose, flow))
+  expect on_own_side(kept, pose, flow) >= 2.0 / 3.0 * best
 }
 
 test "where the best nip leaves a part that's mostly across, further nips keep the center's side" {
