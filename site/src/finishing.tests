@@ -1,9 +1,7 @@
 import ./dolphin { Posture }
 import ./floor { Tile }
 import ./flow { Extent }
-import ./joints { joints_of }
 import ./judge { judge }
-import ./rows { outlook }
 import ./samples {
   continued, edging, finished, floor_of, is_on_back, leaping, reach_across, row_from_nape, tile_at,
   tiles_at,
@@ -27,23 +25,6 @@ test "each dolphin's floor can be covered from nothing, with no tile crooked or 
   expect judge(laid, dolphin.flow).gaps.left_by_page.size < laid.tiles.size / 50
   expect laid.index_at(dolphin.eye).map(index => laid.tiles[index].piece.stone) == :basalt
   expect laid.is_covered() and not Floor.relaid(laid.tiles[100..]).is_covered()
-}
-
-test "each dolphin's eye has an unbroken rim of eight like pieces of marble" {
-  set_time_limit(120s)
-  dolphin = Dolphin(Posture.all[each(0..3)])
-  laid = finished(Floor(), dolphin)
-  pupil = laid.index_at(dolphin.eye) else panic("the eye is bare")
-  expect not joints_of(laid, pupil).any(joint => joint.is_wide())
-
-  // These are all the tiles that come within 20 mm of the eye's center.
-  rim = laid.tiles.map(tile => tile.piece).filter(it => {
-    it != laid.tiles[pupil].piece
-      and distance(it.shape.polygon().nearest(dolphin.eye).0, dolphin.eye) < 20.0
-  })
-
-  expect rim.size == 8 and rim.all(it => it.stone == :marble)
-  expect rim.all(it => it.shape.polygon().area().is_near(rim[0].shape.polygon().area(), 1.0))
 }
 
 test "finishing leaves the player's wide gap open" {
@@ -156,24 +137,10 @@ test "the outline is basalt where no narrow row edges it" {
   expect back_between(laid, -22.0, 0.0).count(it => it.stone != :basalt) == thin
 }
 
-// This is the first thing that finishing does, and the rest is slow.
-fn eye_set_in(laid: Floor, dolphin: Dolphin) -> List<Tile> {
+// This is the first thing that finishing does, and the rest is slow. It's for eye.tests, which
+// can't see a Job.
+pub fn eye_set_in(laid: Floor, dolphin: Dolphin) -> List<Tile> {
   var job = Job { start: proof_only(laid), trial: laid, dolphin, spared: [], narrow: [] }
   job.set_eye()
   job.trial.tiles[laid.tiles.size..]
-}
-
-test "a row of any size, at any depth in the head, leaves room for the whole eye" (
-  posture: Posture,
-  depth: u8,
-  length: u8,
-  width: u8,
-) {
-  set_time_limit(120s)
-  dolphin = Dolphin(posture)
-  level = dolphin.flow.at(dolphin.eye).level + 35.0 - F64(depth) / 4.0
-  var laid = floor_of(row_from_nape(dolphin, level, F64(20 - length % 15), F64(20 - width % 15)))
-  :ready(pieces) = outlook(laid, dolphin) else return
-  laid.lay_for_page(pieces)
-  expect eye_set_in(laid, dolphin) == eye_set_in(Floor(), dolphin)
 }

@@ -228,21 +228,6 @@ test "a trim can leave a speck in the tray" {
   expect tray(tab)[..2] == ["Basalt, 4 corners, 50 mm²", "Basalt, 3 corners, 0 mm²"]
 }
 
-test "the four cuts and the press all show their whole labels" {
-  set_time_limit(120s)
-  width = each(1280, 390)
-  tab = open_holding(724.0, 135.0, 12)
-  tab.resize(width, 800)
-  row = tab.bounding_box(css(".cuts"))
-  for label in ["Halve", "Diagonal", "Wedge", "Trim", "Press it in"] {
-    box = tab.bounding_box(label)
-    expect tab.is_visible(label) and not tab.overflows_horizontally(label)
-    expect row.x <= box.x and box.x + box.width <= row.x + row.width + 0.1
-  }
-
-  expect ["html", "aside", ".cuts"].all(it => not tab.overflows_horizontally(css(it)))
-}
-
 type Lifting = right_click | button | key
 
 // The pointer is left on the floor, at that spot.

@@ -1,5 +1,7 @@
+import test_tabs { wait }
 import ./piece { square }
 import ./plane { distance, heading, point }
+import ./player { color_at, open_floor, point_at }
 import ./samples { disk, shore }
 
 test "the needle passes through the piece's center, along the flow there" {
@@ -13,4 +15,17 @@ test "the degrees are rounded up" {
     pose = Pose { at: point(500.0, 300.0), degrees }
     expect Needle.over(square(:gold), pose, shore())?.degrees_off == shown
   }
+}
+
+test "the needle is green along a straight piece, and red along a crooked one" with test_tabs {
+  (degrees, is_straight) = each(("0", true), ("20", false))
+  tab = open_floor()
+  tab.type("Turn", degrees)
+  point_at(tab, 580.0, 310.0)
+  wait(50ms)
+
+  // The needle is dashed and thin, so this adds up a patch that it crosses beside the piece.
+  patch = List.filled_by(20, i => color_at(tab, "#overlay", 600.0 + F64(i % 5), 307.5 + F64(i / 5)))
+  greenness = patch.sum(color => color.g - color.r)
+  expect if is_straight { greenness > 0 } else { greenness < 0 }
 }

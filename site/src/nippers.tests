@@ -1,5 +1,7 @@
 import test_tabs { BrowserTab, css, wait }
-import ./player { click_at, has_tile_at, lift_tile, open_floor, tile_count, tray }
+import ./player {
+  click_at, has_tile_at, lift_tile, open_floor, open_holding, point_at, scores, tile_count, tray,
+}
 
 with test_tabs
 
@@ -94,4 +96,56 @@ test "the keys show a cut before it's made, can turn it, and can call it off" {
   }
 
   expect tray(tab) == ["Basalt, 3 corners, 51 mm²", "Basalt, 5 corners, 349 mm²"]
+}
+
+test "the four cuts and the press all show their whole labels" {
+  set_time_limit(120s)
+  width = each(1280, 390)
+  tab = open_holding(724.0, 135.0, 12)
+  tab.resize(width, 800)
+  row = tab.bounding_box(css(".cuts"))
+  for label in ["Halve", "Diagonal", "Wedge", "Trim", "Press it in"] {
+    box = tab.bounding_box(label)
+    expect tab.is_visible(label) and not tab.overflows_horizontally(label)
+    expect row.x <= box.x and box.x + box.width <= row.x + row.width + 0.1
+  }
+
+  expect ["html", "aside", ".cuts"].all(it => not tab.overflows_horizontally(css(it)))
+}
+
+// The flow here climbs by 2.7 degrees.
+test "the close view says how far the held piece is off the flow" {
+  tab = open_floor()
+  tab.type("Turn", "20")
+  point_at(tab, 580.0, 310.0)
+  expect tab.texts(css(".skew")) == ["Crooked: 23° off the flow"]
+  expect tab.is_visible(css(".skew.danger:not(.success)"))
+  tab.type("Turn", "4")
+  point_at(tab, 580.0, 310.0)
+  expect tab.texts(css(".skew")) == ["Straight: 7° off the flow"]
+  expect tab.is_visible(css(".skew.success:not(.danger)"))
+}
+
+// At these spots, rounding the square's corners takes it across the limit of 12 degrees.
+test "the close view says of a borderline piece what the judge will say" {
+  (x, y, turn, reading, score) = each(
+    (1007.0, 475.0, 1, "Crooked: 13° off the flow", "Flow 0% 1 crooked"),
+    (20.0, 440.0, -28, "Straight: 12° off the flow", "Flow 100% 0 crooked"),
+  )
+
+  tab = open_holding(x, y, turn)
+  expect tab.texts(css(".skew")) == [reading]
+  tab.click("Press it in")
+  expect scores(tab)[0] == score
+}
+
+test "the close view says that a piece is astride just when it's then counted so" {
+  (y, is_astride, score) =
+    each((139.0, false, "Flow 100% 0 crooked"), (135.0, true, "Flow 0% 0 crooked 1 astride"))
+
+  tab = open_holding(724.0, y, 12)
+  expect tab.has_text(css(".skew"), "Straight")
+    and tab.is_visible("Astride the outline") == is_astride
+  tab.click("Press it in")
+  expect scores(tab)[0] == score
 }

@@ -1,9 +1,7 @@
 import test_tabs { css, wait }
 import ./dolphin { Dolphin }
 import ./judge { judge }
-import ./player {
-  click_at, color_at, lift_tile, open_floor, open_holding, open_with, point_at, saved_work, scores,
-}
+import ./player { click_at, color_at, lift_tile, open_floor, open_with, saved_work, scores }
 import ./samples { floor_of, tile_at, tiles_at }
 import ./work { Work }
 
@@ -68,56 +66,6 @@ test "a tile of the page's that's lifted and pressed again earns its joints" {
   lift_tile(tab, 580.0, 290.0)
   tab.click("Press it in")
   expect scores(tab)[1..] == ["Joints 100% 0 wide gaps", "By hand 1 of 3 laid"]
-}
-
-// The flow here climbs by 2.7 degrees.
-test "the close view says how far the held piece is off the flow" {
-  tab = open_floor()
-  tab.type("Turn", "20")
-  point_at(tab, 580.0, 310.0)
-  expect tab.texts(css(".skew")) == ["Crooked: 23° off the flow"]
-  expect tab.is_visible(css(".skew.danger:not(.success)"))
-  tab.type("Turn", "4")
-  point_at(tab, 580.0, 310.0)
-  expect tab.texts(css(".skew")) == ["Straight: 7° off the flow"]
-  expect tab.is_visible(css(".skew.success:not(.danger)"))
-}
-
-// At these spots, rounding the square's corners takes it across the limit of 12 degrees.
-test "the close view says of a borderline piece what the judge will say" {
-  (x, y, turn, reading, score) = each(
-    (1007.0, 475.0, 1, "Crooked: 13° off the flow", "Flow 0% 1 crooked"),
-    (20.0, 440.0, -28, "Straight: 12° off the flow", "Flow 100% 0 crooked"),
-  )
-
-  tab = open_holding(x, y, turn)
-  expect tab.texts(css(".skew")) == [reading]
-  tab.click("Press it in")
-  expect scores(tab)[0] == score
-}
-
-test "the close view says that a piece is astride just when it's then counted so" {
-  (y, is_astride, score) =
-    each((139.0, false, "Flow 100% 0 crooked"), (135.0, true, "Flow 0% 0 crooked 1 astride"))
-
-  tab = open_holding(724.0, y, 12)
-  expect tab.has_text(css(".skew"), "Straight")
-    and tab.is_visible("Astride the outline") == is_astride
-  tab.click("Press it in")
-  expect scores(tab)[0] == score
-}
-
-test "the needle is green along a straight piece, and red along a crooked one" {
-  (degrees, is_straight) = each(("0", true), ("20", false))
-  tab = open_floor()
-  tab.type("Turn", degrees)
-  point_at(tab, 580.0, 310.0)
-  wait(50ms)
-
-  // The needle is dashed and thin, so this adds up a patch that it crosses beside the piece.
-  patch = List.filled_by(20, i => color_at(tab, "#overlay", 600.0 + F64(i % 5), 307.5 + F64(i / 5)))
-  greenness = patch.sum(color => color.g - color.r)
-  expect if is_straight { greenness > 0 } else { greenness < 0 }
 }
 
 test "a wide gap that a continued row covers still costs the Joints score" {
