@@ -1,272 +1,248 @@
 # Nip a Mosaic Dolphin
 
-A web page on which you lay a Roman floor. Break colored squares with nippers, press the bits in
-along a dolphin's curves, and see the finished floor under rippling water. It's written in Stet,
-whose pages are experimental, and it has only been tried in Chromium.
+This is a web page on which you lay a Roman floor. You break colored squares with nippers and press
+the bits in along a dolphin's curves. The page judges how well your rows flow and how tight your
+joints are, helps with the rest, and shows the finished floor under rippling water.
+
+It's written in Stet, whose pages are experimental, and it has only been tried in Chromium.
 
     stet run --watch    # serves it at http://127.0.0.1:8080, with Node 22.15 or later
-    stet test           # the page tests need Chromium
-    stet prove
+    stet test           # runs the tests, some of which need Chromium
+    stet prove          # proves the claims
 
-## Playing
+## A first floor
 
-- **Lay.** Press on the mortar, drag to turn the tile along the chalk lines, and let go.
-- **Nip.** Drag a line across the piece in the close view. To fill an awkward gap, click it first,
-  and the piece waits there while you cut it to fit. Both parts go to the tray.
-- **Trim.** While the close view says "Astride the outline", Trim or the key T nips the held piece
-  along the outline. What lay across goes to the tray, and the rest is ready to press in.
-- **Continue.** Three straight tiles close together start a row. The page can carry on the row of
-  your latest tile, both ways, in your size of tile and pattern of colors. It leaves the tight
-  corners to you.
-- **Finish and flood.** The page lays what's still bare and lets the water in, and you get a rank.
+On your first visit, the floor is bare but for three white frames on the dolphin's back.
 
-The question mark lists the keys, and how to lift and zoom. The keyboard can aim a cut too.
+1. Choose **Halve**. The tray gets two pieces of 200 mm², and one of them is in your hand.
+2. Drag **Turn** to about -75°, and click the middle of the left frame. The half is laid there, and
+   you now hold a fresh square.
+3. Click the middle of the other two frames. Both scores are 100%, and the advice under the floor
+   says "A well-started row."
+4. Choose **Continue the row**. The page carries it round the dolphin, to about 135 tiles.
+5. Choose **Finish and flood**, and then **Lay the rest**. The water comes in, and the guild names
+   you Apprentice.
 
-The advice under the floor can be read whole in any window from 320 pixels wide, if need be by
-scrolling down. A change of advice never moves the floor.
+The question mark on the page lists the keys, and tells how to lift a tile, zoom, and aim a cut with
+the keyboard.
 
-The floor is kept in your browser. If it couldn't be saved, the browser asks before you leave. A tab
-that has missed another's save drops its own next step, and shows the newer floor. A browser that's
-killed may lose the last minute of work.
+## The rules
 
-If a save can't be read, you get a bare floor, and the old text is kept under "mosaic.unread". The
-line of advice warns of it until you nip, press a tile, finish or start a new floor, or a readable
-floor comes in from another tab. Meanwhile, the reason for a refused step follows the warning.
+### Flow and the outline
 
-## How it's judged
+The *flow* at a spot runs parallel to the nearest part of the dolphin's outline, and the chalk lines
+divide the floor into *lanes* that follow it. A tile's *main edges* are those at least 0.6 as long
+as its longest. The tile is *crooked* if none of them is within 12° of running along the flow at its
+center of gravity, or square across it.
 
-The *flow* at a spot runs parallel to the nearest part of the outline. A tile's *main edges* are
-those at least 0.6 as long as its longest. It's *crooked* if none of them is within 12° of running
-along the flow at its center of gravity, or square across it.
+A tile is *astride* if its rim reaches over 3 mm inside the outline and over 3 mm outside it. That
+never makes it crooked. Your astride tiles are crossed in violet.
 
-A tile is *astride* if its rim, anywhere along it, reaches over 3 mm inside the outline and over 3 mm
-outside it. That never makes it crooked. Yours are crossed in violet, counted under Flow, and no part
-of a row. A held piece that would lie astride slides 4 mm straight away from the outline, if it then
-has room and isn't astride. Otherwise the close view says "Astride the outline", and you can still
-press it.
+### Laying and lifting
 
-A gap is *wide* if it's over 5 mm but too narrow for a whole 20 mm square. Gaps are measured at
-three points of each edge that's 6 mm long, or nine tenths as long as its tile is thick. The median
-counts, so a small hole at a corner may go unmarked. A point that faces a tight joint in the next
-row counts as tight. Wide spots within 11.5 mm of each other are one gap, unless a tile lies between
-them.
+To lay a piece, press on the mortar, drag to turn it, and let go. It slides a little to clear a
+neighbor, and if it has no room, it waits there so that you can nip it to fit. A held piece that
+would lie astride slides 4 mm straight away from the outline, if it then has room and isn't astride.
+Otherwise the *close view*, under Nippers, says "Astride the outline", and you can still press it
+in.
+
+A piece that you've lifted or trimmed stays in hand exactly where it lay, and doesn't slide. If you
+click without moving the pointer, it's pressed in there. It follows a pointer that moves, and goes
+back if that leaves the floor. Once you nip it, turn it or use the arrows, it slides like any held
+piece, even if you put it back.
+
+### Nipping
+
+To nip, drag a line across the piece in the close view. Every nip turns one piece into exactly two,
+and both go to the tray. Your cut is refused, and the piece stays whole, if it misses or would leave
+a sliver under 2.5 mm. A cut that meets an edge within 0.1 mm of a corner goes through that corner.
+
+### Trimming
+
+Trim, or the key T, nips an astride piece along the outline, and the offcuts go to the tray. It
+keeps the side where the piece's center is, or the dolphin's if the center is within 0.01 mm of the
+line. One trim is enough wherever the piece lies, and one Undo takes it back. What's left isn't
+astride, and lies within its old space, to 0.05 mm.
+
+The tiles around the piece play no part, and a trim lays no tile and moves none. So if the piece
+still has no room, you have to move it or nip it.
+
+Where the outline runs nearly straight, the new edge is within 1 mm of it. On a tight bend, a trim
+may take some of the kept side too, or leave under 3 mm across. Of the stone on the center's side,
+it always keeps at least two thirds as much as the best single nip that leaves a piece not astride.
+If following the outline would keep under 70% of that, it chooses among the cuts that keep 70%. On a
+gentle curve that only affects a few small chips, which are cut less deep.
+
+A trim is one nip wherever one will do. It takes more, sometimes three, if a long piece has both
+ends over a fin's tip, or if one nip would keep too little or leave the center across the line.
+
+Unlike your own cuts, a trim can leave a sliver. It cuts a little deeper if that avoids one, and
+otherwise the sliver is kept like any other piece, even a speck that the tray lists as 0 mm².
+
+### Joints and gaps
+
+A joint is *tight* up to 5 mm, and beyond that it's a *wide gap* until a whole 20 mm square would
+fit. It's measured at three points of each edge that's 6 mm long, or nine tenths as long as its tile
+is thick. A point that faces a tight joint in the next row counts as tight. The median of the three
+counts, so a small hole at a corner may go unmarked, and so does a gap between tiles that are over
+half a side out of step.
+
+A joint belongs to whoever laid the later of its two tiles, and a joint with the frame to whoever
+laid the tile. A tile of the page's becomes yours if you lift it and press it again. A joint of
+yours is judged as though the tiles that the page laid after it weren't there.
+
+Wide spots within 11.5 mm of each other are one gap, unless a tile lies between them and covers
+neither. A tile of the page's parts two spots of yours only if it was there when you left the
+second.
+
+A wide gap of yours is ringed in amber, and counts until you lay a piece in it or lift a tile.
+Finishing leaves it open. A continued row may cover it, and then it still counts. The page's own
+gaps are ringed in white.
+
+### Scores and ranks
 
 The Flow score is the share of your tiles that are neither crooked nor astride. The Joints score is
-the share of your joints that aren't wide, and is "–" while you have none. Both round down.
+the share of your joints that aren't wide. Both round down, and show "–" while there's nothing to
+judge. A *fine* tile is one of yours that's neither crooked nor astride, and is 300 mm² or less by
+the whole number that the tray shows.
 
-What the page lays neither costs nor earns you anything. Continuing a row or finishing the floor
-never changes either score, any count of yours, or your rank.
-- Every joint, tight or wide, belongs to whoever laid the later of its two tiles, and a joint with
-  the frame to whoever laid the tile. So a piece that you fit among the page's tiles earns its joints
-  with them. A tile of the page's that you lift and press again is yours.
-- A joint of yours is judged as though the tiles that the page laid after it weren't there, both for
-  its width and for whether two wide spots are one gap.
-- A wide gap of yours stays counted, and ringed in amber, until you lay a piece in it or lift a tile.
-  Finishing doesn't fill it. The page's gaps are ringed in white.
+| Rank | Tiles by hand | Tight joints | Fine tiles | Both scores |
+|-|-|-|-|-|
+| Apprentice | 3 | | | |
+| Journeyman | 15 | 10 | | 75% |
+| Master | 45 | 30 | 10 | 95% |
 
-An Apprentice has laid 3 tiles by hand. A Journeyman has laid 15 and made 10 tight joints, with both
-scores at 75% or more. A Master has laid 45 and made 30, at 95%, and has 10 *fine* tiles: laid by hand,
-300 mm² or less, and neither crooked nor astride. Anyone else is a Patron. A save holds no score or
-rank, so every floor is judged by these rules, however old it is.
+Anyone else is a Patron. What the page lays never changes either score, any count of yours, or your
+rank.
 
-## Trimming
+### Continuing a row
 
-A trim keeps the side of the outline where the piece's center is, or the dolphin's if the center is on
-the line. One is enough, wherever the piece lies, and one Undo takes it back. Where the outline runs
-nearly straight, the new edge is within 1 mm of it. The tiles around the piece play no part.
+The page can continue the row of your latest tile once it's *well started*. That takes three tiles
+of yours that are neither crooked nor astride, each with a tight joint to the next and no wide one.
+Their centers' distances from the outline have to be within 6 mm of the latest one's.
 
-Of the stone on the center's side, a trim keeps at least two thirds as much as the best single nip
-that leaves a piece not astride.
+The page keeps your pattern of colors and your size of tile. A tile's *length* runs along the flow
+and its *width* across it. Both are measured to a tenth of a millimeter, square to the main edge
+that's least crooked. The row takes the median of each over your tiles, or the lower of two middles,
+kept between 8 and 20 mm. A row under 18 mm wide is *narrow*, and keeps its tiles' mean distance
+from the outline. Any other is drawn to the middle of its lane, if that's within 4 mm.
 
-The trimmed piece isn't astride, and lies within the space that it took up before. It stays in hand,
-just where it lay and turned as it was, until you move it. Trimming lays no tile and moves none.
+A row goes on from each end that has room, however thin or wobbly its pieces are, and leaves the
+tight corners to you. It stops at a tile in its way, at the frame, or where the dolphin gets too
+slender for a row that deep. It leaves the eye's place bare, pupil and rim, and goes on beyond it
+even if there are tiles there.
 
-## Lifting
+### Finishing
 
-However you lift a tile, it stays in hand exactly where it lay, and doesn't slide, until you move,
-turn or nip it. From then on it behaves as any held piece does.
+A floor is finished when you say so, and you needn't lay all 1,900 or so tiles by hand. The advice
+calls it covered once 98% of the bed is within 2.5 mm of a tile. Finishing lays what's still bare,
+gives the eye a rim of marble, and lets the water in. The page asks first only if it would add 25
+tiles or more. If you drain a floor and finish it again, it may add a few more.
 
-## What the page lays
+Where a narrow row leaves 8 mm or more of its lane bare, finishing lays an even row there. To allow
+for wobble, it may do so in as little as 6.5 mm. It knows a narrow row by how the tiles lie, whoever
+laid them: three or more straight ones within 55 mm and at much the same level, whose median width
+is under 18 mm.
 
-A tile's *length* is its extent along the flow and its *width* its extent across it, both measured
-square to the main edge that best follows the flow. A row's length and width are each the median of
-its hand-laid tiles (the lower of two middles), kept between 8 and 20 mm, and the page continues it in
-tiles of that size.
+Finishing fills the first lane inside the outline with basalt. Where a narrow row has its centers in
+that lane, the part behind the row gets the body's colors instead.
 
-A row under 18 mm wide is *narrow*, and keeps its tiles' mean distance from the outline. Any other is
-drawn to the middle of its lane, if that's within 4 mm. Where a narrow row leaves 8 mm or more of its
-lane bare, finishing lays an even row there. Behind a narrow row that edges the dolphin, it uses the
-body's colors. It gives the eye a rim of marble.
+### The page's own tiles
 
-A well-started row goes on from each end that has room, however thin or wobbly its pieces are. It
-stops at a tile in its way, at the frame, or where the dolphin gets too slender for a row that deep.
+The page doesn't nip. Its tiles come ready shaped from its own stock, so it neither takes from your
+tray nor adds to it. It never overlaps or moves a tile that's there, and it lays none that's crooked
+or astride. A tile that would be astride is cut back to 2 mm over the outline, and on a tight bend a
+narrow tile is laid as two short ones.
 
-A continued row leaves the eye's place bare, pupil and rim, and goes on beyond it, even if you've
-laid tiles there. Tiles that an old save has there stay.
+### Undo and saving
 
-The page never lays a tile astride, but cuts it back. Any that it laid in an old save stay, unmarked.
+Undo goes back 100 steps at most. The floor and the tray are kept in your browser, though a browser
+that's killed may lose the last minute of work. If they couldn't be saved, the browser asks before
+you leave. A tab that has missed another's save drops its own next step, and shows the newer floor.
 
-## Where the brief was open
+A save holds no score or rank, so every floor is judged by today's rules. Tiles that the page once
+laid astride or in the eye's place stay, unmarked. A saved piece whose corners are out of order or
+dent inward loads as the smallest convex shape around them. A piece with no area, or a tile with no
+room, is left out.
 
-- **Does the page nip?** Here it doesn't. Its tiles come ready shaped from its own stock, so it
-  neither takes from your tray nor fills it with a thousand offcuts.
-- **Is every cut a nip?** A cut of your own that misses, or would leave a sliver under 2.5 mm, is
-  refused, and the piece stays whole. Trim may leave a sliver. A cut that meets an edge within 0.1 mm
-  of a corner goes through that corner.
-- **Is a trim a nip?** Yes, so what it cuts away goes to the tray. It's one straight nip wherever one
-  will do, which on a tight bend may take some of the kept side too, or leave under 3 mm across. A
-  long piece with both ends over a fin's tip takes more nips in the same step, each with its offcut.
-- **What if following the outline would keep too little?** If it keeps under 70% of what the best nip
-  would, which leaves a margin over two thirds, Trim chooses among the cuts that keep that much. On a
-  gentle curve that only befalls a few small chips, which are then cut less deep.
-- **What if a trim would leave a sliver?** It cuts a little deeper if that helps. Otherwise it's made
-  anyway, since one Trim has to be enough, and the sliver is kept like any other piece.
-- **What if a trimmed piece still has no room?** It stays where it lay, and can't be pressed in until
-  you move it or nip it. Sliding off a neighbor could put it astride again.
-- **What moves a lifted or trimmed piece?** The arrows, a turn, or moving the pointer over the floor.
-  A click with the pointer still presses it in where it lies, and it goes back there if the pointer
-  leaves. After the arrows or a turn it can slide, even if you move or turn it back.
-- **What's a well-started row?** Three straight tiles of yours, none astride, each with a tight joint
-  to the next and no wide one, whose centers' distances from the outline are within 6 mm of the
-  latest one's.
-- **What if a saved piece is misshapen?** If its corners are out of order or dent inward, it loads
-  as the smallest convex shape around them. A piece with no area, or a tile with no room, is left out.
-- **What if the page laid a tile between two wide spots of yours, after one and before the other?**
-  It was there when you left the second, so they're two gaps. A tile that covers one doesn't part them.
-- **When is a floor finished?** When you say so. Laying all 1,900 or so tiles by hand is optional. The
-  advice calls it covered once 98% of the bed is within 2.5 mm of a tile.
-- **How exact are the sizes?** Turning a piece rounds its corners. So lengths and widths go by tenths
-  of a millimeter, and a fine tile's area by the whole number that the tray shows. A center within
-  0.01 mm of the outline is on it, and a trimmed piece keeps within its old space to 0.05 mm.
-- **Which main edge best follows the flow?** The one that's nearest to running along it or square
-  across it, as for crookedness.
-- **How far is a tile cut back?** To 2 mm over the outline, so that it stays nearly as wide as the rest
-  of its row. On a tight bend, a narrow tile is laid as two short ones.
-- **How does finishing know a narrow row?** By how the tiles lie, whoever laid them: three or more
-  straight ones within 55 mm and at much the same level, whose median width is under 18 mm. To allow
-  for a row's wobble, it may lay an even row in as little as 6.5 mm.
-- **Which rows edge the dolphin?** Those whose centers are in the first lane inside. What's between
-  such a row and the outline is still basalt, and so is that lane behind a narrow row in the sea.
+If a save can't be read, you get a bare floor, and the old text is kept under "mosaic.unread". The
+advice warns of it until you nip, press a tile, finish or start a new floor, or a readable floor
+comes in from another tab. Meanwhile, the reason for a refused step follows the warning.
 
-## Limits
+### Small screens
 
-- Undo goes back 100 steps.
-- A trim can take three nips, and can leave a speck that the tray lists as 0 mm².
-- A continued row can cover a wide gap of yours, which still counts.
-- A gap between two tiles that are over half a side out of step isn't judged.
-- Finishing a floor again can add a few tiles, without asking.
-- On a touch screen 320 pixels wide, the toolbar is cut off.
+The advice can be read whole in any window from 320 pixels wide, if need be by scrolling down, and a
+change of advice never moves the floor. On a touch screen 320 pixels wide, the toolbar is cut off at
+both ends.
 
-## The rules that it keeps
+## What's proved, and what's only tested
 
-*Proved* holds for every input. *Checked on every call* means that the page tests its own answer
-before it uses it, and it's proved that nothing gets round that check.
+*Proved* means that it holds for every input. *Checked on every call* means that the page tests its
+own answer before it uses it, and it's proved that nothing gets round that check.
 
-The measuring behind "crooked", "astride" and "fine" is only tested, and all the proofs take it on
-trust. That's finding the flow at a spot, a piece's center, area, main edges and angle, and how far
-its rim reaches over the outline, which is good to 0.1 mm. It's also only tested that turning and
-moving a piece keeps its shape.
+All the proofs take the measuring on trust. Finding the flow at a spot, a piece's center, area, main
+edges and angle, and how far its rim reaches over the outline (to 0.1 mm) is only tested. So is that
+turning and moving a piece keeps its shape.
 
-**Every nip turns one piece into exactly two, and both stay available** (piece.stet, work.stet,
-trim.stet and saved.stet).
-- Proved: a nip takes away only the piece that was cut, and puts two of the same stone in the tray.
-  A refused nip or press changes nothing. A lifted tile goes to the tray, and the page's rows leave
-  the tray alone.
-- Proved: a trim takes away only the piece that was cut, and puts the trimmed piece and its offcuts,
-  all of the same stone, in the tray. A refused trim changes nothing. (Over a fin's tip, there can be
-  two or three offcuts, one for each nip.)
-- Proved: a press succeeds just when the piece has room. The one new tile has the held piece's stone,
-  and the shape that turning and moving it gives. No other piece leaves the tray.
-- Proved: a held piece slides only to where it has room, and is never found to have none if it fits
-  where it's held.
-- Proved: restoring a save gives back the same floor and tray, however full they are.
-- Only tested: that the parts of a nip or a trim are the sides of its cuts and make up the whole
-  piece, and which cuts are refused.
-- Only tested: that the tray shows every piece, that a save gets into the browser's storage and back,
-  and that one tab doesn't save over another's work.
+**These are proved.**
+- A nip or a trim takes away only the piece that was cut, puts its parts in the tray in the same
+  stone, and leaves the floor alone. A nip has two parts, and only an astride piece is trimmed. A
+  lifted tile goes to the tray, and the page's tiles leave the tray alone. A refused nip, trim or
+  press changes nothing (piece.stet, trim.stet and work.stet).
+- A press succeeds just when the piece has room. The one new tile has the held piece's stone and the
+  shape that turning and moving it gives, and no other piece leaves the tray (work.stet).
+- A held piece slides only to where it has room, and is never found to have none if it fits where
+  it's held. The outline moves it only if it's astride, and only to where it isn't (fitting.stet).
+- No two tiles share a point, and each is inside the frame. When the page lays tiles, all that were
+  there stay as they were, and it leaves out only those of its own that have no room (shape.stet and
+  floor.stet).
+- Two flows that agree at a tile's center agree on whether it's crooked. The judge lists just your
+  crooked tiles and just your astride ones, each once (flow.stet and judge.stet).
+- A press adds one to the crooked or astride count just when the close view's verdict said so, and
+  the angle beside that verdict is over 12° just when it's "crooked". The advice goes by the judge's
+  verdict on your latest tile, with "crooked" first if it's both (needle.stet and rows.stet).
+- The scores and ranks follow from the judge's counts, and a score is 100% only if it counts no
+  fault. A Master's floor has 10 fine tiles. No tiles that the page adds change a score, a count of
+  yours or the rank (judge.stet and rank.stet).
+- Restoring a save gives back the same floor and tray, however full they are (saved.stet).
 
-**A tile is called crooked only by comparison with the flow at its own position** (flow.stet,
-judge.stet and needle.stet).
-- Proved: two flows that agree at a tile's center give it the same verdict. The judge lists every
-  hand-laid tile that's crooked and nothing else, and counts each once.
-- Proved: a press adds one to that count if the close view's verdict was "crooked", and none if it
-  was "straight". The angle beside that verdict is over 12° just when it's "crooked". The advice goes
-  by the same verdict on your latest tile as the judge does.
-- Checked on every call: in continuing a row or finishing, the page drops any tile of its own that
-  would be crooked.
+**These are checked on every call.**
+- Every shape from a cut, a press or a save is convex and clockwise. It's also proved that corners
+  which are already right are kept as they are (shape.stet).
+- A trimmed piece isn't astride where it lay, and is within its old space (trim.stet).
+- The page drops any tile of its own that would be crooked or astride, and any tile of a continued
+  row that would touch the eye's place (cutter.stet, continuation.stet and finishing.stet).
 
-**The page never lays a tile astride the outline** (flow.stet, cutter.stet, rows.stet and
-finishing.stet).
-- Checked on every call: in continuing a row or finishing, the page drops any tile of its own that's
-  still astride after it's cut back.
-- Only tested: that cutting back leaves no hole.
-
-**A pressed tile is counted as astride just when the close view said so** (needle.stet, judge.stet
-and fitting.stet).
-- Proved: a press adds one to that count if the close view's verdict was "astride", and none if it
-  wasn't. The judge lists the hand-laid tiles that are astride, and no others. The advice goes by the
-  same verdict on your latest tile, but "crooked" comes first if it's both.
-- Proved: the outline makes a held piece slide only if it's astride, and only to where it isn't.
-- Only tested: that it does slide, how far and which way.
-
-**A trimmed piece isn't astride and lies within its old space, and trimming lays no tile and moves
-none** (trim.stet and work.stet).
-- Proved: a trim leaves the floor just as it was, and only a piece that's astride is trimmed.
-- Checked on every call: the part that's kept isn't astride where it lay, and is within the space
-  that the whole took up. If it's still astride, it's nipped again.
-- Only tested: that every astride piece can be trimmed, which side is kept, how close the new edge is
-  to the outline, that it keeps two thirds of what the best nip would, and that the part stays just
-  where it lay.
-
-**A tile that you lift and press straight back lies exactly where it did** (hand.stet).
-- Only tested: for tiles of any shape, and on the page for each way to lift and to press.
-
-**Rows that the page continues never overlap or move a tile laid by hand** (shape.stet, floor.stet,
-work.stet and rows.stet).
-- Proved: no two tiles on a floor share a point, and each is inside the frame. Corners are whole
-  numbers, so that's exact. When the page lays tiles, all that were there stay just as they were, and
-  it leaves out only those of its pieces that have no room.
-- Only tested: that a piece which is clear of its neighbors is found to have room, recognizing a
-  well-started row, and that the page really does come up with a good row or a whole floor. So are a
-  row's size and level, its going on from both ends, the even rows beside a narrow one, their colors,
-  and the eye's rim.
-
-**No row that the page continues takes any of the eye's place** (eye.stet and rows.stet).
-- Checked on every call: the page drops any tile of a row that would touch that place.
-- Only tested: where the place is, that the row goes on beyond it, and that finishing then sets the
-  same nine tiles as on a bare floor.
-
-**Every piece is convex and clockwise,** which cuts and gaps rely on (shape.stet).
-- Checked on every call: each shape that comes from a cut, a press or a save.
-- Proved: corners that are already right are kept as they are.
-- Only tested: putting right the corners that aren't.
-
-**The scores and the ranks are as given above** (judge.stet and rank.stet).
-- Proved: each follows from the judge's counts, and a score is 100% only if it counts no fault.
-- Proved: no one is a Journeyman unless the judge counts 10 tight joints as theirs, or a Master
-  unless it counts 30.
-- Proved: no one is a Master unless the floor has 10 fine tiles that they laid by hand.
-- Proved: whatever tiles the page adds to a floor, both scores, the counts of your crooked, astride
-  and fine tiles, tight joints and wide gaps, and the rank stay as they were.
-- Only tested: measuring the joints, counting the tight and the wide ones, saying whose they are,
-  and mending a gap. So is that your joints stay as they were once you lay more tiles elsewhere.
-
-Undo, the warning of an unreadable save, the water, the controls and all that's shown are only tested.
-That includes the advice's words and layout, and that the close view judges the very piece and place
-that a press would lay.
+**Everything else is only tested.** That includes:
+- which cuts are refused, that a cut's parts are its two sides and make up the whole, and putting
+  misshapen corners right;
+- that every astride piece can be trimmed, which side is kept, how close the new edge is, and the
+  two thirds;
+- that a piece which is clear of its neighbors has room, how it slides, that a lifted or trimmed
+  piece stays where it lay, and that the close view judges the very piece and place that a press
+  would lay;
+- measuring and counting the joints, saying whose they are, mending a gap, and that your joints stay
+  as they were when you lay tiles elsewhere;
+- recognizing a row, where the eye's place is, that cutting back leaves no hole, and that the page
+  really comes up with a good row, a whole eye and a whole floor;
+- Undo, the browser's storage, two tabs at once, the water, the controls and all that's shown.
 
 ## The code, in site/src
 
 | For | Files |
 |-|-|
-| Stone and the floor | plane, shape, piece, floor, work, fitting, trim, saved |
-| The figure and the judging | dolphin, flow, course, joints, judge, needle, rank |
-| The page's own tiles | cutter, rows, narrow_rows, eye, design, finishing |
+| Stone and the floor | plane, shape, piece, floor, work, fitting, saved |
+| Trimming | trim, trim_job, neat_trim, thrifty_trim |
+| The figure and the judging | dolphin, flow, course, joints, ownership, judge, needle, rank, rows |
+| The page's own tiles | cutter, continuation, road, narrow_rows, eye, design, finishing |
 | Water | water, sunlight, pool |
-| State and input | session, hand, ending, camera, viewpoint, pointer, keys |
+| State and input | session, hand, grip, ending, camera, viewpoint, pointer, keys |
 | Painting | brush, bed_picture, overlay |
 | Views | app, stage, nippers, supplies, toolbar, scores, coach, verdict, new_floor, help |
 
-It uses Stet's look, icons, dialog, tooltips, shortcuts, extra/undo and extra/gestures. It leaves
-out extra/zoomable, since there a drag pans and here it has to lay a tile, and toasts, since a
-refusal belongs in the line of advice under the floor and a toast would cover the tray.
+Each file's tests are beside it. They share the figures and tiles in samples.tests, and the player's
+steps in player.tests.
+
+The page uses Stet's look, icons, dialog, tooltips, shortcuts, extra/undo and extra/gestures. It
+leaves out extra/zoomable, since there a drag pans and here it has to lay a tile. It also leaves out
+toasts, since a refusal belongs in the advice and a toast would cover the tray.

@@ -1,5 +1,6 @@
 import test_tabs { css, open_tab, wait }
-import ./player { color_at, flood }
+import ./player { click_at, color_at, flood, held, open_floor, scores, tile_count, tray }
+import ./samples { leaping }
 
 with test_tabs
 
@@ -9,6 +10,28 @@ test "the page opens on a dolphin that's drawn on bare mortar" {
   (back, mortar) = (color_at(tab, "#bed", 600.0, 185.0), color_at(tab, "#bed", 60.0, 60.0))
   expect back.b > back.r + 15
   expect mortar.r > mortar.b + 15
+}
+
+// The turn and the clicks may be a little off, as a newcomer's would be.
+test "the first floor in README.md goes as it's told" {
+  set_time_limit(240s)
+  (turn, off) = each(("-75", 0.0), ("-72", 1.0), ("-78", -1.0))
+  tab = open_floor()
+  tab.click("Halve")
+  expect tray(tab) == List.filled(2, "Basalt, 4 corners, 200 mm²") and held(tab) == tray(tab)[0]
+
+  tab.type("Turn", turn)
+  frames = leaping.first_places().map(place => place.center())
+  click_at(tab, frames[0].x + off, frames[0].y - off)
+  expect tray(tab).size == 1 and held(tab) == "Basalt, 4 corners, 400 mm²"
+  for frame in frames[1..] { click_at(tab, frame.x - off, frame.y + off) }
+  expect scores(tab)[..2] == ["Flow 100% 0 crooked", "Joints 100% 0 wide gaps"]
+  expect tab.has_text(css(".coach"), "A well-started row.")
+
+  tab.click("Continue the row")
+  expect 130 <= (tile_count(tab) else 0) <= 140
+  flood(tab)
+  expect tab.is_visible(css("#pool")) and tab.texts(css(".verdict h2")) == ["Apprentice"]
 }
 
 test "the page fits a phone" {
